@@ -1,4 +1,5 @@
 // A small house, for all of the tests.
+import ./options { Change, Move, Named, NamedPoint }
 import ./plan { Circuit, Code, Kind, Link, Millimeters, Plan, Point, Room, Spot }
 
 pub fn spot(room: Code, side_mm: Millimeters = 600) -> Spot {
@@ -33,3 +34,10 @@ pub fn cottage() -> Plan {
     links: Set.of([link("up", "pendant"), link("down", "pendant")]),
   }
 }
+
+pub fn add(code: Code, kind: Kind, room: Code, circuit: Code) -> Change {
+  :add_point(NamedPoint { code, point: point(kind, room, circuit) })
+}
+
+pub fn move(code: Code, to: Spot) -> Change { :move_point(Move { code, to }) }
+pub fn remove(code: Code) -> Change { :remove_point(Named { code }) }
