@@ -162,12 +162,15 @@ fn applied(standard: Plan, changes: [Change]) -> Plan {
   Plan { ..built, links }
 }
 
+pub spec fn are_compatible(standard: Plan, changes: [Change]) -> Bool {
+  are_apart(changes)
+    and changes.all(change => change.fits(standard))
+    and plan.is_sound(applied(standard, changes))
+}
+
 // Returns the standard plan with all of the changes made, or fails with the reasons that it can't.
 pub fn combine(standard: Plan, changes: [Change]) -> House {
-  claim succeeds
-    == (are_apart(changes)
-      and changes.all(change => change.fits(standard))
-      and plan.is_sound(applied(standard, changes)))
+  claim succeeds == are_compatible(standard, changes)
   claim if succeeds { is_built_from(result.plan, standard, changes) }
 
   misfits = changes.filter(change => not change.fits(standard))

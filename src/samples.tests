@@ -1,5 +1,6 @@
 // A small house, for all of the tests.
-import ./options { Change, Move, Named, NamedPoint }
+import ./design { Design, Pack }
+import ./options { Change, Move, Named, NamedCircuit, NamedPoint, NamedRoom }
 import ./plan { Circuit, Code, Kind, Link, Millimeters, Plan, Point, Room, Spot }
 
 pub fn spot(room: Code, side_mm: Millimeters = 600) -> Spot {
@@ -41,3 +42,45 @@ pub fn add(code: Code, kind: Kind, room: Code, circuit: Code) -> Change {
 
 pub fn move(code: Code, to: Spot) -> Change { :move_point(Move { code, to }) }
 pub fn remove(code: Code) -> Change { :remove_point(Named { code }) }
+
+fn pack(code: Code, take changes: List<Change>) -> (Code, Pack) {
+  (code, Pack { name: "An option", changes })
+}
+
+// Each of these options fits the cottage alone, but many of them clash.
+pub fn cottage_design() -> Design {
+  Design {
+    name: "Cottage",
+    standard: cottage(),
+    packs: Map.of_pairs([
+      pack("island", [move("kettle", spot("kitchen", 2_000))]),
+      pack("no-kettle", [remove("kettle")]),
+      pack("no-up", [remove("up")]),
+      pack("no-down", [remove("down")]),
+      pack("door", [add("door", :switch, "hall", "lights"), :connect(link("door", "pendant"))]),
+      pack("lamp", [add("lamp", :light, "landing", "lights"), :connect(link("up", "lamp"))]),
+      pack("brass", [
+        :alter_point(NamedPoint {
+          code: "pendant",
+          point: Point { ..point(:light, "hall", "lights"), fitting: "brass" },
+        }),
+      ]),
+      pack("heavy", [
+        :alter_circuit(NamedCircuit {
+          code: "power",
+          circuit: Circuit { name: "Power", amps: 32 },
+        }),
+      ]),
+      pack("garage", [
+        :add_room(NamedRoom { code: "garage", room: Room { name: "Garage", floor: 0 } }),
+        add("charger", :outlet, "garage", "power"),
+      ]),
+      pack("no-power", [
+        :remove_circuit(Named { code: "power" }),
+        remove("kettle"),
+        remove("fridge"),
+      ]),
+      pack("bungalow", [:remove_room(Named { code: "landing" }), move("up", spot("kitchen"))]),
+    ]),
+  }
+}
