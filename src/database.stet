@@ -22,5 +22,21 @@ pub Migrations is db.Schema {
         insert into account (name, role) values ('admin', 'admin')
         """,
     ),
+    db.step(
+      "create_house_type",
+      """
+        create table house_type (
+          code text primary key,
+          name text not null,
+          revision bigint not null);
+        create table revision (
+          house_type text not null references house_type,
+          number bigint not null,
+          design jsonb not null,
+          made_by bigint not null references account,
+          made_at timestamptz not null default now(),
+          primary key (house_type, number))
+        """,
+    ),
   ]
 }

@@ -12,9 +12,12 @@ import server/http
 import ./access { Role }
 import ./accounts
 import ./database
+import ./house_types
+import ./refusals
 
 fn add_routes(edit router: http.Router<Text>) {
   accounts.add_routes(edit router)
+  house_types.add_routes(edit router)
   router.health("/healthz", () => true)
 }
 
@@ -47,7 +50,7 @@ fn main() {
         port,
         http_config,
         request => access.sign_in(request, admin_token),
-        http.json_errors,
+        refusals.reply,
         add_routes,
       )
     }
