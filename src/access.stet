@@ -58,8 +58,25 @@ pub Estimator is verbs.Caller<Text> {
   }
 }
 
+pub check Sales { pub readonly account: Int }
+
+pub Sales is verbs.Caller<Text> {
+  checks = ["sales"]
+  fn admit(take by: SignedIn<Text>, _given: (), edit _tx: NoDatabase) -> Sales {
+    Sales { account: account_in_role(by, :sales) }
+  }
+}
+
+// Someone who may make a new version of a lot.
+pub check Planner { pub readonly account: Int }
+
+pub fn Estimator.as_planner(self) -> Planner { Planner { account: @account } }
+pub fn Sales.as_planner(self) -> Planner { Planner { account: @account } }
+
 // ## Tables
 // Everyone who's signed in works on the same houses, so they may read all but the accounts.
+
+pub type Writable<T> = sql.Writable<T, sql.Everyone>
 
 pub type Accounts {}
 
@@ -68,9 +85,7 @@ Accounts is tables.OfMember {
   member_column = "id"
 }
 
-pub fn accounts(admin: Staff<Text>) -> sql.Writable<Accounts, sql.Everyone> {
-  Accounts.whole().for_staff(admin)
-}
+pub fn accounts(admin: Staff<Text>) -> Writable<Accounts> { Accounts.whole().for_staff(admin) }
 
 pub type HouseTypes {}
 
@@ -81,9 +96,7 @@ HouseTypes is tables.Shared {
 
 pub fn house_types() -> sql.Rows<HouseTypes> { HouseTypes.rows().read_only() }
 
-pub fn house_types_to_edit(_: Estimator) -> sql.Writable<HouseTypes, sql.Everyone> {
-  HouseTypes.rows()
-}
+pub fn house_types_to_edit(_: Estimator) -> Writable<HouseTypes> { HouseTypes.rows() }
 
 pub type Revisions {}
 
@@ -93,4 +106,44 @@ Revisions is tables.Shared {
 }
 
 pub fn revisions() -> sql.Rows<Revisions> { Revisions.rows().read_only() }
-pub fn revisions_to_add(_: Estimator) -> sql.Writable<Revisions, sql.Everyone> { Revisions.rows() }
+pub fn revisions_to_add(_: Estimator) -> Writable<Revisions> { Revisions.rows() }
+
+pub type Lots {}
+
+Lots is tables.Shared {
+  name = "lot"
+  fixed = ["code"]
+}
+
+pub fn lots() -> sql.Rows<Lots> { Lots.rows().read_only() }
+pub fn lots_to_edit(_: Planner) -> Writable<Lots> { Lots.rows() }
+
+pub type Versions {}
+Versions is tables.Shared { name = "lot_version" }
+
+pub fn versions() -> sql.Rows<Versions> { Versions.rows().read_only() }
+pub fn versions_to_add(_: Planner) -> Writable<Versions> { Versions.rows() }
+
+pub type Rooms {}
+Rooms is tables.Shared { name = "lot_room" }
+
+pub fn rooms() -> sql.Rows<Rooms> { Rooms.rows().read_only() }
+pub fn rooms_to_add(_: Planner) -> Writable<Rooms> { Rooms.rows() }
+
+pub type Circuits {}
+Circuits is tables.Shared { name = "lot_circuit" }
+
+pub fn circuits() -> sql.Rows<Circuits> { Circuits.rows().read_only() }
+pub fn circuits_to_add(_: Planner) -> Writable<Circuits> { Circuits.rows() }
+
+pub type Points {}
+Points is tables.Shared { name = "lot_point" }
+
+pub fn points() -> sql.Rows<Points> { Points.rows().read_only() }
+pub fn points_to_add(_: Planner) -> Writable<Points> { Points.rows() }
+
+pub type Links {}
+Links is tables.Shared { name = "lot_link" }
+
+pub fn links() -> sql.Rows<Links> { Links.rows().read_only() }
+pub fn links_to_add(_: Planner) -> Writable<Links> { Links.rows() }

@@ -1,5 +1,6 @@
 // The tables.
 import server/db
+import server/db_rules
 import server/idempotency_sql
 
 pub type Migrations {}
@@ -36,6 +37,77 @@ pub Migrations is db.Schema {
           made_by bigint not null references account,
           made_at timestamptz not null default now(),
           primary key (house_type, number))
+        """,
+    ),
+
+    // Each version of a lot has its own copy of the house. Every key in that copy starts with the
+    // lot and the version, so none of its rows can refer to another house's.
+    db.step(
+      "create_lot",
+      """
+        create table lot (
+          code text primary key,
+          version bigint not null);
+        create table lot_version (
+          lot text not null references lot,
+          version bigint not null,
+          house_type text not null,
+          revision bigint not null,
+          is_mirrored boolean not null,
+          options text[] not null,
+          made_by bigint not null references account,
+          made_at timestamptz not null default now(),
+          primary key (lot, version),
+          foreign key (house_type, revision) references revision);
+        create table lot_room (
+          lot text not null,
+          version bigint not null,
+          code text not null,
+          name text not null,
+          floor integer not null,
+          primary key (lot, version, code),
+          foreign key (lot, version) references lot_version);
+        create table lot_circuit (
+          lot text not null,
+          version bigint not null,
+          code text not null,
+          name text not null,
+          amps integer not null,
+          primary key (lot, version, code),
+          foreign key (lot, version) references lot_version);
+        create table lot_point (
+          lot text not null,
+          version bigint not null,
+          code text not null,
+          kind text not null,
+          fitting text not null,
+          circuit text not null,
+          room text not null,
+          side text not null,
+          side_mm integer not null,
+          front_mm integer not null,
+          height_mm integer not null,
+          option text,
+          primary key (lot, version, code),
+          foreign key (lot, version, circuit) references lot_circuit,
+          foreign key (lot, version, room) references lot_room);
+        create table lot_link (
+          lot text not null,
+          version bigint not null,
+          light text not null,
+          switch text not null,
+          primary key (lot, version, light, switch),
+          foreign key (lot, version, light) references lot_point,
+          foreign key (lot, version, switch) references lot_point)
+        """,
+    ),
+    db_rules.always(
+      "light_has_a_switch",
+      "lot_point",
+      """
+        kind <> 'light' or exists (
+          select 1 from lot_link
+          where lot = lot_point.lot and version = lot_point.version and light = lot_point.code)
         """,
     ),
   ]

@@ -44,6 +44,19 @@ pub fn Design.build(self, chosen: [Code], is_mirrored: Bool) -> House {
   if is_mirrored { house.mirrored() } else { house }
 }
 
+// Returns the option that added, moved or altered each point that isn't standard.
+pub fn Design.sources(self, chosen: [Code]) -> Map<Code, Code> {
+  var sources = Map<Code, Code>()
+  for option, pack in @packs {
+    if not chosen.has(option) { continue }
+    for change in pack.changes {
+      if change.thing() is :point(code) { sources[code] = option }
+    }
+  }
+
+  sources
+}
+
 // The same options make the same house, or are both refused, in whatever order they're chosen.
 pub proof fn order_is_ignored(design: Design, a: [Code], b: [Code], is_mirrored: Bool) {
   require every code: Code { a.has(code) == b.has(code) }

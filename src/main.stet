@@ -13,11 +13,13 @@ import ./access { Role }
 import ./accounts
 import ./database
 import ./house_types
+import ./lots
 import ./refusals
 
 fn add_routes(edit router: http.Router<Text>) {
   accounts.add_routes(edit router)
   house_types.add_routes(edit router)
+  lots.add_routes(edit router)
   router.health("/healthz", () => true)
 }
 

@@ -1,4 +1,5 @@
 // These tests run the real server beside an empty database, on a simulated network and clock.
+import error
 import json
 import keys { FakeKeys }
 import tasks
@@ -7,7 +8,7 @@ import server/scenarios { Reply, TestClient, anonymous, as_user }
 import server/test_db
 import ./design { Pack }
 import ./options { Change }
-import ./plan { Plan }
+import ./plan { Code, Plan }
 import ./samples { cottage, cottage_design, move, remove, spot }
 
 with scenarios
@@ -130,5 +131,107 @@ test "options that are added at the same time are all kept" {
     expect revisions.sorted() == [2, 3, 4]
     expect json.decode<Map<Text, Pack>>(admin().get("/house-types/cottage").json_at("options")).size
       == 3
+  })
+}
+
+// ## Lots
+
+fn add_lot(lot: Str, is_mirrored: Bool = false) -> Reply {
+  body = json.object().put("lot", lot).put("house_type", "cottage").put("is_mirrored", is_mirrored)
+  admin().post("/lots", body.finish())
+}
+
+// Runs the scene with the cottage, all of its options, and lots 1 and 2.
+fn with_lots(scene: fn()) {
+  with_server(() => {
+    expect put_plan(admin(), cottage()).status() == 200
+    for code, pack in cottage_design().packs {
+      expect put_option(admin(), code, pack.changes).status() == 200
+    }
+
+    expect add_lot("1").status() == 201 and add_lot("2").status() == 201
+    scene()
+  })
+}
+
+fn choose(lot: Str, version: Int, chosen: [Text], by: TestClient = admin()) -> Reply {
+  by.put(
+    "/lots/{lot}/options",
+    json.object().put("version", version).put("options", chosen).finish(),
+  )
+}
+
+fn change_design(lot: Str, version: Int, revision: Int, is_mirrored: Bool = false) -> Reply {
+  body =
+    json.object().put("version", version).put("house_type", "cottage").put("revision", revision)
+  admin().put("/lots/{lot}/design", body.put("is_mirrored", is_mirrored).finish())
+}
+
+fn latest_revision() -> Int { admin().get("/house-types/cottage").int_at("revision") }
+
+test "sales staff pick a lot's options, and each choice is a version" {
+  with_lots(() => {
+    sam = hire("sam", :sales)
+    expect choose("1", 1, ["lamp", "island", "lamp"], sam).int_at("version") == 2
+    expect choose("1", 1, ["island", "lamp"], sam).int_at("version") == 2  // Nothing has changed.
+    expect sam.get("/lots/1").json_at("options") == `["island","lamp"]`
+    expect sam.get("/lots").int_at("items.size") == 2
+    expect sam.get("/lots").json_at("items.1.options") == "[]"
+
+    history = sam.get("/lots/1/versions")
+    expect history.int_at("items.size") == 2 and history.int_at("items.1.made_by") == 2
+    expect choose("3", 1, [], sam).status() == 404
+    expect add_lot("1").text_at("code") == "lot_exists"
+  })
+}
+
+test "options that clash, or aren't offered, are explained and change nothing" {
+  with_lots(() => {
+    refused = choose("1", 1, ["no-kettle", "lamp", "island"])
+    expect refused.status() == 409 and refused.text_at("code") == "clash"
+    expect refused.json_at("clashes.0.options") == `["island","no-kettle"]`
+    expect choose("1", 1, ["no-up", "no-down"]).text_at("clashes.0.kind") == "no_switch"
+    expect choose("1", 1, ["sauna"]).text_at("about") == "sauna"
+    expect admin().get("/lots/1").int_at("version") == 1
+  })
+}
+
+test "of two people who change a lot at once, one is told to look again" {
+  with_lots(() => {
+    picks: List<Text> = ["no-up", "no-down"]
+    statuses = tasks.map_index(2, i => choose("1", 1, [picks[i]]).status())
+    expect statuses.sorted() == [200, 409]
+    winner = picks[if statuses[0] == 200 { 0 } else { 1 }]
+    expect admin().get("/lots/1").json_at("options") == json.encode([winner])
+  })
+}
+
+test "a lot stays on its revision until an estimator moves it, and keeps its options then" {
+  with_lots(() => {
+    _ = put_option(admin(), "no-fridge", [remove("fridge")])
+    expect choose("1", 1, ["no-fridge"]).text_at("code") == "not_offered"
+    expect change_design("1", 1, latest_revision()).int_at("version") == 2
+    expect choose("1", 2, ["no-fridge"]).int_at("version") == 3
+
+    _ = admin().delete("/house-types/cottage/options/no-fridge")
+    expect change_design("1", 3, latest_revision()).text_at("about") == "no-fridge"
+    expect change_design("1", 3, latest_revision() + 1).text_at("code") == "no_such_design"
+  })
+}
+
+test "the database refuses a light with no switch, and a point on another lot's circuit" {
+  with_lots(() => {
+    _ = choose("1", 1, ["no-power"])
+    with db.Pool = db.new_pool(), Db = test_db.of_scene() {
+      _ = db.execute("delete from lot_link where lot = '2' and switch = 'up'")
+      expect db.execute("delete from lot_link where lot = '2'") fails error.Error {
+        status: 500,
+        ..,
+      }
+
+      expect db.execute(
+        "update lot_point set circuit = 'power' where lot = '1' and version = 2"
+      ) fails error.Error { cause: :foreign_key(_), .. }
+    }
   })
 }

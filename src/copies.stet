@@ -1,0 +1,30 @@
+// Saves the copy of a house that belongs to one version of a lot. A copy is never changed, so an
+// electrician can always name the one that they worked from.
+import sql { Row }
+import server/db { Tx }
+import ./access { Planner }
+import ./plan { Circuit, Code, House, Link, Point, Room }
+
+// `sources` has the option that each point came from, unless it's standard.
+pub data LotCopy { house: House, sources: Map<Code, Code> }
+
+pub data Key is Row { lot: Code, version: Int }
+
+data RoomRow is Row { key: Key, code: Code, room: Room }
+data CircuitRow is Row { key: Key, code: Code, circuit: Circuit }
+data PointRow is Row { key: Key, code: Code, point: Point, option: Code? }
+data LinkRow is Row { key: Key, link: Link }
+
+pub fn save(edit tx: Tx, by: Planner, key: Key, new: LotCopy) {
+  drawn = new.house.plan
+  rooms = drawn.rooms.map((code, room) => RoomRow { key, code, room })
+  circuits = drawn.circuits.map((code, circuit) => CircuitRow { key, code, circuit })
+  points =
+    drawn.points.map((code, point) => PointRow { key, code, point, option: new.sources.get(code) })
+  links = drawn.links.map(link => LinkRow { key, link })
+
+  _ = tx.insert_all(access.rooms_to_add(by), rooms)
+  _ = tx.insert_all(access.circuits_to_add(by), circuits)
+  _ = tx.insert_all(access.points_to_add(by), points)
+  _ = tx.insert_all(access.links_to_add(by), links)
+}

@@ -1,0 +1,179 @@
+// Estimators add lots, and sales staff pick their options. Each change makes a new version of the
+// lot, with its own copy of the house.
+import error
+import json { Json }
+import sql { Row }
+import server/db { Page, Tx }
+import server/http { Created, SignedIn }
+import server/owned
+import server/verbs { Verbs }
+import ./access { Estimator, Planner, Sales }
+import ./clashes
+import ./copies { Key, LotCopy }
+import ./design { NotOffered }
+import ./house_types
+import ./options { Incompatible }
+import ./plan { Code }
+import ./refusals
+
+pub fn add_routes(edit router: http.Router<Text>) {
+  router.read("GET /lots", list)
+  router.query("GET /lots/:lot", show)
+  router.query("GET /lots/:lot/versions", list_versions)
+  router.change("POST /lots", add)
+  router.change("PUT /lots/:lot/design", change_design)
+  router.change("PUT /lots/:lot/options", choose_options)
+}
+
+// A lot as of one version. Its options are sorted, so nothing shows the order they were chosen in.
+pub data Lot is Json, Row {
+  lot: Code,
+  version: Int,
+  house_type: Code,
+  revision: Int,
+  is_mirrored: Bool,
+  options: List<Code>,
+}
+
+pub fn Lot.key(self) -> Key { Key { lot: @lot, version: @version } }
+
+pub fn Lot.with_options(self, chosen: [Code]) -> Lot {
+  Lot { ..self, options: Set.of(chosen).into_list().sorted() }
+}
+
+// ## Reading
+
+fn latest_versions() -> sql.Rows<Lot> {
+  """
+    select lot, version, house_type, revision, is_mirrored, options from {access.versions()}
+    where (lot, version) in (select code, lot.version from {access.lots()})
+    """
+}
+
+pub fn find(edit tx: Tx, lot: Str) -> Lot {
+  error.found(tx.one<Lot>("select * from {latest_versions()} as latest where lot = {lot}"))
+}
+
+fn list(_: SignedIn<Text>, paging: owned.Wanted<100>) -> Page<Lot> {
+  db.page<Lot>(latest_versions(), "lot", paging.page())
+}
+
+fn show(_: SignedIn<Text>, edit tx: Tx, lot: Code) -> Lot { find(edit tx, lot) }
+
+data Version is Json, Row {
+  version: Int,
+  house_type: Code,
+  revision: Int,
+  is_mirrored: Bool,
+  options: List<Code>,
+  made_by: Int,
+  made_at: Moment,
+}
+
+fn list_versions(
+  _: SignedIn<Text>,
+  edit tx: Tx,
+  lot: Code,
+  paging: owned.Wanted<100>,
+) -> Page<Version> {
+  _ = find(edit tx, lot)
+  tx.page<Version>(access.versions().where("lot = {lot}"), "version", paging.page())
+}
+
+// ## Making versions
+
+// Works out the lot's house, or refuses the request and explains why.
+pub fn build(edit tx: Tx, lot: Lot) -> LotCopy {
+  revision =
+    house_types.find_revision(edit tx, lot.house_type, lot.revision) else fail no_such_design()
+  design = revision.design.value
+  house = design.build(lot.options, lot.is_mirrored) catch e {
+    match e {
+      NotOffered(missing) => fail refusals.about(
+        error.new(422, "revision {lot.revision} doesn't offer that option", code: "not_offered"),
+        missing.option,
+      )
+      Incompatible(found) => fail refusals.with_clashes(
+        error.conflict("these options can't be built together", code: "clash"),
+        clashes.explain(design, lot.options, found.problems),
+      )
+    }
+  }
+
+  LotCopy { house, sources: design.sources(lot.options) }
+}
+
+fn no_such_design() -> error.Error {
+  error.new(422, "there's no such house type or revision", code: "no_such_design")
+}
+
+data Saved is Json { version: Int }
+
+fn save(edit tx: Tx, by: Planner, lot: Lot) -> Saved {
+  built = build(edit tx, lot)
+  tx.execute("""
+    insert into {access.lots_to_edit(by)} (code, version) values ({lot.lot}, {lot.version})
+    on conflict (code) do update set version = excluded.version
+    """)
+
+  tx.execute("""
+    insert into {access.versions_to_add(by)}
+      (lot, version, house_type, revision, is_mirrored, options, made_by)
+    values ({lot.lot}, {lot.version}, {lot.house_type}, {lot.revision}, {lot.is_mirrored},
+      {lot.options}::text[], {by.account})
+    """)
+
+  copies.save(edit tx, by, lot.key(), built)
+  Saved { version: lot.version }
+}
+
+// `seen` is the version that the caller was looking at. If someone has changed the lot since, this
+// could undo their work, so it's refused.
+fn revise(edit tx: Tx, by: Planner, seen: Int, current: Lot, wanted: Lot) -> Saved {
+  if wanted == current { return Saved { version: current.version } }
+  if seen != current.version {
+    fail error.conflict("the lot is now at version {current.version}", code: "stale_version")
+  }
+
+  save(edit tx, by, Lot { ..wanted, version: current.version + 1 })
+}
+
+data NewLot is Json { lot: Code, house_type: Code, is_mirrored: Bool }
+
+fn add(by: Estimator, edit tx: Tx, new: NewLot) -> Created<Saved> {
+  if tx.one<Int>("select version from {access.lots()} where code = {new.lot}") is not none {
+    fail error.conflict("there's already a lot with that code", code: "lot_exists")
+  }
+
+  latest = house_types.find_revision(edit tx, new.house_type) else fail no_such_design()
+  Created(save(edit tx, by.as_planner(), Lot {
+    lot: new.lot,
+    version: 1,
+    house_type: new.house_type,
+    revision: latest.number,
+    is_mirrored: new.is_mirrored,
+    options: [],
+  }))
+}
+
+data NewDesign is Json { version: Int, house_type: Code, revision: Int, is_mirrored: Bool }
+
+// The buyer's options are kept, so the new design has to offer them.
+fn change_design(by: Estimator, edit tx: Tx, lot: Code, new: NewDesign) -> Saved {
+  current = find(edit tx, lot)
+  NewDesign { version, house_type, revision, is_mirrored } = new
+  revise(edit tx, by.as_planner(), version, current, Lot {
+    ..current,
+    house_type,
+    revision,
+    is_mirrored,
+  })
+}
+
+// The whole list is sent at once, since two options may only go together if there's a third.
+data Choice is Json { version: Int, options: List<Code> }
+
+fn choose_options(by: Sales, edit tx: Tx, lot: Code, choice: Choice) -> Saved {
+  current = find(edit tx, lot)
+  revise(edit tx, by.as_planner(), choice.version, current, current.with_options(choice.options))
+}
