@@ -1,9 +1,9 @@
-// Saves the copy of a house that belongs to one version of a lot. A copy is never changed, so an
+// Stores the copy of a house that belongs to one version of a lot. A copy is never changed, so an
 // electrician can always name the one that they worked from.
 import sql { Row }
 import server/db { Tx }
 import ./access { Planner }
-import ./plan { Circuit, Code, House, Link, Point, Room }
+import ./plan { Circuit, Code, House, Link, Plan, Point, Room }
 
 // `sources` has the option that each point came from, unless it's standard.
 pub data LotCopy { house: House, sources: Map<Code, Code> }
@@ -27,4 +27,29 @@ pub fn save(edit tx: Tx, by: Planner, key: Key, new: LotCopy) {
   _ = tx.insert_all(access.circuits_to_add(by), circuits)
   _ = tx.insert_all(access.points_to_add(by), points)
   _ = tx.insert_all(access.links_to_add(by), links)
+}
+
+pub fn load(edit tx: Tx, key: Key) -> LotCopy {
+  Key { lot, version } = key
+  rooms =
+    tx.all<RoomRow>("select * from {access.rooms()} where lot = {lot} and version = {version}")
+  circuits = tx.all<CircuitRow>(
+    "select * from {access.circuits()} where lot = {lot} and version = {version}"
+  )
+  points =
+    tx.all<PointRow>("select * from {access.points()} where lot = {lot} and version = {version}")
+  links =
+    tx.all<LinkRow>("select * from {access.links()} where lot = {lot} and version = {version}")
+
+  drawn = Plan {
+    rooms: Map.of(rooms, row => (row.code, row.room)),
+    circuits: Map.of(circuits, row => (row.code, row.circuit)),
+    points: Map.of(points, row => (row.code, row.point)),
+    links: Set.of(links.map(row => row.link)),
+  }
+
+  LotCopy {
+    house: House.of(drawn) catch _ { panic("only a sound house is saved") },
+    sources: Map.of_pairs(points.filter_map(row => (row.code, try row.option))),
+  }
 }
