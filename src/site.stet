@@ -1,0 +1,201 @@
+// What's really in a house's walls, and the rework that would make it match a schedule.
+//
+// Open rework isn't stored. It's the difference between the walls and the schedule, so no kind of
+// change to a lot can forget to raise it, and undoing a change withdraws it.
+import json { Json }
+import sql { Row }
+import ./lines { Line }
+import ./plan { Code, House }
+
+// The version of a lot's schedule that an electrician worked from. It needn't be the latest.
+pub data Sheet { version: Int, rooms: Set<Code>, lines: Map<Code, Line> }
+
+pub fn Sheet.of(version: Int, house: House) -> Sheet {
+  Sheet { version, rooms: Set.of(house.plan.rooms.keys()), lines: lines.of(house) }
+}
+
+pub data Installed is Row { line: Line, version: Int }
+
+pub data Site {
+  installed: Map<Code, Installed> = Map(),
+
+  // The rooms that have been on every sheet so far, and are still to be wired. It's none until the
+  // first cables go in.
+  awaited_rooms: Set<Code>? = none,
+}
+
+// A point can be added to such a room with no rework.
+pub fn Site.awaits(self, room: Str) -> Bool {
+  if @awaited_rooms is some(rooms) { rooms.has(room) } else { true }
+}
+
+pub fn Site.line_of(self, point: Str) -> Line? { @installed.get(point)?.line }
+
+// ## Listing rework
+
+pub type Action = add | move | alter | remove
+pub Action is Json
+pub Action is Row
+
+// `was` is what's in the wall, and `now` is what the schedule wants.
+pub data Item is Json { point: Code, action: Action, was: Line?, now: Line? }
+
+pub fn Site.rework_on(self, point: Code, wanted: Map<Code, Line>) -> Item? {
+  claim (result is not none)
+    == if @installed.get(point) is some(fitted) {
+      wanted.get(point) != fitted.line
+    } else {
+      wanted.get(point) is some(line) and not @awaits(line.at.room)
+    }
+
+  claim if result is some(item) {
+    item.point == point
+      and item.was == @installed.get(point)?.line
+      and item.now == wanted.get(point)
+      and (item.action == :remove) == not wanted.has(point)
+      and (item.action == :add) == not @installed.has(point)
+  }
+
+  was = @line_of(point)
+  now: Line? = copy wanted.get(point)
+  action: Action = match (was, now) {
+    (none, none) => return none
+    (none, some(line)) => if @awaits(line.at.room) { return none } else { :add }
+    (some(_), none) => :remove
+    (some(from), some(to)) => {
+      if from == to { return none }
+      if from.at != to.at or from.floor != to.floor { :move } else { :alter }
+    }
+  }
+
+  Item { point, action, was, now }
+}
+
+// Rework is listed where the point is now, or else where it's going.
+fn Item.place(self) -> (Int, Text, Text) {
+  line = @was else @now else panic("rework is on a point that's installed or wanted")
+  (line.floor, line.at.room, @point)
+}
+
+// Lists the rework, room by room.
+pub fn Site.rework(self, wanted: Map<Code, Line>) -> List<Item> {
+  // An installed point is on the schedule just as it is, or else it has an item.
+  claim every point, fitted in @installed {
+    wanted.get(point) == fitted.line or any item in result {
+      item.point == point and item.was == fitted.line and item.now == wanted.get(point)
+    }
+  }
+
+  // A point that's missing from a finished room isn't overlooked.
+  claim every point, line in wanted {
+    @installed.has(point)
+      or @awaits(line.at.room)
+      or any item in result { item.point == point and item.now == line }
+  }
+
+  // Nobody is sent to redo what's already right.
+  claim every item in result { @line_of(item.point) != wanted.get(item.point) }
+
+  points = @installed.keys() + wanted.keys().filter(point => not @installed.has(point))
+  points.filter_map(point => @rework_on(point, wanted)).sorted_by(item => item.place())
+}
+
+// ## Recording work
+
+pub type Objection = no_such_room | not_awaited | rework_first | no_rework | old_sheet
+
+// `about` is the room or the point at fault.
+pub data Refused { why: Objection, about: Code }
+
+// Returns the points that the sheet has in these rooms, and that aren't installed yet.
+fn Site.missing_points(self, sheet: Sheet, rooms: Set<Code>) -> Map<Code, Installed> {
+  claim if succeeds {
+    every point, _ in result { not @installed.has(point) }
+  }
+
+  claim if succeeds {
+    every point, line in sheet.lines {
+      if rooms.has(line.at.room) { @line_of(point) == line or result.get(point)?.line == line }
+    }
+  }
+
+  var missing = Map<Code, Installed>()
+  for point, line in sheet.lines {
+    if not rooms.has(line.at.room) { continue }
+    if @installed.get(point) is some(fitted) {
+      // Recording it here would lose track of the one that's in another room's wall.
+      if fitted.line != line { fail Refused { why: :rework_first, about: point } }
+    } else {
+      missing[point] = Installed { line, version: sheet.version }
+    }
+  }
+
+  missing
+}
+
+// Records the first cables in these rooms, and returns the points that are newly installed.
+pub fn Site.wire(edit self, sheet: Sheet, rooms: Set<Code>) -> Map<Code, Installed> {
+  claim if fails { identical(self, old self) }
+  claim every point, fitted in old @installed { @installed.get(point) == fitted }
+  claim if succeeds {
+    every point, line in sheet.lines {
+      if rooms.has(line.at.room) { @line_of(point) == line }
+    }
+  }
+
+  claim if succeeds {
+    every room in rooms { not @awaits(room) }
+  }
+
+  claim if succeeds {
+    every point: Code {
+      result.get(point) == if (old @installed).has(point) { none } else { @installed.get(point) }
+    }
+  }
+
+  for room in rooms {
+    if not sheet.rooms.has(room) { fail Refused { why: :no_such_room, about: room } }
+    if not @awaits(room) { fail Refused { why: :not_awaited, about: room } }
+  }
+
+  added = @missing_points(sheet, rooms)
+  @awaited_rooms = sheet.rooms.filter(room => @awaits(room) and not rooms.has(room))
+  for point, fitted in added {
+    invariant every other: Code {
+      @installed.get(other)
+        == if added.has(other) and not _rest.has(other) {
+          added.get(other)
+        } else {
+          (old @installed).get(other)
+        }
+    }
+
+    @installed[point] = fitted
+  }
+
+  added
+}
+
+// Records that a point has been made to match the sheet, and returns the item that this closes.
+pub fn Site.sign_off(edit self, sheet: Sheet, point: Code) -> Item {
+  claim if fails { identical(self, old self) }
+  claim every other: Code {
+    other == point or @installed.get(other) == (old @installed).get(other)
+  }
+
+  claim if succeeds { result == (old self).rework_on(point, sheet.lines) }
+  claim if succeeds { @line_of(point) == sheet.lines.get(point) }
+
+  // A report that's late or repeated mustn't wipe out newer work.
+  if @installed.get(point) is some(fitted) and fitted.version > sheet.version {
+    fail Refused { why: :old_sheet, about: point }
+  }
+
+  item = @rework_on(point, sheet.lines) else fail Refused { why: :no_rework, about: point }
+  match item.now {
+    some(line) => @installed[point] = Installed { line, version: sheet.version }
+    none => @installed.swap_remove(point)
+  }
+
+  item
+}

@@ -1,0 +1,66 @@
+import ./samples { cottage_design }
+
+fn sheet(version: Int, chosen: [Code]) -> Sheet {
+  Sheet.of(version, cottage_design().build(chosen, false))
+}
+
+// The standard cottage, with cables in these rooms.
+fn wired(rooms: [Code] = ["hall", "kitchen", "landing"]) -> Site {
+  var site = Site {}
+  _ = site.wire(sheet(1, []), Set.of(rooms))
+  site
+}
+
+fn jobs(site: Site, chosen: [Code]) -> Text {
+  site.rework(sheet(9, chosen).lines).map(item => "{item.action} {item.point}").join(", ")
+}
+
+test "each kind of change is rework once the cables are in, and none is before" {
+  expect jobs(wired(), []) == ""
+  expect jobs(wired(), ["no-kettle"]) == "remove kettle"
+  expect jobs(wired(), ["island"]) == "move kettle"
+  expect jobs(wired(), ["brass"]) == "alter pendant"
+  expect jobs(wired(), ["heavy"]) == "alter fridge, alter kettle"
+  expect jobs(wired(), ["lamp", "garage"]) == "add charger, add lamp, alter up"
+  expect jobs(wired(), ["no-up"]) == "alter pendant, remove up"
+  expect jobs(Site {}, ["island", "brass", "heavy", "lamp", "garage"]) == ""
+}
+
+test "a room that's still to be wired changes freely, but a new room is rework" {
+  expect jobs(wired(["kitchen"]), ["lamp", "brass", "garage"]) == "add charger"
+  expect jobs(wired(["kitchen"]), ["bungalow"]) == "add up"
+}
+
+test "a point that's been taken out is rework again if it comes back" {
+  var site = wired()
+  expect site.sign_off(sheet(2, ["no-kettle"]), "kettle").action == :remove
+  expect jobs(site, ["no-kettle"]) == "" and jobs(site, []) == "add kettle"
+}
+
+test "a room that was left out while the cables went in is rework if it comes back" {
+  var site = Site {}
+  _ = site.wire(sheet(1, ["garage"]), Set.of(["hall"]))
+  _ = site.wire(sheet(2, []), Set.of(["kitchen", "landing"]))
+  expect jobs(site, ["garage"]) == "add charger"
+}
+
+test "wiring a room doesn't lose a point that's moved there from another" {
+  var site = wired(["landing"])
+  moved = sheet(2, ["bungalow"])
+  expect site.wire(moved, Set.of(["kitchen"])) fails Refused { why: :rework_first, about: "up" }
+  expect site.sign_off(moved, "up").action == :move
+  expect site.wire(moved, Set.of(["kitchen"])).keys().sorted() == ["fridge", "kettle"]
+}
+
+test "work that can't have been done is refused" {
+  var site = wired(["kitchen"])
+  expect site.wire(sheet(1, []), Set.of(["attic"])) fails Refused { why: :no_such_room, .. }
+  expect site.wire(sheet(1, []), Set.of(["kitchen"])) fails Refused { why: :not_awaited, .. }
+  expect site.sign_off(sheet(1, []), each("kettle", "up", "missing")) fails Refused {
+    why: :no_rework,
+    ..,
+  }
+
+  _ = site.sign_off(sheet(3, ["island"]), "kettle")
+  expect site.sign_off(sheet(2, ["no-kettle"]), "kettle") fails Refused { why: :old_sheet, .. }
+}
