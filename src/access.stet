@@ -67,6 +67,15 @@ pub Sales is verbs.Caller<Text> {
   }
 }
 
+pub check Electrician { pub readonly account: Int }
+
+pub Electrician is verbs.Caller<Text> {
+  checks = ["electrician"]
+  fn admit(take by: SignedIn<Text>, _given: (), edit _tx: NoDatabase) -> Electrician {
+    Electrician { account: account_in_role(by, :electrician) }
+  }
+}
+
 // Someone who may make a new version of a lot.
 pub check Planner { pub readonly account: Int }
 
@@ -147,3 +156,24 @@ Links is tables.Shared { name = "lot_link" }
 
 pub fn links() -> sql.Rows<Links> { Links.rows().read_only() }
 pub fn links_to_add(_: Planner) -> Writable<Links> { Links.rows() }
+
+pub type Sites {}
+Sites is tables.Shared { name = "site" }
+
+pub fn sites() -> sql.Rows<Sites> { Sites.rows().read_only() }
+pub fn sites_to_edit(_: Electrician) -> Writable<Sites> { Sites.rows() }
+
+pub type InstalledPoints {}
+InstalledPoints is tables.Shared { name = "installed_point" }
+
+pub fn installed_points() -> sql.Rows<InstalledPoints> { InstalledPoints.rows().read_only() }
+
+pub fn installed_points_to_edit(_: Electrician) -> Writable<InstalledPoints> {
+  InstalledPoints.rows()
+}
+
+pub type FinishedRework {}
+FinishedRework is tables.Shared { name = "finished_rework" }
+
+pub fn finished_rework() -> sql.Rows<FinishedRework> { FinishedRework.rows().read_only() }
+pub fn finished_rework_to_add(_: Electrician) -> Writable<FinishedRework> { FinishedRework.rows() }

@@ -110,5 +110,56 @@ pub Migrations is db.Schema {
           where lot = lot_point.lot and version = lot_point.version and light = lot_point.code)
         """,
     ),
+
+    // An installed point has no key to a version's copy, since it has to outlast being left out.
+    db.step(
+      "create_site",
+      """
+        create table site (
+          lot text primary key references lot,
+          awaited_rooms text[] not null);
+        create table installed_point (
+          lot text not null references site,
+          code text not null,
+          kind text not null,
+          fitting text not null,
+          floor integer not null,
+          room text not null,
+          side text not null,
+          side_mm integer not null,
+          front_mm integer not null,
+          height_mm integer not null,
+          circuit text not null,
+          amps integer not null,
+          linked text[] not null,
+          version bigint not null,
+          done_by bigint not null references account,
+          done_at timestamptz not null default now(),
+          primary key (lot, code));
+        create table finished_rework (
+          id bigserial primary key,
+          lot text not null references site,
+          point text not null,
+          action text not null,
+          was jsonb,
+          was_version bigint,
+          now jsonb,
+          version bigint not null,
+          done_by bigint not null references account,
+          done_at timestamptz not null default now());
+        create index finished_rework_by_lot on finished_rework (lot, id);
+        create index finished_rework_by_point on finished_rework (lot, point, was_version)
+        """,
+    ),
+    db_rules.on_update("installed_point_is_not_edited", "installed_point", "false"),
+    db_rules.on_delete(
+      "installed_point_needs_rework",
+      "installed_point",
+      """
+        exists (
+          select 1 from finished_rework
+          where lot = old.lot and point = old.code and was_version = old.version)
+        """,
+    ),
   ]
 }

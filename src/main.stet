@@ -16,12 +16,14 @@ import ./house_types
 import ./lots
 import ./refusals
 import ./schedules
+import ./work
 
 fn add_routes(edit router: http.Router<Text>) {
   accounts.add_routes(edit router)
   house_types.add_routes(edit router)
   lots.add_routes(edit router)
   schedules.add_routes(edit router)
+  work.add_routes(edit router)
   router.health("/healthz", () => true)
 }
 

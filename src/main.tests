@@ -4,7 +4,7 @@ import json
 import keys { FakeKeys }
 import tasks
 import server/db { Schema }
-import server/scenarios { Reply, TestClient, anonymous, as_user }
+import server/scenarios { Reply, TestClient, anonymous, as_user, kill, start }
 import server/test_db
 import ./design { Pack }
 import ./options { Change }
@@ -251,7 +251,7 @@ test "a schedule goes room by room, and says which option each point came from" 
     expect sheet.json_at("rooms.2.points.0")
       == `{"code":"lamp","kind":"light","fitting":"white","floor":1,"at":{"room":"landing",`
         + `"side":"left","side_mm":600,"front_mm":0,"height_mm":450},"circuit":"lights","amps":6,`
-        + `"linked":["up"],"option":"lamp"}`
+        + `"linked":["up"],"option":"lamp","status":"to_install"}`
   })
 }
 
@@ -294,5 +294,122 @@ test "a preview shows the schedule or the clashes, and saves nothing" {
     expect admin().get("/lots/1/preview?option=lamp&option=no-up").text_at("code") == "clash"
     expect choose("1", 1, ["garage", "lamp"]).int_at("version") == 2
     expect trial.json_at("rooms") == schedule("1").json_at("rooms")
+  })
+}
+
+// ## Cables and rework
+
+fn wire(lot: Str, version: Int, rooms: [Text], by: TestClient = admin()) -> Reply {
+  by.post("/lots/{lot}/cables", json.object().put("version", version).put("rooms", rooms).finish())
+}
+
+fn sign_off(lot: Str, version: Int, points: [Text], by: TestClient = admin()) -> Reply {
+  body = json.object().put("version", version).put("points", points).finish()
+  by.post("/lots/{lot}/finished-rework", body)
+}
+
+fn rework(sheet: Reply) -> List<Text> {
+  List.filled_by(sheet.int_at("rework.size"), i => {
+    "{sheet.text_at("rework.{i}.action")} {sheet.text_at("rework.{i}.point")}"
+  })
+}
+
+test "a change after the cables are in is rework, until an electrician signs it off" {
+  with_lots(() => {
+    eli = hire("eli", :electrician)
+    expect wire("1", 1, ["kitchen", "landing"], eli).int_at("installed") == 3
+    expect rework(admin().get("/lots/1/preview?option=no-kettle")) == ["remove kettle"]
+    _ = choose("1", 1, ["no-kettle", "lamp", "brass"])
+    kill()
+    start([])
+
+    sheet = schedule("1")
+    expect rework(sheet) == ["remove kettle", "add lamp", "alter up"]
+    expect sheet.text_at("rework.0.was.at.room") == "kitchen"
+    expect [0, 1, 2].map(i => sheet.text_at("rooms.{i}.points.0.status"))
+      == ["to_install", "installed", "rework"]
+    expect [0, 1].map(i => sheet.json_at("rooms.{i}.awaits_cables")) == ["true", "false"]
+    expect rework(schedule("2")) == []
+
+    expect sign_off("1", 2, ["kettle", "up"], eli).int_at("signed_off") == 2
+    expect rework(schedule("1")) == ["add lamp"]
+    finished = eli.get("/lots/1/finished-rework")
+    expect finished.int_at("items.size") == 2 and finished.int_at("items.0.done_by") == 2
+    expect finished.json_at("items.0.was") == sheet.json_at("rework.0.was")
+  })
+}
+
+test "a point in a room that's gone is still listed, and so is a house that's turned over" {
+  with_lots(() => {
+    _ = choose("1", 1, ["garage"])
+    _ = wire("1", 2, ["garage", "landing"])
+    _ = choose("1", 2, [])
+    expect rework(schedule("1")) == ["remove charger"]
+    _ = change_design("1", 3, latest_revision(), is_mirrored: true)
+    expect rework(schedule("1")) == ["remove charger", "move up"]
+  })
+}
+
+test "a point that's installed while the buyer drops it is rework, whichever comes first" {
+  with_lots(() => {
+    statuses = simulate(only: [], () => tasks.map_index(2, i => {
+      if i == 0 {
+        choose("1", 1, ["no-kettle"]).status()
+      } else {
+        wire("1", 1, ["kitchen"]).status()
+      }
+    }))
+
+    expect statuses == [200, 200]
+    expect rework(schedule("1")) == ["remove kettle"]
+  })
+}
+
+test "electricians who report at once don't undo or repeat each other's work" {
+  with_lots(() => {
+    rooms: List<Text> = ["hall", "kitchen", "kitchen"]
+    expect tasks.map_index(3, i => wire("1", 1, [rooms[i]]).status()).sorted() == [200, 200, 409]
+    expect [0, 1, 2].map(i => schedule("1").json_at("rooms.{i}.awaits_cables"))
+      == ["false", "false", "true"]
+
+    _ = choose("1", 1, ["island"])
+    expect tasks.map_index(2, _ => sign_off("1", 2, ["kettle"]).status()).sorted() == [200, 409]
+    expect admin().get("/lots/1/finished-rework").int_at("items.size") == 1
+  })
+}
+
+test "a report that's partly wrong records nothing" {
+  with_lots(() => {
+    expect wire("1", 1, ["kitchen", "attic"]).text_at("about") == "attic"
+    expect wire("1", 2, ["kitchen"]).text_at("code") == "no_such_version"
+    expect wire("1", 1, []).status() == 400 and wire("3", 1, ["hall"]).status() == 404
+    expect wire("1", 1, ["kitchen"]).int_at("installed") == 2
+
+    _ = choose("1", 1, ["island"])
+    expect sign_off("1", 2, ["kettle", "fridge"]).text_at("about") == "fridge"
+    expect rework(schedule("1")) == ["move kettle"]
+  })
+}
+
+test "a retry signs off once, even if a reply is lost" {
+  with_lots(() => {
+    _ = wire("1", 1, ["kitchen"])
+    _ = choose("1", 1, ["island"])
+    eli = admin().with_header("idempotency-key", "k")
+    _ = simulate(only: [:lost_reply], () => sign_off("1", 2, ["kettle"], eli))
+    expect sign_off("1", 2, ["kettle"], eli).int_at("signed_off") == 1
+    expect admin().get("/lots/1/finished-rework").int_at("items.size") == 1
+  })
+}
+
+test "the database won't drop or edit an installed point without rework" {
+  with_lots(() => {
+    _ = wire("1", 1, ["kitchen"])
+    with db.Pool = db.new_pool(), Db = test_db.of_scene() {
+      expect db.execute("delete from installed_point") fails error.Error { status: 500, .. }
+      expect db.execute("update installed_point set amps = 1") fails error.Error { status: 500, .. }
+    }
+
+    expect schedule("1").text_at("rooms.1.points.0.status") == "installed"
   })
 }

@@ -1,0 +1,154 @@
+// Electricians record what they've done, and name the version of the schedule that they worked
+// from. If the lot has changed since, the difference shows as rework.
+import error
+import json { AsText, Json }
+import sql { Row }
+import server/db { Page, Tx }
+import server/http { SignedIn }
+import server/owned
+import server/verbs { Verbs }
+import ./access { Electrician }
+import ./copies { Key }
+import ./lines { Line }
+import ./lots
+import ./plan { Code }
+import ./refusals
+import ./site { Action, Installed, Refused, Sheet, Site }
+
+pub fn add_routes(edit router: http.Router<Text>) {
+  router.change("POST /lots/:lot/cables", record_cables)
+  router.change("POST /lots/:lot/finished-rework", sign_off)
+  router.query("GET /lots/:lot/finished-rework", list_finished)
+}
+
+data InstalledRow is Row { lot: Code, code: Code, fitted: Installed, done_by: Int }
+
+pub fn load_site(edit tx: Tx, lot: Str) -> Site {
+  rows = tx.all<InstalledRow>("select * from {access.installed_points()} where lot = {lot}")
+  Site {
+    installed: Map.of(rows, row => (row.code, row.fitted)),
+    awaited_rooms: tx.one<Set<Code>>(
+      "select awaited_rooms from {access.sites()} where lot = {lot}"
+    ),
+  }
+}
+
+fn load_sheet(edit tx: Tx, lot: Code, version: Int) -> Sheet {
+  latest = lots.find(edit tx, lot).version
+  if version < 1 or version > latest {
+    fail error.new(422, "the lot's versions are 1 to {latest}", code: "no_such_version")
+  }
+
+  Sheet.of(version, copies.load(edit tx, Key { lot, version }).house)
+}
+
+fn install(edit tx: Tx, by: Electrician, lot: Code, points: Map<Code, Installed>) {
+  rows = points.map((code, fitted) => InstalledRow { lot, code, fitted, done_by: by.account })
+  _ = tx.insert_all(access.installed_points_to_edit(by), rows)
+}
+
+fn refusal(refused: Refused) -> error.Error {
+  failure = match refused.why {
+    :no_such_room => error.new(422, "that version has no such room", code: "no_such_room")
+    :not_awaited => error.conflict(
+      "that room is wired already, or was added after the cables went in, so its work is rework",
+      code: "not_awaited",
+    )
+    :rework_first => error.conflict(
+      "that point is installed in another way, so sign off its rework first",
+      code: "rework_first",
+    )
+    :no_rework => error.conflict("that version has no rework for that point", code: "no_rework")
+    :old_sheet => error.conflict("that point was installed from a later version", code: "old_sheet")
+  }
+
+  refusals.about(failure, refused.about)
+}
+
+type Codes = Set<Code> where not it.is_empty(), "can't be empty"
+
+// ## First cables
+
+data Cables is Json { version: Int, rooms: Codes }
+data Wired is Json { installed: Int }
+
+fn record_cables(by: Electrician, edit tx: Tx, lot: Code, cables: Cables) -> Wired {
+  sheet = load_sheet(edit tx, lot, cables.version)
+  var site = load_site(edit tx, lot)
+  added = site.wire(sheet, cables.rooms) catch refused { fail refusal(refused) }
+  awaited = site.awaited_rooms else panic("the first cables are in")
+
+  tx.execute("""
+    insert into {access.sites_to_edit(by)} (lot, awaited_rooms) values ({lot}, {awaited}::text[])
+    on conflict (lot) do update set awaited_rooms = excluded.awaited_rooms
+    """)
+
+  install(edit tx, by, lot, added)
+  Wired { installed: added.size }
+}
+
+// ## Finished rework
+
+data Report is Json { version: Int, points: Codes }
+data SignedOff is Json { signed_off: Int }
+
+// `was_version` says which installed point this replaced or took out.
+data FinishedRow is Row {
+  lot: Code,
+  point: Code,
+  action: Action,
+  was: AsText<Line>?,
+  was_version: Int?,
+  now: AsText<Line>?,
+  version: Int,
+  done_by: Int,
+}
+
+fn sign_off(by: Electrician, edit tx: Tx, lot: Code, report: Report) -> SignedOff {
+  sheet = load_sheet(edit tx, lot, report.version)
+  var site = load_site(edit tx, lot), finished = List<FinishedRow>()
+  for point in report.points {
+    was_version = site.installed.get(point)?.version
+    item = site.sign_off(sheet, point) catch refused { fail refusal(refused) }
+    finished.push(FinishedRow {
+      lot,
+      point,
+      action: item.action,
+      was: item.was.map(line => AsText(line)),
+      was_version,
+      now: item.now.map(line => AsText(line)),
+      version: sheet.version,
+      done_by: by.account,
+    })
+  }
+
+  _ = tx.insert_all(access.finished_rework_to_add(by), finished)
+  tx.execute("""
+    delete from {access.installed_points_to_edit(by)}
+    where lot = {lot} and code = any({report.points}::text[])
+    """)
+
+  install(edit tx, by, lot, site.installed.filter((point, _) => report.points.has(point)))
+  SignedOff { signed_off: finished.size }
+}
+
+data Finished is Json, Row {
+  id: Int,
+  point: Code,
+  action: Action,
+  was: AsText<Line>?,
+  now: AsText<Line>?,
+  version: Int,
+  done_by: Int,
+  done_at: Moment,
+}
+
+fn list_finished(
+  _: SignedIn<Text>,
+  edit tx: Tx,
+  lot: Code,
+  paging: owned.Wanted<100>,
+) -> Page<Finished> {
+  _ = lots.find(edit tx, lot)
+  tx.page<Finished>(access.finished_rework().where("lot = {lot}"), "id", paging.page())
+}
