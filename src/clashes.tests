@@ -39,8 +39,25 @@ test "an option clashes with one that removes what it relies on" {
   expect clashes_of(["lamp", "no-up"]).map(clash => clash.kind) == [:no_switch, :broken_link]
 }
 
+// Worked out by hand from the cottage's options, without the code.
+fn should_clash(chosen: [Code]) -> Bool {
+  pairs: List<(Code, Code)> = [
+    ("island", "no-kettle"),
+    ("island", "no-power"),
+    ("no-kettle", "no-power"),
+    ("heavy", "no-power"),
+    ("garage", "no-power"),
+    ("no-up", "bungalow"),
+    ("no-up", "lamp"),
+    ("lamp", "bungalow"),
+  ]
+
+  pairs.any(((a, b)) => chosen.has(a) and chosen.has(b))
+    or (chosen.has("no-up") and chosen.has("no-down") and not chosen.has("door"))
+}
+
 // This tries all of the cottage's 2,048 sets of options.
-test "every clash names two or more chosen options, and reads the same in reverse order" {
+test "just the expected sets clash, each blaming two or more options, in either order" {
   offered = cottage_design().packs.keys()
   for bits in 0..(1 << offered.size) {
     var chosen = List<Code>()
@@ -49,6 +66,7 @@ test "every clash names two or more chosen options, and reads the same in revers
     }
 
     found = clashes_of(chosen)
+    expect found.is_empty() != should_clash(chosen)
     expect found == clashes_of(chosen.reversed())
     for clash in found {
       expect clash.options.size >= 2 and clash.options.all(option => chosen.has(option))

@@ -3,6 +3,7 @@ import error
 import json
 import keys { FakeKeys }
 import tasks
+import server/access_test { Customer }
 import server/db { Schema }
 import server/scenarios { Reply, TestClient, anonymous, as_user, kill, start }
 import server/test_db
@@ -136,9 +137,9 @@ test "options that are added at the same time are all kept" {
 
 // ## Lots
 
-fn add_lot(lot: Str, is_mirrored: Bool = false) -> Reply {
+fn add_lot(lot: Str, is_mirrored: Bool = false, by: TestClient = admin()) -> Reply {
   body = json.object().put("lot", lot).put("house_type", "cottage").put("is_mirrored", is_mirrored)
-  admin().post("/lots", body.finish())
+  by.post("/lots", body.finish())
 }
 
 // Runs the scene with the cottage, all of its options, and lots 1 and 2.
@@ -161,10 +162,16 @@ fn choose(lot: Str, version: Int, chosen: [Text], by: TestClient = admin()) -> R
   )
 }
 
-fn change_design(lot: Str, version: Int, revision: Int, is_mirrored: Bool = false) -> Reply {
+fn change_design(
+  lot: Str,
+  version: Int,
+  revision: Int,
+  is_mirrored: Bool = false,
+  by: TestClient = admin(),
+) -> Reply {
   body =
     json.object().put("version", version).put("house_type", "cottage").put("revision", revision)
-  admin().put("/lots/{lot}/design", body.put("is_mirrored", is_mirrored).finish())
+  by.put("/lots/{lot}/design", body.put("is_mirrored", is_mirrored).finish())
 }
 
 fn latest_revision() -> Int { admin().get("/house-types/cottage").int_at("revision") }
@@ -411,5 +418,173 @@ test "the database won't drop or edit an installed point without rework" {
     }
 
     expect schedule("1").text_at("rooms.1.points.0.status") == "installed"
+  })
+}
+
+// ## Roles
+
+fn set_up_team(name: Str) -> Customer {
+  estimator = hire("{name} estimator", :estimator)
+  seller = hire("{name} seller", :sales)
+  electrician = hire("{name} electrician", :electrician)
+
+  // Each role does its own job, which also shows the access test a request that works.
+  expect put_plan(estimator, cottage()).status() == 200
+  expect put_option(estimator, "spare", [remove("up")]).status() == 200
+  expect estimator.delete("/house-types/cottage/options/spare").status() == 200
+  revision = put_option(estimator, "bare", [remove("kettle"), remove("fridge")]).int_at("revision")
+
+  lot = name.lower_ascii()
+  expect add_lot(lot, by: estimator).status() == 201
+  expect change_design(lot, 1, revision, is_mirrored: true, by: estimator).status() == 200
+  expect wire(lot, 2, ["kitchen", "hall"], electrician).status() == 200
+  expect choose(lot, 2, ["bare"], seller).status() == 200
+  expect sign_off(lot, 3, ["kettle", "fridge"], electrician).status() == 200
+  expect change_design(lot, 3, revision, by: estimator).status() == 200
+
+  writes = "POST PUT PATCH DELETE /*"
+  Customer {
+    people: [estimator, seller, electrician],
+    staff: [admin()],
+    staff_only: ["/accounts/*"],
+    refused: [
+      (estimator, "{writes} except /house-types/* /lots /lots/:lot/design"),
+      (seller, "{writes} except /lots/:lot/options"),
+      (electrician, "{writes} except /lots/:lot/cables /lots/:lot/finished-rework"),
+    ],
+  }
+}
+
+// This finds each route by itself, including any that are added later.
+test "each role is refused the others' writes" {
+  set_time_limit(5m)
+  access_test.run(with_server, set_up_team, [:shared("/house-types/*"), :shared("/lots/*")])
+}
+
+test "nothing about a house can be read without signing in" {
+  with_lots(() => {
+    for path in ["", "/1", "/1/versions", "/1/schedule", "/1/preview", "/1/finished-rework"] {
+      expect anonymous().get("/lots{path}").status() == 401
+    }
+
+    for path in ["", "/cottage"] { expect anonymous().get("/house-types{path}").status() == 401 }
+  })
+}
+
+// ## Against a model of the walls
+// The model only knows what an electrician does: it reads printed schedules, and keeps a list of
+// what it has put in the walls.
+
+type Pick = Int where 0 <= it < 11
+type Lag = Int where 0 <= it <= 2  // How many versions old the electrician's sheet is.
+type Step = toggle(Pick) | turn_over | wire(Pick, Lag) | fix(Pick, Lag)
+type Steps = List<Step> where it.size <= 20
+
+data Printed is json.Json {
+  kind: Text,
+  fitting: Text,
+  floor: Int,
+  at: Place,
+  circuit: Text,
+  amps: Int,
+  linked: List<Text>,
+}
+
+data Place is json.Json { room: Text, side: Text, side_mm: Int, front_mm: Int, height_mm: Int }
+
+fn printed_points(sheet: Reply) -> Map<Text, Printed> {
+  var points = Map<Text, Printed>()
+  page = json.parse(sheet.body)
+  for room in page.at("rooms").items() {
+    for point in room.at("points").items() {
+      points[point.at("code").text()] = point.decode<Printed>()
+    }
+  }
+
+  points
+}
+
+fn expect_rules_hold(sheet: Reply, walls: Map<Text, Printed>, wired_rooms: Set<Text>) {
+  wanted = printed_points(sheet)
+  circuits = List.filled_by(sheet.int_at("circuits.size"), i => sheet.text_at("circuits.{i}.code"))
+  for _, point in wanted {
+    expect circuits.has(point.circuit)
+    expect point.kind != "light" or point.linked.any(code => wanted.get(code)?.kind == "switch")
+  }
+
+  listed = List.filled_by(sheet.int_at("rework.size"), i => sheet.text_at("rework.{i}.point"))
+  for code, fitted in walls {
+    expect listed.has(code) == (wanted.get(code) != fitted)
+    if listed.find(code) is some(i) {
+      expect json.decode<Printed>(sheet.json_at("rework.{i}.was")) == fitted
+    }
+  }
+
+  for code, point in wanted {
+    if wired_rooms.has(point.at.room) and not walls.has(code) { expect listed.has(code) }
+  }
+}
+
+test "whatever is in the walls is on the schedule, or listed as rework" (
+  first_room: Pick,
+  steps: Steps,
+) {
+  set_time_limit(5m)
+  with_lots(() => {
+    offered = cottage_design().packs.keys()
+    rooms: List<Text> = ["kitchen", "landing", "hall", "garage"]
+    var sheets: List<Map<Text, Printed>> = [printed_points(schedule("1"))]
+    var walls = Map<Text, Printed>()
+    var chosen = Set<Text>(), wired_rooms = Set<Text>(), is_mirrored = false
+    for step in [Step.wire(first_room, 0)] + steps {
+      match step {
+        :toggle(pick) => {
+          var wanted = copy chosen
+          if not wanted.add(offered[pick]) { wanted.swap_remove(offered[pick]) }
+          reply = choose("1", sheets.size, wanted.keys())
+          if reply.status() == 200 {
+            chosen = wanted
+            sheets.push(printed_points(schedule("1")))
+          } else {
+            expect reply.text_at("code") == "clash"
+          }
+        }
+        :turn_over => {
+          is_mirrored = not is_mirrored
+          expect change_design("1", sheets.size, latest_revision(), is_mirrored).status() == 200
+          sheets.push(printed_points(schedule("1")))
+        }
+        :wire(pick, lag) => {
+          (version, room) = (max(sheets.size - lag, 1), rooms[pick % rooms.size])
+          reply = wire("1", version, [room])
+          if reply.status() == 200 {
+            expect wired_rooms.add(room)
+            for code, point in sheets[version - 1] {
+              if point.at.room != room { continue }
+              expect not walls.has(code) or walls[code] == point
+              walls[code] = point
+            }
+          } else {
+            expect reply.text_at("code") is "no_such_room" | "not_awaited" | "rework_first"
+          }
+        }
+        :fix(pick, lag) => {
+          open = schedule("1")
+          if open.int_at("rework.size") == 0 { continue }
+          code = open.text_at("rework.{pick % open.int_at("rework.size")}.point")
+          version = max(sheets.size - lag, 1)
+          reply = sign_off("1", version, [code])
+          if reply.status() != 200 {
+            expect version < sheets.size and reply.text_at("code") is "no_rework" | "old_sheet"
+          } else if sheets[version - 1].get(code) is some(point) {
+            walls[code] = point
+          } else {
+            walls.swap_remove(code)
+          }
+        }
+      }
+
+      expect_rules_hold(schedule("1"), walls, wired_rooms)
+    }
   })
 }
