@@ -21,7 +21,7 @@ fn Design.changes(self, chosen: [Code]) -> List<Change> {
     any code, pack in @packs { chosen.has(code) and pack.changes.has(change) }
   }
 
-  @packs.entry_list().filter(pack => chosen.has(pack.key)).flat_map(pack => pack.value.changes)
+  @packs.keys().filter(code => chosen.has(code)).flat_map(code => @packs[code].changes)
 }
 
 // Returns the house that has these options. They're drawn on the standard plan, so a mirror image
@@ -66,5 +66,5 @@ pub proof fn order_is_ignored(design: Design, a: [Code], b: [Code], is_mirrored:
     design.build(b, is_mirrored) catch _ { none },
   )
 
-  filter_same(design.packs.entry_list(), pack => a.has(pack.key), pack => b.has(pack.key))
+  filter_same(design.packs.keys(), code => a.has(code), code => b.has(code))
 }

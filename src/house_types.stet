@@ -17,7 +17,9 @@ import ./refusals
 pub fn add_routes(edit router: http.Router<Text>) {
   router.read("GET /house-types", list)
   router.query("GET /house-types/:code", show)
-  router.with(http.Options { max_body: 2 << 20 }, group => {
+
+  // A new plan is tried with each of the house type's options.
+  router.with(http.Options { max_body: 4 << 20, cpu: 5s }, group => {
     group.change("PUT /house-types/:code", put)
     group.change("PUT /house-types/:code/options/:option", put_option)
   })

@@ -16,8 +16,12 @@ import ./refusals
 import ./site { Action, Installed, Refused, Sheet, Site }
 
 pub fn add_routes(edit router: http.Router<Text>) {
-  router.change("POST /lots/:lot/cables", record_cables)
-  router.change("POST /lots/:lot/finished-rework", sign_off)
+  // A report may name every room or point of the largest house.
+  router.with(http.Options { max_body: 1 << 20 }, group => {
+    group.change("POST /lots/:lot/cables", record_cables)
+    group.change("POST /lots/:lot/finished-rework", sign_off)
+  })
+
   router.query("GET /lots/:lot/finished-rework", list_finished)
 }
 

@@ -1,0 +1,142 @@
+#!/usr/bin/env python3
+"""Sends the built server the largest design that it allows, and then wires sixty houses at once."""
+import json
+import os
+import subprocess
+import time
+import urllib.error
+import urllib.request
+from concurrent.futures import ThreadPoolExecutor
+
+TOKEN = "the admin's token for this script"
+
+
+def call(method, path, body=None, status=200, is_timed=True):
+    request = urllib.request.Request(
+        os.environ["URL"] + path,
+        data=None if body is None else json.dumps(body).encode(),
+        headers={"authorization": f"Bearer {TOKEN}", "content-type": "application/json"},
+        method=method,
+    )
+    started = time.monotonic()
+    try:
+        reply = urllib.request.urlopen(request, timeout=60)
+    except urllib.error.HTTPError as refusal:
+        reply = refusal
+
+    text = reply.read()
+    assert reply.status == status, (method, path[:60], reply.status, text[:300])
+    if is_timed:
+        print(f"{time.monotonic() - started:5.2f} s {len(text):>9} B  {method} {path[:60]}")
+    return json.loads(text)
+
+
+def wait_until_ready():
+    for _ in range(300):
+        try:
+            return urllib.request.urlopen(os.environ["URL"] + "/healthz", timeout=5)
+        except OSError:
+            time.sleep(0.1)
+    raise TimeoutError("the server didn't start")
+
+
+def code(prefix, number=0):
+    return f"{prefix}-{number}-".ljust(40, "x")
+
+
+NAME = "n" * 100
+ROOM, CIRCUIT = code("room"), code("circuit")
+
+
+def point(kind):
+    at = {"room": ROOM, "side": "left", "side_mm": 100000, "front_mm": 100000, "height_mm": 100000}
+    return {"kind": kind, "fitting": NAME, "circuit": CIRCUIT, "at": at}
+
+
+def design(outlets, lights):
+    """One room and one circuit, with one switch for all of the lights."""
+    points = {code("switch"): point("switch")}
+    points |= {code("outlet", i): point("outlet") for i in range(outlets)}
+    points |= {code("light", i): point("light") for i in range(lights)}
+    standard = {
+        "rooms": {ROOM: {"name": NAME, "floor": 0}},
+        "circuits": {CIRCUIT: {"name": NAME, "amps": 20}},
+        "points": points,
+        "links": [{"switch": code("switch"), "light": code("light", i)} for i in range(lights)],
+    }
+    return {"name": NAME, "standard": standard}
+
+
+def new_outlets(option, count):
+    return [
+        {"action": "add_point", "code": code(f"extra-{option}", i), "point": point("outlet")}
+        for i in range(count)
+    ]
+
+
+def largest_house():
+    """5,000 things in the plan, and 200 options with 5,000 changes, all chosen and then reworked."""
+    call("PUT", "/house-types/big", design(3998, 500), status=400)
+    call("PUT", "/house-types/big", design(3997, 500))
+    options = [code("option", i) for i in range(200)]
+    for i, option in enumerate(options):
+        pack = {"name": NAME, "changes": new_outlets(i, 25)}
+        call("PUT", f"/house-types/big/options/{option}", pack, is_timed=i == 199)
+
+    call("PUT", "/house-types/big/options/one-more", {"name": NAME, "changes": []}, status=422)
+    revision = call("PUT", "/house-types/big", design(3997, 500) | {"name": "Big"})["revision"]
+    call("GET", "/house-types/big")
+    call("POST", "/lots", {"lot": "big", "house_type": "big", "is_mirrored": False}, status=201)
+    call("GET", "/lots/big/preview?" + "&".join(f"option={option}" for option in options))
+    call("PUT", "/lots/big/options", {"version": 1, "options": options})
+    assert call("POST", "/lots/big/cables", {"version": 2, "rooms": [ROOM]})["installed"] == 9498
+
+    turned = {"version": 2, "house_type": "big", "revision": revision, "is_mirrored": True}
+    call("PUT", "/lots/big/design", turned)
+    points = [item["point"] for item in call("GET", "/lots/big/schedule")["rework"]]
+    assert len(points) == 9498
+    call("POST", "/lots/big/finished-rework", {"version": 3, "points": points})
+    assert call("GET", "/lots/big/schedule")["rework"] == []
+    call("GET", "/lots/big/finished-rework")
+    call("DELETE", f"/house-types/big/options/{options[0]}")
+
+
+def most_clashes():
+    call("PUT", "/house-types/small", design(0, 1))
+    for option in "ab":
+        pack = {"name": NAME, "changes": new_outlets("same", 2500)}
+        call("PUT", f"/house-types/small/options/{option}", pack)
+
+    call("POST", "/lots", {"lot": "small", "house_type": "small", "is_mirrored": False}, status=201)
+    refused = call("PUT", "/lots/small/options", {"version": 1, "options": ["a", "b"]}, status=409)
+    assert len(refused["clashes"]) == 2500
+
+
+def sixty_houses():
+    for i in range(4):
+        call("PUT", f"/house-types/type-{i}", design(80, 30), is_timed=False)
+        pack = {"name": NAME, "changes": [{"action": "remove_point", "code": code("outlet")}]}
+        call("PUT", f"/house-types/type-{i}/options/fewer", pack, is_timed=False)
+
+    def build(lot):
+        new = {"lot": str(lot), "house_type": f"type-{lot % 4}", "is_mirrored": lot % 3 == 0}
+        call("POST", "/lots", new, status=201, is_timed=False)
+        call("POST", f"/lots/{lot}/cables", {"version": 1, "rooms": [ROOM]}, is_timed=False)
+        call("PUT", f"/lots/{lot}/options", {"version": 1, "options": ["fewer"]}, is_timed=False)
+        rework = call("GET", f"/lots/{lot}/schedule", is_timed=False)["rework"]
+        assert [(item["action"], item["point"]) for item in rework] == [("remove", code("outlet"))]
+
+    with ThreadPoolExecutor(8) as pool:
+        list(pool.map(build, range(60)))
+    assert len(call("GET", "/lots")["items"]) == 60
+
+
+server = subprocess.Popen([os.environ["PROGRAM"]], env=os.environ | {"ADMIN_TOKEN": TOKEN})
+try:
+    wait_until_ready()
+    sixty_houses()
+    most_clashes()
+    largest_house()
+finally:
+    server.terminate()
+    server.wait()
