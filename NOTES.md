@@ -19,3 +19,29 @@
 5. An installed point is never dropped, moved or altered without a rework item.
 6. Changing one lot, or a house type, never changes another lot's schedule.
 7. Only estimators change designs, only sales staff pick options, and only electricians record work.
+
+## Other rules
+- There's one contractor and one developer, so everyone who's signed in sees every lot.
+- A code is 1 to 40 lower-case letters, digits and hyphens. A plan may have 5,000 rooms, circuits,
+  points and links, and a house type 200 options with 5,000 changes among them.
+- An `alter` replaces all that the plan says about its thing, and an option changes each thing once.
+- Removing a point removes its standard links. Removing a room or a circuit doesn't remove its
+  points, so the option has to move or remove them.
+- Changes to the same thing are reported first. A light with no switch, or a point with no room or
+  circuit, is reported once there are none of those.
+- A switch may be left with no light, and two points may share a place. Circuits' loads aren't checked.
+- Options are drawn on the standard plan, and are mirrored with the house.
+- A standard plan is refused if one of its options would no longer fit. Withdraw that option first.
+- A lot is offered the options of its own revision, even if they've since been withdrawn.
+- Sending a design or a choice that's already in force succeeds, and makes no revision or version.
+- House types and lots are never deleted.
+- Cables are recorded a whole room at a time, and once for each room.
+- A point that's added to a room which still awaits cables isn't rework. It is in a wired room, and
+  in one that was missing from any version that cables were recorded by.
+- An installed point needs rework if its place, floor, kind, fitting, circuit, circuit's amps or
+  linked points change. Renaming a room or a circuit isn't rework.
+- Undoing a change withdraws its open rework.
+- A room can't be recorded while one of its points is installed in some other way, as when it has
+  moved in from a wired room. Sign off that rework first.
+- Rework can't be signed off by an older version than the point was installed from.
+- A report of cables or rework is recorded in full or not at all.
