@@ -21,7 +21,21 @@ fn Design.changes(self, chosen: [Code]) -> List<Change> {
     any code, pack in @packs { chosen.has(code) and pack.changes.has(change) }
   }
 
-  @packs.keys().filter(code => chosen.has(code)).flat_map(code => @packs[code].changes)
+  // A change that two packs both make is here twice, so that they clash.
+  claim result.size
+    == @packs.keys().filter(code => chosen.has(code)).sum(code => @packs[code].changes.size)
+
+  codes = @packs.keys().filter(code => chosen.has(code))
+  proof sizes_add_up(self, codes)
+  codes.flat_map(code => @packs[code].changes)
+}
+
+proof fn sizes_add_up(design: Design, codes: [Code]) {
+  require every code in codes { design.packs.has(code) }
+  claim codes.flat_map(code => design.packs[code].changes).size
+    == codes.sum(code => design.packs[code].changes.size)
+
+  if not codes.is_empty() { sizes_add_up(design, codes[..codes.size - 1]) }
 }
 
 // Returns the house that has these options. They're drawn on the standard plan, so a mirror image

@@ -57,7 +57,24 @@ fn has(plan: Plan, thing: Thing) -> Bool {
 }
 
 // Only what isn't in the standard plan can be added, and only what is can be altered or removed.
-fn Change.fits(self, standard: Plan) -> Bool { @adds() != has(standard, @thing()) }
+fn Change.fits(self, standard: Plan) -> Bool {
+  claim result == match self {
+    :add_room(named) => not standard.rooms.has(named.code)
+    :alter_room(named) => standard.rooms.has(named.code)
+    :remove_room(named) => standard.rooms.has(named.code)
+    :add_circuit(named) => not standard.circuits.has(named.code)
+    :alter_circuit(named) => standard.circuits.has(named.code)
+    :remove_circuit(named) => standard.circuits.has(named.code)
+    :add_point(named) => not standard.points.has(named.code)
+    :alter_point(named) => standard.points.has(named.code)
+    :move_point(move) => standard.points.has(move.code)
+    :remove_point(named) => standard.points.has(named.code)
+    :connect(link) => not standard.links.has(link)
+    :disconnect(link) => standard.links.has(link)
+  }
+
+  @adds() != has(standard, @thing())
+}
 
 // ## What a buyer is promised
 

@@ -136,6 +136,7 @@ fn Site.missing_points(self, sheet: Sheet, rooms: Set<Code>) -> Map<Code, Instal
 // Records the first cables in these rooms, and returns the points that are newly installed.
 pub fn Site.wire(edit self, sheet: Sheet, rooms: Set<Code>) -> Map<Code, Installed> {
   claim if fails { identical(self, old self) }
+  claim every room: Code { (old self).awaits(room) or not @awaits(room) }
   claim every point, fitted in old @installed { @installed.get(point) == fitted }
   claim if succeeds {
     every point, line in sheet.lines {
@@ -183,6 +184,7 @@ pub fn Site.sign_off(edit self, sheet: Sheet, point: Code) -> Item {
     other == point or @installed.get(other) == (old @installed).get(other)
   }
 
+  claim @awaited_rooms == old @awaited_rooms
   claim if succeeds { result == (old self).rework_on(point, sheet.lines) }
   claim if succeeds { @line_of(point) == sheet.lines.get(point) }
 
