@@ -1,0 +1,16 @@
+import ./samples { cottage, link }
+
+test "a light lists its switches in order, whatever order the links are in" {
+  var drawn = cottage()
+  if each(true, false) { drawn.links = Set.of(drawn.links.keys().reversed()) }
+  printed = of(House.of(drawn))
+  expect printed["pendant"].linked == ["down", "up"]
+  expect printed["up"].linked == ["pendant"] and printed["kettle"].linked == []
+}
+
+test "a link that's taken away goes from both of its ends" {
+  var drawn = cottage()
+  drawn.links.swap_remove(link("up", "pendant"))
+  printed = of(House.of(drawn))
+  expect printed["pendant"].linked == ["down"] and printed["up"].linked == []
+}
