@@ -11,6 +11,9 @@ import ./plan { Code, House }
 pub data Sheet { version: Int, rooms: Set<Code>, lines: Map<Code, Line> }
 
 pub fn Sheet.of(version: Int, house: House) -> Sheet {
+  claim result.version == version and identical(result.lines, lines.of(house))
+  claim every room: Code { result.rooms.has(room) == house.plan.rooms.has(room) }
+
   Sheet { version, rooms: Set.of(house.plan.rooms.keys()), lines: lines.of(house) }
 }
 
@@ -40,21 +43,28 @@ pub Action is Row
 // `was` is what's in the wall, and `now` is what the schedule wants.
 pub data Item is Json { point: Code, action: Action, was: Line?, now: Line? }
 
-pub fn Site.rework_on(self, point: Code, wanted: Map<Code, Line>) -> Item? {
-  claim (result is not none)
-    == if @installed.get(point) is some(fitted) {
-      wanted.get(point) != fitted.line
-    } else {
-      wanted.get(point) is some(line) and not @awaits(line.at.room)
-    }
-
-  claim if result is some(item) {
-    item.point == point
-      and item.was == @installed.get(point)?.line
-      and item.now == wanted.get(point)
-      and (item.action == :remove) == not wanted.has(point)
-      and (item.action == :add) == not @installed.has(point)
+// The point is installed and isn't wanted as it is, or it's missing from a room that's finished.
+pub spec fn Site.needs_rework(self, point: Code, wanted: Map<Code, Line>) -> Bool {
+  if @installed.get(point) is some(fitted) {
+    wanted.get(point) != fitted.line
+  } else {
+    wanted.get(point) is some(line) and not @awaits(line.at.room)
   }
+}
+
+// The item says what's in the wall, what's wanted, and what would turn one into the other.
+spec fn Item.is_accurate(self, site: Site, wanted: Map<Code, Line>) -> Bool {
+  @was == site.installed.get(@point)?.line and @now == wanted.get(@point) and match @action {
+    :add => @was is none and @now is not none
+    :remove => @was is not none and @now is none
+    :move => @was is some(from) and @now is some(to) and (from.floor, from.at) != (to.floor, to.at)
+    :alter => @was is some(from) and @now is some(to) and (from.floor, from.at) == (to.floor, to.at)
+  }
+}
+
+pub fn Site.rework_on(self, point: Code, wanted: Map<Code, Line>) -> Item? {
+  claim (result is not none) == @needs_rework(point, wanted)
+  claim if result is some(item) { item.point == point and item.is_accurate(self, wanted) }
 
   was = @line_of(point)
   now: Line? = copy wanted.get(point)
@@ -96,8 +106,37 @@ pub fn Site.rework(self, wanted: Map<Code, Line>) -> List<Item> {
   // Nobody is sent to redo what's already right.
   claim every item in result { @line_of(item.point) != wanted.get(item.point) }
 
+  // Nor is anyone paid twice, for one point or for what the first cables will cover.
+  claim result.all_distinct(item => item.point)
+  claim every item in result {
+    @installed.has(item.point) or (item.now is some(line) and not @awaits(line.at.room))
+  }
+
+  claim every item in result { item.is_accurate(self, wanted) }
+  claim every i in 1..result.size { result[i - 1].place() <= result[i].place() }
+
   points = @installed.keys() + wanted.keys().filter(point => not @installed.has(point))
+  prove points.all_distinct(point => point)
+  proof items_are_distinct(self, wanted, points)
   points.filter_map(point => @rework_on(point, wanted)).sorted_by(item => item.place())
+}
+
+proof fn items_are_distinct(site: Site, wanted: Map<Code, Line>, points: [Code]) {
+  require points.all_distinct(point => point)
+  claim points.filter_map(point => site.rework_on(point, wanted)).all_distinct(item => item.point)
+  claim every item in points.filter_map(point => site.rework_on(point, wanted)) {
+    points.has(item.point)
+  }
+
+  if not points.is_empty() { items_are_distinct(site, wanted, points[..points.size - 1]) }
+}
+
+// If a switch and a light are joined or parted, each end that's installed needs rework.
+pub proof fn new_switching_is_rework(site: Site, was: House, now: House, point: Code, other: Code) {
+  require site.installed.has(point), site.line_of(point) == lines.of(was).get(point)
+  require lines.are_linked(was.plan.links, point, other)
+    != lines.are_linked(now.plan.links, point, other)
+  claim site.needs_rework(point, lines.of(now))
 }
 
 // ## Recording work

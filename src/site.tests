@@ -1,4 +1,4 @@
-import ./samples { cottage_design }
+import ./samples { cottage, cottage_design, link }
 
 fn sheet(version: Int, chosen: [Code]) -> Sheet {
   Sheet.of(version, cottage_design().build(chosen, false))
@@ -24,6 +24,16 @@ test "each kind of change is rework once the cables are in, and none is before" 
   expect jobs(wired(), ["lamp", "garage"]) == "add charger, add lamp, alter up"
   expect jobs(wired(), ["no-up"]) == "alter pendant, remove up"
   expect jobs(Site {}, ["island", "brass", "heavy", "lamp", "garage"]) == ""
+}
+
+test "a new floor is a move, new switching alters both ends, and a new name isn't rework" {
+  var drawn = cottage()
+  drawn.rooms["kitchen"].floor = -1
+  drawn.links.swap_remove(link("up", "pendant"))
+  drawn.rooms["hall"].name = "Lobby"
+  drawn.circuits["lights"].name = "Lighting"
+  expect wired().rework(lines.of(House.of(drawn))).map(item => "{item.action} {item.point}")
+    == ["alter pendant", "move fridge", "move kettle", "alter up"]
 }
 
 test "a room that's still to be wired changes freely, but a new room is rework" {
