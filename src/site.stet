@@ -146,10 +146,26 @@ pub type Objection = no_such_room | not_awaited | rework_first | no_rework | old
 // `about` is the room or the point at fault.
 pub data Refused { why: Objection, about: Code }
 
+// No point that the sheet has in these rooms is installed in some other way.
+spec fn Site.agrees_with(self, sheet: Sheet, rooms: Set<Code>) -> Bool {
+  every point, line in sheet.lines {
+    if rooms.has(line.at.room) and @installed.get(point) is some(fitted) { fitted.line == line }
+  }
+}
+
 // Returns the points that the sheet has in these rooms, and that aren't installed yet.
 fn Site.missing_points(self, sheet: Sheet, rooms: Set<Code>) -> Map<Code, Installed> {
+  claim succeeds == @agrees_with(sheet, rooms)
   claim if succeeds {
     every point, _ in result { not @installed.has(point) }
+  }
+
+  claim if succeeds {
+    every point, fitted in result {
+      sheet.lines.get(point) == fitted.line
+        and rooms.has(fitted.line.at.room)
+        and fitted.version == sheet.version
+    }
   }
 
   claim if succeeds {
@@ -174,6 +190,9 @@ fn Site.missing_points(self, sheet: Sheet, rooms: Set<Code>) -> Map<Code, Instal
 
 // Records the first cables in these rooms, and returns the points that are newly installed.
 pub fn Site.wire(edit self, sheet: Sheet, rooms: Set<Code>) -> Map<Code, Installed> {
+  claim succeeds
+    == ((old self).agrees_with(sheet, rooms)
+      and every room in rooms { sheet.rooms.has(room) and (old self).awaits(room) })
   claim if fails { identical(self, old self) }
   claim every room: Code { (old self).awaits(room) or not @awaits(room) }
   claim every point, fitted in old @installed { @installed.get(point) == fitted }
@@ -183,13 +202,32 @@ pub fn Site.wire(edit self, sheet: Sheet, rooms: Set<Code>) -> Map<Code, Install
     }
   }
 
+  // A room that's on the sheet, and wasn't reported, is left as it was.
   claim if succeeds {
-    every room in rooms { not @awaits(room) }
+    every room: Code {
+      @awaits(room) == ((old self).awaits(room) and sheet.rooms.has(room) and not rooms.has(room))
+    }
   }
 
   claim if succeeds {
     every point: Code {
       result.get(point) == if (old @installed).has(point) { none } else { @installed.get(point) }
+    }
+  }
+
+  // Nothing is marked as installed that the electrician didn't report.
+  claim if succeeds {
+    every point, fitted in result {
+      sheet.lines.get(point) == fitted.line
+        and rooms.has(fitted.line.at.room)
+        and fitted.version == sheet.version
+    }
+  }
+
+  // Following a sheet neither makes rework against it nor hides any.
+  claim every point, line in sheet.lines {
+    if sheet.rooms.has(line.at.room) {
+      @needs_rework(point, sheet.lines) == (old self).needs_rework(point, sheet.lines)
     }
   }
 
