@@ -43,5 +43,5 @@
 - Undoing a change withdraws its open rework.
 - A room can't be recorded while one of its points is installed in some other way, as when it has
   moved in from a wired room. Sign off that rework first.
-- Rework can't be signed off by an older version than the point was installed from.
+- Rework can't be signed off by an older version than the point was installed from, or taken out by.
 - A report of cables or rework is recorded in full or not at all.

@@ -409,6 +409,31 @@ test "a retry signs off once, even if a reply is lost" {
   })
 }
 
+test "an old report that's sent again doesn't put back a point that has since been taken out" {
+  with_lots(() => {
+    for lot in ["1", "2"] {
+      _ = wire(lot, 1, ["kitchen"])
+      _ = choose(lot, 1, ["garage"])
+    }
+
+    expect sign_off("1", 2, ["charger"]).status() == 200
+    _ = choose("1", 2, [])
+    expect sign_off("1", 3, ["charger"]).status() == 200
+    _ = choose("1", 3, ["garage"])
+
+    repeat = sign_off("1", 2, ["charger"])
+    expect rework(schedule("1")) == ["add charger"]
+    expect repeat.text_at("code") == "old_sheet"
+    expect sign_off("1", 4, ["charger"]).status() == 200
+    expect sign_off("2", 2, ["charger"]).status() == 200
+
+    // It's the latest removal that counts.
+    _ = choose("1", 4, [])
+    expect sign_off("1", 5, ["charger"]).status() == 200
+    expect sign_off("1", 4, ["charger"]).text_at("code") == "old_sheet"
+  })
+}
+
 test "the database won't drop or edit an installed point without rework" {
   with_lots(() => {
     _ = wire("1", 1, ["kitchen"])

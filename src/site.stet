@@ -22,6 +22,9 @@ pub data Installed is Row { line: Line, version: Int }
 pub data Site {
   installed: Map<Code, Installed> = Map(),
 
+  // For each point that has ever been taken out, the version by which that was last done.
+  removed_by: Map<Code, Int> = Map(),
+
   // The rooms that have been on every sheet so far, and are still to be wired. It's none until the
   // first cables go in.
   awaited_rooms: Set<Code>? = none,
@@ -194,6 +197,7 @@ pub fn Site.wire(edit self, sheet: Sheet, rooms: Set<Code>) -> Map<Code, Install
     == ((old self).agrees_with(sheet, rooms)
       and every room in rooms { sheet.rooms.has(room) and (old self).awaits(room) })
   claim if fails { identical(self, old self) }
+  claim identical(@removed_by, old @removed_by)
   claim every room: Code { (old self).awaits(room) or not @awaits(room) }
   claim every point, fitted in old @installed { @installed.get(point) == fitted }
   claim if succeeds {
@@ -254,8 +258,18 @@ pub fn Site.wire(edit self, sheet: Sheet, rooms: Set<Code>) -> Map<Code, Install
   added
 }
 
+// The point was put in, or taken out, by a later version than this one.
+fn Site.has_newer_work(self, point: Code, version: Int) -> Bool {
+  (@installed.get(point) is some(fitted) and fitted.version > version)
+    or (@removed_by.get(point) is some(removal) and removal > version)
+}
+
 // Records that a point has been made to match the sheet, and returns the item that this closes.
 pub fn Site.sign_off(edit self, sheet: Sheet, point: Code) -> Item {
+  claim succeeds
+    == ((old self).needs_rework(point, sheet.lines)
+      and sheet.version >= ((old @installed).get(point)?.version else sheet.version)
+      and sheet.version >= ((old @removed_by).get(point) else sheet.version))
   claim if fails { identical(self, old self) }
   claim every other: Code {
     other == point or @installed.get(other) == (old @installed).get(other)
@@ -264,16 +278,36 @@ pub fn Site.sign_off(edit self, sheet: Sheet, point: Code) -> Item {
   claim @awaited_rooms == old @awaited_rooms
   claim if succeeds { result == (old self).rework_on(point, sheet.lines) }
   claim if succeeds { @line_of(point) == sheet.lines.get(point) }
+  claim if succeeds and @installed.get(point) is some(fitted) { fitted.version == sheet.version }
+  claim if succeeds {
+    every code: Code {
+      @removed_by.get(code)
+        == if code == point and not sheet.lines.has(point) {
+          some(sheet.version)
+        } else {
+          (old @removed_by).get(code)
+        }
+    }
+  }
+
+  // The same job can't be signed off twice, and a sheet that's too old never becomes good again.
+  claim if succeeds { not @needs_rework(point, sheet.lines) }
+  claim every version: Int {
+    if (old self).has_newer_work(point, version) or (succeeds and version < sheet.version) {
+      @has_newer_work(point, version)
+    }
+  }
 
   // A report that's late or repeated mustn't wipe out newer work.
-  if @installed.get(point) is some(fitted) and fitted.version > sheet.version {
-    fail Refused { why: :old_sheet, about: point }
-  }
+  if @has_newer_work(point, sheet.version) { fail Refused { why: :old_sheet, about: point } }
 
   item = @rework_on(point, sheet.lines) else fail Refused { why: :no_rework, about: point }
   match item.now {
     some(line) => @installed[point] = Installed { line, version: sheet.version }
-    none => @installed.swap_remove(point)
+    none => {
+      @installed.swap_remove(point)
+      @removed_by[point] = sheet.version
+    }
   }
 
   item

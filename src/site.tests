@@ -45,6 +45,8 @@ test "a point that's been taken out is rework again if it comes back" {
   var site = wired()
   expect site.sign_off(sheet(2, ["no-kettle"]), "kettle").action == :remove
   expect jobs(site, ["no-kettle"]) == "" and jobs(site, []) == "add kettle"
+  expect site.sign_off(sheet(1, []), "kettle") fails Refused { why: :old_sheet, about: "kettle" }
+  expect site.sign_off(sheet(3, []), "kettle").action == :add
 }
 
 test "a room that was left out while the cables went in is rework if it comes back" {

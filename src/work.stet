@@ -26,11 +26,18 @@ pub fn add_routes(edit router: http.Router<Text>) {
 }
 
 data InstalledRow is Row { lot: Code, code: Code, fitted: Installed, done_by: Int }
+data Removal is Row { point: Code, version: Int }
 
 pub fn load_site(edit tx: Tx, lot: Str) -> Site {
   rows = tx.all<InstalledRow>("select * from {access.installed_points()} where lot = {lot}")
+  removals = tx.all<Removal>("""
+    select point, max(version) as version from {access.finished_rework()}
+    where lot = {lot} and action = {Action.remove} group by point
+    """)
+
   Site {
     installed: Map.of(rows, row => (row.code, row.fitted)),
+    removed_by: Map.of(removals, removal => (removal.point, removal.version)),
     awaited_rooms: tx.one<Set<Code>>(
       "select awaited_rooms from {access.sites()} where lot = {lot}"
     ),
@@ -63,7 +70,7 @@ fn refusal(refused: Refused) -> error.Error {
       code: "rework_first",
     )
     :no_rework => error.conflict("that version has no rework for that point", code: "no_rework")
-    :old_sheet => error.conflict("that point was installed from a later version", code: "old_sheet")
+    :old_sheet => error.conflict("that point was worked on from a later version", code: "old_sheet")
   }
 
   refusals.about(failure, refused.about)
