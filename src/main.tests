@@ -262,6 +262,13 @@ test "a schedule goes room by room, and says which option each point came from" 
   })
 }
 
+test "a room with no points is still on the schedule" {
+  with_lots(() => {
+    expect admin().get("/lots/1/preview?option=no-power").json_at("rooms.1")
+      == `{"code":"kitchen","name":"Kitchen","floor":0,"awaits_cables":true,"points":[]}`
+  })
+}
+
 test "a mirrored lot has the same schedule, measured from the other side" {
   with_lots(() => {
     _ = add_lot("3", is_mirrored: true)

@@ -7,7 +7,7 @@ import server/verbs { Verbs }
 import ./copies { LotCopy }
 import ./lines { Line }
 import ./lots { Lot }
-import ./plan { Amps, Code, Floor, Name }
+import ./plan { Amps, Circuit, Code, Floor, Name, Plan, Room }
 import ./site { Item, Site }
 import ./work
 
@@ -15,6 +15,21 @@ pub fn add_routes(edit router: http.Router<Text>) {
   router.query("GET /lots/:lot/schedule", show)
   router.query("GET /lots/:lot/preview", preview)
 }
+
+fn show(_: SignedIn<Text>, edit tx: Tx, lot: Code) -> Schedule {
+  current = lots.find(edit tx, lot)
+  schedule(current, copies.load(edit tx, current.key()), work.load_site(edit tx, lot))
+}
+
+data Trial is http.Query { option: List<Code> = [] }
+
+// Answers as choosing these options would, but saves nothing.
+fn preview(_: SignedIn<Text>, edit tx: Tx, lot: Code, trial: Trial) -> Schedule {
+  wanted = lots.find(edit tx, lot).with_options(trial.option)
+  schedule(none, lots.build(edit tx, wanted), work.load_site(edit tx, lot))
+}
+
+// ## The whole schedule
 
 // A preview has no `lot`, so that it can't be taken for a version to work from.
 data Schedule is Json {
@@ -39,23 +54,156 @@ data PointEntry is Json { code: Code, line: Flat<Line>, option: Code?, status: S
 
 // Rooms go by floor and then by code, and all else by code, so equal houses read the same.
 fn schedule(lot: Lot?, built: LotCopy, site: Site) -> Schedule {
+  claim result.lot == lot
   claim result.rework == site.rework(lines.of(built.house))
-
-  drawn = built.house.plan
-  var rooms = Map<Code, RoomEntry>()
-  for code, room in drawn.rooms {
-    rooms[code] = RoomEntry {
-      code,
-      name: room.name,
-      floor: room.floor,
-      awaits_cables: site.awaits(code),
-      points: [],
-    }
+  claim lists_circuits(result.circuits, built.house.plan)
+  claim lists_rooms(result.rooms, built.house.plan, site)
+  claim every room in result.rooms {
+    lists_points(room, lines.of(built.house), built.sources, site)
   }
 
   wanted = lines.of(built.house)
-  for code in wanted.keys().sorted() {
-    line = wanted[code]
+  points = point_entries(wanted, built.sources, site)
+  Schedule {
+    lot,
+    circuits: circuit_entries(built.house.plan),
+    rooms: room_entries(built.house.plan, site, points),
+    rework: site.rework(wanted),
+  }
+}
+
+// Nothing that's in the walls is left off the page. It's shown as installed, just as it is, or
+// it's listed as rework.
+pub proof fn installed_point_is_accounted_for(lot: Lot?, built: LotCopy, site: Site, point: Code) {
+  claim if site.installed.get(point) is some(fitted) and schedule(lot, built, site) returns page {
+    (any item in page.rework { item.point == point and item.was == fitted.line })
+      or any room in page.rooms {
+        any entry in room.points {
+          entry.code == point and entry.line.value == fitted.line and entry.status == :installed
+        }
+      }
+  }
+
+  prove if built.house.plan.points.get(point) is some(drawn) {
+    built.house.plan.rooms.has(drawn.at.room)
+  }
+}
+
+// A point is marked as rework in its room exactly when the same page has an item for it.
+pub proof fn status_agrees_with_rework(lot: Lot?, built: LotCopy, site: Site) {
+  claim if schedule(lot, built, site) returns page {
+    every room in page.rooms {
+      every entry in room.points {
+        (entry.status == :rework) == any item in page.rework { item.point == entry.code }
+      }
+    }
+  }
+}
+
+// ## Circuits
+
+// Each of the plan's circuits is there once, in order.
+spec fn lists_circuits(entries: [CircuitEntry], drawn: Plan) -> Bool {
+  (every code, _ in drawn.circuits {
+    any entry in entries { entry.code == code }
+  })
+    and (every entry in entries {
+      drawn.circuits.get(entry.code) == Circuit { name: entry.name, amps: entry.amps }
+    })
+    and every i in 1..entries.size { entries[i - 1].code < entries[i].code }
+}
+
+fn circuit_entries(drawn: Plan) -> List<CircuitEntry> {
+  claim lists_circuits(result, drawn)
+
+  circuits = drawn.circuits.map((code, circuit) => {
+    CircuitEntry { code, name: circuit.name, amps: circuit.amps }
+  })
+
+  circuits.sorted_by(circuit => circuit.code[..])
+}
+
+// ## Rooms
+
+// Each of the plan's rooms is there once, in order.
+spec fn lists_rooms(entries: [RoomEntry], drawn: Plan, site: Site) -> Bool {
+  (every code, _ in drawn.rooms {
+    any entry in entries { entry.code == code }
+  })
+    and (every entry in entries {
+      drawn.rooms.get(entry.code) == Room { name: entry.name, floor: entry.floor }
+        and entry.awaits_cables == site.awaits(entry.code)
+    })
+    and every i in 1..entries.size {
+      (entries[i - 1].floor, entries[i - 1].code) < (entries[i].floor, entries[i].code)
+    }
+}
+
+fn room_entries(drawn: Plan, site: Site, points: [PointEntry]) -> List<RoomEntry> {
+  claim lists_rooms(result, drawn, site)
+  claim every room in result {
+    identical(room.points, points.filter(point => point.line.value.at.room == room.code))
+  }
+
+  by_room = points.group_by(point => point.line.value.at.room)
+  rooms = drawn.rooms.map((code, room) => RoomEntry {
+    code,
+    name: room.name,
+    floor: room.floor,
+    awaits_cables: site.awaits(code),
+    points: by_room.get(code) else [],
+  })
+
+  rooms.sorted_by(room => (room.floor, room.code[..]))
+}
+
+// ## Points
+
+// The room has each of its own points once, in order, and no others.
+spec fn lists_points(
+  room: RoomEntry,
+  wanted: Map<Code, Line>,
+  sources: Map<Code, Code>,
+  site: Site,
+) -> Bool {
+  (every code, line in wanted {
+    if line.at.room == room.code {
+      any entry in room.points { entry.code == code }
+    }
+  })
+    and (every entry in room.points {
+      entry.line.value.at.room == room.code and entry.is_accurate(wanted, sources, site)
+    })
+    and every i in 1..room.points.size { room.points[i - 1].code < room.points[i].code }
+}
+
+// A point that's neither installed as it's wanted, nor waiting for the first cables, is rework.
+spec fn PointEntry.is_accurate(
+  self,
+  wanted: Map<Code, Line>,
+  sources: Map<Code, Code>,
+  site: Site,
+) -> Bool {
+  line = @line.value
+  wanted.get(@code) == line
+    and @option == sources.get(@code)
+    and (@status == :installed) == (site.installed.get(@code)?.line == line)
+    and (@status == :to_install) == (not site.installed.has(@code) and site.awaits(line.at.room))
+}
+
+fn point_entries(
+  wanted: Map<Code, Line>,
+  sources: Map<Code, Code>,
+  site: Site,
+) -> List<PointEntry> {
+  claim every code, _ in wanted {
+    any entry in result { entry.code == code }
+  }
+
+  claim every entry in result { entry.is_accurate(wanted, sources, site) }
+  claim result.strictly_sorted((a, b) => a.code < b.code)
+
+  wanted.keys().sorted().map(code => {
     status: Status = if site.rework_on(code, wanted) is not none {
       :rework
     } else if site.installed.has(code) {
@@ -64,35 +212,6 @@ fn schedule(lot: Lot?, built: LotCopy, site: Site) -> Schedule {
       :to_install
     }
 
-    rooms[line.at.room].points.push(PointEntry {
-      code,
-      line: Flat(line),
-      option: built.sources.get(code),
-      status,
-    })
-  }
-
-  circuits = drawn.circuits.map((code, circuit) => {
-    CircuitEntry { code, name: circuit.name, amps: circuit.amps }
+    PointEntry { code, line: Flat(wanted[code]), option: sources.get(code), status }
   })
-
-  Schedule {
-    lot,
-    circuits: circuits.sorted_by(circuit => circuit.code[..]),
-    rooms: rooms.values().sorted_by(room => (room.floor, room.code[..])),
-    rework: site.rework(wanted),
-  }
-}
-
-fn show(_: SignedIn<Text>, edit tx: Tx, lot: Code) -> Schedule {
-  current = lots.find(edit tx, lot)
-  schedule(current, copies.load(edit tx, current.key()), work.load_site(edit tx, lot))
-}
-
-data Trial is http.Query { option: List<Code> = [] }
-
-// Answers as choosing these options would, but saves nothing.
-fn preview(_: SignedIn<Text>, edit tx: Tx, lot: Code, trial: Trial) -> Schedule {
-  wanted = lots.find(edit tx, lot).with_options(trial.option)
-  schedule(none, lots.build(edit tx, wanted), work.load_site(edit tx, lot))
 }
