@@ -5,6 +5,14 @@ import server/idempotency_sql
 
 pub type Migrations {}
 
+// A row's `xmin` is the transaction that wrote it. A savepoint has its own, so don't save a version
+// inside one. This is part of some steps below, so it can't be edited either.
+const is_in_new_version: Literal = """
+  exists (
+    select 1 from lot_version
+    where lot = new.lot and version = new.version and xmin = new.xmin)
+  """
+
 // At startup the server runs any of these that it hasn't run before. To change a table, add a step
 // at the end, and never edit one that has run.
 pub Migrations is db.Schema {
@@ -161,5 +169,40 @@ pub Migrations is db.Schema {
           where lot = old.lot and point = old.code and was_version = old.version)
         """,
     ),
+
+    // History is only ever added to.
+    db_rules.on_update("revision_is_not_edited", "revision", "false"),
+    db_rules.on_delete("revision_is_kept", "revision", "false"),
+    db_rules.on_update("lot_version_is_not_edited", "lot_version", "false"),
+    db_rules.on_delete("lot_version_is_kept", "lot_version", "false"),
+    db_rules.on_update("lot_room_is_not_edited", "lot_room", "false"),
+    db_rules.on_delete("lot_room_is_kept", "lot_room", "false"),
+    db_rules.on_update("lot_circuit_is_not_edited", "lot_circuit", "false"),
+    db_rules.on_delete("lot_circuit_is_kept", "lot_circuit", "false"),
+    db_rules.on_update("lot_point_is_not_edited", "lot_point", "false"),
+    db_rules.on_delete("lot_point_is_kept", "lot_point", "false"),
+    db_rules.on_update("lot_link_is_not_edited", "lot_link", "false"),
+    db_rules.on_delete("lot_link_is_kept", "lot_link", "false"),
+    db_rules.on_update("finished_rework_is_not_edited", "finished_rework", "false"),
+    db_rules.on_delete("finished_rework_is_kept", "finished_rework", "false"),
+
+    // Adding a row to a saved copy would change a lot's schedule too.
+    db_rules.on_insert("lot_room_comes_with_its_version", "lot_room", is_in_new_version),
+    db_rules.on_insert("lot_circuit_comes_with_its_version", "lot_circuit", is_in_new_version),
+    db_rules.on_insert("lot_point_comes_with_its_version", "lot_point", is_in_new_version),
+    db_rules.on_insert("lot_link_comes_with_its_version", "lot_link", is_in_new_version),
+
+    // So would pointing a lot at an older copy, or having a wired room await cables again.
+    db_rules.always(
+      "lot_is_at_its_latest_version",
+      "lot",
+      "version = (select max(version) from lot_version where lot_version.lot = lot.code)",
+    ),
+    db_rules.on_update(
+      "wired_room_stays_wired",
+      "site",
+      "new.lot = old.lot and new.awaited_rooms <@ old.awaited_rooms",
+    ),
+    db_rules.on_delete("site_is_kept", "site", "false"),
   ]
 }

@@ -2,6 +2,7 @@
 import error
 import json
 import keys { FakeKeys }
+import sql
 import tasks
 import server/access_test { Customer }
 import server/db { Schema }
@@ -9,7 +10,7 @@ import server/scenarios { Reply, TestClient, anonymous, as_user, kill, start }
 import server/test_db
 import ./design { Pack }
 import ./options { Change }
-import ./plan { Code, Plan }
+import ./plan { Code, Kind, Plan }
 import ./samples { cottage, cottage_design, move, remove, spot }
 
 with scenarios
@@ -226,23 +227,6 @@ test "a lot stays on its revision until an estimator moves it, and keeps its opt
   })
 }
 
-test "the database refuses a light with no switch, and a point on another lot's circuit" {
-  with_lots(() => {
-    _ = choose("1", 1, ["no-power"])
-    with db.Pool = db.new_pool(), Db = test_db.of_scene() {
-      _ = db.execute("delete from lot_link where lot = '2' and switch = 'up'")
-      expect db.execute("delete from lot_link where lot = '2'") fails error.Error {
-        status: 500,
-        ..,
-      }
-
-      expect db.execute(
-        "update lot_point set circuit = 'power' where lot = '1' and version = 2"
-      ) fails error.Error { cause: :foreign_key(_), .. }
-    }
-  })
-}
-
 // ## Schedules
 
 fn schedule(lot: Str) -> Reply { admin().get("/lots/{lot}/schedule") }
@@ -441,15 +425,148 @@ test "an old report that's sent again doesn't put back a point that has since be
   })
 }
 
+// ## The database's own rules
+// No route should be able to break these, so the tests send plain SQL.
+
+fn commit(statements: [sql.Statement]) {
+  with db.Pool = db.new_pool(), Db = test_db.of_scene() {
+    db.transaction(tx => {
+      for statement in statements { tx.execute(statement) }
+    })
+  }
+}
+
+fn expect_commit_breaks(rule: Str, statements: [sql.Statement]) {
+  var outcome = "it was committed"
+  commit(statements) catch e { outcome = "{e}" }
+  expect outcome == "it broke the rule {rule}"
+}
+
+fn expect_breaks(rule: Str, take statement: sql.Statement) {
+  expect_commit_breaks(rule, [statement])
+}
+
+// Gives lot 2 a second version, with nothing in it.
+fn empty_version() -> List<sql.Statement> {
+  [
+    "update lot set version = 2 where code = '2'",
+    "insert into lot_version values ('2', 2, 'cottage', 1, false, array[]::text[], 1)",
+  ]
+}
+
+// Gives that version a hall, a circuit and one point. Other copies have more rooms and circuits.
+fn hall_with(kind: Kind, room: Str = "hall", circuit: Str = "lights") -> List<sql.Statement> {
+  var statements = empty_version()
+  statements.push("insert into lot_room values ('2', 2, 'hall', 'Hall', 0)")
+  statements.push("insert into lot_circuit values ('2', 2, 'lights', 'Lights', 6)")
+  statements.push("""
+    insert into lot_point
+    values ('2', 2, 'only', {kind}, 'white', {circuit}, {room}, 'left', 0, 0, 0)
+    """)
+
+  statements
+}
+
+test "the database refuses a light with no switch, and a point that's partly in another house" {
+  with_lots(() => {
+    expect_commit_breaks("light_has_a_switch", hall_with(:light))
+    expect commit(hall_with(:outlet, circuit: "power")) fails error.Error {
+      cause: :foreign_key(_),
+      ..,
+    }
+
+    expect commit(hall_with(:outlet, room: "kitchen")) fails error.Error {
+      cause: :foreign_key(_),
+      ..,
+    }
+
+    expect commit(hall_with(:outlet)) succeeds
+  })
+}
+
+test "the database won't edit, cut or add to a lot's saved copy" {
+  with_lots(() => {
+    // Nothing refers to the rows that are deleted here, so no other rule keeps them.
+    _ = put_option(admin(), "bare", [remove("kettle"), remove("fridge")])
+    _ = change_design("1", 1, latest_revision())
+    expect choose("1", 2, ["bare"]).int_at("version") == 3
+    expect_breaks("lot_room_is_kept", "delete from lot_room where version = 3 and code = 'kitchen'")
+    expect_breaks(
+      "lot_circuit_is_kept",
+      "delete from lot_circuit where version = 3 and code = 'power'",
+    )
+    expect_breaks("lot_point_is_kept", "delete from lot_point where code = 'kettle'")
+    expect_breaks("lot_link_is_kept", "delete from lot_link where switch = 'up'")
+
+    expect_breaks("lot_room_is_not_edited", "update lot_room set floor = 2")
+    expect_breaks("lot_circuit_is_not_edited", "update lot_circuit set amps = 1")
+    expect_breaks("lot_point_is_not_edited", "update lot_point set side_mm = 1")
+    expect_breaks("lot_link_is_not_edited", "update lot_link set switch = switch")
+
+    expect_breaks(
+      "lot_room_comes_with_its_version",
+      "insert into lot_room values ('2', 1, 'attic', 'Attic', 2)",
+    )
+    expect_breaks(
+      "lot_circuit_comes_with_its_version",
+      "insert into lot_circuit values ('2', 1, 'car', 'Car', 32)",
+    )
+    expect_breaks(
+      "lot_point_comes_with_its_version",
+      """
+        insert into lot_point values ('2', 1, 'tv', 'outlet', 'white', 'power', 'hall', 'left', 0, 0, 0)
+        """,
+    )
+
+    _ = choose("2", 1, ["lamp"])
+    expect_breaks(
+      "lot_link_comes_with_its_version",
+      "insert into lot_link values ('2', 2, 'lamp', 'down')",
+    )
+  })
+}
+
+test "the database won't rewrite a revision or a version, or take a lot back to an old one" {
+  with_lots(() => {
+    _ = choose("1", 1, ["lamp"])
+    expect_breaks("revision_is_not_edited", "update revision set design = 'null'")
+    expect_breaks("revision_is_kept", "delete from revision where number = 1")
+    expect_breaks("lot_version_is_not_edited", "update lot_version set revision = 1")
+    expect_breaks("lot_is_at_its_latest_version", "update lot set version = 1")
+
+    // A plan may be empty, and then no room or circuit keeps its version.
+    commit(empty_version())
+    expect_commit_breaks("lot_version_is_kept", [
+      "update lot set version = 1 where code = '2'",
+      "delete from lot_version where lot = '2' and version = 2",
+    ])
+  })
+}
+
 test "the database won't drop or edit an installed point without rework" {
   with_lots(() => {
     _ = wire("1", 1, ["kitchen"])
-    with db.Pool = db.new_pool(), Db = test_db.of_scene() {
-      expect db.execute("delete from installed_point") fails error.Error { status: 500, .. }
-      expect db.execute("update installed_point set amps = 1") fails error.Error { status: 500, .. }
-    }
-
+    expect_breaks("installed_point_needs_rework", "delete from installed_point")
+    expect_breaks("installed_point_is_not_edited", "update installed_point set amps = 1")
     expect schedule("1").text_at("rooms.1.points.0.status") == "installed"
+  })
+}
+
+test "the database won't rewrite finished rework, or have a wired room await cables again" {
+  with_lots(() => {
+    _ = wire("1", 1, ["kitchen"])
+    _ = choose("1", 1, ["island"])
+    expect sign_off("1", 2, ["kettle"]).status() == 200
+    expect_breaks("finished_rework_is_not_edited", "update finished_rework set was = null")
+    expect_breaks("finished_rework_is_kept", "delete from finished_rework")
+    expect commit(["truncate finished_rework"]) fails error.Error { code: "55000", .. }
+
+    expect_breaks("wired_room_stays_wired", "update site set awaited_rooms = array['kitchen']")
+
+    // This kitchen has no points, so nothing refers to the lot's site.
+    _ = choose("2", 1, ["no-power"])
+    expect wire("2", 2, ["kitchen"]).int_at("installed") == 0
+    expect_breaks("site_is_kept", "delete from site where lot = '2'")
   })
 }
 
