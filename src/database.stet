@@ -204,5 +204,19 @@ pub Migrations is db.Schema {
       "new.lot = old.lot and new.awaited_rooms <@ old.awaited_rooms",
     ),
     db_rules.on_delete("site_is_kept", "site", "false"),
+
+    // Without this, a link from an outlet would count as a light's switch.
+    db_rules.on_insert(
+      "link_joins_a_switch_to_a_light",
+      "lot_link",
+      """
+        exists (
+          select 1 from lot_point
+          where lot = new.lot and version = new.version and code = new.switch and kind = 'switch')
+        and exists (
+          select 1 from lot_point
+          where lot = new.lot and version = new.version and code = new.light and kind = 'light')
+        """,
+    ),
   ]
 }

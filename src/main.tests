@@ -484,6 +484,16 @@ test "the database refuses a light with no switch, and a point that's partly in 
   })
 }
 
+test "the database refuses a link that doesn't join a switch to a light" {
+  with_lots(() => {
+    for kind in [Kind.light, :switch] {
+      var statements = hall_with(kind)
+      statements.push("insert into lot_link values ('2', 2, 'only', 'only')")
+      expect_commit_breaks("link_joins_a_switch_to_a_light", statements)
+    }
+  })
+}
+
 test "the database won't edit, cut or add to a lot's saved copy" {
   with_lots(() => {
     // Nothing refers to the rows that are deleted here, so no other rule keeps them.
