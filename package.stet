@@ -8,3 +8,12 @@ limits src/main.stet
   // One file says which rows a statement can reach. Plain SQL can reach any.
   only src/access may use server/tables
   nobody may use db.unchecked
+
+  // Each table has one writer. So editing a house type can't reach a lot, and changing a lot can't
+  // reach what's installed.
+  only src/house_types may use src/access.house_types_to_edit, src/access.revisions_to_add
+  only src/lots may use src/access.lots_to_edit, src/access.versions_to_add, src/copies.save
+  only src/copies may use src/access.rooms_to_add, src/access.circuits_to_add
+  only src/copies may use src/access.points_to_add, src/access.links_to_add
+  only src/work may use src/access.sites_to_edit, src/access.installed_points_to_edit
+  only src/work may use src/access.finished_rework_to_add

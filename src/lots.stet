@@ -38,7 +38,19 @@ pub data Lot is Json, Row {
 pub fn Lot.key(self) -> Key { Key { lot: @lot, version: @version } }
 
 pub fn Lot.with_options(self, chosen: [Code]) -> Lot {
+  claim result == Lot { ..self, options: result.options }
+  claim every code: Code { result.options.has(code) == chosen.has(code) }
+  claim result.options.strictly_sorted((a, b) => a < b)
+
   Lot { ..self, options: Set.of(chosen).into_list().sorted() }
+}
+
+// A house and its schedule are made from the Lot alone, so neither can depend on the order.
+pub proof fn order_is_forgotten(lot: Lot, a: [Code], b: [Code]) {
+  require every code: Code { a.has(code) == b.has(code) }
+  claim lot.with_options(a) == lot.with_options(b)
+
+  same_members_sorted(lot.with_options(a).options, lot.with_options(b).options, (x, y) => x < y)
 }
 
 // ## Reading
@@ -84,6 +96,16 @@ fn list_versions(
 
 // Works out the lot's house, or refuses the request and explains why.
 pub fn build(edit tx: Tx, lot: Lot) -> LotCopy {
+  claim if succeeds {
+    any house_types.find_revision(_, house_type, number) returned found {
+      house_type == lot.house_type
+        and number == lot.revision
+        and found is some(saved)
+        and saved.design.value.build(lot.options, lot.is_mirrored) returns built
+        and identical(result.house, built)
+    }
+  }
+
   revision =
     house_types.find_revision(edit tx, lot.house_type, lot.revision) else fail no_such_design()
   design = revision.design.value
@@ -110,6 +132,13 @@ fn no_such_design() -> error.Error {
 data Saved is Json { version: Int }
 
 fn save(edit tx: Tx, by: Planner, lot: Lot) -> Saved {
+  claim before copies.save(_, _, key, new) {
+    key == Key { lot: lot.lot, version: lot.version }
+      and any build(_, asked) returned made { asked == lot and identical(new, made) }
+  }
+
+  claim if succeeds { copies.save returned _ }
+
   built = build(edit tx, lot)
   tx.execute("""
     insert into {access.lots_to_edit(by)} (code, version) values ({lot.lot}, {lot.version})
@@ -141,6 +170,10 @@ fn revise(edit tx: Tx, by: Planner, seen: Int, current: Lot, wanted: Lot) -> Sav
 data NewLot is Json { lot: Code, house_type: Code, is_mirrored: Bool }
 
 fn add(by: Estimator, edit tx: Tx, new: NewLot) -> Created<Saved> {
+  claim before save(_, _, saved) {
+    saved.lot == new.lot and saved.version == 1 and saved.options.is_empty()
+  }
+
   if tx.one<Int>("select version from {access.lots()} where code = {new.lot}") is not none {
     fail error.conflict("there's already a lot with that code", code: "lot_exists")
   }
@@ -160,6 +193,21 @@ data NewDesign is Json { version: Int, house_type: Code, revision: Int, is_mirro
 
 // The buyer's options are kept, so the new design has to offer them.
 fn change_design(by: Estimator, edit tx: Tx, lot: Code, new: NewDesign) -> Saved {
+  claim before save(_, _, saved) {
+    any find(_, code) returned found {
+      code == lot
+        and found.version == new.version
+        and saved.version == found.version + 1
+        and saved == Lot {
+          ..found,
+          version: saved.version,
+          house_type: new.house_type,
+          revision: new.revision,
+          is_mirrored: new.is_mirrored,
+        }
+    }
+  }
+
   current = find(edit tx, lot)
   NewDesign { version, house_type, revision, is_mirrored } = new
   revise(edit tx, by.as_planner(), version, current, Lot {
@@ -174,6 +222,16 @@ fn change_design(by: Estimator, edit tx: Tx, lot: Code, new: NewDesign) -> Saved
 data Choice is Json { version: Int, options: List<Code> }
 
 fn choose_options(by: Sales, edit tx: Tx, lot: Code, choice: Choice) -> Saved {
+  // Sales staff write to the same tables as estimators, but can't change a lot's design.
+  claim before save(_, _, saved) {
+    any find(_, code) returned found {
+      code == lot
+        and found.version == choice.version
+        and saved.version == found.version + 1
+        and saved == Lot { ..found.with_options(choice.options), version: saved.version }
+    }
+  }
+
   current = find(edit tx, lot)
   revise(edit tx, by.as_planner(), choice.version, current, current.with_options(choice.options))
 }
