@@ -1,6 +1,8 @@
 // A house type's design: its standard plan, and the option packs that a buyer may choose from.
+part proofs/design
+
 import json { Json }
-import ./options { Change }
+import ./options { Change, Thing }
 import ./plan { Code, House, Name, Plan }
 
 pub data Pack is Json { name: Name, changes: List<Change> }
@@ -8,6 +10,19 @@ pub data Design { name: Name, standard: Plan, packs: Map<Code, Pack> }
 pub Design is Json { is_saved = true }
 
 pub data NotOffered { option: Code }
+
+spec fn Design.has_change(self, option: Code, thing: Thing) -> Bool {
+  @packs.get(option) is some(pack) and any change in pack.changes { change.thing() == thing }
+}
+
+// No two of the options change the same thing, even in the same way.
+spec fn Design.has_no_rivals(self, chosen: [Code]) -> Bool {
+  every a: Code, b: Code, thing: Thing {
+    if chosen.has(a) and chosen.has(b) and @has_change(a, thing) and @has_change(b, thing) {
+      a == b
+    }
+  }
+}
 
 // Returns the chosen packs' changes, in the design's order and not the buyer's.
 fn Design.changes(self, chosen: [Code]) -> List<Change> {
@@ -24,18 +39,12 @@ fn Design.changes(self, chosen: [Code]) -> List<Change> {
   // A change that two packs both make is here twice, so that they clash.
   claim result.size
     == @packs.keys().filter(code => chosen.has(code)).sum(code => @packs[code].changes.size)
+  claim if options.are_apart(result) { @has_no_rivals(chosen) }
 
   codes = @packs.keys().filter(code => chosen.has(code))
   proof sizes_add_up(self, codes)
+  proof rivals_overlap(self, codes)
   codes.flat_map(code => @packs[code].changes)
-}
-
-proof fn sizes_add_up(design: Design, codes: [Code]) {
-  require every code in codes { design.packs.has(code) }
-  claim codes.flat_map(code => design.packs[code].changes).size
-    == codes.sum(code => design.packs[code].changes.size)
-
-  if not codes.is_empty() { sizes_add_up(design, codes[..codes.size - 1]) }
 }
 
 // Returns the house that has these options. They're drawn on the standard plan, so a mirror image
@@ -53,6 +62,9 @@ pub fn Design.build(self, chosen: [Code], is_mirrored: Bool) -> House {
     identical(result, if is_mirrored { drawn.mirrored() } else { drawn })
   }
 
+  // A buyer never pays for one option that another undoes or repeats.
+  claim if succeeds { @has_no_rivals(chosen) }
+
   if chosen.first_where(code => not @packs.has(code)) is some(option) { fail NotOffered { option } }
   house = options.combine(@standard, @changes(chosen))
   if is_mirrored { house.mirrored() } else { house }
@@ -60,10 +72,27 @@ pub fn Design.build(self, chosen: [Code], is_mirrored: Bool) -> House {
 
 // Returns the option that added, moved or altered each point that isn't standard.
 pub fn Design.sources(self, chosen: [Code]) -> Map<Code, Code> {
+  claim every point, option in result { chosen.has(option) and @has_change(option, :point(point)) }
+  claim every option: Code, point: Code {
+    if chosen.has(option) and @has_change(option, :point(point)) { result.has(point) }
+  }
+
   var sources = Map<Code, Code>()
   for option, pack in @packs {
+    invariant every done: Code, point: Code {
+      if chosen.has(done) and not _rest.has(done) and @has_change(done, :point(point)) {
+        sources.has(point)
+      }
+    }
+
     if not chosen.has(option) { continue }
-    for change in pack.changes {
+    spec earlier = sources
+    for at, change in pack.changes {
+      invariant every point, _ in earlier { sources.has(point) }
+      invariant every i in 0..at {
+        if pack.changes[i].thing() is :point(point) { sources.has(point) }
+      }
+
       if change.thing() is :point(code) { sources[code] = option }
     }
   }

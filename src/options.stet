@@ -109,7 +109,7 @@ spec fn is_standard(thing: Thing, standard: Plan, built: Plan) -> Bool {
     == (standard.links.has(link) and built.points.has(link.switch) and built.points.has(link.light))
 }
 
-spec fn are_apart(changes: [Change]) -> Bool {
+pub spec fn are_apart(changes: [Change]) -> Bool {
   every i in 0..changes.size {
     every j in 0..i { changes[i].thing() != changes[j].thing() }
   }
