@@ -636,8 +636,19 @@ test "nothing about a house can be read without signing in" {
 
 type Pick = Int where 0 <= it < 11
 type Lag = Int where 0 <= it <= 2  // How many versions old the electrician's sheet is.
-type Step = toggle(Pick) | turn_over | wire(Pick, Lag) | fix(Pick, Lag)
-type Steps = List<Step> where it.size <= 20
+
+// `repeat` sends an earlier sign-off again, `redraw` edits the house type, and `next_door` goes
+// over to the other lot.
+type Step =
+  | toggle(Pick)
+  | turn_over
+  | wire(Pick, Lag)
+  | fix(Pick, Lag)
+  | repeat(Pick)
+  | redraw(Pick)
+  | next_door
+
+type Steps = List<Step> where it.size <= 30
 
 data Printed is json.Json {
   kind: Text,
@@ -651,20 +662,113 @@ data Printed is json.Json {
 
 data Place is json.Json { room: Text, side: Text, side_mm: Int, front_mm: Int, height_mm: Int }
 
-fn printed_points(sheet: Reply) -> Map<Text, Printed> {
-  var points = Map<Text, Printed>()
+data Printout { rooms: Set<Text> = Set(), points: Map<Text, Printed> = Map() }
+
+fn printout(sheet: Reply) -> Printout {
+  var found = Printout {}
   page = json.parse(sheet.body)
   for room in page.at("rooms").items() {
+    expect found.rooms.add(room.at("code").text())
     for point in room.at("points").items() {
-      points[point.at("code").text()] = point.decode<Printed>()
+      found.points[point.at("code").text()] = point.decode<Printed>()
     }
   }
 
-  points
+  found
 }
 
-fn expect_rules_hold(sheet: Reply, walls: Map<Text, Printed>, wired_rooms: Set<Text>) {
-  wanted = printed_points(sheet)
+data SignOff is json.Json { point: Text, version: Int, was: Printed?, now: Printed? }
+
+data ModelLot {
+  code: Text,
+  sheets: List<Printout>,
+  chosen: Set<Text> = Set(),
+  is_mirrored: Bool = false,
+  walls: Map<Text, Printed> = Map(),
+  wired_by: Map<Text, Int> = Map(),  // The version that each room was wired by.
+  jobs: List<(Text, Int)> = [],      // Each point that was worked on, and by which version.
+  sign_offs: List<SignOff> = [],
+}
+
+fn ModelLot.awaits(self, room: Str) -> Bool {
+  not @wired_by.has(room) and @wired_by.all((_, version) => @sheets[version - 1].rooms.has(room))
+}
+
+fn ModelLot.needs_rework(self, code: Str, version: Int) -> Bool {
+  wanted = @sheets[version - 1].points.get(code)
+  if @walls.has(code) { return @walls.get(code) != wanted }
+  wanted is some(point) and not @awaits(point.at.room)
+}
+
+fn outcome(reply: Reply) -> Text {
+  if reply.status() == 200 { "done" } else { reply.text_at("code") }
+}
+
+fn ModelLot.toggle(edit self, option: Str) {
+  var wanted = copy @chosen
+  if not wanted.add(option) { wanted.swap_remove(option) }
+  reply = choose(@code, @sheets.size, wanted.keys())
+  if reply.status() == 200 {
+    @chosen = wanted
+    @sheets.push(printout(schedule(@code)))
+  } else {
+    expect reply.text_at("code") == "clash"
+  }
+}
+
+fn ModelLot.turn_over(edit self) {
+  @is_mirrored = not @is_mirrored
+  expect change_design(@code, @sheets.size, latest_revision(), @is_mirrored).status() == 200
+  @sheets.push(printout(schedule(@code)))
+}
+
+fn ModelLot.wire(edit self, room: Str, version: Int) {
+  sheet = @sheets[version - 1]
+  points = sheet.points.filter((_, point) => point.at.room == room)
+  expected = if not sheet.rooms.has(room) {
+    "no_such_room"
+  } else if not @awaits(room) {
+    "not_awaited"
+  } else if points.any((code, point) => @walls.has(code) and @walls[code] != point) {
+    "rework_first"
+  } else {
+    "done"
+  }
+
+  expect outcome(wire(@code, version, [room])) == expected
+  if expected != "done" { return }
+  @wired_by[room] = version
+  for code, point in points {
+    if not @walls.has(code) { @jobs.push((code, version)) }
+    @walls[code] = point
+  }
+}
+
+fn ModelLot.sign_off(edit self, point: Str, version: Int) {
+  expected = if @jobs.any(((code, done_by)) => code == point and done_by > version) {
+    "old_sheet"
+  } else if not @needs_rework(point, version) {
+    "no_rework"
+  } else {
+    "done"
+  }
+
+  expect outcome(sign_off(@code, version, [point])) == expected
+  if expected != "done" { return }
+  now: Printed? = copy @sheets[version - 1].points.get(point)
+  @jobs.push((point, version))
+  @sign_offs.push(SignOff { point, version, was: @walls.get(point), now })
+  if now is some(fitted) { @walls[point] = fitted } else { @walls.swap_remove(point) }
+}
+
+fn ModelLot.open_rework(self) -> List<Text> {
+  codes = Set.of(@walls.keys() + @sheets[@sheets.size - 1].points.keys())
+  codes.keys().filter(code => @needs_rework(code, @sheets.size)).sorted()
+}
+
+fn ModelLot.expect_rules_hold(self, sheet: Reply) {
+  wanted = @sheets[@sheets.size - 1].points
+  expect printout(sheet).points == wanted
   circuits = List.filled_by(sheet.int_at("circuits.size"), i => sheet.text_at("circuits.{i}.code"))
   for _, point in wanted {
     expect circuits.has(point.circuit)
@@ -672,15 +776,56 @@ fn expect_rules_hold(sheet: Reply, walls: Map<Text, Printed>, wired_rooms: Set<T
   }
 
   listed = List.filled_by(sheet.int_at("rework.size"), i => sheet.text_at("rework.{i}.point"))
-  for code, fitted in walls {
-    expect listed.has(code) == (wanted.get(code) != fitted)
+  expect listed.sorted() == @open_rework()
+  for code, fitted in @walls {
     if listed.find(code) is some(i) {
       expect json.decode<Printed>(sheet.json_at("rework.{i}.was")) == fitted
     }
   }
 
-  for code, point in wanted {
-    if wired_rooms.has(point.at.room) and not walls.has(code) { expect listed.has(code) }
+  finished = admin().get("/lots/{@code}/finished-rework")
+  expect json.decode<List<SignOff>>(finished.json_at("items")) == @sign_offs
+
+  // A preview is built afresh, so it shows anything that saving or loading the copy has changed.
+  query = @chosen.map(option => "option={option}").join("&")
+  fresh = admin().get("/lots/{@code}/preview?{query}")
+  for part in ["circuits", "rooms", "rework"] { expect fresh.json_at(part) == sheet.json_at(part) }
+}
+
+fn follow(steps: [Step]) {
+  offered = cottage_design().packs.keys()
+  rooms: List<Text> = ["kitchen", "landing", "hall", "garage"]
+  var lot = ModelLot { code: "1", sheets: [printout(schedule("1"))] }
+  var neighbor = ModelLot { code: "2", sheets: [printout(schedule("2"))] }
+  var neighbors_schedule = schedule("2").body
+  for step in steps {
+    match step {
+      :toggle(pick) => lot.toggle(offered[pick])
+      :turn_over => lot.turn_over()
+      :wire(pick, lag) => lot.wire(rooms[pick % rooms.size], max(lot.sheets.size - lag, 1))
+      :fix(pick, lag) => {
+        open = lot.open_rework()
+        if open.is_empty() { continue }
+        lot.sign_off(open[pick % open.size], max(lot.sheets.size - lag, 1))
+      }
+      :repeat(pick) => {
+        if lot.sign_offs.is_empty() { continue }
+        earlier = lot.sign_offs[pick % lot.sign_offs.size]
+        lot.sign_off(earlier.point, earlier.version)
+      }
+      :redraw(pick) => {
+        var plan = cottage()
+        plan.points["fridge"].fitting = "model {pick}"
+        expect put_plan(admin(), plan).status() == 200
+      }
+      :next_door => {
+        neighbors_schedule = schedule(lot.code).body
+        swap(edit lot, edit neighbor)
+      }
+    }
+
+    lot.expect_rules_hold(schedule(lot.code))
+    expect schedule(neighbor.code).body == neighbors_schedule
   }
 }
 
@@ -689,61 +834,25 @@ test "whatever is in the walls is on the schedule, or listed as rework" (
   steps: Steps,
 ) {
   set_time_limit(5m)
-  with_lots(() => {
-    offered = cottage_design().packs.keys()
-    rooms: List<Text> = ["kitchen", "landing", "hall", "garage"]
-    var sheets: List<Map<Text, Printed>> = [printed_points(schedule("1"))]
-    var walls = Map<Text, Printed>()
-    var chosen = Set<Text>(), wired_rooms = Set<Text>(), is_mirrored = false
-    for step in [Step.wire(first_room, 0)] + steps {
-      match step {
-        :toggle(pick) => {
-          var wanted = copy chosen
-          if not wanted.add(offered[pick]) { wanted.swap_remove(offered[pick]) }
-          reply = choose("1", sheets.size, wanted.keys())
-          if reply.status() == 200 {
-            chosen = wanted
-            sheets.push(printed_points(schedule("1")))
-          } else {
-            expect reply.text_at("code") == "clash"
-          }
-        }
-        :turn_over => {
-          is_mirrored = not is_mirrored
-          expect change_design("1", sheets.size, latest_revision(), is_mirrored).status() == 200
-          sheets.push(printed_points(schedule("1")))
-        }
-        :wire(pick, lag) => {
-          (version, room) = (max(sheets.size - lag, 1), rooms[pick % rooms.size])
-          reply = wire("1", version, [room])
-          if reply.status() == 200 {
-            expect wired_rooms.add(room)
-            for code, point in sheets[version - 1] {
-              if point.at.room != room { continue }
-              expect not walls.has(code) or walls[code] == point
-              walls[code] = point
-            }
-          } else {
-            expect reply.text_at("code") is "no_such_room" | "not_awaited" | "rework_first"
-          }
-        }
-        :fix(pick, lag) => {
-          open = schedule("1")
-          if open.int_at("rework.size") == 0 { continue }
-          code = open.text_at("rework.{pick % open.int_at("rework.size")}.point")
-          version = max(sheets.size - lag, 1)
-          reply = sign_off("1", version, [code])
-          if reply.status() != 200 {
-            expect version < sheets.size and reply.text_at("code") is "no_rework" | "old_sheet"
-          } else if sheets[version - 1].get(code) is some(point) {
-            walls[code] = point
-          } else {
-            walls.swap_remove(code)
-          }
-        }
-      }
+  with_lots(() => follow([Step.wire(first_room, 0)] + steps))
+}
 
-      expect_rules_hold(schedule("1"), walls, wired_rooms)
-    }
-  })
+// Their codes and version numbers match, so a statement that forgot its lot would reach both.
+test "two lots with the same history stay apart" {
+  (island, garage) = (0, 8)
+  history: List<Step> = [
+    :wire(0, 0),
+    :toggle(island),
+    :fix(0, 0),
+    :toggle(garage),
+    :fix(0, 0),
+    :toggle(garage),
+    :fix(0, 0),
+    :repeat(1),
+    :wire(1, 1),
+    :redraw(0),
+    :turn_over,
+  ]
+
+  with_lots(() => follow(history + [Step.next_door] + history))
 }
