@@ -363,6 +363,30 @@ test "a point that's installed while the buyer drops it is rework, whichever com
   })
 }
 
+test "a point that's moved and then removed is gone, whichever is reported first" {
+  with_server(() => {
+    _ = put_plan(admin(), cottage())
+    _ = put_option(admin(), "island", [move("kettle", spot("kitchen", 2_000))])
+    _ = put_option(admin(), "no-kettle", [remove("kettle")])
+    _ = add_lot("1")
+    _ = wire("1", 1, ["kitchen"])
+    _ = choose("1", 1, ["island"])
+    _ = choose("1", 2, ["no-kettle"])
+
+    versions = each([2, 3], [3, 2])
+    outcomes = simulate(only: [], () => tasks.map_index(2, i => outcome(sign_off("1", versions[i], [
+      "kettle",
+    ]))))
+    for i, result in outcomes {
+      expect result == "done" or (versions[i], result) == (2, "old_sheet")
+    }
+
+    expect rework(schedule("1")) == []
+    expect admin().get("/lots/1/finished-rework").int_at("items.size")
+      == outcomes.count(result => result == "done")
+  })
+}
+
 test "electricians who report at once don't undo or repeat each other's work" {
   with_lots(() => {
     rooms: List<Text> = ["hall", "kitchen", "kitchen"]
@@ -855,4 +879,12 @@ test "two lots with the same history stay apart" {
   ]
 
   with_lots(() => follow(history + [Step.next_door] + history))
+}
+
+// Here a copy that was loaded with the other lot's rows, or from the wrong version, would differ.
+test "two lots with different histories stay apart" {
+  (island, no_down, lamp, brass, heavy, garage) = (0, 3, 5, 6, 7, 8)
+  first: List<Step> = [:toggle(heavy), :toggle(lamp), :toggle(garage), :wire(1, 2), :next_door]
+  second: List<Step> = [:toggle(island), :toggle(no_down), :toggle(brass), :wire(2, 2), :next_door]
+  with_lots(() => follow(first + second))
 }
