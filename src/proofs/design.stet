@@ -26,7 +26,6 @@ proof fn rivals_overlap(design: Design, codes: [Code]) {
     }
   } by {
     rivals_are_counted(design, codes, a, b, thing)
-    apart_means_once(changes, thing)
   }
 }
 
@@ -39,10 +38,4 @@ proof fn rivals_are_counted(design: Design, codes: [Code], a: Code, b: Code, thi
   if not codes.is_empty() {
     rivals_are_counted(design, codes[..codes.size - 1], a, b, thing)
   }
-}
-
-proof fn apart_means_once(changes: [Change], thing: Thing) {
-  claim if options.are_apart(changes) { changes.count(change => change.thing() == thing) <= 1 }
-
-  if not changes.is_empty() { apart_means_once(changes[..changes.size - 1], thing) }
 }
