@@ -9,6 +9,13 @@
   twice for it.
 - **May an option build on another,** as a car charger would on an optional garage? We say no: each
   has to fit the standard plan alone. Offer "garage" and "garage with charger".
+- **What if one point is cabled twice?** Say that it moves from the kitchen to the hall, and each
+  room is wired by the version that has it. A point has one place on record, so we refuse the second
+  report. If that's the older version's, the kitchen can only be recorded by a version without the
+  point, and no rework lists its spare cable. Tracking that would need two places for a point.
+- **Should cables by an old version put back a point that a later one took out?** We say yes, since
+  refusing could leave a real cable off the record. But if the report was only late, the point is
+  recorded though it's gone.
 
 ## Rules that must always hold
 1. Every light keeps at least one switch.

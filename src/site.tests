@@ -64,6 +64,23 @@ test "wiring a room doesn't lose a point that's moved there from another" {
   expect site.wire(moved, Set.of(["kitchen"])).keys().sorted() == ["fridge", "kettle"]
 }
 
+test "cables by an old sheet put back a point that was taken out, and it's rework again" {
+  var site = wired(["landing"])
+  _ = site.sign_off(sheet(3, ["no-up"]), "up")
+  expect site.wire(sheet(2, ["bungalow"]), Set.of(["kitchen"])).has("up")
+  expect jobs(site, ["no-up"]) == "remove up"
+}
+
+test "a room can't be recorded by an old sheet once its point is installed elsewhere" {
+  var drawn = cottage(), site = Site {}
+  drawn.points["kettle"].at.room = "hall"
+  moved = Sheet.of(2, House.of(drawn))
+  _ = site.wire(moved, Set.of(["hall"]))
+  expect site.wire(sheet(1, []), Set.of(["kitchen"])) fails Refused { why: :rework_first, .. }
+  expect site.sign_off(sheet(1, []), "kettle") fails Refused { why: :old_sheet, .. }
+  expect site.wire(moved, Set.of(["kitchen"])).keys() == ["fridge"]
+}
+
 test "work that can't have been done is refused" {
   var site = wired(["kitchen"])
   expect site.wire(sheet(1, []), Set.of(["attic"])) fails Refused { why: :no_such_room, .. }

@@ -101,6 +101,21 @@ def largest_house():
     call("DELETE", f"/house-types/big/options/{options[0]}")
 
 
+def most_lights():
+    """The database looks for each light's link, and for both ends of each link."""
+    call("PUT", "/house-types/bright", design(0, 2498))
+    changes = []
+    for i in range(2500):
+        changes.append({"action": "add_point", "code": code("lamp", i), "point": point("light")})
+        changes.append({"action": "connect", "switch": code("switch"), "light": code("lamp", i)})
+
+    call("PUT", "/house-types/bright/options/lamps", {"name": NAME, "changes": changes})
+    call("POST", "/lots", {"lot": "lit", "house_type": "bright", "is_mirrored": False}, status=201)
+    call("PUT", "/lots/lit/options", {"version": 1, "options": ["lamps"]})
+    switch = call("GET", "/lots/lit/schedule")["rooms"][0]["points"][-1]
+    assert len(switch["linked"]) == 4998
+
+
 def most_clashes():
     call("PUT", "/house-types/small", design(0, 1))
     for option in "ab":
@@ -136,6 +151,7 @@ try:
     wait_until_ready()
     sixty_houses()
     most_clashes()
+    most_lights()
     largest_house()
 finally:
     server.terminate()
