@@ -84,23 +84,53 @@ a new token.
 
 ## How sure it is
 
-**Proved,** of the code that works out houses and rework:
+**Proved,** of the code that works out houses:
 - A house is checked each time that it's built or loaded, and the check passes exactly when every
   light has a switch, every link joins a switch to a light, and every point has its room and its
   circuit in that house.
 - Offered options are accepted exactly when each change fits the standard plan, no two are about
   the same thing, and the result passes that check. The house then has every chosen change, and is
   standard in every other way. A mirror image only swaps left and right.
-- The same options make the same house, or are refused, in any order.
-- An installed point is either wanted just as it is, or has a rework item. So has a point that's
-  missing from a room that no longer awaits cables. No item is for a point that's already right.
-- Recording cables changes no installed point, and a sign-off changes only its own.
+- The same options make the same choice and the same house, or are refused, in any order.
 
-**Checked by the database** at each commit: a saved light has a link, a point's room and circuit are
-in its own lot's copy, and an installed point is never edited, nor deleted without a record of
-finished rework.
+**Proved,** of the code that works out schedules and rework:
+- A schedule has each circuit and room once, and each point once, in its own room, all in order. A
+  point has its own details, exactly the switches or lights that it's linked to, and the chosen
+  option that changed it. Every light shows a switch.
+- A point is `installed` exactly when it's on record just as it's wanted, `to_install` when it's
+  missing from a room that awaits cables, and `rework` when the same schedule has an item for it.
+- There's one rework item for each installed point that isn't wanted just as it is, even if only its
+  switching has changed, and one for each point that's missing from a room that no longer awaits
+  cables. There are no others. Each has the right action, what's installed and what's wanted.
+- Cables are accepted exactly when each room is on the reported version and awaits them, and none of
+  its points is installed in another way. They add just those rooms' missing points, under that
+  version, and change no installed point. The version's other rooms await cables as they did before.
+- A point's sign-off is accepted exactly when the reported version has rework for it, and no later
+  version has put it in or taken it out. It makes that point match, records that version, and
+  changes no other point. No older version can sign that point off afterward.
 
-**Only tested:** saving and loading, the schedule's layout and its lists of linked points, which
-options a clash blames, roles, lots staying apart from each other and from later revisions, and
-requests that race or are retried. The tests include every set of a sample's eleven options, random
-histories against a model of the walls, and the largest design on the built server.
+**Proved,** of the routes that change a lot: a new version is only saved if the caller named the one
+that was just read. Choosing options changes nothing else about the lot, and a new design keeps its
+options. The copy that's sent to be saved is built from the revision that was read for that lot.
+
+**The proofs stop at the database.** They don't see which rows a statement reads or writes, or that
+the routes for schedules, cables and sign-offs pass the right lot's data and save the answer.
+
+**Checked by the database** at each commit, whoever writes:
+- A saved light has a link, and a new link joins a switch to a light. A point's room and circuit are
+  in its own lot's copy.
+- Revisions, lots' versions and their copies, and records of finished rework are never edited or
+  deleted. Nothing is added to a copy once it's saved, and a lot is always at its latest version. So
+  a lot's house only changes by a new version of that lot.
+- An installed point is never edited, nor deleted without a record of finished rework. A room that
+  has stopped awaiting cables never starts again.
+
+**Checked by the compiler:** each table about house types, lots or work has one module that may
+write it, as package.stet lists.
+
+**Only tested:** saving and loading, that a request reads and writes only its own lot's rows, that a
+good request is saved, the JSON of replies, which reason a refusal gives, which options a clash
+blames, roles, and requests that race or are retried. The tests include every set of a sample's
+eleven options, a write that breaks each of the database's rules, and the largest design on the
+built server. Random histories of two lots and their house type run against a model of the walls,
+which predicts each report's outcome and the open rework.
