@@ -103,6 +103,7 @@ pub fn build(edit tx: Tx, lot: Lot) -> LotCopy {
         and found is some(saved)
         and saved.design.value.build(lot.options, lot.is_mirrored) returns built
         and identical(result.house, built)
+        and identical(result.sources, saved.design.value.sources(lot.options))
     }
   }
 

@@ -35,6 +35,9 @@ pub fn Site.awaits(self, room: Str) -> Bool {
   if @awaited_rooms is some(rooms) { rooms.has(room) } else { true }
 }
 
+// Any room of a new house can be wired. From then on, `Site.wire` says which can.
+claim every room: Code { (Site {}).awaits(room) }
+
 pub fn Site.line_of(self, point: Str) -> Line? { @installed.get(point)?.line }
 
 // ## Listing rework
