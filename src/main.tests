@@ -449,6 +449,24 @@ test "an old report that's sent again doesn't put back a point that has since be
   })
 }
 
+test "a point that's cabled in its old room and its new one leaves rework, though reported late" {
+  with_server(() => {
+    _ = put_plan(admin(), cottage())
+    _ = put_option(admin(), "bar", [move("kettle", spot("hall")), remove("fridge")])
+    _ = add_lot("1")
+    _ = choose("1", 1, ["bar"])
+    expect outcome(wire("1", 2, ["hall"])) == "done"
+    expect outcome(wire("1", 1, ["kitchen"])) == "done"
+
+    sheet = schedule("1")
+    expect sheet.int_at("rework.size") == 2
+    for i in 0..2 {
+      expect sheet.text_at("rework.{i}.action") == "remove"
+      expect sheet.text_at("rework.{i}.was.at.room") == "kitchen"
+    }
+  })
+}
+
 // ## The database's own rules
 // No route should be able to break these, so the tests send plain SQL.
 
