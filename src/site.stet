@@ -231,6 +231,16 @@ pub fn Site.wire(edit self, sheet: Sheet, rooms: Set<Code>) -> Map<Code, Install
     }
   }
 
+  // Real cables are never kept off the record for good. If their rooms await them, they're only
+  // turned away for rework that the electrician can sign off from the same sheet.
+  claim if fails and every room in rooms { sheet.rooms.has(room) and @awaits(room) } {
+    any point, line in sheet.lines {
+      rooms.has(line.at.room)
+        and @needs_rework(point, sheet.lines)
+        and not @has_newer_work(point, sheet.version)
+    }
+  }
+
   // Following a sheet neither makes rework against it nor hides any.
   claim every point, line in sheet.lines {
     if sheet.rooms.has(line.at.room) {
