@@ -9,10 +9,6 @@
   twice for it.
 - **May an option build on another,** as a car charger would on an optional garage? We say no: each
   has to fit the standard plan alone. Offer "garage" and "garage with charger".
-- **What if one point is cabled twice?** Say that it moves from the kitchen to the hall, and each
-  room is wired by the version that has it. A point has one place on record, so we refuse the second
-  report. If that's the older version's, the kitchen can only be recorded by a version without the
-  point, and no rework lists its spare cable. Tracking that would need two places for a point.
 - **Should cables by an old version put back a point that a later one took out?** We say yes, since
   refusing could leave a real cable off the record. But if the report was only late, the point is
   recorded though it's gone.
@@ -50,6 +46,8 @@
   linked points change. Renaming a room or a circuit isn't rework.
 - Undoing a change withdraws its open rework.
 - A room can't be recorded while one of its points is installed in some other way, as when it has
-  moved in from a wired room. Sign off that rework first.
+  moved in from a wired room. Sign off that rework first. But if a later version installed it, that
+  work stands and the room is recorded, with a spare unless the two are in the same place.
+- A spare is always listed for removal, even if the point is later wanted there again.
 - Rework can't be signed off by an older version than the point was installed from, or taken out by.
 - A report of cables or rework is recorded in full or not at all.

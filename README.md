@@ -62,7 +62,9 @@ Each takes a bearer token, apart from `GET /healthz`. Anyone who's signed in may
 
 Each edit of a house type makes a *revision*, and each change to a lot makes a *version*. To change a
 lot, send the version that you were looking at, and get 409 if it's no longer the latest. An
-electrician sends the version that they worked from, which may be an old one.
+electrician sends the version that they worked from, which may be an old one. If that cables a point
+which a later version has already put somewhere else, the second one is a *spare*. It's listed as
+rework to remove, and signed off, under a label such as `kettle@kitchen`.
 
 A *point* is an outlet, a light or a switch. Its place is measured from its room's left or right
 wall as seen from the street, from the front wall and from the floor. An option's changes each have
@@ -103,8 +105,10 @@ a new token.
   switching has changed, and one for each point that's missing from a room that no longer awaits
   cables. There are no others. Each has the right action, what's installed and what's wanted.
 - Cables are accepted exactly when each room is on the reported version and awaits them, and none of
-  its points is installed in another way. They add just those rooms' missing points, under that
-  version, and change no installed point. The version's other rooms await cables as they did before.
+  its points has rework to sign off first by that version. They add just the points that aren't on
+  record in those places, under that version, and change no installed point. One that's installed
+  elsewhere gets a label that no plan can have, so it's rework. The version's other rooms await
+  cables as they did before. That a spare's label is unused is checked on every call.
 - A point's sign-off is accepted exactly when the reported version has rework for it, and no later
   version has put it in or taken it out. It makes that point match, records that version, and
   changes no other point. No older version can sign that point off afterward.

@@ -464,6 +464,10 @@ test "a point that's cabled in its old room and its new one leaves rework, thoug
       expect sheet.text_at("rework.{i}.action") == "remove"
       expect sheet.text_at("rework.{i}.was.at.room") == "kitchen"
     }
+
+    expect sign_off("1", 2, ["fridge", "kettle@kitchen"]).int_at("signed_off") == 2
+    expect rework(schedule("1")) == []
+    expect admin().get("/lots/1/finished-rework").text_at("items.1.point") == "kettle@kitchen"
   })
 }
 
@@ -742,6 +746,10 @@ fn ModelLot.needs_rework(self, code: Str, version: Int) -> Bool {
   wanted is some(point) and not @awaits(point.at.room)
 }
 
+fn ModelLot.has_later_job(self, point: Str, version: Int) -> Bool {
+  @jobs.any(((code, done_by)) => code == point and done_by > version)
+}
+
 fn outcome(reply: Reply) -> Text {
   if reply.status() == 200 { "done" } else { reply.text_at("code") }
 }
@@ -771,7 +779,9 @@ fn ModelLot.wire(edit self, room: Str, version: Int) {
     "no_such_room"
   } else if not @awaits(room) {
     "not_awaited"
-  } else if points.any((code, point) => @walls.has(code) and @walls[code] != point) {
+  } else if points.any((code, point) => {
+    @walls.has(code) and @walls[code] != point and not @has_later_job(code, version)
+  }) {
     "rework_first"
   } else {
     "done"
@@ -781,13 +791,15 @@ fn ModelLot.wire(edit self, room: Str, version: Int) {
   if expected != "done" { return }
   @wired_by[room] = version
   for code, point in points {
-    if not @walls.has(code) { @jobs.push((code, version)) }
-    @walls[code] = point
+    if @walls.get(code)?.at == point.at { continue }
+    label = if @walls.has(code) { "{code}@{room}" } else { code }
+    @jobs.push((label, version))
+    @walls[label] = point
   }
 }
 
 fn ModelLot.sign_off(edit self, point: Str, version: Int) {
-  expected = if @jobs.any(((code, done_by)) => code == point and done_by > version) {
+  expected = if @has_later_job(point, version) {
     "old_sheet"
   } else if not @needs_rework(point, version) {
     "no_rework"
@@ -858,6 +870,7 @@ fn follow(steps: [Step]) {
       :redraw(pick) => {
         var plan = cottage()
         plan.points["fridge"].fitting = "model {pick}"
+        if pick % 2 == 1 { plan.points["fridge"].at.room = "hall" }
         expect put_plan(admin(), plan).status() == 200
       }
       :next_door => {
@@ -877,6 +890,15 @@ test "whatever is in the walls is on the schedule, or listed as rework" (
 ) {
   set_time_limit(5m)
   with_lots(() => follow([Step.wire(first_room, 0)] + steps))
+}
+
+test "a spare is listed and signed off like any other point that isn't wanted" {
+  (kitchen, hall) = (0, 2)
+  cabled_twice: List<Step> = [:redraw(1), :turn_over, :wire(hall, 0), :wire(kitchen, 1)]
+  with_lots(() => {
+    follow(cabled_twice + [Step.fix(0, 0), :repeat(0)])
+    expect admin().get("/lots/1/finished-rework").text_at("items.0.point") == "fridge@kitchen"
+  })
 }
 
 // Their codes and version numbers match, so a statement that forgot its lot would reach both.

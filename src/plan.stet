@@ -6,7 +6,7 @@ import sql { Row }
 // the same are the same.
 pub type Code = Text where is_code(it), "must be 1 to 40 lower-case letters, digits and hyphens"
 
-fn is_code(text: Str) -> Bool {
+pub fn is_code(text: Str) -> Bool {
   1 <= text.size <= 40 and text.bytes.all(byte => byte is 'a'..='z' | '0'..='9' | '-')
 }
 

@@ -8,7 +8,7 @@ import ./copies { LotCopy }
 import ./lines { Line }
 import ./lots { Lot }
 import ./plan { Amps, Circuit, Code, Floor, Name, Plan, Room }
-import ./site { Item, Site }
+import ./site { Item, Label, Site }
 import ./work
 
 pub fn add_routes(edit router: http.Router<Text>) {
@@ -74,7 +74,7 @@ fn schedule(lot: Lot?, built: LotCopy, site: Site) -> Schedule {
 
 // Nothing that's in the walls is left off the page. It's shown as installed, just as it is, or
 // it's listed as rework.
-pub proof fn installed_point_is_accounted_for(lot: Lot?, built: LotCopy, site: Site, point: Code) {
+pub proof fn installed_point_is_accounted_for(lot: Lot?, built: LotCopy, site: Site, point: Label) {
   claim if site.installed.get(point) is some(fitted) and schedule(lot, built, site) returns page {
     (any item in page.rework { item.point == point and item.was == fitted.line })
       or any room in page.rooms {
@@ -95,6 +95,14 @@ pub proof fn status_agrees_with_rework(lot: Lot?, built: LotCopy, site: Site) {
     every room in page.rooms {
       every entry in room.points {
         (entry.status == :rework) == any item in page.rework { item.point == entry.code }
+      }
+    }
+  }
+
+  prove if schedule(lot, built, site) returns page {
+    every room in page.rooms {
+      every entry in room.points {
+        (entry.status == :rework) == site.needs_rework(entry.code, lines.of(built.house))
       }
     }
   }

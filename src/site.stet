@@ -17,13 +17,29 @@ pub fn Sheet.of(version: Int, house: House) -> Sheet {
   Sheet { version, rooms: Set.of(house.plan.rooms.keys()), lines: lines.of(house) }
 }
 
+// What's installed goes by its point's code. If an old sheet has the point cabled in a second
+// place, that's a *spare*, such as kettle@kitchen. No plan can have one, so it's rework to take
+// out.
+pub type Label = Text where plan.is_code(it) or is_spare(it), "must be a code, or a code@room"
+
+fn is_spare(text: Str) -> Bool {
+  (point, rest) = text.cut('@')
+  plan.is_code(point) and rest is some(room) and plan.is_code(room)
+}
+
+fn spare_label(point: Code, room: Code) -> Label {
+  claim not plan.is_code(result)
+
+  point + "@" + room
+}
+
 pub data Installed is Row { line: Line, version: Int }
 
 pub data Site {
-  installed: Map<Code, Installed> = Map(),
+  installed: Map<Label, Installed> = Map(),
 
   // For each point that has ever been taken out, the version by which that was last done.
-  removed_by: Map<Code, Int> = Map(),
+  removed_by: Map<Label, Int> = Map(),
 
   // The rooms that have been on every sheet so far, and are still to be wired. It's none until the
   // first cables go in.
@@ -47,10 +63,10 @@ pub Action is Json
 pub Action is Row
 
 // `was` is what's in the wall, and `now` is what the schedule wants.
-pub data Item is Json { point: Code, action: Action, was: Line?, now: Line? }
+pub data Item is Json { point: Label, action: Action, was: Line?, now: Line? }
 
 // The point is installed and isn't wanted as it is, or it's missing from a room that's finished.
-pub spec fn Site.needs_rework(self, point: Code, wanted: Map<Code, Line>) -> Bool {
+pub spec fn Site.needs_rework(self, point: Label, wanted: Map<Code, Line>) -> Bool {
   if @installed.get(point) is some(fitted) {
     wanted.get(point) != fitted.line
   } else {
@@ -68,7 +84,7 @@ spec fn Item.is_accurate(self, site: Site, wanted: Map<Code, Line>) -> Bool {
   }
 }
 
-pub fn Site.rework_on(self, point: Code, wanted: Map<Code, Line>) -> Item? {
+pub fn Site.rework_on(self, point: Label, wanted: Map<Code, Line>) -> Item? {
   claim (result is not none) == @needs_rework(point, wanted)
   claim if result is some(item) { item.point == point and item.is_accurate(self, wanted) }
 
@@ -91,6 +107,15 @@ pub fn Site.rework_on(self, point: Code, wanted: Map<Code, Line>) -> Item? {
 fn Item.place(self) -> (Int, Text, Text) {
   line = @was else @now else panic("rework is on a point that's installed or wanted")
   (line.floor, line.at.room, @point)
+}
+
+fn Site.installed_or_wanted(self, wanted: Map<Code, Line>) -> List<Label> {
+  claim every label, _ in @installed { result.has(label) }
+  claim every point, _ in wanted { result.has(point) }
+  claim result.all_distinct(label => label)
+
+  missing = wanted.keys().filter(point => not @installed.has(point))
+  @installed.keys() + missing.map(point => Label(point))
 }
 
 // Lists the rework, room by room.
@@ -118,16 +143,19 @@ pub fn Site.rework(self, wanted: Map<Code, Line>) -> List<Item> {
     @installed.has(item.point) or (item.now is some(line) and not @awaits(line.at.room))
   }
 
+  claim every point, _ in wanted {
+    @needs_rework(point, wanted) == any item in result { item.point == point }
+  }
+
   claim every item in result { item.is_accurate(self, wanted) }
   claim every i in 1..result.size { result[i - 1].place() <= result[i].place() }
 
-  points = @installed.keys() + wanted.keys().filter(point => not @installed.has(point))
-  prove points.all_distinct(point => point)
+  points = @installed_or_wanted(wanted)
   proof items_are_distinct(self, wanted, points)
   points.filter_map(point => @rework_on(point, wanted)).sorted_by(item => item.place())
 }
 
-proof fn items_are_distinct(site: Site, wanted: Map<Code, Line>, points: [Code]) {
+proof fn items_are_distinct(site: Site, wanted: Map<Code, Line>, points: [Label]) {
   require points.all_distinct(point => point)
   claim points.filter_map(point => site.rework_on(point, wanted)).all_distinct(item => item.point)
   claim every item in points.filter_map(point => site.rework_on(point, wanted)) {
@@ -150,44 +178,80 @@ pub proof fn new_switching_is_rework(site: Site, was: House, now: House, point: 
 pub type Objection = no_such_room | not_awaited | rework_first | no_rework | old_sheet
 
 // `about` is the room or the point at fault.
-pub data Refused { why: Objection, about: Code }
+pub data Refused { why: Objection, about: Label }
 
-// No point that the sheet has in these rooms is installed in some other way.
-spec fn Site.agrees_with(self, sheet: Sheet, rooms: Set<Code>) -> Bool {
-  every point, line in sheet.lines {
-    if rooms.has(line.at.room) and @installed.get(point) is some(fitted) { fitted.line == line }
+// The sheet has a point in these rooms that's installed in another way, and not by a later version.
+spec fn Site.has_rework_first(self, sheet: Sheet, rooms: Set<Code>) -> Bool {
+  any point, line in sheet.lines {
+    rooms.has(line.at.room)
+      and @installed.get(point) is some(fitted)
+      and fitted.line != line
+      and not @has_newer_work(point, sheet.version)
   }
 }
 
-// Returns the points that the sheet has in these rooms, and that aren't installed yet.
-fn Site.missing_points(self, sheet: Sheet, rooms: Set<Code>) -> Map<Code, Installed> {
-  claim succeeds == @agrees_with(sheet, rooms)
-  claim if succeeds {
-    every point, _ in result { not @installed.has(point) }
-  }
+// The sheet has this in one of the rooms. It's only a spare if its point is installed elsewhere.
+spec fn Site.is_reported(
+  self,
+  label: Label,
+  fitted: Installed,
+  sheet: Sheet,
+  rooms: Set<Code>,
+) -> Bool {
+  rooms.has(fitted.line.at.room)
+    and fitted.version == sheet.version
+    and any point, line in sheet.lines {
+      line == fitted.line
+        and if @line_of(point) is some(other) {
+          other.at != line.at and not plan.is_code(label)
+        } else {
+          label == point
+        }
+    }
+}
 
+// The point is among those that are added, as itself or as a spare, unless it's in that place
+// already.
+spec fn Site.is_covered(self, point: Code, line: Line, added: Map<Label, Installed>) -> Bool {
+  other = @line_of(point) else return added.get(point)?.line == line
+  other.at == line.at
+    or any label, fitted in added { fitted.line == line and not plan.is_code(label) }
+}
+
+// Returns the points that the sheet has in these rooms, and that aren't on record there yet.
+fn Site.missing_points(self, sheet: Sheet, rooms: Set<Code>) -> Map<Label, Installed> {
+  claim fails == @has_rework_first(sheet, rooms)
   claim if succeeds {
-    every point, fitted in result {
-      sheet.lines.get(point) == fitted.line
-        and rooms.has(fitted.line.at.room)
-        and fitted.version == sheet.version
+    every label, fitted in result {
+      not @installed.has(label) and @is_reported(label, fitted, sheet, rooms)
     }
   }
 
   claim if succeeds {
     every point, line in sheet.lines {
-      if rooms.has(line.at.room) { @line_of(point) == line or result.get(point)?.line == line }
+      if rooms.has(line.at.room) { @is_covered(point, line, result) }
     }
   }
 
-  var missing = Map<Code, Installed>()
+  var missing = Map<Label, Installed>()
   for point, line in sheet.lines {
     if not rooms.has(line.at.room) { continue }
-    if @installed.get(point) is some(fitted) {
-      // Recording it here would lose track of the one that's in another room's wall.
-      if fitted.line != line { fail Refused { why: :rework_first, about: point } }
-    } else {
-      missing[point] = Installed { line, version: sheet.version }
+    reported = Installed { line, version: sheet.version }
+    fitted = @installed.get(point) else {
+      missing[point] = reported
+      continue
+    }
+
+    // Recording it here would lose track of the one that's in another room's wall.
+    if fitted.line != line and not @has_newer_work(point, sheet.version) {
+      fail Refused { why: :rework_first, about: point }
+    }
+
+    // The later version's work stands, but there's a cable here too.
+    if fitted.line.at != line.at {
+      spare = spare_label(point, line.at.room)
+      if @installed.has(spare) or missing.has(spare) { panic("a room's points are wired once") }
+      missing[spare] = reported
     }
   }
 
@@ -195,9 +259,9 @@ fn Site.missing_points(self, sheet: Sheet, rooms: Set<Code>) -> Map<Code, Instal
 }
 
 // Records the first cables in these rooms, and returns the points that are newly installed.
-pub fn Site.wire(edit self, sheet: Sheet, rooms: Set<Code>) -> Map<Code, Installed> {
+pub fn Site.wire(edit self, sheet: Sheet, rooms: Set<Code>) -> Map<Label, Installed> {
   claim succeeds
-    == ((old self).agrees_with(sheet, rooms)
+    == (not (old self).has_rework_first(sheet, rooms)
       and every room in rooms { sheet.rooms.has(room) and (old self).awaits(room) })
   claim if fails { identical(self, old self) }
   claim identical(@removed_by, old @removed_by)
@@ -205,7 +269,7 @@ pub fn Site.wire(edit self, sheet: Sheet, rooms: Set<Code>) -> Map<Code, Install
   claim every point, fitted in old @installed { @installed.get(point) == fitted }
   claim if succeeds {
     every point, line in sheet.lines {
-      if rooms.has(line.at.room) { @line_of(point) == line }
+      if rooms.has(line.at.room) { (old self).is_covered(point, line, result) }
     }
   }
 
@@ -217,18 +281,14 @@ pub fn Site.wire(edit self, sheet: Sheet, rooms: Set<Code>) -> Map<Code, Install
   }
 
   claim if succeeds {
-    every point: Code {
+    every point: Label {
       result.get(point) == if (old @installed).has(point) { none } else { @installed.get(point) }
     }
   }
 
   // Nothing is marked as installed that the electrician didn't report.
   claim if succeeds {
-    every point, fitted in result {
-      sheet.lines.get(point) == fitted.line
-        and rooms.has(fitted.line.at.room)
-        and fitted.version == sheet.version
-    }
+    every label, fitted in result { (old self).is_reported(label, fitted, sheet, rooms) }
   }
 
   // Real cables are never kept off the record for good. If their rooms await them, they're only
@@ -241,7 +301,7 @@ pub fn Site.wire(edit self, sheet: Sheet, rooms: Set<Code>) -> Map<Code, Install
     }
   }
 
-  // Following a sheet neither makes rework against it nor hides any.
+  // Following a sheet neither makes rework on its own points nor hides any.
   claim every point, line in sheet.lines {
     if sheet.rooms.has(line.at.room) {
       @needs_rework(point, sheet.lines) == (old self).needs_rework(point, sheet.lines)
@@ -256,7 +316,7 @@ pub fn Site.wire(edit self, sheet: Sheet, rooms: Set<Code>) -> Map<Code, Install
   added = @missing_points(sheet, rooms)
   @awaited_rooms = sheet.rooms.filter(room => @awaits(room) and not rooms.has(room))
   for point, fitted in added {
-    invariant every other: Code {
+    invariant every other: Label {
       @installed.get(other)
         == if added.has(other) and not _rest.has(other) {
           added.get(other)
@@ -272,19 +332,19 @@ pub fn Site.wire(edit self, sheet: Sheet, rooms: Set<Code>) -> Map<Code, Install
 }
 
 // The point was put in, or taken out, by a later version than this one.
-fn Site.has_newer_work(self, point: Code, version: Int) -> Bool {
+fn Site.has_newer_work(self, point: Label, version: Int) -> Bool {
   (@installed.get(point) is some(fitted) and fitted.version > version)
     or (@removed_by.get(point) is some(removal) and removal > version)
 }
 
 // Records that a point has been made to match the sheet, and returns the item that this closes.
-pub fn Site.sign_off(edit self, sheet: Sheet, point: Code) -> Item {
+pub fn Site.sign_off(edit self, sheet: Sheet, point: Label) -> Item {
   claim succeeds
     == ((old self).needs_rework(point, sheet.lines)
       and sheet.version >= ((old @installed).get(point)?.version else sheet.version)
       and sheet.version >= ((old @removed_by).get(point) else sheet.version))
   claim if fails { identical(self, old self) }
-  claim every other: Code {
+  claim every other: Label {
     other == point or @installed.get(other) == (old @installed).get(other)
   }
 
@@ -293,7 +353,7 @@ pub fn Site.sign_off(edit self, sheet: Sheet, point: Code) -> Item {
   claim if succeeds { @line_of(point) == sheet.lines.get(point) }
   claim if succeeds and @installed.get(point) is some(fitted) { fitted.version == sheet.version }
   claim if succeeds {
-    every code: Code {
+    every code: Label {
       @removed_by.get(code)
         == if code == point and not sheet.lines.has(point) {
           some(sheet.version)

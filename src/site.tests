@@ -1,4 +1,5 @@
-import ./samples { cottage, cottage_design, link }
+import ./plan { Millimeters, Name }
+import ./samples { cottage, cottage_design, link, spot }
 
 fn sheet(version: Int, chosen: [Code]) -> Sheet {
   Sheet.of(version, cottage_design().build(chosen, false))
@@ -71,14 +72,39 @@ test "cables by an old sheet put back a point that was taken out, and it's rewor
   expect jobs(site, ["no-up"]) == "remove up"
 }
 
-test "a room can't be recorded by an old sheet once its point is installed elsewhere" {
-  var drawn = cottage(), site = Site {}
-  drawn.points["kettle"].at.room = "hall"
-  moved = Sheet.of(2, House.of(drawn))
+fn kettle_in_hall(version: Int, side_mm: Millimeters = 600, fitting: Name = "white") -> Sheet {
+  var drawn = cottage()
+  drawn.points["kettle"].at = spot("hall", side_mm)
+  drawn.points["kettle"].fitting = fitting
+  Sheet.of(version, House.of(drawn))
+}
+
+test "a point that an old sheet has in a second room is a spare, until that's taken out" {
+  var site = Site {}
+  moved = kettle_in_hall(2)
   _ = site.wire(moved, Set.of(["hall"]))
-  expect site.wire(sheet(1, []), Set.of(["kitchen"])) fails Refused { why: :rework_first, .. }
-  expect site.sign_off(sheet(1, []), "kettle") fails Refused { why: :old_sheet, .. }
-  expect site.wire(moved, Set.of(["kitchen"])).keys() == ["fridge"]
+  expect site.wire(sheet(1, []), Set.of(["kitchen"])).keys() == ["kettle@kitchen", "fridge"]
+  expect jobs(site, ["no-kettle"]) == "remove kettle, remove kettle@kitchen"
+  expect jobs(site, []) == "move kettle, remove kettle@kitchen"
+  expect site.sign_off(moved, "kettle@kitchen").action == :remove
+  expect site.rework(moved.lines) == []
+}
+
+test "in the room that a point has since moved to, an old sheet leaves a spare only in another place" {
+  var site = wired(["kitchen"])
+  latest = kettle_in_hall(3, side_mm: 600, fitting: "brass")
+  _ = site.sign_off(latest, "kettle")
+
+  side_mm = each(600, 900)
+  _ = site.wire(kettle_in_hall(2, side_mm), Set.of(["hall"]))
+  expect site.rework(latest.lines).map(item => "{item.action} {item.point}").join(", ")
+    == if side_mm == 600 { "" } else { "remove kettle@hall" }
+}
+
+test "the longest codes make a spare's label, and nothing else is one" {
+  longest = "x".repeat(40)
+  expect spare_label(longest, longest).size == 81
+  expect Label.of(each("", "@", "a@", "@b", "a@b@c", "A@b")) is none
 }
 
 test "work that can't have been done is refused" {

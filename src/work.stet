@@ -13,7 +13,7 @@ import ./lines { Line }
 import ./lots
 import ./plan { Code }
 import ./refusals
-import ./site { Action, Installed, Refused, Sheet, Site }
+import ./site { Action, Installed, Label, Refused, Sheet, Site }
 
 pub fn add_routes(edit router: http.Router<Text>) {
   // A report may name every room or point of the largest house.
@@ -25,8 +25,8 @@ pub fn add_routes(edit router: http.Router<Text>) {
   router.query("GET /lots/:lot/finished-rework", list_finished)
 }
 
-data InstalledRow is Row { lot: Code, code: Code, fitted: Installed, done_by: Int }
-data Removal is Row { point: Code, version: Int }
+data InstalledRow is Row { lot: Code, code: Label, fitted: Installed, done_by: Int }
+data Removal is Row { point: Label, version: Int }
 
 pub fn load_site(edit tx: Tx, lot: Str) -> Site {
   rows = tx.all<InstalledRow>("select * from {access.installed_points()} where lot = {lot}")
@@ -53,7 +53,7 @@ fn load_sheet(edit tx: Tx, lot: Code, version: Int) -> Sheet {
   Sheet.of(version, copies.load(edit tx, Key { lot, version }).house)
 }
 
-fn install(edit tx: Tx, by: Electrician, lot: Code, points: Map<Code, Installed>) {
+fn install(edit tx: Tx, by: Electrician, lot: Code, points: Map<Label, Installed>) {
   rows = points.map((code, fitted) => InstalledRow { lot, code, fitted, done_by: by.account })
   _ = tx.insert_all(access.installed_points_to_edit(by), rows)
 }
@@ -76,10 +76,9 @@ fn refusal(refused: Refused) -> error.Error {
   refusals.about(failure, refused.about)
 }
 
-type Codes = Set<Code> where not it.is_empty(), "can't be empty"
-
 // ## First cables
 
+type Codes = Set<Code> where not it.is_empty(), "can't be empty"
 data Cables is Json { version: Int, rooms: Codes }
 data Wired is Json { installed: Int }
 
@@ -100,13 +99,14 @@ fn record_cables(by: Electrician, edit tx: Tx, lot: Code, cables: Cables) -> Wir
 
 // ## Finished rework
 
-data Report is Json { version: Int, points: Codes }
+type Labels = Set<Label> where not it.is_empty(), "can't be empty"
+data Report is Json { version: Int, points: Labels }
 data SignedOff is Json { signed_off: Int }
 
 // `was_version` says which installed point this replaced or took out.
 data FinishedRow is Row {
   lot: Code,
-  point: Code,
+  point: Label,
   action: Action,
   was: AsText<Line>?,
   was_version: Int?,
@@ -145,7 +145,7 @@ fn sign_off(by: Electrician, edit tx: Tx, lot: Code, report: Report) -> SignedOf
 
 data Finished is Json, Row {
   id: Int,
-  point: Code,
+  point: Label,
   action: Action,
   was: AsText<Line>?,
   now: AsText<Line>?,
