@@ -51,6 +51,13 @@ test "only an admin hands out tokens, and a replaced or revoked one stops workin
   })
 }
 
+test "the first admin isn't told that their token is revoked while it still works" {
+  with_server(() => {
+    expect admin().delete("/accounts/1/token").status() == 409
+    expect admin().post("/accounts/1/token", "").text_at("code") == "token_is_a_setting"
+  })
+}
+
 // ## House types
 
 fn put_plan(by: TestClient, standard: Plan) -> Reply {
