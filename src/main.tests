@@ -58,6 +58,20 @@ test "the first admin isn't told that their token is revoked while it still work
   })
 }
 
+test "any account's token stops working exactly when the reply says that it's replaced or revoked" {
+  with_server(() => {
+    var holders: List<TestClient> = [admin()]
+    for role in Role.all { holders.push(hire("a new {role}", role)) }
+
+    is_replaced = each(true, false)
+    for at, holder in holders {
+      path = "/accounts/{at + 1}/token"
+      reply = if is_replaced { admin().post(path, "") } else { admin().delete(path) }
+      expect holder.get("/lots").status() == if reply.status() < 300 { 401 } else { 200 }
+    }
+  })
+}
+
 // ## House types
 
 fn put_plan(by: TestClient, standard: Plan) -> Reply {
