@@ -23,6 +23,7 @@
 6. Changing one lot, or a house type, never changes another lot's schedule.
 7. Only estimators change designs, only sales staff pick options, and only electricians record work.
 8. A saved revision, version of a lot, or record of finished rework is never changed or deleted.
+9. A token that's reported as replaced or revoked no longer works.
 
 ## Other rules
 - There's one contractor and one developer, so everyone who's signed in sees every lot.

@@ -46,7 +46,7 @@ Each takes a bearer token, apart from `GET /healthz`. Anyone who's signed in may
 | Route | Who | What it does |
 |-|-|-|
 | `POST /accounts` | admin | Adds `{name, role}`. A role is `estimator`, `sales`, `electrician` or `admin` |
-| `POST`, `DELETE /accounts/:id/token` | admin | Replaces or revokes the account's token |
+| `POST`, `DELETE /accounts/:id/token` | admin | Replaces or revokes the account's token. Account 1's is `ADMIN_TOKEN`, so change that and restart |
 | `PUT /house-types/:code` | estimator | Sets `{name, standard}`, as in examples/cottage.json |
 | `PUT`, `DELETE /house-types/:code/options/:option` | estimator | Sets `{name, changes}`, or withdraws the option |
 | `GET /house-types`, `/house-types/:code` | | The latest revision, or `?revision=N` |
@@ -128,6 +128,7 @@ the routes for schedules, cables and sign-offs pass the right lot's data and sav
   a lot's house only changes by a new version of that lot.
 - An installed point is never edited, nor deleted without a record of finished rework. A room that
   has stopped awaiting cables never starts again.
+- The first admin has no token but `ADMIN_TOKEN`.
 
 **Checked by the compiler:** each table about house types, lots or work has one module that may
 write it, as package.stet lists.

@@ -1,4 +1,5 @@
 // Admins add accounts, and hand out and revoke their tokens.
+import error
 import json { Json }
 import sql { Row }
 import server/auth
@@ -27,13 +28,25 @@ fn add_account(admin: Staff<Text>, edit tx: Tx, new: NewAccount) -> Created<Adde
     """)))
 }
 
+// No statement can end the first admin's token, so no reply may say that one has.
+fn check_token_is_stored(id: Int) {
+  if id == access.first_admin {
+    fail error.conflict(
+      "this account's token is the ADMIN_TOKEN setting, so change that and restart the server",
+      code: "token_is_a_setting",
+    )
+  }
+}
+
 // The account's last token stops working.
 fn replace_token(admin: Staff<Text>, edit tx: Tx, id: Int) -> http.Response {
+  check_token_is_stored(id)
   token = auth.new_token()
   tx.must_change("update {access.accounts(admin)} set token_hash = {token.hash} where id = {id}")
   http.json_with_token(201, "token", token)
 }
 
 fn revoke_token(admin: Staff<Text>, edit tx: Tx, id: Int) {
+  check_token_is_stored(id)
   tx.must_change("update {access.accounts(admin)} set token_hash = null where id = {id}")
 }

@@ -218,5 +218,15 @@ pub Migrations is db.Schema {
           where lot = new.lot and version = new.version and code = new.light and kind = 'light')
         """,
     ),
+
+    // The first admin's token is a setting, and a stored one would outlast a change to that.
+    db.step(
+      "first_admin_has_no_stored_token",
+      """
+        update account set token_hash = null where id = 1;
+        alter table account add constraint first_admin_has_no_stored_token
+          check (id <> 1 or token_hash is null)
+        """,
+    ),
   ]
 }

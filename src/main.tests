@@ -534,6 +534,15 @@ fn hall_with(kind: Kind, room: Str = "hall", circuit: Str = "lights") -> List<sq
   statements
 }
 
+test "the database won't store a token for the first admin" {
+  with_server(() => {
+    expect commit(["update account set token_hash = 'x' where id = 1"]) fails error.Error {
+      cause: :constraint("first_admin_has_no_stored_token"),
+      ..,
+    }
+  })
+}
+
 test "the database refuses a light with no switch, and a point that's partly in another house" {
   with_lots(() => {
     expect_commit_breaks("light_has_a_switch", hall_with(:light))
