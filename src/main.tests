@@ -125,6 +125,14 @@ test "a plan or an option that can't be built is refused, with the reason" {
   })
 }
 
+test "an option that repeats one mistake in all of its changes is still explained" {
+  with_server(() => {
+    _ = put_plan(admin(), cottage())
+    refused = put_option(admin(), "typo", List.filled(5_000, remove("kettel")))
+    expect refused.status() == 422 and refused.int_at("clashes.size") == 2
+  })
+}
+
 test "a standard plan can't be changed from under an option" {
   with_server(() => {
     _ = put_plan(admin(), cottage())
