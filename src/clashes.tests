@@ -1,7 +1,8 @@
-import ./samples { cottage_design }
+import tasks
+import ./design { Pack }
+import ./samples { add, cottage_design, link, move, remove, spot }
 
-fn clashes_of(chosen: [Code]) -> List<Clash> {
-  design = cottage_design()
+fn clashes_of(chosen: [Code], design: Design = cottage_design()) -> List<Clash> {
   _ = design.build(chosen, false) catch options.Incompatible(e) {
     return explain(design, chosen, e.problems)
   }
@@ -72,4 +73,28 @@ test "just the expected sets clash, each blaming two or more options, in either 
       expect clash.options.size >= 2 and clash.options.all(option => chosen.has(option))
     }
   }
+}
+
+// `number` makes changes to the same point differ.
+fn mistake(kind: Kind, code: Code, number: Int) -> Change {
+  match kind {
+    :same_thing => if number % 2 == 0 { remove("kettle") } else { move("kettle", spot(code)) }
+    :misfit => move(code, spot("hall", number))
+    :no_room => add(code, :outlet, "attic", "power")
+    :no_circuit => add(code, :outlet, "hall", "solar")
+    :broken_link => :connect(link(code, "pendant"))
+    :no_switch => add(code, :light, "hall", "lights")
+  }
+}
+
+test "the largest option is explained in little memory, whatever it gets wrong and however often" {
+  (kind, codes) = (each(Kind.all), each(1, 10, 2_500, 5_000))
+  changes = List.filled_by(5_000, i => mistake(kind, "p{i % codes}", i))
+  var design = cottage_design()
+  design.packs["wrong"] = Pack { name: "Wrong", changes }
+
+  limits = tasks.Limits { memory: 32 << 20 }
+  found = tasks.isolated(limits: limits, () => clashes_of(["wrong"], design))
+  expect found.any(clash => clash.kind == if codes == 5_000 { kind } else { :same_thing })
+  expect Set.of(found.map(clash => clash.message)).size == found.size
 }
