@@ -24,8 +24,11 @@ pub fn explain(design: Design, chosen: [Code], problems: [Problem]) -> List<Clas
     }
   }
 
-  var clashes = List<Clash>()
+  var clashes = List<Clash>(), explained = Set<(Kind, Text)>()
   for problem in problems {
+    // Thousands of changes may make one mistake, and its clash quotes them all.
+    if not explained.add(summarize(problem)) { continue }
+
     var blamed = List<Cause>()
     for thing in things_behind(problem, links_to) {
       if causes.get(thing) is some(found) { blamed.extend(found) }
@@ -39,7 +42,6 @@ pub fn explain(design: Design, chosen: [Code], problems: [Problem]) -> List<Clas
   }
 
   clashes.sort_by(clash => clash.message[..])
-  clashes.dedup()
   clashes
 }
 
