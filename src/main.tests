@@ -646,6 +646,18 @@ test "the database won't drop or edit an installed point without rework" {
   })
 }
 
+test "the database won't take an earlier removal as the rework for a point that's been put back" {
+  with_lots(() => {
+    _ = wire("1", 1, ["landing"])
+    _ = choose("1", 1, ["bungalow"])
+    _ = sign_off("1", 2, ["up"])
+    _ = choose("1", 2, ["no-up"])
+    _ = sign_off("1", 3, ["up"])
+    expect wire("1", 2, ["kitchen"]).int_at("installed") == 3
+    expect_breaks("installed_point_needs_rework", "delete from installed_point where code = 'up'")
+  })
+}
+
 test "the database won't rewrite finished rework, or have a wired room await cables again" {
   with_lots(() => {
     _ = wire("1", 1, ["kitchen"])
