@@ -896,6 +896,15 @@ fn ModelLot.expect_rules_hold(self, sheet: Reply) {
   for part in ["circuits", "rooms", "rework"] { expect fresh.json_at(part) == sheet.json_at(part) }
 }
 
+fn ModelLot.expect_database_keeps_walls(self) {
+  for code, _ in @walls {
+    expect_breaks(
+      "installed_point_needs_rework",
+      "delete from installed_point where lot = {@code} and code = {code}",
+    )
+  }
+}
+
 fn follow(steps: [Step]) {
   offered = cottage_design().packs.keys()
   rooms: List<Text> = ["kitchen", "landing", "hall", "garage"]
@@ -932,6 +941,9 @@ fn follow(steps: [Step]) {
     lot.expect_rules_hold(schedule(lot.code))
     expect schedule(neighbor.code).body == neighbors_schedule
   }
+
+  lot.expect_database_keeps_walls()
+  neighbor.expect_database_keeps_walls()
 }
 
 test "whatever is in the walls is on the schedule, or listed as rework" (
@@ -949,6 +961,13 @@ test "a spare is listed and signed off like any other point that isn't wanted" {
     follow(cabled_twice + [Step.fix(0, 0), :repeat(0)])
     expect admin().get("/lots/1/finished-rework").text_at("items.0.point") == "fridge@kitchen"
   })
+}
+
+test "a point that's put back by the version that it was taken out from is kept like any other" {
+  (kitchen, landing, no_up, bungalow, up) = (0, 1, 2, 10, 0)
+  moved: List<Step> = [:wire(landing, 0), :toggle(bungalow), :fix(up, 0)]
+  removed: List<Step> = [:toggle(bungalow), :toggle(no_up), :fix(up, 0)]
+  with_lots(() => follow(moved + removed + [Step.wire(kitchen, 2)]))
 }
 
 // Their codes and version numbers match, so a statement that forgot its lot would reach both.
