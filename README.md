@@ -126,8 +126,8 @@ the routes for schedules, cables and sign-offs pass the right lot's data and sav
 - Revisions, lots' versions and their copies, and records of finished rework are never edited or
   deleted. Nothing is added to a copy once it's saved, and a lot is always at its latest version. So
   a lot's house only changes by a new version of that lot.
-- An installed point is never edited, nor deleted without a record of finished rework. A room that
-  has stopped awaiting cables never starts again.
+- An installed point is never edited, nor deleted without a new record of finished rework. A room
+  that has stopped awaiting cables never starts again.
 - The first admin has no token but `ADMIN_TOKEN`.
 
 **Checked by the compiler:** each table about house types, lots or work has one module that may

@@ -228,5 +228,25 @@ pub Migrations is db.Schema {
           check (id <> 1 or token_hash is null)
         """,
     ),
+
+    // A point can be put back by the version that it was taken out from, and then the earlier
+    // record mustn't count. Numbers from one sequence show which came first.
+    db.step(
+      "number_installed_points",
+      """
+        alter table installed_point
+          add column id bigint not null default nextval('finished_rework_id_seq')
+        """,
+    ),
+    db_rules.on_delete(
+      "installed_point_goes_with_its_rework",
+      "installed_point",
+      """
+        exists (
+          select 1 from finished_rework
+          where lot = old.lot and point = old.code and was_version = old.version and id > old.id)
+        """,
+    ),
+    db_rules.drop("installed_point_needs_rework"),
   ]
 }

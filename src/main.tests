@@ -640,7 +640,7 @@ test "the database won't rewrite a revision or a version, or take a lot back to 
 test "the database won't drop or edit an installed point without rework" {
   with_lots(() => {
     _ = wire("1", 1, ["kitchen"])
-    expect_breaks("installed_point_needs_rework", "delete from installed_point")
+    expect_breaks("installed_point_goes_with_its_rework", "delete from installed_point")
     expect_breaks("installed_point_is_not_edited", "update installed_point set amps = 1")
     expect schedule("1").text_at("rooms.1.points.0.status") == "installed"
   })
@@ -654,7 +654,10 @@ test "the database won't take an earlier removal as the rework for a point that'
     _ = choose("1", 2, ["no-up"])
     _ = sign_off("1", 3, ["up"])
     expect wire("1", 2, ["kitchen"]).int_at("installed") == 3
-    expect_breaks("installed_point_needs_rework", "delete from installed_point where code = 'up'")
+    expect_breaks(
+      "installed_point_goes_with_its_rework",
+      "delete from installed_point where code = 'up'",
+    )
   })
 }
 
@@ -899,7 +902,7 @@ fn ModelLot.expect_rules_hold(self, sheet: Reply) {
 fn ModelLot.expect_database_keeps_walls(self) {
   for code, _ in @walls {
     expect_breaks(
-      "installed_point_needs_rework",
+      "installed_point_goes_with_its_rework",
       "delete from installed_point where lot = {@code} and code = {code}",
     )
   }
