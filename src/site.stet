@@ -18,8 +18,7 @@ pub fn Sheet.of(version: Int, house: House) -> Sheet {
 }
 
 // What's installed goes by its point's code. If an old sheet has the point cabled in a second
-// place, that's a *spare*, such as kettle@kitchen. No plan can have one, so it's rework to take
-// out.
+// place, that's a *spare*, such as kettle@kitchen. No plan has one, so it's listed for removal.
 pub type Label = Text where plan.is_code(it) or is_spare(it), "must be a code, or a code@room"
 
 fn is_spare(text: Str) -> Bool {
@@ -203,19 +202,17 @@ spec fn Site.is_reported(
     and any point, line in sheet.lines {
       line == fitted.line
         and if @line_of(point) is some(other) {
-          other.at != line.at and not plan.is_code(label)
+          other.at != line.at and label == spare_label(point, line.at.room)
         } else {
           label == point
         }
     }
 }
 
-// The point is among those that are added, as itself or as a spare, unless it's in that place
-// already.
+// The point is added, as itself or as a spare, unless it's in that place already.
 spec fn Site.is_covered(self, point: Code, line: Line, added: Map<Label, Installed>) -> Bool {
   other = @line_of(point) else return added.get(point)?.line == line
-  other.at == line.at
-    or any label, fitted in added { fitted.line == line and not plan.is_code(label) }
+  other.at == line.at or added.get(spare_label(point, line.at.room))?.line == line
 }
 
 // Returns the points that the sheet has in these rooms, and that aren't on record there yet.
