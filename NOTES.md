@@ -7,16 +7,28 @@
   house. An estimator moves each lot on.
 - **Do two options that make the very same change clash?** We say yes, since the buyer would pay
   twice for it.
+- **Does disconnecting a link clash with removing its switch or light?** We say no, since both
+  options get what they ask for. But both take out that link, so a buyer can pay for a disconnection
+  that changes nothing. Saying yes would also refuse some choices that are already saved.
 - **May an option build on another,** as a car charger would on an optional garage? We say no: each
   has to fit the standard plan alone. Offer "garage" and "garage with charger".
-- **Should cables by an old version put back a point that a later one took out?** We say yes, since
-  refusing could leave a real cable off the record. But if the report was only late, the point is
-  recorded though it's gone.
+- **Should a report say when its work was done?** It only names a version, so we can't tell a late
+  report from new work on an old sheet. Where these guesses are wrong, so is the rework:
+  - Cables by an old version put back a point that a later one took out. If the report was only
+    late, the point is recorded though it's gone.
+  - A point that moved into a room can be signed off as removed by an older version than the room
+    was then wired by. If that report was only late, the point is in the wall but off the record.
+  - Cables by a version from before a garage was chosen make the garage's points rework, even if
+    it was chosen before any work began.
+  - Once cables are recorded by a version without some room, that room's own are refused, and its
+    points have to be signed off as rework by the version that has them.
+  - A sign-off is refused if a later version has worked on the point. If it left a cable somewhere
+    else, no rework lists that.
 
 ## Rules that must always hold
 1. Every light keeps at least one switch.
 2. Every outlet, light and switch is in a room, and on a circuit, of its own house.
-3. Options that alter or remove the same thing are never accepted together, and a buyer gets every
+3. Options whose changes name the same thing are never accepted together, and a buyer gets every
    change of the options that are.
 4. Compatible options give the same schedule in whatever order they are chosen.
 5. An installed point is never dropped, moved or altered without a rework item.

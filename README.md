@@ -90,7 +90,7 @@ a new token.
 - A house is checked each time that it's built or loaded, and the check passes exactly when every
   light has a switch, every link joins a switch to a light, and every point has its room and its
   circuit in that house.
-- Offered options are accepted exactly when each change fits the standard plan, no two are about
+- Offered options are accepted exactly when each change fits the standard plan, no two name
   the same thing, and the result passes that check. The house then has every chosen change, and is
   standard in every other way. A mirror image only swaps left and right.
 - The same options make the same choice and the same house, or are refused, in any order.
@@ -116,6 +116,9 @@ a new token.
 **Proved,** of the routes that change a lot: a new version is only saved if the caller named the one
 that was just read. Choosing options changes nothing else about the lot, and a new design keeps its
 options. The copy that's sent to be saved is built from the revision that was read for that lot.
+
+**The proofs only cover work that's on record.** NOTES.md lists the late reports that can leave the
+record different from the walls.
 
 **The proofs stop at the database.** They don't see which rows a statement reads or writes, or that
 the routes for schedules, cables and sign-offs pass the right lot's data and save the answer.

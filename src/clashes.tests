@@ -40,6 +40,12 @@ test "an option clashes with one that removes what it relies on" {
   expect clashes_of(["lamp", "no-up"]).map(clash => clash.kind) == [:no_switch, :broken_link]
 }
 
+test "an option that parts a switch from its light goes with one that removes the switch" {
+  var design = cottage_design()
+  design.packs["one-way"] = Pack { name: "One way", changes: [:disconnect(link("up", "pendant"))] }
+  expect clashes_of(["one-way", "no-up"], design) == []
+}
+
 // Worked out by hand from the cottage's options, without the code.
 fn should_clash(chosen: [Code]) -> Bool {
   pairs: List<(Code, Code)> = [

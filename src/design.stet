@@ -62,7 +62,7 @@ pub fn Design.build(self, chosen: [Code], is_mirrored: Bool) -> House {
     identical(result, if is_mirrored { drawn.mirrored() } else { drawn })
   }
 
-  // A buyer never pays for one option that another undoes or repeats.
+  // No two of a buyer's options name the same thing. A link that goes with its point isn't named.
   claim if succeeds { @has_no_rivals(chosen) }
 
   if chosen.first_where(code => not @packs.has(code)) is some(option) { fail NotOffered { option } }

@@ -107,6 +107,32 @@ test "the longest codes make a spare's label, and nothing else is one" {
   expect Label.of(each("", "@", "a@", "@b", "a@b@c", "A@b")) is none
 }
 
+test "a room that was chosen before any cables were reported is rework after an older sheet's are" {
+  var site = Site {}
+  _ = site.wire(sheet(2, ["garage"]), Set.of(["hall"]))
+  expect jobs(site, ["garage"]) == ""
+  _ = site.wire(sheet(1, []), Set.of(["kitchen"]))
+  expect jobs(site, ["garage"]) == "add charger"
+}
+
+test "late cables in a room that's since been dropped go on record by a sign-off" {
+  var site = Site {}
+  early = sheet(1, ["lamp"])
+  _ = site.wire(sheet(2, ["bungalow"]), Set.of(["kitchen"]))
+  expect site.wire(early, Set.of(["landing"])) fails Refused { why: :not_awaited, .. }
+  expect site.sign_off(early, "lamp").action == :add
+  expect site.sign_off(early, "up") fails Refused { why: :old_sheet, .. }
+  expect jobs(site, ["bungalow"]) == "remove lamp"
+}
+
+test "cables that find a point on record don't stop an older sheet from taking it out" {
+  var site = wired(["landing"])
+  _ = site.sign_off(sheet(2, ["bungalow"]), "up")
+  _ = site.wire(sheet(4, ["bungalow"]), Set.of(["kitchen"]))
+  expect site.sign_off(sheet(3, ["no-up"]), "up").action == :remove
+  expect jobs(site, ["bungalow"]) == "add up"
+}
+
 test "work that can't have been done is refused" {
   var site = wired(["kitchen"])
   expect site.wire(sheet(1, []), Set.of(["attic"])) fails Refused { why: :no_such_room, .. }
