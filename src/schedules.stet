@@ -64,12 +64,12 @@ fn schedule(lot: Lot?, built: LotCopy, site: Site) -> Schedule {
 
   wanted = lines.of(built.house)
   points = point_entries(wanted, built.sources, site)
-  Schedule {
-    lot,
-    circuits: circuit_entries(built.house.plan),
-    rooms: room_entries(built.house.plan, site, points),
-    rework: site.rework(wanted),
+  rooms = room_entries(built.house.plan, site, points)
+  prove every room in rooms { lists_points(room, wanted, built.sources, site) } by {
+    room_has_its_points(room, points, wanted, built.sources, site)
   }
+
+  Schedule { lot, circuits: circuit_entries(built.house.plan), rooms, rework: site.rework(wanted) }
 }
 
 // Nothing that's in the walls is left off the page. It's shown as installed, just as it is, or
@@ -183,6 +183,23 @@ spec fn lists_points(
       entry.line.value.at.room == room.code and entry.is_accurate(wanted, sources, site)
     })
     and every i in 1..room.points.size { room.points[i - 1].code < room.points[i].code }
+}
+
+proof fn room_has_its_points(
+  room: RoomEntry,
+  points: [PointEntry],
+  wanted: Map<Code, Line>,
+  sources: Map<Code, Code>,
+  site: Site,
+) {
+  require every code, _ in wanted {
+    any entry in points { entry.code == code }
+  }
+
+  require every entry in points { entry.is_accurate(wanted, sources, site) }
+  require points.strictly_sorted((a, b) => a.code < b.code)
+  require identical(room.points, points.filter(point => point.line.value.at.room == room.code))
+  claim lists_points(room, wanted, sources, site)
 }
 
 // A point that's neither installed as it's wanted, nor waiting for the first cables, is rework.
