@@ -1,29 +1,7 @@
 # Notes
 
 ## Open questions
-- **What is a "linked copy"?** We take it to mean that a lot has its own rooms, circuits and points,
-  which refer only to each other, and that it remembers the revision of the house type that it came
-  from. It doesn't follow later revisions by itself, since that could open the walls of a finished
-  house. An estimator moves each lot on.
-- **Do two options that make the very same change clash?** We say yes, since the buyer would pay
-  twice for it.
-- **Does disconnecting a link clash with removing its switch or light?** We say no, since both
-  options get what they ask for. But both take out that link, so a buyer can pay for a disconnection
-  that changes nothing. Saying yes would also refuse some choices that are already saved.
-- **May an option build on another,** as a car charger would on an optional garage? We say no: each
-  has to fit the standard plan alone. Offer "garage" and "garage with charger".
-- **Should a report say when its work was done?** It only names a version, so we can't tell a late
-  report from new work on an old sheet. Where these guesses are wrong, so is the rework:
-  - Cables by an old version put back a point that a later one took out. If the report was only
-    late, the point is recorded though it's gone.
-  - A point that moved into a room can be signed off as removed by an older version than the room
-    was then wired by. If that report was only late, the point is in the wall but off the record.
-  - Cables by a version from before a garage was chosen make the garage's points rework, even if
-    it was chosen before any work began.
-  - Once cables are recorded by a version without some room, that room's own are refused, and its
-    points have to be signed off as rework by the version that has them.
-  - A sign-off is refused if a later version has worked on the point. If it left a cable somewhere
-    else, no rework lists that.
+There are none.
 
 ## Rules that must always hold
 1. Every light keeps at least one switch.
@@ -36,12 +14,17 @@
 7. Only estimators change designs, only sales staff pick options, and only electricians record work.
 8. A saved revision, version of a lot, or record of finished rework is never changed or deleted.
 9. A token that's reported as replaced or revoked no longer works.
+10. Only an admin can list accounts, and the list never gives a token away.
 
 ## Other rules
 - There's one contractor and one developer, so everyone who's signed in sees every lot.
 - A code is 1 to 40 lower-case letters, digits and hyphens. A plan may have 5,000 rooms, circuits,
   points and links, and a house type 200 options with 5,000 changes among them.
 - An `alter` replaces all that the plan says about its thing, and an option changes each thing once.
+- Two options that make the very same change clash, since the buyer would pay twice for it.
+- Disconnecting a link doesn't clash with removing its switch or light.
+- Each option has to fit the standard plan alone. So offer "garage" and "garage with charger", and
+  not a charger that needs the garage.
 - Removing a point removes its standard links. Removing a room or a circuit doesn't remove its
   points, so the option has to move or remove them.
 - Changes to the same thing are reported first. A light with no switch, or a point with no room or
@@ -49,9 +32,12 @@
 - A switch may be left with no light, and two points may share a place. Circuits' loads aren't checked.
 - Options are drawn on the standard plan, and are mirrored with the house.
 - A standard plan is refused if one of its options would no longer fit. Withdraw that option first.
+- A lot has its own rooms, circuits and points, and stays on its revision until an estimator moves it.
 - A lot is offered the options of its own revision, even if they've since been withdrawn.
 - Sending a design or a choice that's already in force succeeds, and makes no revision or version.
 - House types and lots are never deleted.
+- A report names its version, and doesn't say when its work was done. README.md says what that
+  means for a late one.
 - Cables are recorded a whole room at a time, and once for each room.
 - A point that's added to a room which still awaits cables isn't rework. It is in a wired room, and
   in one that was missing from any version that cables were recorded by.

@@ -84,6 +84,22 @@ with a `kind`, the `options` to blame and a `message`. A list has `items`, and a
 `?after=`. A write that's repeated with the same `Idempotency-Key` gets its first reply, except for
 a new token.
 
+## Late reports
+
+A report names its version, and doesn't say when its work was done. So a late report is taken for
+new work on an old sheet, and the record can then differ from the walls, with the wrong rework or
+none. **To avoid that, report work in the order that it was done.** These are the cases:
+- Cables by an old version put back a point that a later one took out. If the report was only late,
+  the point is recorded though it's gone.
+- A point that moved into a room can be signed off as removed by an older version than the room was
+  then wired by. If that report was only late, the point is in the wall but off the record.
+- Cables by a version from before a garage was chosen make the garage's points rework, even if it
+  was chosen before any work began.
+- Once cables are recorded by a version without some room, that room's own are refused, and its
+  points have to be signed off as rework by the version that has them.
+- A sign-off is refused if a later version has worked on the point. If it left a cable somewhere
+  else, no rework lists that.
+
 ## How sure it is
 
 **Proved,** of the code that works out houses:
@@ -117,8 +133,8 @@ a new token.
 that was just read. Choosing options changes nothing else about the lot, and a new design keeps its
 options. The copy that's sent to be saved is built from the revision that was read for that lot.
 
-**The proofs only cover work that's on record.** NOTES.md lists the late reports that can leave the
-record different from the walls.
+**The proofs only cover work that's on record,** which a late report can leave different from the
+walls.
 
 **The proofs stop at the database.** They don't see which rows a statement reads or writes, or that
 the routes for schedules, cables and sign-offs pass the right lot's data and save the answer.
