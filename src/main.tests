@@ -16,6 +16,7 @@ import ./samples { cottage, cottage_design, move, remove, spot }
 with scenarios
 
 const admin_token: Str = "the admin's token for tests"
+const example_cottage: Str = embed "../examples/cottage.json"
 
 // The test database accepts any client, so its password is empty.
 with Keys, KeyChecks =
@@ -497,6 +498,55 @@ test "a point that's cabled in its old room and its new one leaves rework, thoug
     expect sign_off("1", 2, ["fridge", "kettle@kitchen"]).int_at("signed_off") == 2
     expect rework(schedule("1")) == []
     expect admin().get("/lots/1/finished-rework").text_at("items.1.point") == "kettle@kitchen"
+  })
+}
+
+// Runs the scene with README.md's cottage, and lot a, whose kitchen is wired by version 1.
+fn with_wired_kitchen(scene: fn()) {
+  with_server(() => {
+    expect admin().put("/house-types/cottage", example_cottage).status() == 200
+    expect put_option(admin(), "island", [move("kettle", spot("kitchen", 1_800))]).status() == 200
+    expect put_option(admin(), "no-kettle", [remove("kettle")]).status() == 200
+    expect put_option(admin(), "hall-kettle", [move("kettle", spot("hall"))]).status() == 200
+    expect add_lot("a").status() == 201 and wire("a", 1, ["kitchen"]).status() == 200
+    scene()
+  })
+}
+
+// Version 2 moves the kettle to the hall, which is signed off. 3 drops it, and 4 has it back.
+fn waver_over_kettle() {
+  expect choose("a", 1, ["hall-kettle"]).status() == 200
+  expect sign_off("a", 2, ["kettle"]).status() == 200
+  expect choose("a", 2, ["no-kettle"]).status() == 200
+  expect choose("a", 3, ["hall-kettle"]).int_at("version") == 4
+}
+
+test "a late sign-off doesn't take out a point that its room has since been wired with" {
+  with_wired_kitchen(() => {
+    waver_over_kettle()
+    expect wire("a", 4, ["hall"]).int_at("installed") == 2
+
+    late = sign_off("a", 3, ["kettle"])
+    expect late.status() == 409
+    expect late.text_at("code") == "old_sheet" and late.text_at("about") == "kettle"
+    sheet = schedule("a")
+    expect rework(sheet) == [] and sheet.text_at("rooms.0.code") == "hall"
+    expect sheet.text_at("rooms.0.points.1.code") == "kettle"
+    expect sheet.text_at("rooms.0.points.1.status") == "installed"
+
+    expect choose("a", 4, ["no-kettle"]).int_at("version") == 5
+    expect rework(schedule("a")) == ["remove kettle"]
+    expect sign_off("a", 5, ["kettle"]).status() == 200
+    expect rework(schedule("a")) == []
+  })
+}
+
+test "cables count as work by the version that's reported, and not by the latest" {
+  with_wired_kitchen(() => {
+    waver_over_kettle()
+    expect wire("a", 2, ["hall"]).status() == 200
+    expect sign_off("a", 3, ["kettle"]).status() == 200
+    expect rework(schedule("a")) == ["add kettle"]
   })
 }
 
