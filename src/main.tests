@@ -894,6 +894,7 @@ fn ModelLot.wire(edit self, room: Str, version: Int) {
   if expected != "done" { return }
   @wired_by[room] = version
   for code, point in points {
+    @jobs.push((code, version))
     if @walls.get(code)?.at == point.at { continue }
     label = if @walls.has(code) { "{code}@{room}" } else { code }
     @jobs.push((label, version))
@@ -1021,6 +1022,17 @@ test "a point that's put back by the version that it was taken out from is kept 
   moved: List<Step> = [:wire(landing, 0), :toggle(bungalow), :fix(up, 0)]
   removed: List<Step> = [:toggle(bungalow), :toggle(no_up), :fix(up, 0)]
   with_lots(() => follow(moved + removed + [Step.wire(kitchen, 2)]))
+}
+
+// The kitchen is wired by version 4 on one lot and by 2 next door, and `up` signed off by 3, 4
+// or 5.
+test "a point that's on record when its room is wired is only signed off by a sheet that's as new" {
+  (kitchen, landing, bungalow) = (0, 1, 10)
+  moved: List<Step> = [:wire(landing, 0), :toggle(bungalow), :fix(0, 0), :turn_over, :turn_over]
+  fixed: List<Step> = [:turn_over, :fix(2, each(0, 1, 2)), :next_door]
+  first = moved + [Step.wire(kitchen, 0)] + fixed
+  second = moved + [Step.wire(kitchen, 2)] + fixed
+  with_lots(() => follow(first + second))
 }
 
 // Their codes and version numbers match, so a statement that forgot its lot would reach both.

@@ -17,6 +17,10 @@ pub fn Sheet.of(version: Int, house: House) -> Sheet {
   Sheet { version, rooms: Set.of(house.plan.rooms.keys()), lines: lines.of(house) }
 }
 
+spec fn Sheet.has_in(self, rooms: Set<Code>, point: Label) -> Bool {
+  @lines.get(point) is some(line) and rooms.has(line.at.room)
+}
+
 // What's installed goes by its point's code. If an old sheet has the point cabled in a second
 // place, that's a *spare*, such as kettle@kitchen. No plan has one, so it's listed for removal.
 pub type Label = Text where plan.is_code(it) or is_spare(it), "must be a code, or a code@room"
@@ -288,6 +292,16 @@ pub fn Site.wire(edit self, sheet: Sheet, rooms: Set<Code>) -> Map<Label, Instal
     every label, fitted in result { (old self).is_reported(label, fitted, sheet, rooms) }
   }
 
+  // Cables are work on each point that the sheet has in their rooms, even one that was on record.
+  // They shut out older sheets from just those points and their spares, and let none back in.
+  claim if succeeds {
+    every point: Label, version: Int {
+      @has_newer_work(point, version)
+        == ((old self).has_newer_work(point, version)
+          or (version < sheet.version and (sheet.has_in(rooms, point) or result.has(point))))
+    }
+  }
+
   // Real cables are never kept off the record for good. If their rooms await them, they're only
   // turned away for rework that the electrician can sign off from the same sheet.
   claim if fails and every room in rooms { sheet.rooms.has(room) and @awaits(room) } {
@@ -359,6 +373,9 @@ pub fn Site.sign_off(edit self, sheet: Sheet, point: Label) -> Item {
         }
     }
   }
+
+  // Newer work is never undone, whichever kind of report recorded it.
+  claim if (old self).has_newer_work(point, sheet.version) { fails }
 
   // The same job can't be signed off twice, and a sheet that's too old never becomes good again.
   claim if succeeds { not @needs_rework(point, sheet.lines) }
