@@ -9,7 +9,8 @@ There are none.
 3. Options whose changes name the same thing are never accepted together, and a buyer gets every
    change of the options that are.
 4. Compatible options give the same schedule in whatever order they are chosen.
-5. An installed point is never dropped, moved or altered without a rework item.
+5. An installed point is never dropped, moved or altered without a rework item, and a sign-off by an
+   older version never undoes work recorded by a newer one.
 6. Changing one lot, or a house type, never changes another lot's schedule.
 7. Only estimators change designs, only sales staff pick options, and only electricians record work.
 8. A saved revision, version of a lot, or record of finished rework is never changed or deleted.
@@ -45,8 +46,14 @@ There are none.
   linked points change. Renaming a room or a circuit isn't rework.
 - Undoing a change withdraws its open rework.
 - A room can't be recorded while one of its points is installed in some other way, as when it has
-  moved in from a wired room. Sign off that rework first. But if a later version installed it, that
-  work stands and the room is recorded, with a spare unless the two are in the same place.
+  moved in from a wired room. Sign off that rework first. But if a later version has worked on it,
+  that work stands and the room is recorded, with a spare unless the two are in the same place.
 - A spare is always listed for removal, even if the point is later wanted there again.
-- Rework can't be signed off by an older version than the point was installed from, or taken out by.
+- A room's cables count as work, by the version reported, on every point that this version has in
+  that room, including one that was already on record there.
+- Rework can't be signed off by an older version than any that has worked on the point, by cables or
+  by a sign-off.
+- Builds before the migration `confirm_earlier_cables` didn't save a room's version, so it's taken
+  from the points that its cables added. If they added none, they count as work on none. Sign-offs
+  that those builds accepted stand.
 - A report of cables or rework is recorded in full or not at all.

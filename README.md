@@ -91,8 +91,6 @@ new work on an old sheet, and the record can then differ from the walls, with th
 none. **To avoid that, report work in the order that it was done.** These are the cases:
 - Cables by an old version put back a point that a later one took out. If the report was only late,
   the point is recorded though it's gone.
-- A point that moved into a room can be signed off as removed by an older version than the room was
-  then wired by. If that report was only late, the point is in the wall but off the record.
 - Cables by a version from before a garage was chosen make the garage's points rework, even if it
   was chosen before any work began.
 - Once cables are recorded by a version without some room, that room's own are refused, and its
@@ -125,9 +123,11 @@ none. **To avoid that, report work in the order that it was done.** These are th
   record in those places, under that version, and change no installed point. One that's installed
   elsewhere gets a label that no plan can have, so it's rework. The version's other rooms await
   cables as they did before. That a spare's label is unused is checked on every call.
+- Cables count as work, by the reported version, on every point that it has in their rooms, even one
+  that was on record. Apart from those and their spares, they count as work on no point.
 - A point's sign-off is accepted exactly when the reported version has rework for it, and no later
-  version has put it in or taken it out. It makes that point match, records that version, and
-  changes no other point. No older version can sign that point off afterward.
+  version has worked on it. It makes that point match, records that version, and changes no other
+  point. Once either kind of report has worked on a point, no older version can sign it off.
 
 **Proved,** of the routes that change a lot: a new version is only saved if the caller named the one
 that was just read. Choosing options changes nothing else about the lot, and a new design keeps its
@@ -146,13 +146,14 @@ the routes for schedules, cables and sign-offs pass the right lot's data and sav
   deleted. Nothing is added to a copy once it's saved, and a lot is always at its latest version. So
   a lot's house only changes by a new version of that lot.
 - An installed point is never edited, nor deleted without a new record of finished rework. A room
-  that has stopped awaiting cables never starts again.
+  that has stopped awaiting cables never starts again. The record that cables found a point already
+  installed is never deleted, or put back to an older version.
 - The first admin has no token but `ADMIN_TOKEN`.
 
 **Checked by the compiler:** each table about house types, lots or work has one module that may
 write it, as package.stet lists.
 
-**Only tested:** saving and loading, that a request reads and writes only its own lot's rows, that a
+**Only tested:** saving and loading, working out the version of an earlier build's cables, that a request reads and writes only its own lot's rows, that a
 good request is saved, the JSON of replies, which reason a refusal gives, which options a clash
 blames, roles, and requests that race or are retried. The tests include every set of a sample's
 eleven options, a write that breaks each of the database's rules, and the largest design on the

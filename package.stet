@@ -16,4 +16,4 @@ limits src/main.stet
   only src/copies may use src/access.rooms_to_add, src/access.circuits_to_add
   only src/copies may use src/access.points_to_add, src/access.links_to_add
   only src/work may use src/access.sites_to_edit, src/access.installed_points_to_edit
-  only src/work may use src/access.finished_rework_to_add
+  only src/work may use src/access.confirmed_points_to_edit, src/access.finished_rework_to_add

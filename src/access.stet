@@ -172,6 +172,15 @@ pub fn installed_points_to_edit(_: Electrician) -> Writable<InstalledPoints> {
   InstalledPoints.rows()
 }
 
+pub type ConfirmedPoints {}
+ConfirmedPoints is tables.Shared { name = "confirmed_point" }
+
+pub fn confirmed_points() -> sql.Rows<ConfirmedPoints> { ConfirmedPoints.rows().read_only() }
+
+pub fn confirmed_points_to_edit(_: Electrician) -> Writable<ConfirmedPoints> {
+  ConfirmedPoints.rows()
+}
+
 pub type FinishedRework {}
 FinishedRework is tables.Shared { name = "finished_rework" }
 

@@ -248,5 +248,51 @@ pub Migrations is db.Schema {
         """,
     ),
     db_rules.drop("installed_point_needs_rework"),
+
+    // A room's cables are work on a point that they find on record, though its row stays as it is.
+    db.step(
+      "create_confirmed_point",
+      """
+        create table confirmed_point (
+          lot text not null references site,
+          point text not null,
+          version bigint not null,
+          primary key (lot, point),
+          foreign key (lot, version, point) references lot_point)
+        """,
+    ),
+
+    // Earlier cables only left their version on the points that they added. Those are the ones that
+    // no sign-off put in, and any that has since been reworked is the `was` of that record.
+    db.step(
+      "confirm_earlier_cables",
+      """
+        with history as (
+          select lot, point, was->'at'->>'room' as room, was_version as version, action, id
+          from finished_rework
+          union all
+          select lot, code, room, version, null, null from installed_point
+        ), traced as (
+          select *, lag(action) over (partition by lot, point order by id nulls last) as last_action
+          from history
+        ), cabled as (
+          select lot, point, room, version from traced
+          where version is not null and (last_action is null or last_action = 'remove')
+        ), found as (
+          select lot, code as point, version from lot_point
+          where (lot, version, room) in (select lot, version, room from cabled)
+          except
+          select lot, point, version from cabled
+        )
+        insert into confirmed_point (lot, point, version)
+        select lot, point, max(version) from found group by lot, point
+        """,
+    ),
+    db_rules.on_update(
+      "confirmed_point_never_goes_back",
+      "confirmed_point",
+      "new.lot = old.lot and new.point = old.point and new.version >= old.version",
+    ),
+    db_rules.on_delete("confirmed_point_is_kept", "confirmed_point", "false"),
   ]
 }

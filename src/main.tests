@@ -550,6 +550,75 @@ test "cables count as work by the version that's reported, and not by the latest
   })
 }
 
+test "a room that's wired with a point keeps it, whether an older removal comes first or last" {
+  with_wired_kitchen(() => {
+    waver_over_kettle()
+    outcomes = simulate(only: [], () => tasks.map_index(2, i => {
+      outcome(if i == 0 { wire("a", 4, ["hall"]) } else { sign_off("a", 3, ["kettle"]) })
+    }))
+
+    expect outcomes == ["done", "old_sheet"] or outcomes == ["done", "done"]
+    expect rework(schedule("a")) == []
+    expect rework(admin().get("/lots/a/preview?option=no-kettle")) == ["remove kettle"]
+  })
+}
+
+// ## Cables that an earlier build recorded
+
+// Leaves the rows as a build without confirmed_point would have, and has the server fill that
+// again.
+fn upgrade() {
+  kill()
+  commit([
+    "alter table confirmed_point disable trigger user",
+    "delete from confirmed_point",
+    "alter table confirmed_point enable trigger user",
+    "delete from st_step where name = 'confirm_earlier_cables'",
+  ])
+
+  start([])
+}
+
+test "earlier cables count by their own version, even once the points that they added are reworked" {
+  with_wired_kitchen(() => {
+    waver_over_kettle()
+    wired_by = each(2, 4)
+    expect wire("a", wired_by, ["hall"]).status() == 200
+    if each(false, true) {
+      expect change_design("a", 4, latest_revision(), is_mirrored: true).status() == 200
+      expect sign_off("a", 5, ["pendant", "door-switch"]).status() == 200
+    }
+
+    upgrade()
+    expect outcome(sign_off("a", 3, ["kettle"])) == if wired_by == 4 { "old_sheet" } else { "done" }
+  })
+}
+
+// The only point that the landing's cables add is the fridge, which had been taken out.
+test "a point that's found on record in a second room counts by the later cables, old build or new" {
+  with_lots(() => {
+    _ = put_option(admin(), "bar", [move("kettle", spot("hall")), remove("fridge")])
+    _ = put_option(admin(), "loft", [
+      move("kettle", spot("landing")),
+      move("fridge", spot("landing")),
+      move("up", spot("hall")),
+    ])
+    _ = change_design("1", 1, latest_revision())
+    _ = wire("1", 2, ["kitchen"])
+    _ = choose("1", 2, ["bar"])
+    expect sign_off("1", 3, ["kettle", "fridge"]).status() == 200
+    expect wire("1", 3, ["hall"]).int_at("installed") == 2
+    _ = choose("1", 3, ["loft"])
+    expect sign_off("1", 4, ["kettle"]).status() == 200
+    _ = choose("1", 4, ["no-kettle"])
+    _ = choose("1", 5, ["loft"])
+    expect wire("1", 6, ["landing"]).int_at("installed") == 1
+
+    if each(false, true) { upgrade() }
+    expect outcome(sign_off("1", 5, ["kettle"])) == "old_sheet"
+  })
+}
+
 // ## The database's own rules
 // No route should be able to break these, so the tests send plain SQL.
 
@@ -708,6 +777,16 @@ test "the database won't take an earlier removal as the rework for a point that'
       "installed_point_goes_with_its_rework",
       "delete from installed_point where code = 'up'",
     )
+  })
+}
+
+test "the database won't forget that cables found a point on record" {
+  with_wired_kitchen(() => {
+    waver_over_kettle()
+    _ = wire("a", 4, ["hall"])
+    expect_breaks("confirmed_point_is_kept", "delete from confirmed_point")
+    expect_breaks("confirmed_point_never_goes_back", "update confirmed_point set version = 2")
+    expect_breaks("confirmed_point_never_goes_back", "update confirmed_point set point = 'pendant'")
   })
 }
 

@@ -44,6 +44,10 @@ pub data Site {
   // For each point that has ever been taken out, the version by which that was last done.
   removed_by: Map<Label, Int> = Map(),
 
+  // For each point that a room's cables found on record already, the last version that they were
+  // by.
+  confirmed_by: Map<Label, Int> = Map(),
+
   // The rooms that have been on every sheet so far, and are still to be wired. It's none until the
   // first cables go in.
   awaited_rooms: Set<Code>? = none,
@@ -183,7 +187,7 @@ pub type Objection = no_such_room | not_awaited | rework_first | no_rework | old
 // `about` is the room or the point at fault.
 pub data Refused { why: Objection, about: Label }
 
-// The sheet has a point in these rooms that's installed in another way, and not by a later version.
+// The sheet has a point in these rooms that's installed in another way, and has no newer work.
 spec fn Site.has_rework_first(self, sheet: Sheet, rooms: Set<Code>) -> Bool {
   any point, line in sheet.lines {
     rooms.has(line.at.room)
@@ -259,6 +263,29 @@ fn Site.missing_points(self, sheet: Sheet, rooms: Set<Code>) -> Map<Label, Insta
   missing
 }
 
+// Counts cables as work on the points that are on record already, unless there's newer work.
+fn Site.confirm(edit self, sheet: Sheet, rooms: Set<Code>) {
+  claim identical(self, Site { ..old self, confirmed_by: @confirmed_by })
+  claim every point: Label {
+    @confirmed_by.get(point)
+      == if sheet.has_in(rooms, point)
+          and @installed.has(point)
+          and not (old self).has_newer_work(point, sheet.version) {
+            some(sheet.version)
+          } else {
+            (old @confirmed_by).get(point)
+          }
+  }
+
+  for point, line in sheet.lines {
+    if rooms.has(line.at.room)
+        and @installed.has(point)
+        and not @has_newer_work(point, sheet.version) {
+      @confirmed_by[point] = sheet.version
+    }
+  }
+}
+
 // Records the first cables in these rooms, and returns the points that are newly installed.
 pub fn Site.wire(edit self, sheet: Sheet, rooms: Set<Code>) -> Map<Label, Installed> {
   claim succeeds
@@ -325,6 +352,7 @@ pub fn Site.wire(edit self, sheet: Sheet, rooms: Set<Code>) -> Map<Label, Instal
   }
 
   added = @missing_points(sheet, rooms)
+  @confirm(sheet, rooms)
   @awaited_rooms = sheet.rooms.filter(room => @awaits(room) and not rooms.has(room))
   for point, fitted in added {
     invariant every other: Label {
@@ -342,10 +370,11 @@ pub fn Site.wire(edit self, sheet: Sheet, rooms: Set<Code>) -> Map<Label, Instal
   added
 }
 
-// The point was put in, or taken out, by a later version than this one.
+// The point was put in, taken out or confirmed by a later version than this one.
 fn Site.has_newer_work(self, point: Label, version: Int) -> Bool {
   (@installed.get(point) is some(fitted) and fitted.version > version)
     or (@removed_by.get(point) is some(removal) and removal > version)
+    or (@confirmed_by.get(point) is some(cables) and cables > version)
 }
 
 // Records that a point has been made to match the sheet, and returns the item that this closes.
@@ -353,13 +382,14 @@ pub fn Site.sign_off(edit self, sheet: Sheet, point: Label) -> Item {
   claim succeeds
     == ((old self).needs_rework(point, sheet.lines)
       and sheet.version >= ((old @installed).get(point)?.version else sheet.version)
-      and sheet.version >= ((old @removed_by).get(point) else sheet.version))
+      and sheet.version >= ((old @removed_by).get(point) else sheet.version)
+      and sheet.version >= ((old @confirmed_by).get(point) else sheet.version))
   claim if fails { identical(self, old self) }
   claim every other: Label {
     other == point or @installed.get(other) == (old @installed).get(other)
   }
 
-  claim @awaited_rooms == old @awaited_rooms
+  claim @awaited_rooms == old @awaited_rooms and identical(@confirmed_by, old @confirmed_by)
   claim if succeeds { result == (old self).rework_on(point, sheet.lines) }
   claim if succeeds { @line_of(point) == sheet.lines.get(point) }
   claim if succeeds and @installed.get(point) is some(fitted) { fitted.version == sheet.version }

@@ -125,12 +125,23 @@ test "late cables in a room that's since been dropped go on record by a sign-off
   expect jobs(site, ["bungalow"]) == "remove lamp"
 }
 
-test "cables that find a point on record don't stop an older sheet from taking it out" {
+test "cables that find a point on record stop an older sheet from taking it out" {
   var site = wired(["landing"])
   _ = site.sign_off(sheet(2, ["bungalow"]), "up")
   _ = site.wire(sheet(4, ["bungalow"]), Set.of(["kitchen"]))
-  expect site.sign_off(sheet(3, ["no-up"]), "up").action == :remove
-  expect jobs(site, ["bungalow"]) == "add up"
+  expect site.sign_off(sheet(3, ["no-up"]), "up") fails Refused { why: :old_sheet, about: "up" }
+  expect jobs(site, ["bungalow"]) == ""
+}
+
+test "an older sheet's cables leave a spare of a point that newer cables found on record" {
+  var site = wired(["landing"])
+  _ = site.sign_off(sheet(2, ["bungalow"]), "up")
+  _ = site.wire(sheet(4, ["bungalow"]), Set.of(["kitchen"]))
+
+  var drawn = cottage()
+  drawn.points["up"].at = spot("hall")
+  expect site.wire(Sheet.of(3, House.of(drawn)), Set.of(["hall"])).has("up@hall")
+  expect jobs(site, ["bungalow"]) == "remove up@hall"
 }
 
 test "work that can't have been done is refused" {

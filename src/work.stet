@@ -26,18 +26,21 @@ pub fn add_routes(edit router: http.Router<Text>) {
 }
 
 data InstalledRow is Row { lot: Code, code: Label, fitted: Installed, done_by: Int }
-data Removal is Row { point: Label, version: Int }
+data LastWork is Row { point: Label, version: Int }
 
 pub fn load_site(edit tx: Tx, lot: Str) -> Site {
   rows = tx.all<InstalledRow>("select * from {access.installed_points()} where lot = {lot}")
-  removals = tx.all<Removal>("""
+  removals = tx.all<LastWork>("""
     select point, max(version) as version from {access.finished_rework()}
     where lot = {lot} and action = {Action.remove} group by point
     """)
 
+  confirmations = tx.all<LastWork>("select * from {access.confirmed_points()} where lot = {lot}")
+
   Site {
     installed: Map.of(rows, row => (row.code, row.fitted)),
     removed_by: Map.of(removals, removal => (removal.point, removal.version)),
+    confirmed_by: Map.of(confirmations, found => (found.point, found.version)),
     awaited_rooms: tx.one<Set<Code>>(
       "select awaited_rooms from {access.sites()} where lot = {lot}"
     ),
@@ -91,6 +94,13 @@ fn record_cables(by: Electrician, edit tx: Tx, lot: Code, cables: Cables) -> Wir
   tx.execute("""
     insert into {access.sites_to_edit(by)} (lot, awaited_rooms) values ({lot}, {awaited}::text[])
     on conflict (lot) do update set awaited_rooms = excluded.awaited_rooms
+    """)
+
+  confirmed = site.confirmed_by.filter((_, version) => version == sheet.version).keys()
+  tx.execute("""
+    insert into {access.confirmed_points_to_edit(by)} (lot, point, version)
+    select {lot}, unnest({confirmed}::text[]), {sheet.version}
+    on conflict (lot, point) do update set version = excluded.version
     """)
 
   install(edit tx, by, lot, added)

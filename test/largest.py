@@ -116,6 +116,29 @@ def most_lights():
     assert len(switch["linked"]) == 4998
 
 
+def most_found_on_record():
+    """Every point moves to a second room and is signed off, and then that room is wired."""
+    annex, drawn = code("annex"), design(4996, 0)
+    drawn["standard"]["rooms"][annex] = {"name": NAME, "floor": 0}
+    points = drawn["standard"]["points"]
+    call("PUT", "/house-types/moved", drawn)
+    call("POST", "/lots", {"lot": "moved", "house_type": "moved", "is_mirrored": False}, status=201)
+    call("POST", "/lots/moved/cables", {"version": 1, "rooms": [ROOM]})
+    for moved in points.values():
+        moved["at"]["room"] = annex
+
+    call("PUT", "/house-types/moved", drawn)
+    for version, is_mirrored in enumerate([False, True, False], start=1):
+        new = {"version": version, "house_type": "moved", "revision": 2, "is_mirrored": is_mirrored}
+        call("PUT", "/lots/moved/design", new)
+
+    call("POST", "/lots/moved/finished-rework", {"version": 2, "points": list(points)})
+    assert call("POST", "/lots/moved/cables", {"version": 4, "rooms": [annex]})["installed"] == 0
+    late = {"version": 3, "points": list(points)}
+    assert call("POST", "/lots/moved/finished-rework", late, status=409)["code"] == "old_sheet"
+    assert call("GET", "/lots/moved/schedule")["rework"] == []
+
+
 def most_clashes():
     call("PUT", "/house-types/small", design(0, 1))
     for option in "ab":
@@ -152,6 +175,7 @@ try:
     sixty_houses()
     most_clashes()
     most_lights()
+    most_found_on_record()
     largest_house()
 finally:
     server.terminate()
