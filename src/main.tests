@@ -619,6 +619,46 @@ test "a point that's found on record in a second room counts by the later cables
   })
 }
 
+// ## Query parameters
+
+fn expect_refuses(parameter: Str, reply: Reply) {
+  expect reply.status() == 400
+  expect reply.text_at("error") == "{parameter}: isn't a query parameter that this route takes"
+}
+
+test "a preview with a misspelled parameter is refused, and doesn't show the standard house" {
+  with_wired_kitchen(() => {
+    expect_refuses("options", admin().get("/lots/a/preview?options=island&options=no-kettle"))
+    expect_refuses("options", admin().get("/lots/a/preview?options=island"))
+    expect_refuses("optoin", admin().get("/lots/a/preview?option=island&optoin=no-kettle"))
+
+    clash = admin().get("/lots/a/preview?option=island&option=no-kettle")
+    expect clash.status() == 409 and clash.text_at("code") == "clash"
+    expect rework(admin().get("/lots/a/preview?option=island")) == ["move kettle"]
+    expect rework(admin().get("/lots/a/preview")) == []
+  })
+}
+
+test "a read isn't answered without a parameter that it sent, unless it's the health check" {
+  with_wired_kitchen(() => {
+    expect_refuses("rev", admin().get("/house-types/cottage?rev=1"))
+    expect_refuses("version", admin().get("/lots/a/schedule?version=1"))
+    expect_refuses("house_type", admin().get("/lots?house_type=cottage"))
+    for path in ["/house-types/cottage?revision=1", "/lots?limit=1", "/healthz?x=1"] {
+      expect admin().get(path).status() == 200
+    }
+  })
+}
+
+test "a choice that's sent as a dry run isn't saved" {
+  with_wired_kitchen(() => {
+    choice = `{"version": 1, "options": ["island"]}`
+    expect_refuses("dry_run", admin().put("/lots/a/options?dry_run=true", choice))
+    lot = admin().get("/lots/a")
+    expect lot.int_at("version") == 1 and lot.json_at("options") == "[]"
+  })
+}
+
 // ## The database's own rules
 // No route should be able to break these, so the tests send plain SQL.
 
