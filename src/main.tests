@@ -6,7 +6,7 @@ import sql
 import tasks
 import server/access_test { Customer }
 import server/db { Schema }
-import server/scenarios { Reply, TestClient, anonymous, as_user, kill, start }
+import server/scenarios { Reply, TestClient, anonymous, as_user, kill, served_routes, start }
 import server/test_db
 import ./design { Pack }
 import ./options { Change }
@@ -656,6 +656,43 @@ test "a choice that's sent as a dry run isn't saved" {
     expect_refuses("dry_run", admin().put("/lots/a/options?dry_run=true", choice))
     lot = admin().get("/lots/a")
     expect lot.int_at("version") == 1 and lot.json_at("options") == "[]"
+  })
+}
+
+table working_body(route: Str) -> Str {
+  "POST /accounts"                         => `{"name": "Sam", "role": "sales"}`
+  "PUT /house-types/:code"                 => example_cottage
+  "PUT /house-types/:code/options/:option" => `{"name": "Nothing", "changes": []}`
+  "POST /lots"                             => `{"lot": "b", "house_type": "cottage", "is_mirrored": false}`
+  "PUT /lots/:lot/design"                  => `{"version": 2, "house_type": "cottage", "revision": 4, "is_mirrored": true}`
+  "PUT /lots/:lot/options"                 => `{"version": 2, "options": []}`
+  "POST /lots/:lot/cables"                 => `{"version": 2, "rooms": ["hall"]}`
+  "POST /lots/:lot/finished-rework"        => `{"version": 2, "points": ["kettle"]}`
+  else                                     => ""
+}
+
+// This finds each route by itself. No parameter may be "!", so a route that reads one refuses it
+// too, and any other reply has ignored it.
+test "no route ignores a query parameter, or saves anything when it refuses one" {
+  with_wired_kitchen(() => {
+    _ = hire("ann", :estimator)
+    _ = choose("a", 1, ["island"])
+    (method, pattern) = each(served_routes().filter(((_, pattern)) => pattern != "/healthz"))
+    path = pattern
+      .replace(":lot", "a")
+      .replace(":code", "cottage")
+      .replace(":option", "island")
+      .replace(":id", "2")
+    body = working_body("{method} {pattern}")
+
+    before = test_db.read_rows()
+    for name in ["after", "limit", "option", "revision", "Limit", "lot", "version", "dry_run"] {
+      reply = admin().call(method, "{path}?{name}=!", body)
+      expect reply.status() == 400 and reply.text_at("error").starts_with(name)
+    }
+
+    expect test_db.read_rows() == before
+    expect admin().call(method, path, body).status() < 300
   })
 }
 
