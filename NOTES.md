@@ -16,9 +16,13 @@ There are none.
 8. A saved revision, version of a lot, or record of finished rework is never changed or deleted.
 9. A token that's reported as replaced or revoked no longer works.
 10. Only an admin can list accounts, and the list never gives a token away.
+11. A request is never answered as if a query parameter that it sent weren't there, apart from
+    `/healthz`.
 
 ## Other rules
 - There's one contractor and one developer, so everyone who's signed in sees every lot.
+- A request with a query parameter that its route doesn't take still gets 401 if it isn't signed in.
+  An empty `?revision=` asks for the latest revision, and an empty `?after=` for the first page.
 - A code is 1 to 40 lower-case letters, digits and hyphens. A plan may have 5,000 rooms, circuits,
   points and links, and a house type 200 options with 5,000 changes among them.
 - An `alter` replaces all that the plan says about its thing, and an option changes each thing once.

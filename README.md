@@ -80,9 +80,10 @@ an `action`:
 | `connect`, `disconnect` | `switch`, `light` |
 
 A refusal has an `error`, and may have a `code`, the thing that it's `about`, and `clashes`, each
-with a `kind`, the `options` to blame and a `message`. A list has `items`, and a `next` to send as
-`?after=`. A write that's repeated with the same `Idempotency-Key` gets its first reply, except for
-a new token.
+with a `kind`, the `options` to blame and a `message`. A list has up to 100 `items`, or `?limit=N`,
+and a `next` to send as `?after=`. On every route but `/healthz`, a query parameter that the route
+doesn't take gets 400, with an `error` that names it, and nothing is changed. A write that's repeated
+with the same `Idempotency-Key` gets its first reply, except for a new token.
 
 ## Late reports
 
@@ -155,7 +156,7 @@ write it, as package.stet lists.
 
 **Only tested:** saving and loading, working out the version of an earlier build's cables, that a request reads and writes only its own lot's rows, that a
 good request is saved, the JSON of replies, which reason a refusal gives, which options a clash
-blames, roles, and requests that race or are retried. The tests include every set of a sample's
+blames, roles, that no route ignores a query parameter, and requests that race or are retried. The tests include every set of a sample's
 eleven options, a write that breaks each of the database's rules, and the largest design on the
 built server. Random histories of two lots and their house type run against a model of the walls,
 which predicts each report's outcome and the open rework.

@@ -14,6 +14,7 @@ import ./accounts
 import ./database
 import ./house_types
 import ./lots
+import ./parameters
 import ./refusals
 import ./schedules
 import ./work
@@ -58,6 +59,7 @@ fn main() {
         request => access.sign_in(request, admin_token),
         refusals.reply,
         add_routes,
+        order: parameters.Checked {},
       )
     }
   })

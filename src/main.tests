@@ -659,6 +659,48 @@ test "a choice that's sent as a dry run isn't saved" {
   })
 }
 
+test "each list can still be paged" {
+  with_wired_kitchen(() => {
+    _ = admin().put("/house-types/villa", example_cottage)
+    _ = add_lot("b")
+    waver_over_kettle()
+    _ = choose("a", 4, [])
+    _ = sign_off("a", 5, ["kettle"])
+
+    for path in ["/house-types", "/lots", "/lots/a/versions", "/lots/a/finished-rework"] {
+      next = admin().get("{path}?limit=1").text_at("next")
+      expect admin().get("{path}?limit=1&after={next}").json_at("items")
+        == "[{admin().get(path).json_at("items.1")}]"
+    }
+  })
+}
+
+test "a parameter's name is read as the route would read it, once the caller has signed in" {
+  with_wired_kitchen(() => {
+    expect rework(admin().get("/lots/a/preview?&%6Fption=island&")) == ["move kettle"]
+    expect_refuses("option[]", admin().get("/lots/a/preview?option%5B%5D=island"))
+    expect_refuses("island", admin().get("/lots/a/preview?island"))
+    for query in [
+      "=island", "%zz=1", "%ff=1", "option+=island", "?option=island", "a;option=island",
+    ] {
+      expect admin().get("/lots/a/preview?{query}").status() == 400
+    }
+
+    expect admin().call("HEAD", "/lots?limit=1", "").status() == 200
+    expect admin().call("HEAD", "/lots?limt=1", "").status() == 400
+    expect anonymous().get("/lots?limt=1").status() == 401
+  })
+}
+
+test "a repeated write doesn't get its first reply if it adds a parameter" {
+  with_wired_kitchen(() => {
+    sam = admin().with_header("idempotency-key", "k")
+    choice = `{"version": 1, "options": ["island"]}`
+    expect sam.put("/lots/a/options", choice).status() == 200
+    expect_refuses("dry_run", sam.put("/lots/a/options?dry_run=true", choice))
+  })
+}
+
 table working_body(route: Str) -> Str {
   "POST /accounts"                         => `{"name": "Sam", "role": "sales"}`
   "PUT /house-types/:code"                 => example_cottage
