@@ -41,10 +41,12 @@ An admin may act in any role, so this uses one token throughout.
 
 ## Routes
 
-Each takes a bearer token, apart from `GET /healthz`. Anyone who's signed in may read.
+Each takes a bearer token, apart from `GET /healthz`. Anyone who's signed in may read all but the
+accounts.
 
 | Route | Who | What it does |
 |-|-|-|
+| `GET /accounts` | admin | Lists each account's `id`, `name`, `role`, and `has_token`, which says whether a token for it works now |
 | `POST /accounts` | admin | Adds `{name, role}`. A role is `estimator`, `sales`, `electrician` or `admin` |
 | `POST`, `DELETE /accounts/:id/token` | admin | Replaces or revokes the account's token. Account 1's is `ADMIN_TOKEN`, so change that and restart |
 | `PUT /house-types/:code` | estimator | Sets `{name, standard}`, as in examples/cottage.json |
@@ -156,7 +158,8 @@ write it, as package.stet lists.
 
 **Only tested:** saving and loading, working out the version of an earlier build's cables, that a request reads and writes only its own lot's rows, that a
 good request is saved, the JSON of replies, which reason a refusal gives, which options a clash
-blames, roles, that no route ignores a query parameter, and requests that race or are retried. The tests include every set of a sample's
+blames, roles, that the list of accounts gives no token away, that no route ignores a query
+parameter, and requests that race or are retried. The tests include every set of a sample's
 eleven options, a write that breaks each of the database's rules, and the largest design on the
 built server. Random histories of two lots and their house type run against a model of the walls,
 which predicts each report's outcome and the open rework.

@@ -1,21 +1,35 @@
-// Admins add accounts, and hand out and revoke their tokens.
+// Admins list and add accounts, and hand out and revoke their tokens.
 import error
 import json { Json }
 import sql { Row }
 import server/auth
-import server/db { Tx }
+import server/db { Page, Tx }
 import server/http { Created, Staff }
+import server/owned
 import server/row
 import server/verbs { Verbs }
 import ./access { Role }
 import ./plan { Name }
 
 pub fn add_routes(edit router: http.Router<Text>) {
+  router.read("GET /accounts", list)
   router.change("POST /accounts", add_account)
 
   // A token is never stored, so a retry can't be sent the same one. It gets a new one.
   router.change("POST /accounts/:id/token", replace_token, key: :ignored)
   router.change("DELETE /accounts/:id/token", revoke_token)
+}
+
+data Account is Json, Row { id: Int, name: Name, role: Role, has_token: Bool }
+
+// The first admin's token is a setting, which the server can't start without.
+fn list(admin: Staff<Text>, paging: owned.Wanted<100>) -> Page<Account> {
+  accounts: sql.Rows<Account> = """
+    select id, name, role, id = {access.first_admin} or token_hash is not null as has_token
+    from {access.accounts(admin)}
+    """
+
+  db.page<Account>(accounts, "id", paging.page())
 }
 
 data NewAccount is Json { name: Name, role: Role }

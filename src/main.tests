@@ -73,6 +73,54 @@ test "any account's token stops working exactly when the reply says that it's re
   })
 }
 
+test "an admin lists the accounts by number, a page at a time" {
+  with_server(() => {
+    _ = hire("Wiring 1", :electrician)
+    _ = admin().post("/accounts", `{"name": "Sales desk", "role": "sales"}`)
+    accounts = [
+      `{"id":1,"name":"admin","role":"admin","has_token":true}`,
+      `{"id":2,"name":"Wiring 1","role":"electrician","has_token":true}`,
+      `{"id":3,"name":"Sales desk","role":"sales","has_token":false}`,
+    ]
+
+    expect admin().get("/accounts").body == `{"items":[` + accounts.join(",") + "]}"
+    page = admin().get("/accounts?limit=2")
+    expect page.json_at("items") == "[{accounts[..2].join(",")}]"
+    expect admin().get("/accounts?limit=2&after={page.text_at("next")}").body
+      == `{"items":[` + accounts[2] + "]}"
+  })
+}
+
+test "only an admin lists accounts, and the list says whose token works now" {
+  with_server(() => {
+    role = each(Role.all)
+    holder = hire("holder", role)
+    expect holder.get("/accounts").status() == if role == :admin { 200 } else { 403 }
+    expect anonymous().get("/accounts").status() == 401
+
+    expect admin().delete("/accounts/2/token").status() == 204
+    expect holder.get("/accounts").status() == 401
+    revoked = admin().get("/accounts")
+    expect revoked.int_at("items.1.id") == 2 and revoked.json_at("items.1.has_token") == "false"
+
+    _ = admin().post("/accounts/2/token", "")
+    expect admin().get("/accounts").json_at("items.1.has_token") == "true"
+  })
+}
+
+// Anything that was made from the token would change with it, even in a page's `next`.
+test "the list of accounts is the same whatever their tokens are" {
+  with_server(() => {
+    for name in ["ann", "bob"] { _ = hire(name, :sales) }
+    path = each("/accounts", "/accounts?limit=2")
+    before = admin().get(path)
+    token = admin().post("/accounts/2/token", "").text_at("token")
+    after = admin().get(path)
+    expect after.status() == 200 and after.body == before.body
+    expect not after.contains(token) and not after.contains(admin_token)
+  })
+}
+
 // ## House types
 
 fn put_plan(by: TestClient, standard: Plan) -> Reply {

@@ -9,7 +9,7 @@ fn route_takes(method: Str, pattern: Str, name: Str) -> Bool {
   if method is not "GET" | "HEAD" { return false }
 
   match pattern {
-    "/house-types" | "/lots" | "/lots/:lot/versions" | "/lots/:lot/finished-rework" =>
+    "/accounts" | "/house-types" | "/lots" | "/lots/:lot/versions" | "/lots/:lot/finished-rework" =>
       name is "after" | "limit"
     "/house-types/:code" => name == "revision"
     "/lots/:lot/preview" => name == "option"

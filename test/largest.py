@@ -150,6 +150,22 @@ def most_clashes():
     assert len(refused["clashes"]) == 2500
 
 
+def many_accounts():
+    for _ in range(250):
+        call("POST", "/accounts", {"name": NAME, "role": "sales"}, status=201, is_timed=False)
+
+    pages = [call("GET", "/accounts")]
+    while "next" in pages[-1]:
+        pages.append(call("GET", "/accounts?after=" + pages[-1]["next"]))
+    assert [account["id"] for page in pages for account in page["items"]] == list(range(1, 252))
+
+
+def most_parameters():
+    """The one that's misspelled comes after as many good ones as a request has room for."""
+    refused = call("GET", "/lots/0/preview?" + "option=a&" * 3500 + "optoin=a", status=400)
+    assert refused["error"].startswith("optoin")
+
+
 def sixty_houses():
     for i in range(4):
         call("PUT", f"/house-types/type-{i}", design(80, 30), is_timed=False)
@@ -173,6 +189,8 @@ server = subprocess.Popen([os.environ["PROGRAM"]], env=os.environ | {"ADMIN_TOKE
 try:
     wait_until_ready()
     sixty_houses()
+    many_accounts()
+    most_parameters()
     most_clashes()
     most_lights()
     most_found_on_record()
