@@ -352,6 +352,14 @@ pub fn Site.wire(edit self, sheet: Sheet, rooms: Set<Code>) -> Map<Label, Instal
   }
 
   added = @missing_points(sheet, rooms)
+
+  // Of the sheet's own points, only those that weren't on record are added, and just as it has
+  // them.
+  prove every point, line in sheet.lines {
+    added.get(point)?.line
+      == if rooms.has(line.at.room) and not @installed.has(point) { some(line) } else { none }
+  }
+
   @confirm(sheet, rooms)
   @awaited_rooms = sheet.rooms.filter(room => @awaits(room) and not rooms.has(room))
   for point, fitted in added {
