@@ -13,6 +13,8 @@ It needs Postgres 14 or later. `stet build` writes the program to tmp/main.
 
 That serves http://127.0.0.1:8080 on a development database. For a real one, set `DATABASE_URL` and
 run the program by itself. It also reads `HOST`, `PORT`, and `HOSTS` for the names it answers to.
+Stop any build that lacks the migration `confirm_earlier_cables` before you start this one. Cables
+that it recorded after that had run wouldn't count as work on the points that they found on record.
 
 ## An example
 
@@ -156,10 +158,10 @@ the routes for schedules, cables and sign-offs pass the right lot's data and sav
 **Checked by the compiler:** each table about house types, lots or work has one module that may
 write it, as package.stet lists.
 
-**Only tested:** saving and loading, working out the version of an earlier build's cables, that a request reads and writes only its own lot's rows, that a
-good request is saved, the JSON of replies, which reason a refusal gives, which options a clash
-blames, roles, that the list of accounts gives no token away, that no route ignores a query
-parameter, and requests that race or are retried. The tests include every set of a sample's
-eleven options, a write that breaks each of the database's rules, and the largest design on the
-built server. Random histories of two lots and their house type run against a model of the walls,
-which predicts each report's outcome and the open rework.
+**Only tested:** saving and loading, working out the version of an earlier build's cables, that a
+request reads and writes only its own lot's rows, that a good request is saved, the JSON of replies,
+which reason a refusal gives, which options a clash blames, roles, that the list of accounts gives
+no token away, that no route ignores a query parameter, and requests that race or are retried. The
+tests include every set of a sample's eleven options, a write that breaks each of the database's
+rules, and the largest design on the built server. Random histories of two lots and their house type
+run against a model of the walls, which predicts each report's outcome and the open rework.

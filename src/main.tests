@@ -734,6 +734,8 @@ test "a parameter's name is read as the route would read it, once the caller has
       expect admin().get("/lots/a/preview?{query}").status() == 400
     }
 
+    expect admin().get("/house-types/cottage?revision=").int_at("revision") == latest_revision()
+    expect admin().get("/lots?after=").body == admin().get("/lots").body
     expect admin().call("HEAD", "/lots?limit=1", "").status() == 200
     expect admin().call("HEAD", "/lots?limt=1", "").status() == 400
     expect anonymous().get("/lots?limt=1").status() == 401
