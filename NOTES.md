@@ -7,10 +7,11 @@ There are none.
 1. Every light keeps at least one switch.
 2. Every outlet, light and switch is in a room, and on a circuit, of its own house.
 3. Options whose changes name the same thing are never accepted together, and a buyer gets every
-   change of the options that are.
-4. Compatible options give the same schedule in whatever order they are chosen.
-5. An installed point is never dropped, moved or altered without a rework item, and a sign-off by an
-   older version never undoes work recorded by a newer one.
+   change of the options that are, apart from what rule 12 does to fittings.
+4. Compatible options give the same schedule in whatever order they were chosen or defined, or their
+   changes listed.
+5. An installed point is never dropped, moved, altered or given another fitting without a rework
+   item, and a sign-off by an older version never undoes work recorded by a newer one.
 6. Changing one lot, or a house type, never changes another lot's schedule.
 7. Only estimators change designs, only sales staff pick options, and only electricians record work.
 8. A saved revision, version of a lot, or record of finished rework is never changed or deleted.
@@ -18,6 +19,9 @@ There are none.
 10. Only an admin can list accounts, and the list never gives a token away.
 11. A request is never answered as if a query parameter that it sent weren't there, apart from
     `/healthz`.
+12. Every point that a chosen swap matches gets the winning swap's fitting, and swaps change nothing
+    else in the house.
+13. A buyer never pays for an option that only has swaps, unless some point gets its fitting from it.
 
 ## Other rules
 - There's one contractor and one developer, so everyone who's signed in sees every lot.
@@ -35,6 +39,16 @@ There are none.
 - Changes to the same thing are reported first. A light with no switch, or a point with no room or
   circuit, is reported once there are none of those.
 - A switch may be left with no light, and two points may share a place. Circuits' loads aren't checked.
+- Swaps come after all other changes, and go by the exact fitting and the room that a point then has.
+  A point is swapped once at most, and a room's swap beats one for the whole house.
+- Two swaps from one fitting name the same thing if both are for the whole house or for one room,
+  even if they agree or match no point.
+- `no_effect` is reported once there's no other clash. An option with no changes never gets it.
+- A swap's `from` has to be the fitting of a point that's standard, or that any option adds or alters,
+  and its `room` has to be standard or added by any option. No edit or withdrawal may break that.
+- A refused edit is `about` one option, and lists only that option's clashes. It's the option that
+  was sent, if that's at fault.
+- A swap whose `room` is null is for the whole house.
 - Options are drawn on the standard plan, and are mirrored with the house.
 - A standard plan is refused if one of its options would no longer fit. Withdraw that option first.
 - A lot has its own rooms, circuits and points, and stays on its revision until an estimator moves it.
@@ -47,7 +61,7 @@ There are none.
 - A point that's added to a room which still awaits cables isn't rework. It is in a wired room, and
   in one that was missing from any version that cables were recorded by.
 - An installed point needs rework if its place, floor, kind, fitting, circuit, circuit's amps or
-  linked points change. Renaming a room or a circuit isn't rework.
+  linked points change. Renaming a room or a circuit isn't rework, nor is a change of `finish` alone.
 - Undoing a change withdraws its open rework.
 - A room can't be recorded while one of its points is installed in some other way, as when it has
   moved in from a wired room. Sign off that rework first. But if a later version has worked on it,
