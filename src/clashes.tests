@@ -3,7 +3,7 @@ import ./design { Pack }
 import ./samples { add, cottage_design, link, move, remove, spot }
 
 fn clashes_of(chosen: [Code], design: Design = cottage_design()) -> List<Clash> {
-  _ = design.build(chosen, false) catch options.Incompatible(e) {
+  _ = design.draw(chosen, false) catch options.Incompatible(e) {
     return explain(design, chosen, e.problems)
   }
 

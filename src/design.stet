@@ -49,7 +49,7 @@ fn Design.changes(self, chosen: [Code]) -> List<Change> {
 
 // Returns the house that has these options. They're drawn on the standard plan, so a mirror image
 // has them mirrored too.
-pub fn Design.build(self, chosen: [Code], is_mirrored: Bool) -> House {
+pub fn Design.draw(self, chosen: [Code], is_mirrored: Bool) -> House {
   claim succeeds
     == (chosen.all(code => @packs.has(code))
       and options.are_compatible(@standard, @changes(chosen)))
@@ -105,8 +105,8 @@ pub proof fn order_is_ignored(design: Design, a: [Code], b: [Code], is_mirrored:
   require every code: Code { a.has(code) == b.has(code) }
   claim identical(design.changes(a), design.changes(b))
   claim identical(
-    design.build(a, is_mirrored) catch _ { none },
-    design.build(b, is_mirrored) catch _ { none },
+    design.draw(a, is_mirrored) catch _ { none },
+    design.draw(b, is_mirrored) catch _ { none },
   )
 
   filter_same(design.packs.keys(), code => a.has(code), code => b.has(code))

@@ -126,7 +126,7 @@ fn withdraw_option(by: Estimator, edit tx: Tx, code: Code, option: Code) -> Save
 // Refuses a design that can't be built with just this option, or with none.
 fn check_builds(design: Design, option: Code?) {
   chosen: List<Code> = if option is some(code) { [code] } else { [] }
-  _ = design.build(chosen, false) catch e {
+  _ = design.draw(chosen, false) catch e {
     Incompatible(found) = e else panic("the option is one of the design's own")
     refusal = if option is some(code) {
       refusals.about(

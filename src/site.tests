@@ -2,7 +2,7 @@ import ./plan { Millimeters, Name }
 import ./samples { cottage, cottage_design, link, spot }
 
 fn sheet(version: Int, chosen: [Code]) -> Sheet {
-  Sheet.of(version, cottage_design().build(chosen, false))
+  Sheet.of(version, cottage_design().draw(chosen, false))
 }
 
 // The standard cottage, with cables in these rooms.
