@@ -110,6 +110,7 @@ fn verb(change: Change) -> Str {
     :alter_room(_) | :alter_circuit(_) | :alter_point(_) => "alters"
     :move_point(_) => "moves"
     :remove_room(_) | :remove_circuit(_) | :remove_point(_) | :disconnect(_) => "removes"
+    :swap_fitting(_) => "swaps"
   }
 }
 
@@ -119,5 +120,9 @@ fn name(thing: Thing) -> Text {
     :circuit(code) => "circuit {code}"
     :point(code) => "point {code}"
     :link(link) => "the link from {link.switch} to {link.light}"
+    :fitting(target) => {
+      place = if target.room is some(room) { "room {room}" } else { "the whole house" }
+      "fitting {target.fitting} in {place}"
+    }
   }
 }

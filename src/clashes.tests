@@ -1,9 +1,9 @@
 import tasks
 import ./design { Pack }
-import ./samples { add, cottage_design, link, move, remove, spot }
+import ./samples { add, cottage_design, link, move, remove, spot, swap_fitting }
 
 fn clashes_of(chosen: [Code], design: Design = cottage_design()) -> List<Clash> {
-  _ = design.draw(chosen, false) catch options.Incompatible(e) {
+  _ = design.build(chosen, false) catch options.Incompatible(e) {
     return explain(design, chosen, e.problems)
   }
 
@@ -44,6 +44,22 @@ test "an option that parts a switch from its light goes with one that removes th
   var design = cottage_design()
   design.packs["one-way"] = Pack { name: "One way", changes: [:disconnect(link("up", "pendant"))] }
   expect clashes_of(["one-way", "no-up"], design) == []
+}
+
+test "two swaps for one room clash, even if they agree and match no point" {
+  var design = cottage_design()
+  for code in ["gold", "gilt"] {
+    design.packs[code] = Pack { name: "Gold", changes: [swap_fitting("brass", "gold", "hall")] }
+  }
+
+  expect clashes_of(["gold", "gilt"], design) == [
+    Clash {
+      kind: :same_thing,
+      options: ["gilt", "gold"],
+      message: "There's more than one change to fitting brass in room hall: option gilt swaps "
+        + "fitting brass in room hall, and option gold swaps fitting brass in room hall.",
+    },
+  ]
 }
 
 // Worked out by hand from the cottage's options, without the code.

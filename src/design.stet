@@ -2,7 +2,8 @@
 part proofs/design
 
 import json { Json }
-import ./options { Change, Thing }
+import ./finishes { Finish, Finished }
+import ./options { Change, Target, Thing }
 import ./plan { Code, House, Name, Plan }
 
 pub data Pack is Json { name: Name, changes: List<Change> }
@@ -47,8 +48,8 @@ fn Design.changes(self, chosen: [Code]) -> List<Change> {
   codes.flat_map(code => @packs[code].changes)
 }
 
-// Returns the house that has these options. They're drawn on the standard plan, so a mirror image
-// has them mirrored too.
+// Returns the house that has these options, before any fitting is swapped. They're drawn on the
+// standard plan, so a mirror image has them mirrored too.
 pub fn Design.draw(self, chosen: [Code], is_mirrored: Bool) -> House {
   claim succeeds
     == (chosen.all(code => @packs.has(code))
@@ -68,6 +69,24 @@ pub fn Design.draw(self, chosen: [Code], is_mirrored: Bool) -> House {
   if chosen.first_where(code => not @packs.has(code)) is some(option) { fail NotOffered { option } }
   house = options.combine(@standard, @changes(chosen))
   if is_mirrored { house.mirrored() } else { house }
+}
+
+fn Design.swaps(self, chosen: [Code]) -> Map<Target, Finish> {
+  var swaps = Map<Target, Finish>()
+  for option, pack in @packs {
+    if not chosen.has(option) { continue }
+    for change in pack.changes {
+      :swap_fitting(swap) = change else continue
+      swaps[swap.target()] = Finish { option, fitting: swap.to }
+    }
+  }
+
+  swaps
+}
+
+// Returns the house that a buyer of these options gets.
+pub fn Design.build(self, chosen: [Code], is_mirrored: Bool) -> Finished {
+  finishes.apply(@draw(chosen, is_mirrored), @swaps(chosen))
 }
 
 // Returns the option that added, moved or altered each point that isn't standard.

@@ -101,8 +101,8 @@ pub fn build(edit tx: Tx, lot: Lot) -> LotCopy {
       house_type == lot.house_type
         and number == lot.revision
         and found is some(saved)
-        and saved.design.value.draw(lot.options, lot.is_mirrored) returns built
-        and identical(result.house, built)
+        and saved.design.value.build(lot.options, lot.is_mirrored) returns built
+        and identical(result.house, built.house)
         and identical(result.sources, saved.design.value.sources(lot.options))
     }
   }
@@ -110,7 +110,7 @@ pub fn build(edit tx: Tx, lot: Lot) -> LotCopy {
   revision =
     house_types.find_revision(edit tx, lot.house_type, lot.revision) else fail no_such_design()
   design = revision.design.value
-  house = design.draw(lot.options, lot.is_mirrored) catch e {
+  built = design.build(lot.options, lot.is_mirrored) catch e {
     match e {
       NotOffered(missing) => fail refusals.about(
         error.new(422, "revision {lot.revision} doesn't offer that option", code: "not_offered"),
@@ -123,7 +123,7 @@ pub fn build(edit tx: Tx, lot: Lot) -> LotCopy {
     }
   }
 
-  LotCopy { house, sources: design.sources(lot.options) }
+  LotCopy { house: built.house, sources: design.sources(lot.options) }
 }
 
 fn no_such_design() -> error.Error {

@@ -9,9 +9,9 @@ import server/db { Schema }
 import server/scenarios { Reply, TestClient, anonymous, as_user, kill, served_routes, start }
 import server/test_db
 import ./design { Pack }
-import ./options { Change }
-import ./plan { Code, Kind, Plan }
-import ./samples { cottage, cottage_design, move, remove, spot }
+import ./options { Change, NamedPoint, NamedRoom }
+import ./plan { Code, Kind, Name, Plan, Point, Room }
+import ./samples { cottage, cottage_design, move, remove, spot, swap_fitting }
 
 with scenarios
 
@@ -608,6 +608,138 @@ test "a room that's wired with a point keeps it, whether an older removal comes 
     expect outcomes == ["done", "old_sheet"] or outcomes == ["done", "done"]
     expect rework(schedule("a")) == []
     expect rework(admin().get("/lots/a/preview?option=no-kettle")) == ["remove kettle"]
+  })
+}
+
+// ## Finish packs
+
+fn outlet(code: Code, fitting: Name, room: Code) -> NamedPoint {
+  NamedPoint { code, point: Point { kind: :outlet, fitting, circuit: "power", at: spot(room) } }
+}
+
+fn garage_with(fitting: Name) -> List<Change> {
+  [
+    :add_room(NamedRoom { code: "garage", room: Room { name: "Garage", floor: 0 } }),
+    :add_point(outlet("bench", fitting, "garage")),
+  ]
+}
+
+fn offer(code: Str, take changes: List<Change>) {
+  expect put_option(admin(), code, changes).status() == 200
+}
+
+// Runs the scene with README.md's cottage, some options that swap its fittings, and lot a.
+fn with_finish_packs(scene: fn()) {
+  with_server(() => {
+    expect admin().put("/house-types/cottage", example_cottage).status() == 200
+    offer("island", [move("kettle", spot("kitchen", 1_800))])
+    offer("no-kettle", [remove("kettle")])
+    offer("hall-kettle", [move("kettle", spot("hall"))])
+    offer("toaster", [:add_point(outlet("toaster", "Double", "kitchen"))])
+    offer("garage", garage_with("Metal"))
+    offer("chrome", [
+      swap_fitting("Double", "Chrome double"),
+      swap_fitting("One-gang", "Chrome one-gang"),
+    ])
+    offer("chrome-outlets", [swap_fitting("Double", "Chrome double")])
+    offer("steel-kitchen", [swap_fitting("Double", "Steel double", "kitchen")])
+    offer("metal", [swap_fitting("Double", "Metal")])
+    offer("sealed", [swap_fitting("Metal", "Sealed")])
+    expect add_lot("a").status() == 201
+    scene()
+  })
+}
+
+data Entry is json.Json { fitting: Text, at: Place, option: Text?, status: Text }
+
+fn entries(sheet: Reply) -> Map<Text, Entry> {
+  var found = Map<Text, Entry>()
+  page = json.parse(sheet.body)
+  for room in page.at("rooms").items() {
+    for point in room.at("points").items() {
+      found[point.at("code").text()] = point.decode<Entry>()
+    }
+  }
+
+  found
+}
+
+test "a swap goes with options that move, add or remove its points" {
+  with_finish_packs(() => {
+    _ = add_lot("b", is_mirrored: true)
+    expect choose("b", 1, ["chrome", "island", "toaster"]).status() == 200
+    points = entries(schedule("b"))
+    expect points["kettle"] is Entry { fitting: "Chrome double", option: some("island"), .. }
+    expect points["kettle"].at is Place { side: "right", side_mm: 1_800, .. }
+    expect points["toaster"] is Entry { fitting: "Chrome double", option: some("toaster"), .. }
+    expect points["door-switch"] is Entry { fitting: "Chrome one-gang", option: none, .. }
+    expect points["pendant"] is Entry { fitting: "Pendant", .. }
+
+    expect choose("a", 1, ["chrome", "no-kettle"]).status() == 200
+  })
+}
+
+test "a room's swap beats the whole house's, for the points that end up in that room" {
+  with_finish_packs(() => {
+    expect choose("a", 1, ["chrome", "steel-kitchen", "toaster", "hall-kettle"]).status() == 200
+    points = entries(schedule("a"))
+    expect points["toaster"] is Entry { fitting: "Steel double", .. }
+    expect points["kettle"] is Entry { fitting: "Chrome double", .. }
+    expect points["kettle"].at.room == "hall"
+  })
+}
+
+test "one swap's result doesn't feed another" {
+  with_finish_packs(() => {
+    expect choose("a", 1, ["garage", "metal", "sealed"]).status() == 200
+    points = entries(schedule("a"))
+    expect points["kettle"].fitting == "Metal" and points["bench"].fitting == "Sealed"
+  })
+}
+
+test "two swaps of one fitting are one clash, however many points have it" {
+  with_finish_packs(() => {
+    refused = choose("a", 1, ["chrome", "chrome-outlets", "toaster"])
+    expect refused.status() == 409 and refused.text_at("code") == "clash"
+    expect refused.int_at("clashes.size") == 1 and refused.text_at("clashes.0.kind") == "same_thing"
+    expect refused.json_at("clashes.0.options") == `["chrome","chrome-outlets"]`
+    expect refused.text_at("clashes.0.message").contains("fitting Double in the whole house")
+    expect choose("a", 1, ["chrome", "chrome-outlets", "toaster", "sealed"]).body == refused.body
+
+    twice = put_option(admin(), "twice", [swap_fitting("Metal", "A"), swap_fitting("Metal", "B")])
+    expect twice.status() == 422 and twice.text_at("code") == "bad_option"
+    expect twice.text_at("clashes.0.kind") == "same_thing"
+  })
+}
+
+test "a swap reads back as it was sent, and a malformed one is refused" {
+  with_finish_packs(() => {
+    path = "/house-types/cottage/options/gold"
+    pack = `{"name":"Gold","changes":[{"action":"swap_fitting","from":"Double","to":"Gilt"},`
+      + `{"action":"swap_fitting","from":"Double","to":"double","room":"hall"}]}`
+    expect admin().put(path, pack).status() == 200
+
+    // A `room` that's empty or misspelled mustn't be taken for the whole house.
+    for (right, wrong) in [("Gilt", "Double"), ("Gilt", ""), ("hall", ""), ("room", "rooms")] {
+      expect admin().put(path, pack.replace(right, wrong)).status() == 400
+    }
+
+    expect admin().get("/house-types/cottage").json_at("options.gold") == pack
+  })
+}
+
+test "an installed point that moves out of a swap's room is one item, with both fittings" {
+  with_finish_packs(() => {
+    expect choose("a", 1, ["steel-kitchen", "toaster"]).int_at("version") == 2
+    expect wire("a", 2, ["kitchen"]).status() == 200
+    expect choose("a", 2, ["steel-kitchen", "toaster", "hall-kettle"]).status() == 200
+
+    sheet = schedule("a")
+    expect rework(sheet) == ["move kettle"]
+    expect sheet.text_at("rework.0.was.fitting") == "Steel double"
+    expect sheet.text_at("rework.0.was.at.room") == "kitchen"
+    expect sheet.text_at("rework.0.now.fitting") == "Double"
+    expect sheet.text_at("rework.0.now.at.room") == "hall"
   })
 }
 

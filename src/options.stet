@@ -2,6 +2,7 @@
 //
 // Each change is about one thing, and is judged against the standard plan. Changes are only
 // combined if they're about different things, so none can undo another, or depend on coming first.
+// Swaps of fittings can clash here like any other change, but they're made later, in finishes.stet.
 import json { Json }
 import ./plan { Circuit, Code, Fault, House, Link, Name, Plan, Point, Room, Spot }
 
@@ -10,6 +11,14 @@ pub data NamedRoom { code: Code, room: Room }
 pub data NamedCircuit { code: Code, circuit: Circuit }
 pub data NamedPoint { code: Code, point: Point }
 pub data Move { code: Code, to: Spot }
+
+// With no `room`, it covers the whole house.
+pub data Swap { from: Name, to: Name, room: Code? } where from != to, "must swap to another fitting"
+
+// The points that a swap is for: those with this fitting, in one room or in the whole house.
+pub data Target { fitting: Name, room: Code? }
+
+pub fn Swap.target(self) -> Target { Target { fitting: @from, room: @room } }
 
 // An `alter` replaces all that the plan says about its thing.
 pub type Change =
@@ -25,10 +34,11 @@ pub type Change =
   | remove_point(Named)
   | connect(Link)
   | disconnect(Link)
+  | swap_fitting(Swap)
 
 pub Change is Json { tag = :member("action") }
 
-pub type Thing = room(Code) | circuit(Code) | point(Code) | link(Link)
+pub type Thing = room(Code) | circuit(Code) | point(Code) | link(Link) | fitting(Target)
 
 pub fn Change.thing(self) -> Thing {
   match self {
@@ -40,20 +50,12 @@ pub fn Change.thing(self) -> Thing {
     :move_point(move) => :point(move.code)
     :remove_point(named) => :point(named.code)
     :connect(link) | :disconnect(link) => :link(link)
+    :swap_fitting(swap) => :fitting(swap.target())
   }
 }
 
 pub fn Change.adds(self) -> Bool {
   self is :add_room(_) | :add_circuit(_) | :add_point(_) | :connect(_)
-}
-
-fn has(plan: Plan, thing: Thing) -> Bool {
-  match thing {
-    :room(code) => plan.rooms.has(code)
-    :circuit(code) => plan.circuits.has(code)
-    :point(code) => plan.points.has(code)
-    :link(link) => plan.links.has(link)
-  }
 }
 
 // Only what isn't in the standard plan can be added, and only what is can be altered or removed.
@@ -71,9 +73,18 @@ fn Change.fits(self, standard: Plan) -> Bool {
     :remove_point(named) => standard.points.has(named.code)
     :connect(link) => not standard.links.has(link)
     :disconnect(link) => standard.links.has(link)
+    :swap_fitting(_) => true
   }
 
-  @adds() != has(standard, @thing())
+  is_in_plan = match @thing() {
+    :room(code) => standard.rooms.has(code)
+    :circuit(code) => standard.circuits.has(code)
+    :point(code) => standard.points.has(code)
+    :link(link) => standard.links.has(link)
+    :fitting(_) => return true  // A swap may be for points that only other options have.
+  }
+
+  @adds() != is_in_plan
 }
 
 // ## What a buyer is promised
@@ -90,6 +101,7 @@ spec fn is_carried_out(change: Change, standard: Plan, built: Plan) -> Bool {
     :remove_point(named) => not built.points.has(named.code)
     :connect(link) => built.links.has(link)
     :disconnect(link) => not built.links.has(link)
+    :swap_fitting(_) => true  // See `Design.build` for what a swap promises.
   }
 }
 
@@ -99,6 +111,7 @@ spec fn agree_on(thing: Thing, a: Plan, b: Plan) -> Bool {
     :circuit(code) => a.circuits.get(code) == b.circuits.get(code)
     :point(code) => a.points.get(code) == b.points.get(code)
     :link(link) => a.links.has(link) == b.links.has(link)
+    :fitting(_) => true
   }
 }
 
@@ -153,6 +166,7 @@ fn apply(edit plan: Plan, change: Change) {
     :remove_point(named) => plan.points.swap_remove(named.code)
     :connect(link) => plan.links.add(link)
     :disconnect(link) => plan.links.swap_remove(link)
+    :swap_fitting(_) => {}
   }
 }
 

@@ -142,6 +142,8 @@ pub fn House.of(take plan: Plan) -> House {
   House { plan }
 }
 
+pub fn House.refit(edit self, point: Code, fitting: Name) { @plan.points[point].fitting = fitting }
+
 // ## Mirror images
 
 // Returns the house with left and right swapped, and nothing else changed.

@@ -1,7 +1,7 @@
 // A small house, for all of the tests.
 import ./design { Design, Pack }
-import ./options { Change, Move, Named, NamedCircuit, NamedPoint, NamedRoom }
-import ./plan { Circuit, Code, Kind, Link, Millimeters, Plan, Point, Room, Spot }
+import ./options { Change, Move, Named, NamedCircuit, NamedPoint, NamedRoom, Swap }
+import ./plan { Circuit, Code, Kind, Link, Millimeters, Name, Plan, Point, Room, Spot }
 
 pub fn spot(room: Code, side_mm: Millimeters = 600) -> Spot {
   Spot { room, side: :left, side_mm, front_mm: 0, height_mm: 450 }
@@ -42,6 +42,10 @@ pub fn add(code: Code, kind: Kind, room: Code, circuit: Code) -> Change {
 
 pub fn move(code: Code, to: Spot) -> Change { :move_point(Move { code, to }) }
 pub fn remove(code: Code) -> Change { :remove_point(Named { code }) }
+
+pub fn swap_fitting(from: Name, to: Name, room: Code? = none) -> Change {
+  :swap_fitting(Swap { from, to, room })
+}
 
 fn pack(code: Code, take changes: List<Change>) -> (Code, Pack) {
   (code, Pack { name: "An option", changes })
