@@ -5,22 +5,25 @@ import server/db { Tx }
 import ./access { Planner }
 import ./plan { Circuit, Code, House, Link, Plan, Point, Room }
 
-// `sources` has the option that each point came from, unless it's standard.
-pub data LotCopy { house: House, sources: Map<Code, Code> }
+// `sources` has the option that each point came from, unless it's standard. `finishes` has the one
+// that swapped its fitting, if any did.
+pub data LotCopy { house: House, sources: Map<Code, Code>, finishes: Map<Code, Code> }
 
 pub data Key is Row { lot: Code, version: Int }
 
 data RoomRow is Row { key: Key, code: Code, room: Room }
 data CircuitRow is Row { key: Key, code: Code, circuit: Circuit }
-data PointRow is Row { key: Key, code: Code, point: Point, option: Code? }
+data PointRow is Row { key: Key, code: Code, point: Point, option: Code?, finish: Code? }
 data LinkRow is Row { key: Key, link: Link }
 
 pub fn save(edit tx: Tx, by: Planner, key: Key, new: LotCopy) {
   drawn = new.house.plan
   rooms = drawn.rooms.map((code, room) => RoomRow { key, code, room })
   circuits = drawn.circuits.map((code, circuit) => CircuitRow { key, code, circuit })
-  points =
-    drawn.points.map((code, point) => PointRow { key, code, point, option: new.sources.get(code) })
+  points = drawn.points.map((code, point) => {
+    PointRow { key, code, point, option: new.sources.get(code), finish: new.finishes.get(code) }
+  })
+
   links = drawn.links.map(link => LinkRow { key, link })
 
   _ = tx.insert_all(access.rooms_to_add(by), rooms)
@@ -51,5 +54,6 @@ pub fn load(edit tx: Tx, key: Key) -> LotCopy {
   LotCopy {
     house: House.of(drawn) catch _ { panic("only a sound house is saved") },
     sources: Map.of_pairs(points.filter_map(row => (row.code, try row.option))),
+    finishes: Map.of_pairs(points.filter_map(row => (row.code, try row.finish))),
   }
 }

@@ -294,5 +294,8 @@ pub Migrations is db.Schema {
       "new.lot = old.lot and new.point = old.point and new.version >= old.version",
     ),
     db_rules.on_delete("confirmed_point_is_kept", "confirmed_point", "false"),
+
+    // An installed point has no such column, since a change of finish alone isn't rework.
+    db.step("add_finish", "alter table lot_point add column finish text"),
   ]
 }

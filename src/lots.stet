@@ -103,6 +103,7 @@ pub fn build(edit tx: Tx, lot: Lot) -> LotCopy {
         and found is some(saved)
         and saved.design.value.build(lot.options, lot.is_mirrored) returns built
         and identical(result.house, built.house)
+        and identical(result.finishes, built.finishes)
         and identical(result.sources, saved.design.value.sources(lot.options))
     }
   }
@@ -123,7 +124,7 @@ pub fn build(edit tx: Tx, lot: Lot) -> LotCopy {
     }
   }
 
-  LotCopy { house: built.house, sources: design.sources(lot.options) }
+  LotCopy { house: built.house, sources: design.sources(lot.options), finishes: built.finishes }
 }
 
 fn no_such_design() -> error.Error {

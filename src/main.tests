@@ -650,7 +650,7 @@ fn with_finish_packs(scene: fn()) {
   })
 }
 
-data Entry is json.Json { fitting: Text, at: Place, option: Text?, status: Text }
+data Entry is json.Json { fitting: Text, at: Place, option: Text?, finish: Text?, status: Text }
 
 fn entries(sheet: Reply) -> Map<Text, Entry> {
   var found = Map<Text, Entry>()
@@ -673,7 +673,8 @@ test "a swap goes with options that move, add or remove its points" {
     expect points["kettle"].at is Place { side: "right", side_mm: 1_800, .. }
     expect points["toaster"] is Entry { fitting: "Chrome double", option: some("toaster"), .. }
     expect points["door-switch"] is Entry { fitting: "Chrome one-gang", option: none, .. }
-    expect points["pendant"] is Entry { fitting: "Pendant", .. }
+    expect points["pendant"] is Entry { fitting: "Pendant", finish: none, .. }
+    for code in ["kettle", "toaster", "door-switch"] { expect points[code].finish == "chrome" }
 
     expect choose("a", 1, ["chrome", "no-kettle"]).status() == 200
   })
@@ -683,8 +684,8 @@ test "a room's swap beats the whole house's, for the points that end up in that 
   with_finish_packs(() => {
     expect choose("a", 1, ["chrome", "steel-kitchen", "toaster", "hall-kettle"]).status() == 200
     points = entries(schedule("a"))
-    expect points["toaster"] is Entry { fitting: "Steel double", .. }
-    expect points["kettle"] is Entry { fitting: "Chrome double", .. }
+    expect points["toaster"] is Entry { fitting: "Steel double", finish: some("steel-kitchen"), .. }
+    expect points["kettle"] is Entry { fitting: "Chrome double", finish: some("chrome"), .. }
     expect points["kettle"].at.room == "hall"
   })
 }
@@ -725,6 +726,26 @@ test "a swap reads back as it was sent, and a malformed one is refused" {
     }
 
     expect admin().get("/house-types/cottage").json_at("options.gold") == pack
+  })
+}
+
+test "a new fitting is rework, and the same fitting from another option isn't" {
+  with_finish_packs(() => {
+    expect wire("a", 1, ["kitchen"]).status() == 200
+    trial = admin().get("/lots/a/preview?option=chrome")
+    expect choose("a", 1, ["chrome"]).int_at("version") == 2
+    sheet = schedule("a")
+    for part in ["rooms", "rework"] { expect trial.json_at(part) == sheet.json_at(part) }
+    expect rework(sheet) == ["alter kettle"]
+    expect sheet.text_at("rework.0.was.fitting") == "Double"
+    expect sheet.text_at("rework.0.now.fitting") == "Chrome double"
+    expect entries(sheet)["door-switch"].status == "to_install"
+
+    expect sign_off("a", 2, ["kettle"]).status() == 200
+    expect choose("a", 2, ["chrome-outlets"]).status() == 200
+    expect rework(schedule("a")) == []
+    expect entries(schedule("a"))["kettle"]
+      is Entry { status: "installed", finish: some("chrome-outlets"), .. }
   })
 }
 

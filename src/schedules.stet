@@ -50,7 +50,14 @@ data RoomEntry is Json {
 }
 
 type Status = to_install | installed | rework
-data PointEntry is Json { code: Code, line: Flat<Line>, option: Code?, status: Status }
+
+data PointEntry is Json {
+  code: Code,
+  line: Flat<Line>,
+  option: Code?,
+  finish: Code?,
+  status: Status,
+}
 
 // Rooms go by floor and then by code, and all else by code, so equal houses read the same.
 fn schedule(lot: Lot?, built: LotCopy, site: Site) -> Schedule {
@@ -58,15 +65,13 @@ fn schedule(lot: Lot?, built: LotCopy, site: Site) -> Schedule {
   claim result.rework == site.rework(lines.of(built.house))
   claim lists_circuits(result.circuits, built.house.plan)
   claim lists_rooms(result.rooms, built.house.plan, site)
-  claim every room in result.rooms {
-    lists_points(room, lines.of(built.house), built.sources, site)
-  }
+  claim every room in result.rooms { lists_points(room, lines.of(built.house), built, site) }
 
   wanted = lines.of(built.house)
-  points = point_entries(wanted, built.sources, site)
+  points = point_entries(wanted, built, site)
   rooms = room_entries(built.house.plan, site, points)
-  prove every room in rooms { lists_points(room, wanted, built.sources, site) } by {
-    room_has_its_points(room, points, wanted, built.sources, site)
+  prove every room in rooms { lists_points(room, wanted, built, site) } by {
+    room_has_its_points(room, points, wanted, built, site)
   }
 
   Schedule { lot, circuits: circuit_entries(built.house.plan), rooms, rework: site.rework(wanted) }
@@ -168,19 +173,14 @@ fn room_entries(drawn: Plan, site: Site, points: [PointEntry]) -> List<RoomEntry
 // ## Points
 
 // The room has each of its own points once, in order, and no others.
-spec fn lists_points(
-  room: RoomEntry,
-  wanted: Map<Code, Line>,
-  sources: Map<Code, Code>,
-  site: Site,
-) -> Bool {
+spec fn lists_points(room: RoomEntry, wanted: Map<Code, Line>, built: LotCopy, site: Site) -> Bool {
   (every code, line in wanted {
     if line.at.room == room.code {
       any entry in room.points { entry.code == code }
     }
   })
     and (every entry in room.points {
-      entry.line.value.at.room == room.code and entry.is_accurate(wanted, sources, site)
+      entry.line.value.at.room == room.code and entry.is_accurate(wanted, built, site)
     })
     and every i in 1..room.points.size { room.points[i - 1].code < room.points[i].code }
 }
@@ -189,43 +189,35 @@ proof fn room_has_its_points(
   room: RoomEntry,
   points: [PointEntry],
   wanted: Map<Code, Line>,
-  sources: Map<Code, Code>,
+  built: LotCopy,
   site: Site,
 ) {
   require every code, _ in wanted {
     any entry in points { entry.code == code }
   }
 
-  require every entry in points { entry.is_accurate(wanted, sources, site) }
+  require every entry in points { entry.is_accurate(wanted, built, site) }
   require points.strictly_sorted((a, b) => a.code < b.code)
   require identical(room.points, points.filter(point => point.line.value.at.room == room.code))
-  claim lists_points(room, wanted, sources, site)
+  claim lists_points(room, wanted, built, site)
 }
 
 // A point that's neither installed as it's wanted, nor waiting for the first cables, is rework.
-spec fn PointEntry.is_accurate(
-  self,
-  wanted: Map<Code, Line>,
-  sources: Map<Code, Code>,
-  site: Site,
-) -> Bool {
+spec fn PointEntry.is_accurate(self, wanted: Map<Code, Line>, built: LotCopy, site: Site) -> Bool {
   line = @line.value
   wanted.get(@code) == line
-    and @option == sources.get(@code)
+    and @option == built.sources.get(@code)
+    and @finish == built.finishes.get(@code)
     and (@status == :installed) == (site.installed.get(@code)?.line == line)
     and (@status == :to_install) == (not site.installed.has(@code) and site.awaits(line.at.room))
 }
 
-fn point_entries(
-  wanted: Map<Code, Line>,
-  sources: Map<Code, Code>,
-  site: Site,
-) -> List<PointEntry> {
+fn point_entries(wanted: Map<Code, Line>, built: LotCopy, site: Site) -> List<PointEntry> {
   claim every code, _ in wanted {
     any entry in result { entry.code == code }
   }
 
-  claim every entry in result { entry.is_accurate(wanted, sources, site) }
+  claim every entry in result { entry.is_accurate(wanted, built, site) }
   claim result.strictly_sorted((a, b) => a.code < b.code)
 
   wanted.keys().sorted().map(code => {
@@ -237,6 +229,12 @@ fn point_entries(
       :to_install
     }
 
-    PointEntry { code, line: Flat(wanted[code]), option: sources.get(code), status }
+    PointEntry {
+      code,
+      line: Flat(wanted[code]),
+      option: built.sources.get(code),
+      finish: built.finishes.get(code),
+      status,
+    }
   })
 }
