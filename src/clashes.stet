@@ -4,7 +4,7 @@ import ./design { Design }
 import ./options { Change, Problem, Thing }
 import ./plan { Code, Link, Plan }
 
-pub type Kind = same_thing | misfit | no_room | no_circuit | broken_link | no_switch
+pub type Kind = same_thing | misfit | no_room | no_circuit | broken_link | no_switch | no_effect
 
 // `options` is empty if the fault is in the standard plan.
 pub data Clash is Json { kind: Kind, options: List<Code>, message: Text }
@@ -30,7 +30,7 @@ pub fn explain(design: Design, chosen: [Code], problems: [Problem]) -> List<Clas
     if not explained.add(summarize(problem)) { continue }
 
     var blamed = List<Cause>()
-    for thing in things_behind(problem, links_to) {
+    for thing in things_behind(problem, design, links_to) {
       if causes.get(thing) is some(found) { blamed.extend(found) }
     }
 
@@ -46,7 +46,7 @@ pub fn explain(design: Design, chosen: [Code], problems: [Problem]) -> List<Clas
 }
 
 // Returns the things that an option could have changed to cause the problem.
-fn things_behind(problem: Problem, links_to: Map<Code, List<Link>>) -> List<Thing> {
+fn things_behind(problem: Problem, design: Design, links_to: Map<Code, List<Link>>) -> List<Thing> {
   match problem {
     :misfit(change) => [change.thing()]
     :overlap(thing) => [thing]
@@ -61,6 +61,7 @@ fn things_behind(problem: Problem, links_to: Map<Code, List<Link>>) -> List<Thin
 
       things
     }
+    :no_effect(option) => design.packs[option].changes.map(change => change.thing())
   }
 }
 
@@ -101,6 +102,7 @@ fn summarize(problem: Problem) -> (Kind, Text) {
       "The link from {link.switch} to {link.light} wouldn't join a switch to a light",
     )
     :fault(:no_switch(light)) => (:no_switch, "Light {light} would have no switch")
+    :no_effect(option) => (:no_effect, "No point would get its fitting from option {option}")
   }
 }
 

@@ -62,6 +62,26 @@ test "two swaps for one room clash, even if they agree and match no point" {
   ]
 }
 
+test "only an option that has swaps and nothing else is refused for having no effect" {
+  var design = cottage_design()
+  gilding = swap_fitting("brass", "gold")
+  design.packs["gold"] = Pack { name: "Gold", changes: [gilding] }
+  design.packs["mixed"] = Pack { name: "Mixed", changes: [gilding, remove("fridge")] }
+  design.packs["empty"] = Pack { name: "Empty", changes: [] }
+
+  expect clashes_of(["gold", "brass"], design) == []
+  expect clashes_of(["mixed", "empty"], design) == []
+  expect clashes_of(["gold", "no-up", "no-down"], design).map(clash => clash.kind) == [:no_switch]
+  expect clashes_of(["gold", "empty"], design) == [
+    Clash {
+      kind: :no_effect,
+      options: ["gold"],
+      message: "No point would get its fitting from option gold: "
+        + "option gold swaps fitting brass in the whole house.",
+    },
+  ]
+}
+
 // Worked out by hand from the cottage's options, without the code.
 fn should_clash(chosen: [Code]) -> Bool {
   pairs: List<(Code, Code)> = [
@@ -106,6 +126,7 @@ fn mistake(kind: Kind, code: Code, number: Int) -> Change {
     :no_circuit => add(code, :outlet, "hall", "solar")
     :broken_link => :connect(link(code, "pendant"))
     :no_switch => add(code, :light, "hall", "lights")
+    :no_effect => swap_fitting("model {code}", "gold")
   }
 }
 

@@ -3,7 +3,7 @@ part proofs/design
 
 import json { Json }
 import ./finishes { Finish, Finished }
-import ./options { Change, Target, Thing }
+import ./options { Change, Incompatible, Problem, Target, Thing }
 import ./plan { Code, House, Name, Plan }
 
 pub data Pack is Json { name: Name, changes: List<Change> }
@@ -84,9 +84,27 @@ fn Design.swaps(self, chosen: [Code]) -> Map<Target, Finish> {
   swaps
 }
 
+fn Pack.only_swaps(self) -> Bool {
+  not @changes.is_empty() and @changes.all(change => change is :swap_fitting(_))
+}
+
+// Lists the chosen options that the buyer would pay for and get nothing from.
+fn Design.without_effect(self, chosen: [Code], built: Finished) -> List<Code> {
+  used = Set.of(built.finishes.values())
+  @packs.keys().filter(option => {
+    chosen.has(option) and @packs[option].only_swaps() and not used.has(option)
+  })
+}
+
 // Returns the house that a buyer of these options gets.
 pub fn Design.build(self, chosen: [Code], is_mirrored: Bool) -> Finished {
-  finishes.apply(@draw(chosen, is_mirrored), @swaps(chosen))
+  built = finishes.apply(@draw(chosen, is_mirrored), @swaps(chosen))
+  wasted = @without_effect(chosen, built)
+  if not wasted.is_empty() {
+    fail Incompatible { problems: wasted.map(option => Problem.no_effect(option)) }
+  }
+
+  built
 }
 
 // Returns the option that added, moved or altered each point that isn't standard.

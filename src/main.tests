@@ -713,6 +713,35 @@ test "two swaps of one fitting are one clash, however many points have it" {
   })
 }
 
+fn expect_no_effect(blamed: [Text], reply: Reply) {
+  expect reply.status() == 409 and reply.text_at("code") == "clash"
+  expect reply.int_at("clashes.size") == blamed.size
+  for at, option in blamed {
+    expect reply.text_at("clashes.{at}.kind") == "no_effect"
+    expect reply.json_at("clashes.{at}.options") == json.encode([option])
+  }
+}
+
+test "a buyer can't choose or preview a finish that no point would get" {
+  with_finish_packs(() => {
+    expect_no_effect(["sealed"], choose("a", 1, ["sealed"]))
+    expect_no_effect(["steel-kitchen"], choose("a", 1, ["steel-kitchen", "hall-kettle"]))
+    expect_no_effect(["chrome-outlets"], choose("a", 1, ["chrome-outlets", "steel-kitchen"]))
+    expect_no_effect(["metal", "sealed"], choose("a", 1, ["sealed", "no-kettle", "metal"]))
+    expect_no_effect(["sealed"], admin().get("/lots/a/preview?option=metal&option=sealed"))
+    expect admin().get("/lots/a").int_at("version") == 1
+  })
+}
+
+test "a lot isn't moved to a design in which its finish has no effect" {
+  with_finish_packs(() => {
+    expect choose("a", 1, ["island", "steel-kitchen"]).status() == 200
+    offer("island", [move("kettle", spot("hall"))])
+    expect_no_effect(["steel-kitchen"], change_design("a", 2, latest_revision()))
+    expect admin().get("/lots/a").int_at("version") == 2
+  })
+}
+
 test "a swap reads back as it was sent, and a malformed one is refused" {
   with_finish_packs(() => {
     path = "/house-types/cottage/options/gold"

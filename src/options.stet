@@ -137,7 +137,7 @@ pub spec fn is_built_from(built: Plan, standard: Plan, changes: [Change]) -> Boo
 
 // ## Combining changes
 
-pub type Problem = misfit(Change) | overlap(Thing) | fault(Fault)
+pub type Problem = misfit(Change) | overlap(Thing) | fault(Fault) | no_effect(option: Code)
 pub data Incompatible { problems: List<Problem> }
 
 // Lists each thing that more than one change is about.
