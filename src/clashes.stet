@@ -1,7 +1,7 @@
 // Explains why a house can't be built, in terms of the options that are to blame.
 import json { Json }
 import ./design { Design }
-import ./options { Change, Problem, Thing }
+import ./options { Change, Problem, Target, Thing }
 import ./plan { Code, Link, Plan }
 
 pub type Kind = same_thing | misfit | no_room | no_circuit | broken_link | no_switch | no_effect
@@ -49,6 +49,8 @@ pub fn explain(design: Design, chosen: [Code], problems: [Problem]) -> List<Clas
 fn things_behind(problem: Problem, design: Design, links_to: Map<Code, List<Link>>) -> List<Thing> {
   match problem {
     :misfit(change) => [change.thing()]
+    :unknown_fitting(target) => [:fitting(target)]
+    :unknown_room(fitting, room) => [:fitting(Target { fitting, room })]
     :overlap(thing) => [thing]
     :fault(:no_room(point, room)) => [:point(point), :room(room)]
     :fault(:no_circuit(point, circuit)) => [:point(point), :circuit(circuit)]
@@ -92,6 +94,9 @@ fn summarize(problem: Problem) -> (Kind, Text) {
       has = if change.adds() { "already has" } else { "doesn't have" }
       (:misfit, "The standard plan {has} {name(change.thing())}")
     }
+    :unknown_fitting(target) =>
+      (:misfit, "No point in the standard plan or in any option has fitting {target.fitting}")
+    :unknown_room(_, room) => (:misfit, "Neither the standard plan nor any option has room {room}")
     :overlap(thing) => (:same_thing, "There's more than one change to {name(thing)}")
     :fault(:no_room(point, room)) =>
       (:no_room, "Point {point} would be in room {room}, which the house wouldn't have")

@@ -148,3 +148,45 @@ pub proof fn order_is_ignored(design: Design, a: [Code], b: [Code], is_mirrored:
 
   filter_same(design.packs.keys(), code => a.has(code), code => b.has(code))
 }
+
+// ## Typing slips in swaps
+
+// The fittings and rooms that a swap may name.
+data Known { fittings: Set<Name>, rooms: Set<Code> }
+
+fn Design.known(self) -> Known {
+  var fittings = Set.of(@standard.points.map((_, point) => point.fitting))
+  var rooms = Set.of(@standard.rooms.keys())
+  for _, pack in @packs {
+    for change in pack.changes {
+      match change {
+        :add_point(named) | :alter_point(named) => fittings.add(named.point.fitting)
+        :add_room(named) => rooms.add(named.code)
+        else => {}
+      }
+    }
+  }
+
+  Known { fittings, rooms }
+}
+
+fn Known.slips_in(self, change: Change) -> List<Problem> {
+  :swap_fitting(swap) = change else return []
+  var slips = List<Problem>()
+  if not @fittings.has(swap.from) { slips.push(:unknown_fitting(swap.target())) }
+  if swap.room is some(room) and not @rooms.has(room) { slips.push(:unknown_room(swap.from, room)) }
+
+  slips
+}
+
+// Returns the options whose swaps name a fitting or a room that's nowhere in the design.
+pub fn Design.slips(self) -> Map<Code, List<Problem>> {
+  known = @known()
+  var slips = Map<Code, List<Problem>>()
+  for option, pack in @packs {
+    found = pack.changes.flat_map(change => known.slips_in(change))
+    if not found.is_empty() { slips[option] = found }
+  }
+
+  slips
+}

@@ -10,7 +10,7 @@ import server/verbs { Verbs }
 import ./access { Estimator }
 import ./clashes { Clash }
 import ./design { Design, Pack }
-import ./options { Incompatible }
+import ./options { Incompatible, Problem }
 import ./plan { Code, Name, Plan }
 import ./refusals
 
@@ -95,7 +95,7 @@ fn put(by: Estimator, edit tx: Tx, code: Code, new: Definition) -> Saved {
   packs = latest?.design.value.packs else Map()
   design = Design { name: new.name, standard: new.standard, packs }
   check_builds(design, none)
-  for option, _ in design.packs { check_builds(design, option) }
+  check_options(design, design.packs.keys())
   save(edit tx, by, code, latest, design)
 }
 
@@ -112,7 +112,7 @@ fn put_option(by: Estimator, edit tx: Tx, code: Code, option: Code, pack: Pack) 
     )
   }
 
-  check_builds(design, option)
+  check_options(design, [option])
   save(edit tx, by, code, latest, design)
 }
 
@@ -120,23 +120,36 @@ fn withdraw_option(by: Estimator, edit tx: Tx, code: Code, option: Code) -> Save
   latest = error.found(find_revision(edit tx, code))
   var design = copy latest.design.value
   _ = error.found(design.packs.swap_remove(option))
+  check_options(design, [])
   save(edit tx, by, code, latest, design)
 }
 
-// Refuses a design that can't be built with just this option, or with none.
-fn check_builds(design: Design, option: Code?) {
+// Tries these options with the standard plan. Every option's swaps are checked, since any edit may
+// take away the fitting or the room that one of them names.
+fn check_options(design: Design, tried: [Code]) {
+  slips = design.slips()
+  for option in tried + slips.keys() { check_builds(design, option, slips.get(option) else []) }
+}
+
+// Refuses a design that can't be drawn with just this option, or with none, or that has these
+// slips. Its swaps aren't made, since they may only have an effect along with other options.
+fn check_builds(design: Design, option: Code?, slips: [Problem] = []) {
   chosen: List<Code> = if option is some(code) { [code] } else { [] }
+  var problems = copy slips
   _ = design.draw(chosen, false) catch e {
     Incompatible(found) = e else panic("the option is one of the design's own")
-    refusal = if option is some(code) {
-      refusals.about(
-        error.new(422, "an option doesn't fit the standard plan", code: "bad_option"),
-        code,
-      )
-    } else {
-      error.new(422, "the standard plan can't be built", code: "bad_plan")
-    }
-
-    fail refusals.with_clashes(refusal, clashes.explain(design, chosen, found.problems))
+    problems.extend(found.problems)
   }
+
+  if problems.is_empty() { return }
+  refusal = if option is some(code) {
+    refusals.about(
+      error.new(422, "an option doesn't fit the standard plan", code: "bad_option"),
+      code,
+    )
+  } else {
+    error.new(422, "the standard plan can't be built", code: "bad_plan")
+  }
+
+  fail refusals.with_clashes(refusal, clashes.explain(design, chosen, problems))
 }

@@ -742,6 +742,75 @@ test "a lot isn't moved to a design in which its finish has no effect" {
   })
 }
 
+fn expect_misfit(about: Str, named: Str, reply: Reply) {
+  expect reply.status() == 422 and reply.text_at("code") == "bad_option"
+  expect reply.text_at("about") == about
+  expect reply.int_at("clashes.size") == 1 and reply.text_at("clashes.0.kind") == "misfit"
+  expect reply.json_at("clashes.0.options") == "[{json.quote(about)}]"
+  expect reply.text_at("clashes.0.message").contains("has {named}:")
+}
+
+test "a swap has to name a fitting and a room that the plan or some option has" {
+  with_finish_packs(() => {
+    before = latest_revision()
+    for (named, slip) in [
+      ("fitting double", swap_fitting("double", "Gold")),
+      ("fitting Chrome double", swap_fitting("Chrome double", "Gold")),
+      ("room kitchn", swap_fitting("Double", "Gold", "kitchn")),
+    ] {
+      expect_misfit("gold", named, put_option(admin(), "gold", [slip]))
+    }
+
+    expect latest_revision() == before
+    offer("sealed-garage", [swap_fitting("Metal", "Sealed", "garage")])
+    offer("gold", [swap_fitting("Brass", "Gold"), :alter_point(outlet("kettle", "Brass", "hall"))])
+  })
+}
+
+test "a slip in a swap is reported along with the option's other clashes" {
+  with_finish_packs(() => {
+    refused = put_option(admin(), "gold", List.filled(2, swap_fitting("double", "Gold", "kitchn")))
+    expect List.filled_by(refused.int_at("clashes.size"), i => refused.text_at("clashes.{i}.kind"))
+      == ["misfit", "misfit", "same_thing"]
+  })
+}
+
+test "no withdrawal, edit or new plan takes away what a swap names" {
+  with_finish_packs(() => {
+    before = latest_revision()
+    expect_misfit("sealed", "fitting Metal", admin().delete("/house-types/cottage/options/garage"))
+    expect_misfit("sealed", "fitting Metal", put_option(admin(), "garage", garage_with("Double")))
+    expect_misfit("garage", "fitting Tin", put_option(admin(), "garage", [
+      swap_fitting("Tin", "A"),
+    ]))
+    dimmed = example_cottage.replace("One-gang", "Dimmer")
+    expect_misfit("chrome", "fitting One-gang", admin().put("/house-types/cottage", dimmed))
+    expect latest_revision() == before
+
+    offer("sealed", [swap_fitting("Double", "Sealed", "garage")])
+    expect_misfit("sealed", "room garage", admin().delete("/house-types/cottage/options/garage"))
+    for option in ["sealed", "garage"] {
+      expect admin().delete("/house-types/cottage/options/{option}").status() == 200
+    }
+  })
+}
+
+test "of a new swap and the withdrawal of what it names, only the first is accepted" {
+  with_server(() => {
+    _ = admin().put("/house-types/cottage", example_cottage)
+    offer("garage", garage_with("Metal"))
+    statuses = simulate(only: [], () => tasks.map_index(2, i => {
+      if i == 0 {
+        put_option(admin(), "sealed", [swap_fitting("Metal", "Sealed")]).status()
+      } else {
+        admin().delete("/house-types/cottage/options/garage").status()
+      }
+    }))
+
+    expect statuses.sorted() == [200, 422] and latest_revision() == 3
+  })
+}
+
 test "a swap reads back as it was sent, and a malformed one is refused" {
   with_finish_packs(() => {
     path = "/house-types/cottage/options/gold"

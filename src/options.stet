@@ -137,7 +137,14 @@ pub spec fn is_built_from(built: Plan, standard: Plan, changes: [Change]) -> Boo
 
 // ## Combining changes
 
-pub type Problem = misfit(Change) | overlap(Thing) | fault(Fault) | no_effect(option: Code)
+pub type Problem =
+  | misfit(Change)
+  | unknown_fitting(Target)
+  | unknown_room(fitting: Name, room: Code)
+  | overlap(Thing)
+  | fault(Fault)
+  | no_effect(option: Code)
+
 pub data Incompatible { problems: List<Problem> }
 
 // Lists each thing that more than one change is about.
