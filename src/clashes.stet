@@ -63,7 +63,8 @@ fn things_behind(problem: Problem, design: Design, links_to: Map<Code, List<Link
 
       things
     }
-    :no_effect(option) => design.packs[option].changes.map(change => change.thing())
+    :no_effect(option) =>
+      design.packs[option].changes.map(change => change.thing()).sorted_by(thing => name(thing))
   }
 }
 

@@ -1,6 +1,8 @@
 import tasks
 import ./design { Pack }
-import ./samples { add, cottage_design, link, move, remove, spot, swap_fitting }
+import ./samples {
+  add, cottage_design, cottage_with_finishes, link, move, remove, spot, swap_fitting,
+}
 
 fn clashes_of(chosen: [Code], design: Design = cottage_design()) -> List<Clash> {
   _ = design.build(chosen, false) catch options.Incompatible(e) {
@@ -99,20 +101,40 @@ fn should_clash(chosen: [Code]) -> Bool {
     or (chosen.has("no-up") and chosen.has("no-down") and not chosen.has("door"))
 }
 
+fn every_choice(offered: [Code]) -> List<List<Code>> {
+  var choices: List<List<Code>> = [[]]
+  for code in offered { choices.append(choices.map(chosen => chosen + [code])) }
+  choices
+}
+
 // This tries all of the cottage's 2,048 sets of options.
 test "just the expected sets clash, each blaming two or more options, in either order" {
-  offered = cottage_design().packs.keys()
-  for bits in 0..(1 << offered.size) {
-    var chosen = List<Code>()
-    for at, code in offered {
-      if ((bits >> at) & 1) == 1 { chosen.push(code) }
-    }
-
+  for chosen in every_choice(cottage_design().packs.keys()) {
     found = clashes_of(chosen)
     expect found.is_empty() != should_clash(chosen)
     expect found == clashes_of(chosen.reversed())
     for clash in found {
       expect clash.options.size >= 2 and clash.options.all(option => chosen.has(option))
+    }
+  }
+}
+
+test "finishes give the same house or clashes, however options and their changes are ordered" {
+  design = cottage_with_finishes()
+  backward = Design {
+    ..design,
+    packs: Map.of(design.packs.keys().reversed(), code => {
+      (code, Pack { ..design.packs[code], changes: design.packs[code].changes.reversed() })
+    }),
+  }
+
+  others: List<Code> = ["brass", "bungalow", "lamp", "no-down", "door"]
+  for chosen in every_choice(others + design.packs.keys().last_items(4)) {
+    found = clashes_of(chosen, design)
+    expect found == clashes_of(chosen.reversed(), backward)
+    if found.is_empty() {
+      expect design.build(chosen, true) == backward.build(chosen.reversed(), true)
+      expect design.sources(chosen) == backward.sources(chosen.reversed())
     }
   }
 }

@@ -11,7 +11,7 @@ import server/test_db
 import ./design { Pack }
 import ./options { Change, NamedPoint, NamedRoom }
 import ./plan { Code, Kind, Name, Plan, Point, Room }
-import ./samples { cottage, cottage_design, move, remove, spot, swap_fitting }
+import ./samples { cottage, cottage_with_finishes, move, remove, spot, swap_fitting }
 
 with scenarios
 
@@ -225,7 +225,7 @@ fn add_lot(lot: Str, is_mirrored: Bool = false, by: TestClient = admin()) -> Rep
 fn with_lots(scene: fn()) {
   with_server(() => {
     expect put_plan(admin(), cottage()).status() == 200
-    for code, pack in cottage_design().packs {
+    for code, pack in cottage_with_finishes().packs {
       expect put_option(admin(), code, pack.changes).status() == 200
     }
 
@@ -1282,7 +1282,7 @@ test "nothing about a house can be read without signing in" {
 // The model only knows what an electrician does: it reads printed schedules, and keeps a list of
 // what it has put in the walls.
 
-type Pick = Int where 0 <= it < 11
+type Pick = Int where 0 <= it < 15
 type Lag = Int where 0 <= it <= 2  // How many versions old the electrician's sheet is.
 
 // `repeat` sends an earlier sign-off again, `redraw` edits the house type, and `next_door` goes
@@ -1459,7 +1459,7 @@ fn ModelLot.expect_database_keeps_walls(self) {
 }
 
 fn follow(steps: [Step]) {
-  offered = cottage_design().packs.keys()
+  offered = cottage_with_finishes().packs.keys()
   rooms: List<Text> = ["kitchen", "landing", "hall", "garage"]
   var lot = ModelLot { code: "1", sheets: [printout(schedule("1"))] }
   var neighbor = ModelLot { code: "2", sheets: [printout(schedule("2"))] }
@@ -1532,6 +1532,17 @@ test "a point that's on record when its room is wired is only signed off by a sh
   first = moved + [Step.wire(kitchen, 0)] + fixed
   second = moved + [Step.wire(kitchen, 2)] + fixed
   with_lots(() => follow(first + second))
+}
+
+test "each fitting that changes in the walls is rework, as finishes come and go" {
+  (landing, hall, brass, chrome, chrome_landing, brass_stairs, gold) = (1, 2, 6, 11, 12, 13, 14)
+  wired: List<Step> = [:toggle(chrome), :wire(landing, 0), :wire(hall, 1), :fix(0, 0)]
+  upstairs: List<Step> = [:toggle(chrome_landing), :toggle(chrome), :toggle(chrome_landing)]
+  gilded: List<Step> = [:toggle(brass_stairs), :toggle(brass), :toggle(gold), :fix(1, 1)]
+  with_lots(() => {
+    follow(wired + upstairs + gilded)
+    expect rework(schedule("1")) == ["alter down", "alter pendant", "alter up"]
+  })
 }
 
 // Their codes and version numbers match, so a statement that forgot its lot would reach both.

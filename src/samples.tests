@@ -88,3 +88,24 @@ pub fn cottage_design() -> Design {
     ]),
   }
 }
+
+// The same, with four finish packs after its other options.
+pub fn cottage_with_finishes() -> Design {
+  var design = cottage_design()
+  for (code, added) in [
+    pack("chrome", [
+      swap_fitting("white", "chrome"),
+      :alter_room(NamedRoom { code: "hall", room: Room { name: "Lobby", floor: 0 } }),
+    ]),
+    pack("chrome-landing", [swap_fitting("white", "chrome", "landing")]),
+    pack("brass-stairs", [
+      swap_fitting("white", "brass", "hall"),
+      swap_fitting("white", "brass", "landing"),
+    ]),
+    pack("gold", [swap_fitting("brass", "gold"), swap_fitting("brass", "gilt", "hall")]),
+  ] {
+    design.packs[code] = added
+  }
+
+  design
+}
