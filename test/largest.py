@@ -77,9 +77,11 @@ def new_outlets(option, count):
 def largest_house():
     """5,000 things in the plan, and 200 options with 5,000 changes, all chosen and then reworked."""
     call("PUT", "/house-types/big", design(3998, 500), status=400)
-    call("PUT", "/house-types/big", design(3997, 500))
+    call("PUT", "/house-types/big", design(0, 0))
     options = [code("option", i) for i in range(200)]
     for i, option in enumerate(options):
+        if i == 199:
+            call("PUT", "/house-types/big", design(3997, 500))
         pack = {"name": NAME, "changes": new_outlets(i, 25)}
         call("PUT", f"/house-types/big/options/{option}", pack, is_timed=i == 199)
 
@@ -150,6 +152,57 @@ def most_clashes():
     assert len(refused["clashes"]) == 2500
 
 
+def most_swaps():
+    """Each point has its own fitting, which 200 options swap, until the points leave that room."""
+    annex, drawn = code("annex"), design(4996, 0)
+    drawn["standard"]["rooms"][annex] = {"name": NAME, "floor": 0}
+    points = drawn["standard"]["points"]
+    for label, fitted in points.items():
+        fitted["fitting"] = label.rjust(100, "f")
+
+    swaps = [
+        {"action": "swap_fitting", "from": fitted["fitting"], "to": NAME, "room": room}
+        for room in [ROOM, annex]
+        for fitted in points.values()
+    ]
+
+    # Each edit saves the whole design, so it's kept small until the last option.
+    path, options = "/house-types/swapped", [code("option", i) for i in range(200)]
+    first_points = dict(list(points.items())[:199])
+    call("PUT", path, drawn | {"standard": drawn["standard"] | {"points": first_points}})
+    for option, swap in zip(options[:199], swaps):
+        call("PUT", f"{path}/options/{option}", {"name": NAME, "changes": [swap]}, is_timed=False)
+
+    def put_last(changes, status):
+        pack = {"name": NAME, "changes": changes}
+        return call("PUT", f"{path}/options/{options[199]}", pack, status)
+
+    call("PUT", path, drawn)
+    slips = [swap | {"from": f"{i:100}", "room": code("no", i)} for i, swap in enumerate(swaps)]
+    assert len(put_last(slips[199:5000], 422)["clashes"]) == 2 * 4801
+    assert put_last(swaps[199:5001], 422)["code"] == "too_many"
+    put_last(swaps[199:5000], 200)
+    assert call("PUT", path, design(4997, 0), status=422)["code"] == "bad_option"
+
+    new = {"house_type": "swapped", "is_mirrored": True}
+    call("POST", "/lots", new | {"lot": "swapped"}, status=201)
+    call("POST", "/lots/swapped/cables", {"version": 1, "rooms": [ROOM]})
+    trial = call("GET", "/lots/swapped/preview?" + "&".join(f"option={each}" for each in options))
+    call("PUT", "/lots/swapped/options", {"version": 1, "options": options})
+    sheet = call("GET", "/lots/swapped/schedule")
+    assert sheet["rooms"] == trial["rooms"] and len(sheet["rework"]) == len(points)
+    assert {entry["finish"] for entry in sheet["rooms"][1]["points"]} == set(options)
+
+    drawn["standard"]["points"] = {
+        label: fitted | {"at": fitted["at"] | {"room": annex}} for label, fitted in points.items()
+    }
+    new |= {"version": 2, "revision": call("PUT", path, drawn)["revision"]}
+
+    # Only the last option has swaps for the annex.
+    assert len(call("PUT", "/lots/swapped/design", new, status=409)["clashes"]) == 199
+    call("DELETE", f"{path}/options/{options[0]}")
+
+
 def many_accounts():
     for _ in range(250):
         call("POST", "/accounts", {"name": NAME, "role": "sales"}, status=201, is_timed=False)
@@ -192,6 +245,7 @@ try:
     many_accounts()
     most_parameters()
     most_clashes()
+    most_swaps()
     most_lights()
     most_found_on_record()
     largest_house()
