@@ -3,8 +3,8 @@ part proofs/design
 
 import json { Json }
 import ./finishes { Finish, Finished }
-import ./options { Change, Incompatible, Problem, Target, Thing }
-import ./plan { Code, House, Name, Plan }
+import ./options { Change, Incompatible, Problem, Swap, Target, Thing }
+import ./plan { Code, House, Name, Plan, Point }
 
 pub data Pack is Json { name: Name, changes: List<Change> }
 pub data Design { name: Name, standard: Plan, packs: Map<Code, Pack> }
@@ -71,42 +71,6 @@ pub fn Design.draw(self, chosen: [Code], is_mirrored: Bool) -> House {
   if is_mirrored { house.mirrored() } else { house }
 }
 
-fn Design.swaps(self, chosen: [Code]) -> Map<Target, Finish> {
-  var swaps = Map<Target, Finish>()
-  for option, pack in @packs {
-    if not chosen.has(option) { continue }
-    for change in pack.changes {
-      :swap_fitting(swap) = change else continue
-      swaps[swap.target()] = Finish { option, fitting: swap.to }
-    }
-  }
-
-  swaps
-}
-
-fn Pack.only_swaps(self) -> Bool {
-  not @changes.is_empty() and @changes.all(change => change is :swap_fitting(_))
-}
-
-// Lists the chosen options that the buyer would pay for and get nothing from.
-fn Design.without_effect(self, chosen: [Code], built: Finished) -> List<Code> {
-  used = Set.of(built.finishes.values())
-  @packs.keys().filter(option => {
-    chosen.has(option) and @packs[option].only_swaps() and not used.has(option)
-  })
-}
-
-// Returns the house that a buyer of these options gets.
-pub fn Design.build(self, chosen: [Code], is_mirrored: Bool) -> Finished {
-  built = finishes.apply(@draw(chosen, is_mirrored), @swaps(chosen))
-  wasted = @without_effect(chosen, built)
-  if not wasted.is_empty() {
-    fail Incompatible { problems: wasted.map(option => Problem.no_effect(option)) }
-  }
-
-  built
-}
-
 // Returns the option that added, moved or altered each point that isn't standard.
 pub fn Design.sources(self, chosen: [Code]) -> Map<Code, Code> {
   claim every point, option in result { chosen.has(option) and @has_change(option, :point(point)) }
@@ -149,25 +113,197 @@ pub proof fn order_is_ignored(design: Design, a: [Code], b: [Code], is_mirrored:
   filter_same(design.packs.keys(), code => a.has(code), code => b.has(code))
 }
 
+// ## Swapping fittings
+
+spec fn Design.has_swap(self, option: Code, swap: Swap) -> Bool {
+  @packs.get(option) is some(pack) and pack.changes.has(:swap_fitting(swap))
+}
+
+spec fn matches(swap: Swap, point: Point) -> Bool {
+  swap.from == point.fitting and (swap.room is none or swap.room == point.at.room)
+}
+
+// A swap for the whole house gives way to any chosen one for the point's room.
+spec fn Design.is_beaten(self, chosen: [Code], swap: Swap, point: Point) -> Bool {
+  swap.room is none and any option: Code, rival: Swap {
+    chosen.has(option)
+      and @has_swap(option, rival)
+      and matches(rival, point)
+      and rival.room is not none
+  }
+}
+
+// The point that was drawn like this has the winning swap's fitting and option. If no swap matches
+// it, it has its own fitting and no finish.
+spec fn Design.is_finished(
+  self,
+  chosen: [Code],
+  code: Code,
+  point: Point,
+  built: Finished,
+) -> Bool {
+  fitting = built.house.plan.points.get(code)?.fitting
+  if built.finishes.get(code) is some(option) {
+    chosen.has(option) and any swap: Swap {
+      @has_swap(option, swap)
+        and matches(swap, point)
+        and not @is_beaten(chosen, swap, point)
+        and fitting == swap.to
+    }
+  } else {
+    fitting == point.fitting and every option: Code, swap: Swap {
+      if chosen.has(option) and @has_swap(option, swap) { not matches(swap, point) }
+    }
+  }
+}
+
+// The option has swaps and no other changes, and no point has its finish.
+spec fn Design.is_wasted(self, option: Code, built: Finished) -> Bool {
+  @packs.get(option) is some(pack)
+    and pack.changes.size > 0
+    and (every change in pack.changes { change is :swap_fitting(_) })
+    and every _, finish in built.finishes { finish != option }
+}
+
+fn Design.swaps(self, chosen: [Code]) -> Map<Target, Finish> {
+  claim every target, finish in result {
+    chosen.has(finish.option) and any swap: Swap {
+      @has_swap(finish.option, swap) and swap.target() == target and swap.to == finish.fitting
+    }
+  }
+
+  claim every option: Code, swap: Swap {
+    if chosen.has(option) and @has_swap(option, swap) { result.has(swap.target()) }
+  }
+
+  var swaps = Map<Target, Finish>()
+  for option, pack in @packs {
+    invariant every done: Code, swap: Swap {
+      if chosen.has(done) and not _rest.has(done) and @has_swap(done, swap) {
+        swaps.has(swap.target())
+      }
+    }
+
+    if not chosen.has(option) { continue }
+    spec earlier = swaps
+    for at, change in pack.changes {
+      invariant every target, _ in earlier { swaps.has(target) }
+      invariant every i in 0..at {
+        if pack.changes[i] is :swap_fitting(done) { swaps.has(done.target()) }
+      }
+
+      :swap_fitting(swap) = change else continue
+      swaps[swap.target()] = Finish { option, fitting: swap.to }
+    }
+  }
+
+  swaps
+}
+
+fn Design.swapped(self, chosen: [Code], drawn: House) -> Finished {
+  claim finishes.differ_only_in_fittings(drawn.plan, result.house.plan)
+  claim every code, _ in result.finishes { drawn.plan.points.has(code) }
+  claim every code, point in drawn.plan.points { @is_finished(chosen, code, point, result) }
+
+  finishes.apply(drawn, @swaps(chosen))
+}
+
+fn Pack.only_swaps(self) -> Bool {
+  not @changes.is_empty() and @changes.all(change => change is :swap_fitting(_))
+}
+
+// Lists the chosen options that the buyer would pay for and get nothing from.
+fn Design.without_effect(self, chosen: [Code], built: Finished) -> List<Code> {
+  claim every option: Code {
+    result.has(option) == (chosen.has(option) and @is_wasted(option, built))
+  }
+
+  used = Set.of(built.finishes.values())
+  @packs.keys().filter(option => {
+    chosen.has(option) and @packs[option].only_swaps() and not used.has(option)
+  })
+}
+
+// Returns the house that a buyer of these options gets.
+pub fn Design.build(self, chosen: [Code], is_mirrored: Bool) -> Finished {
+  claim if succeeds {
+    drawn = @draw(chosen, is_mirrored).plan
+    finishes.differ_only_in_fittings(drawn, result.house.plan)
+      and (every code, _ in result.finishes { drawn.points.has(code) })
+      and every code, point in drawn.points { @is_finished(chosen, code, point, result) }
+  }
+
+  // Options that can be drawn are only refused if one of them would be wasted.
+  claim if fails and @draw(chosen, is_mirrored) returns drawn {
+    any option in chosen { @is_wasted(option, @swapped(chosen, drawn)) }
+  }
+
+  // Nobody pays for nothing. Some point has each finish pack's name, and really has a new fitting.
+  claim if succeeds {
+    every option in chosen { not @is_wasted(option, result) }
+  }
+
+  claim if succeeds {
+    drawn = @draw(chosen, is_mirrored).plan
+    every code, _ in result.finishes {
+      result.house.plan.points.get(code)?.fitting != drawn.points.get(code)?.fitting
+    }
+  }
+
+  built = @swapped(chosen, @draw(chosen, is_mirrored))
+  wasted = @without_effect(chosen, built)
+  if not wasted.is_empty() {
+    prove wasted.has(wasted[0]) and chosen.has(wasted[0]) and @is_wasted(wasted[0], built)
+    fail Incompatible { problems: wasted.map(option => Problem.no_effect(option)) }
+  }
+
+  built
+}
+
 // ## Typing slips in swaps
+
+spec fn gives_fitting(change: Change, fitting: Name) -> Bool {
+  match change {
+    :add_point(named) | :alter_point(named) => named.point.fitting == fitting
+    else => false
+  }
+}
+
+spec fn Design.has_fitting(self, fitting: Name) -> Bool {
+  (any _, point in @standard.points { point.fitting == fitting }) or any _, pack in @packs {
+    any change in pack.changes { gives_fitting(change, fitting) }
+  }
+}
+
+spec fn Design.has_room(self, room: Code) -> Bool {
+  @standard.rooms.has(room) or any _, pack in @packs {
+    any change in pack.changes { change is :add_room(named) and named.code == room }
+  }
+}
+
+spec fn Design.is_slip(self, swap: Swap) -> Bool {
+  not @has_fitting(swap.from) or (swap.room is some(room) and not @has_room(room))
+}
 
 // The fittings and rooms that a swap may name.
 data Known { fittings: Set<Name>, rooms: Set<Code> }
 
 fn Design.known(self) -> Known {
-  var fittings = Set.of(@standard.points.map((_, point) => point.fitting))
-  var rooms = Set.of(@standard.rooms.keys())
-  for _, pack in @packs {
-    for change in pack.changes {
-      match change {
-        :add_point(named) | :alter_point(named) => fittings.add(named.point.fitting)
-        :add_room(named) => rooms.add(named.code)
-        else => {}
-      }
-    }
-  }
+  claim every fitting: Name { result.fittings.has(fitting) == @has_fitting(fitting) }
+  claim every room: Code { result.rooms.has(room) == @has_room(room) }
 
-  Known { fittings, rooms }
+  changes = @changes(@packs.keys())
+  fittings = changes.filter_map(change => match change {
+    :add_point(named) | :alter_point(named) => some(named.point.fitting)
+    else => none
+  })
+
+  rooms =
+    changes.filter_map(change => if change is :add_room(named) { some(named.code) } else { none })
+  Known {
+    fittings: Set.of(@standard.points.map((_, point) => point.fitting) + fittings),
+    rooms: Set.of(@standard.rooms.keys() + rooms),
+  }
 }
 
 fn Known.slips_in(self, change: Change) -> List<Problem> {
@@ -181,6 +317,12 @@ fn Known.slips_in(self, change: Change) -> List<Problem> {
 
 // Returns the options whose swaps name a fitting or a room that's nowhere in the design.
 pub fn Design.slips(self) -> Map<Code, List<Problem>> {
+  claim every option: Code {
+    result.has(option) == any swap: Swap { @has_swap(option, swap) and @is_slip(swap) }
+  }
+
+  claim every _, found in result { not found.is_empty() }
+
   known = @known()
   var slips = Map<Code, List<Problem>>()
   for option, pack in @packs {

@@ -142,7 +142,16 @@ pub fn House.of(take plan: Plan) -> House {
   House { plan }
 }
 
-pub fn House.refit(edit self, point: Code, fitting: Name) { @plan.points[point].fitting = fitting }
+pub fn House.refit(edit self, point: Code, fitting: Name) {
+  require @plan.points.has(point)
+  claim identical(@plan, Plan { ..old @plan, points: @plan.points })
+  claim @plan.points.get(point) == Point { ..(old @plan).points[point], fitting }
+  claim every other: Code {
+    other == point or @plan.points.get(other) == (old @plan).points.get(other)
+  }
+
+  @plan.points[point].fitting = fitting
+}
 
 // ## Mirror images
 
