@@ -260,6 +260,49 @@ pub fn Design.build(self, chosen: [Code], is_mirrored: Bool) -> Finished {
   built
 }
 
+spec fn Design.lists(self, chosen: [Code], option: Code, change: Change) -> Bool {
+  chosen.has(option) and @packs.get(option) is some(pack) and pack.changes.has(change)
+}
+
+spec fn list_the_same(a: Design, of_a: [Code], b: Design, of_b: [Code]) -> Bool {
+  every option: Code, change: Change {
+    a.lists(of_a, option, change) == b.lists(of_b, option, change)
+  }
+}
+
+// A house and its finishes depend on which changes each chosen option has, and not on the order in
+// which the options were chosen or defined, or their changes listed.
+pub proof fn listing_is_ignored(
+  a: Design,
+  of_a: [Code],
+  b: Design,
+  of_b: [Code],
+  is_mirrored: Bool,
+) {
+  require a.standard == b.standard
+  require list_the_same(a, of_a, b, of_b)
+  claim if a.draw(of_a, is_mirrored) returns first and b.draw(of_b, is_mirrored) returns second {
+    a.swapped(of_a, first) == b.swapped(of_b, second)
+  } by {
+    same_drawing(a, of_a, b, of_b, is_mirrored)
+    one_swap_each(a, of_a)
+    same_finishes(
+      a,
+      of_a,
+      a.draw(of_a, is_mirrored).plan,
+      a.swapped(of_a, a.draw(of_a, is_mirrored)),
+      b,
+      of_b,
+      b.draw(of_b, is_mirrored).plan,
+      b.swapped(of_b, b.draw(of_b, is_mirrored)),
+    )
+  }
+
+  claim if a.build(of_a, is_mirrored) returns first and b.build(of_b, is_mirrored) returns second {
+    first == second
+  }
+}
+
 // ## Typing slips in swaps
 
 spec fn gives_fitting(change: Change, fitting: Name) -> Bool {

@@ -135,6 +135,26 @@ pub spec fn is_built_from(built: Plan, standard: Plan, changes: [Change]) -> Boo
   }
 }
 
+pub proof fn same_changes_same_plan(
+  a: Plan,
+  standard_a: Plan,
+  of_a: [Change],
+  b: Plan,
+  standard_b: Plan,
+  of_b: [Change],
+) {
+  require standard_a == standard_b,
+    is_built_from(a, standard_a, of_a),
+    is_built_from(b, standard_b, of_b)
+  require every change: Change { of_a.has(change) == of_b.has(change) }
+  claim a == b
+
+  prove every code: Code { agree_on(:room(code), a, b) }
+  prove every code: Code { agree_on(:circuit(code), a, b) }
+  prove every code: Code { agree_on(:point(code), a, b) }
+  prove every link: Link { agree_on(:link(link), a, b) }
+}
+
 // ## Combining changes
 
 pub type Problem =
