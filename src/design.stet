@@ -328,6 +328,10 @@ spec fn Design.is_slip(self, swap: Swap) -> Bool {
   not @has_fitting(swap.from) or (swap.room is some(room) and not @has_room(room))
 }
 
+pub spec fn Design.has_no_slips(self) -> Bool {
+  every option: Code, swap: Swap { not (@has_swap(option, swap) and @is_slip(swap)) }
+}
+
 // The fittings and rooms that a swap may name.
 data Known { fittings: Set<Name>, rooms: Set<Code> }
 

@@ -43,6 +43,8 @@ pub fn find_revision(edit tx: Tx, house_type: Str, number: Int? = none) -> Revis
 data Saved is Json { revision: Int }
 
 fn save(edit tx: Tx, by: Estimator, code: Str, latest: Revision?, take design: Design) -> Saved {
+  proved require design.has_no_slips()
+
   if latest is some(same) and same.design.value == design { return Saved { revision: same.number } }
 
   revision = (latest?.number else 0) + 1
@@ -127,6 +129,8 @@ fn withdraw_option(by: Estimator, edit tx: Tx, code: Code, option: Code) -> Save
 // Tries these options with the standard plan. Every option's swaps are checked, since any edit may
 // take away the fitting or the room that one of them names.
 fn check_options(design: Design, tried: [Code]) {
+  claim if succeeds { design.has_no_slips() }
+
   slips = design.slips()
   for option in tried + slips.keys() { check_builds(design, option, slips.get(option) else []) }
 }
@@ -134,6 +138,8 @@ fn check_options(design: Design, tried: [Code]) {
 // Refuses a design that can't be drawn with just this option, or with none, or that has these
 // slips. Its swaps aren't made, since they may only have an effect along with other options.
 fn check_builds(design: Design, option: Code?, slips: [Problem] = []) {
+  claim if succeeds { slips.is_empty() }
+
   chosen: List<Code> = if option is some(code) { [code] } else { [] }
   var problems = copy slips
   _ = design.draw(chosen, false) catch e {
