@@ -238,7 +238,7 @@ pub fn Design.build(self, chosen: [Code], is_mirrored: Bool) -> Finished {
     any option in chosen { @is_wasted(option, @swapped(chosen, drawn)) }
   }
 
-  // Nobody pays for nothing. Some point has each finish pack's name, and really has a new fitting.
+  // Nobody pays for nothing. Each finish pack swaps a point, and that point's fitting is new.
   claim if succeeds {
     every option in chosen { not @is_wasted(option, result) }
   }

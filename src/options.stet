@@ -135,6 +135,7 @@ pub spec fn is_built_from(built: Plan, standard: Plan, changes: [Change]) -> Boo
   }
 }
 
+// The promise leaves nothing open, so the order of the changes can't matter.
 pub proof fn same_changes_same_plan(
   a: Plan,
   standard_a: Plan,

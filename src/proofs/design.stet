@@ -1,4 +1,4 @@
-// Lemmas about putting several packs' changes in one list.
+// Lemmas about putting several packs' changes in one list, and about their order.
 part of design
 
 proof fn sizes_add_up(design: Design, codes: [Code]) {
@@ -40,6 +40,8 @@ proof fn rivals_are_counted(design: Design, codes: [Code], a: Code, b: Code, thi
   }
 }
 
+// ## The same changes in another order
+
 proof fn same_drawing(a: Design, of_a: [Code], b: Design, of_b: [Code], is_mirrored: Bool) {
   require a.standard == b.standard, list_the_same(a, of_a, b, of_b)
   claim if a.draw(of_a, is_mirrored) returns first and b.draw(of_b, is_mirrored) returns second {
@@ -47,7 +49,6 @@ proof fn same_drawing(a: Design, of_a: [Code], b: Design, of_b: [Code], is_mirro
   } by {
     changes_are_listed(a, of_a)
     changes_are_listed(b, of_b)
-    prove every change: Change { a.changes(of_a).has(change) == b.changes(of_b).has(change) }
     one = options.combine(a.standard, a.changes(of_a))
     other = options.combine(b.standard, b.changes(of_b))
     options.same_changes_same_plan(
