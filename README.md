@@ -15,6 +15,7 @@ That serves http://127.0.0.1:8080 on a development database. For a real one, set
 run the program by itself. It also reads `HOST`, `PORT`, and `HOSTS` for the names it answers to.
 Stop any build that lacks the migration `confirm_earlier_cables` before you start this one. Cables
 that it recorded after that had run wouldn't count as work on the points that they found on record.
+A build that lacks `add_finish` can't read a revision that has a swap, so stop it before you add one.
 
 ## An example
 
@@ -82,12 +83,29 @@ an `action`:
 | `move_point` | `code`, `to` |
 | `remove_room`, `remove_circuit`, `remove_point` | `code` |
 | `connect`, `disconnect` | `switch`, `light` |
+| `swap_fitting` | `from`, `to`, and `room` unless it's for the whole house |
 
 A refusal has an `error`, and may have a `code`, the thing that it's `about`, and `clashes`, each
 with a `kind`, the `options` to blame and a `message`. A list has up to 100 `items`, or `?limit=N`,
 and a `next` to send as `?after=`. On every route but `/healthz`, a query parameter that the route
 doesn't take gets 400, with an `error` that names it, and nothing is changed. A write that's repeated
 with the same `Idempotency-Key` gets its first reply, except for a new token.
+
+## Finish packs
+
+    {"action": "swap_fitting", "from": "Double", "to": "Chrome double", "room": "kitchen"}
+
+Swaps are made after all of the chosen options' other changes, and don't clash with them. Each point
+whose fitting is exactly `from`, in the room where it has ended up, gets `to`, which has to differ. A
+point is swapped once at most, and a room's swap beats one for the whole house. On the schedule, a
+point's `finish` is the option that swapped it, and its `option` is the one that added, moved or
+altered it. Rework goes by the final fitting, and not by `finish`.
+- Two swaps from one fitting, both for the whole house or for one room, are a `same_thing` clash.
+- A chosen option that only has swaps, and gives no point its fitting, is a `no_effect` clash. That's
+  reported once there's no other.
+- A swap's `from` has to be the fitting of a point that's standard, or that some option adds or
+  alters. Its `room` has to be standard, or added by some option. Any edit of the house type that
+  would break that gets 422 `bad_option`, with a `misfit`, `about` an option that has such a swap.
 
 ## Late reports
 
@@ -109,20 +127,27 @@ none. **To avoid that, report work in the order that it was done.** These are th
 - A house is checked each time that it's built or loaded, and the check passes exactly when every
   light has a switch, every link joins a switch to a light, and every point has its room and its
   circuit in that house.
-- Offered options are accepted exactly when each change fits the standard plan, no two name
-  the same thing, and the result passes that check. The house then has every chosen change, and is
+- Offered options are accepted exactly when each change but a swap fits the standard plan, no two
+  changes name the same thing, the result passes that check, and each option that only has swaps
+  changes some point's fitting. Before its swaps, the house has every other chosen change, and is
   standard in every other way. A mirror image only swaps left and right.
-- The same options make the same choice and the same house, or are refused, in any order.
+- Each point that a chosen swap matches gets the winning swap's fitting, with its option as the
+  finish. No other point has a finish, and swaps change nothing else.
+- The same options make the same choice and the same house, or are refused, in whatever order they're
+  chosen. If they're accepted, the house and its finishes are also the same in whatever order they
+  were defined, or their changes listed. That those two orders change no refusal is only tested.
+- No revision is saved with a swap whose `from` or `room` is nowhere in its plan or in its options'
+  other changes.
 
 **Proved,** of the code that works out schedules and rework:
 - A schedule has each circuit and room once, and each point once, in its own room, all in order. A
-  point has its own details, exactly the switches or lights that it's linked to, and the chosen
-  option that changed it. Every light shows a switch.
+  point has its own details, exactly the switches or lights that it's linked to, the chosen option
+  that added, moved or altered it, and its finish. Every light shows a switch.
 - A point is `installed` exactly when it's on record just as it's wanted, `to_install` when it's
   missing from a room that awaits cables, and `rework` when the same schedule has an item for it.
 - There's one rework item for each installed point that isn't wanted just as it is, even if only its
-  switching has changed, and one for each point that's missing from a room that no longer awaits
-  cables. There are no others. Each has the right action, what's installed and what's wanted.
+  fitting or switching has changed, and one for each point that's missing from a room that no longer
+  awaits cables. There are no others. Each has the right action, what's installed and what's wanted.
 - Cables are accepted exactly when each room is on the reported version and awaits them, and none of
   its points has rework to sign off first by that version. They add just the points that aren't on
   record in those places, under that version, and change no installed point. One that's installed
@@ -162,6 +187,7 @@ write it, as package.stet lists.
 request reads and writes only its own lot's rows, that a good request is saved, the JSON of replies,
 which reason a refusal gives, which options a clash blames, roles, that the list of accounts gives
 no token away, that no route ignores a query parameter, and requests that race or are retried. The
-tests include every set of a sample's eleven options, a write that breaks each of the database's
-rules, and the largest design on the built server. Random histories of two lots and their house type
-run against a model of the walls, which predicts each report's outcome and the open rework.
+tests include every set of a sample's eleven options, every set of four finish packs and five of
+those in opposite orders, a write that breaks each of the database's rules, and the largest design on
+the built server. Random histories of two lots and their house type run against a model of the walls,
+which predicts each report's outcome and the open rework.
