@@ -1,7 +1,11 @@
 # Notes
 
 ## Open questions
-There are none.
+- Should a newer option be sold if it doesn't fit the lot's own standard plan, as when it uses a
+  circuit that was drawn later? For now it gets 422 `not_offered` until an estimator moves the lot.
+- Should a buyer keep a newer option that has since been withdrawn, when an estimator moves the lot
+  to a later revision? For now they do, though a withdrawn option of the lot's own revision still
+  stops that move.
 
 ## Rules that must always hold
 1. Every light keeps at least one switch.
@@ -22,6 +26,10 @@ There are none.
 12. Every point that a chosen swap matches gets the winning swap's fitting, and swaps change nothing
     else in the house.
 13. A buyer never pays for an option that only has swaps, unless some point gets its fitting from it.
+14. A preview shows the same house and rework, or the same refusal, as making that choice by the
+    latest version would.
+15. A refused choice leaves the lot exactly as it was.
+16. A choice never changes a lot's standard plan, or an option that the buyer keeps.
 
 ## Other rules
 - There's one contractor and one developer, so everyone who's signed in sees every lot.
@@ -52,7 +60,15 @@ There are none.
 - Options are drawn on the standard plan, and are mirrored with the house.
 - A standard plan is refused if one of its options would no longer fit. Withdraw that option first.
 - A lot has its own rooms, circuits and points, and stays on its revision until an estimator moves it.
-- A lot is offered the options of its own revision, even if they've since been withdrawn.
+- A lot is offered the options of its own revision as they are there, even if they've since been
+  edited or withdrawn. It's also offered the latest revision's other options, which are *newer*, if
+  they each fit the lot's own standard plan alone.
+- A lot keeps a newer option as it was when it was chosen, through later choices, edits and its
+  withdrawal. Once it's dropped, it can only be chosen again as it then stands.
+- A new design keeps a lot's newer options too, and is refused with `not_offered` if one doesn't fit
+  its plan. But if its revision has an option with that code, the lot gets that one. Another house
+  type's revision has to have them all.
+- The limits on options and changes are for each revision, so a lot with newer options may have more.
 - Sending a design or a choice that's already in force succeeds, and makes no revision or version.
 - House types and lots are never deleted.
 - A report names its version, and doesn't say when its work was done. README.md says what that
