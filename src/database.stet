@@ -297,5 +297,12 @@ pub Migrations is db.Schema {
 
     // An installed point has no such column, since a change of finish alone isn't rework.
     db.step("add_finish", "alter table lot_point add column finish text"),
+
+    // A version has its own copy of each option that its revision lacks, as it was when it was
+    // sold.
+    db.step(
+      "add_newer_options",
+      "alter table lot_version add column newer_options jsonb not null default '\{}'",
+    ),
   ]
 }

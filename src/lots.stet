@@ -1,17 +1,19 @@
 // Estimators add lots, and sales staff pick their options. Each change makes a new version of the
 // lot, with its own copy of the house.
 import error
-import json { Json }
+import json { AsText, Json }
 import sql { Row }
 import server/db { Page, Tx }
 import server/http { Created, SignedIn }
 import server/owned
+import server/row
 import server/verbs { Verbs }
 import ./access { Estimator, Planner, Sales }
 import ./clashes
 import ./copies { Key, LotCopy }
-import ./design { NotOffered }
+import ./design { Design, NotOffered }
 import ./house_types
+import ./offers { Offer, Packs }
 import ./options { Incompatible }
 import ./plan { Code }
 import ./refusals
@@ -89,28 +91,65 @@ fn list_versions(
   paging: owned.Wanted<100>,
 ) -> Page<Version> {
   _ = find(edit tx, lot)
-  tx.page<Version>(access.versions().where("lot = {lot}"), "version", paging.page())
+  versions: sql.Rows<Version> = """
+    select version, house_type, revision, is_mirrored, options, made_by, made_at
+    from {access.versions()} where lot = {lot}
+    """
+
+  tx.page<Version>(versions, "version", paging.page())
+}
+
+// ## Newer options
+
+type SavedPacks = distinct Packs
+SavedPacks is Json { is_saved = true }
+
+fn load_newer(edit tx: Tx, key: Key) -> Packs {
+  saved = row.required(tx.one<AsText<SavedPacks>>("""
+    select newer_options from {access.versions()} where lot = {key.lot} and version = {key.version}
+    """))
+
+  saved.value.value
+}
+
+// `own` is the design in `wanted`'s revision. Nothing is read unless that lacks one of its options.
+fn find_offer(edit tx: Tx, current: Lot?, wanted: Lot, own: Design) -> Offer {
+  was = current else return Offer {}
+  lacking = wanted.options.filter(option => not own.packs.has(option))
+  if lacking.is_empty() or wanted.house_type != was.house_type { return Offer {} }
+
+  // A new design adds no option, so it never takes one from the latest revision.
+  held = load_newer(edit tx, was.key())
+  if lacking.all(option => was.options.has(option)) { return Offer { held } }
+
+  latest = house_types.find_revision(edit tx, wanted.house_type) else fail no_such_design()
+  Offer { held, on_sale: latest.design.value.packs }
 }
 
 // ## Making versions
 
-// Works out the lot's house, or refuses the request and explains why.
-pub fn build(edit tx: Tx, lot: Lot) -> LotCopy {
+pub data Built { lot_copy: LotCopy, newer: Packs }
+
+// Works out the house that the lot would have next, or refuses the request and explains why.
+// `current` is its latest version, unless it's new.
+pub fn build(edit tx: Tx, current: Lot?, lot: Lot) -> Built {
   claim if succeeds {
-    any house_types.find_revision(_, house_type, number) returned found {
+    any house_types.find_revision(_, house_type, number) returned some(saved) {
+      design = offers.extend(saved.design.value, result.newer)
       house_type == lot.house_type
         and number == lot.revision
-        and found is some(saved)
-        and saved.design.value.build(lot.options, lot.is_mirrored) returns built
-        and identical(result.house, built.house)
-        and identical(result.finishes, built.finishes)
-        and identical(result.sources, saved.design.value.sources(lot.options))
+        and design.build(lot.options, lot.is_mirrored) returns built
+        and identical(result.lot_copy.house, built.house)
+        and identical(result.lot_copy.finishes, built.finishes)
+        and identical(result.lot_copy.sources, design.sources(lot.options))
     }
   }
 
   revision =
     house_types.find_revision(edit tx, lot.house_type, lot.revision) else fail no_such_design()
-  design = revision.design.value
+  own = take revision.design.value
+  newer = find_offer(edit tx, current, lot, own).pick(own, lot.options)
+  design = offers.extend(own, newer)
   built = design.build(lot.options, lot.is_mirrored) catch e {
     match e {
       NotOffered(missing) => fail refusals.about(
@@ -124,7 +163,8 @@ pub fn build(edit tx: Tx, lot: Lot) -> LotCopy {
     }
   }
 
-  LotCopy { house: built.house, sources: design.sources(lot.options), finishes: built.finishes }
+  sources = design.sources(lot.options)
+  Built { lot_copy: LotCopy { house: built.house, sources, finishes: built.finishes }, newer }
 }
 
 fn no_such_design() -> error.Error {
@@ -133,15 +173,16 @@ fn no_such_design() -> error.Error {
 
 data Saved is Json { version: Int }
 
-fn save(edit tx: Tx, by: Planner, lot: Lot) -> Saved {
+fn save(edit tx: Tx, by: Planner, lot: Lot, current: Lot? = none) -> Saved {
   claim before copies.save(_, _, key, new) {
-    key == Key { lot: lot.lot, version: lot.version }
-      and any build(_, asked) returned made { asked == lot and identical(new, made) }
+    key == Key { lot: lot.lot, version: lot.version } and any build(_, was, asked) returned made {
+      was == current and asked == lot and identical(new, made.lot_copy)
+    }
   }
 
   claim if succeeds { copies.save returned _ }
 
-  built = build(edit tx, lot)
+  built = build(edit tx, current, lot)
   tx.execute("""
     insert into {access.lots_to_edit(by)} (code, version) values ({lot.lot}, {lot.version})
     on conflict (code) do update set version = excluded.version
@@ -149,12 +190,12 @@ fn save(edit tx: Tx, by: Planner, lot: Lot) -> Saved {
 
   tx.execute("""
     insert into {access.versions_to_add(by)}
-      (lot, version, house_type, revision, is_mirrored, options, made_by)
+      (lot, version, house_type, revision, is_mirrored, options, newer_options, made_by)
     values ({lot.lot}, {lot.version}, {lot.house_type}, {lot.revision}, {lot.is_mirrored},
-      {lot.options}::text[], {by.account})
+      {lot.options}::text[], {AsText(SavedPacks(built.newer))}, {by.account})
     """)
 
-  copies.save(edit tx, by, lot.key(), built)
+  copies.save(edit tx, by, lot.key(), built.lot_copy)
   Saved { version: lot.version }
 }
 
@@ -166,7 +207,7 @@ fn revise(edit tx: Tx, by: Planner, seen: Int, current: Lot, wanted: Lot) -> Sav
     fail error.conflict("the lot is now at version {current.version}", code: "stale_version")
   }
 
-  save(edit tx, by, Lot { ..wanted, version: current.version + 1 })
+  save(edit tx, by, Lot { ..wanted, version: current.version + 1 }, current)
 }
 
 data NewLot is Json { lot: Code, house_type: Code, is_mirrored: Bool }
@@ -193,7 +234,7 @@ fn add(by: Estimator, edit tx: Tx, new: NewLot) -> Created<Saved> {
 
 data NewDesign is Json { version: Int, house_type: Code, revision: Int, is_mirrored: Bool }
 
-// The buyer's options are kept, so the new design has to offer them.
+// The buyer's options are kept, so the new design has to offer them, or fit the newer ones.
 fn change_design(by: Estimator, edit tx: Tx, lot: Code, new: NewDesign) -> Saved {
   claim before save(_, _, saved) {
     any find(_, code) returned found {

@@ -295,7 +295,8 @@ test "of two people who change a lot at once, one is told to look again" {
 test "a lot stays on its revision until an estimator moves it, and keeps its options then" {
   with_lots(() => {
     _ = put_option(admin(), "no-fridge", [remove("fridge")])
-    expect choose("1", 1, ["no-fridge"]).text_at("code") == "not_offered"
+    expect choose("2", 1, ["no-fridge"]).int_at("version") == 2
+    expect admin().get("/lots/2").int_at("revision") == latest_revision() - 1
     expect change_design("1", 1, latest_revision()).int_at("version") == 2
     expect choose("1", 2, ["no-fridge"]).int_at("version") == 3
 
@@ -859,6 +860,149 @@ test "an installed point that moves out of a swap's room is one item, with both 
     expect sheet.text_at("rework.0.was.at.room") == "kitchen"
     expect sheet.text_at("rework.0.now.fitting") == "Double"
     expect sheet.text_at("rework.0.now.at.room") == "hall"
+  })
+}
+
+// ## Options that are newer than the lot
+
+fn offer_toaster(fitting: Name) {
+  offer("toaster", [:add_point(outlet("toaster", fitting, "kitchen"))])
+}
+
+fn withdraw(option: Str) {
+  expect admin().delete("/house-types/cottage/options/{option}").status() == 200
+}
+
+fn preview(lot: Str, chosen: [Text]) -> Reply {
+  admin().get("/lots/{lot}/preview?{chosen.map(option => "option={option}").join("&")}")
+}
+
+// Returns all that can be read about a lot's house and its versions.
+fn readings(lot: Str) -> List<Text> {
+  ["", "/versions", "/schedule"].map(path => admin().get("/lots/{lot}{path}").body)
+}
+
+fn expect_not_offered(option: Str, reply: Reply) {
+  expect reply.status() == 422 and reply.text_at("code") == "not_offered"
+  expect reply.text_at("about") == option
+}
+
+// Runs the scene with README.md's cottage and options, a mirrored lot 12, a lot 13, and three
+// options that were added after those.
+fn with_newer_options(scene: fn()) {
+  with_server(() => {
+    expect admin().put("/house-types/cottage", example_cottage).status() == 200
+    offer("no-kettle", [remove("kettle")])
+    offer("island", [move("kettle", spot("kitchen", 1_800))])
+    expect add_lot("12", is_mirrored: true).status() == 201 and add_lot("13").status() == 201
+
+    as_added = readings("12") + readings("13")
+    offer_toaster("Double")
+    offer("hall-kettle", [move("kettle", spot("hall"))])
+    offer("chrome-outlets", [swap_fitting("Double", "Chrome double")])
+    expect readings("12") + readings("13") == as_added
+    scene()
+  })
+}
+
+test "sales sell a newer option with an older one, in one version of just that lot" {
+  with_newer_options(() => {
+    next_door = readings("13")
+    expect choose("12", 1, ["toaster", "island"], hire("sam", :sales)).body == `{"version":2}`
+    points = entries(schedule("12"))
+    expect points["toaster"].option == "toaster" and points["toaster"].at.side == "right"
+    expect points["kettle"].option == "island"
+
+    history = admin().get("/lots/12/versions")
+    expect history.int_at("items.size") == 2 and history.int_at("items.1.made_by") == 2
+    expect admin().get("/lots/12").body
+      == `{"lot":"12","version":2,"house_type":"cottage","revision":3,"is_mirrored":true,`
+        + `"options":["island","toaster"]}`
+    expect readings("13") == next_door
+  })
+}
+
+test "a preview takes newer options and finish packs, and saves nothing" {
+  with_newer_options(() => {
+    before = test_db.read_rows()
+    trial = preview("13", ["toaster", "chrome-outlets"])
+    for code in ["kettle", "toaster"] {
+      expect entries(trial)[code]
+        is Entry { fitting: "Chrome double", finish: some("chrome-outlets"), .. }
+    }
+
+    expect test_db.read_rows() == before
+    expect choose("13", 1, ["toaster", "chrome-outlets"]).status() == 200
+    expect schedule("13").json_at("rooms") == trial.json_at("rooms")
+  })
+}
+
+// Tries a choice by version 1, whose preview has to get the same refusal.
+fn refusal_of(lot: Str, chosen: [Text]) -> Reply {
+  before = test_db.read_rows()
+  trial = preview(lot, chosen)
+  refused = choose(lot, 1, chosen)
+  expect trial.status() == refused.status() and trial.body == refused.body
+  expect test_db.read_rows() == before
+  refused
+}
+
+test "a newer option clashes like any other" {
+  with_newer_options(() => {
+    refused = refusal_of("13", ["hall-kettle", "island"])
+    expect refused.status() == 409 and refused.text_at("code") == "clash"
+    expect refused.int_at("clashes.size") == 1 and refused.text_at("clashes.0.kind") == "same_thing"
+    expect refused.json_at("clashes.0.options") == `["hall-kettle","island"]`
+    expect_no_effect(["chrome-outlets"], refusal_of("13", ["chrome-outlets", "no-kettle"]))
+  })
+}
+
+test "a newer option in a wired room is rework, until it's dropped" {
+  with_newer_options(() => {
+    expect wire("13", 1, ["kitchen"]).status() == 200
+    expect choose("13", 1, ["toaster"]).status() == 200
+    expect rework(schedule("13")) == ["add toaster"]
+    expect entries(schedule("13"))["kettle"].status == "installed"
+    expect choose("13", 2, []).int_at("version") == 3
+    expect rework(schedule("13")) == []
+  })
+}
+
+test "a newer option is sold as it stands, and not if it's withdrawn or another house type's" {
+  with_newer_options(() => {
+    offer_toaster("Single")
+    withdraw("hall-kettle")
+    expect admin().put("/house-types/villa", example_cottage).status() == 200
+    sauna = `{"name": "Sauna", "changes": []}`
+    expect admin().put("/house-types/villa/options/sauna", sauna).status() == 200
+
+    for option in ["hall-kettle", "sauna"] {
+      expect_not_offered(option, refusal_of("13", [option]))
+    }
+
+    expect choose("13", 1, ["toaster"]).int_at("version") == 2
+    expect entries(schedule("13"))["toaster"].fitting == "Single"
+  })
+}
+
+test "a newer option can't be chosen by a stale version" {
+  with_newer_options(() => {
+    expect choose("13", 1, ["island"]).int_at("version") == 2
+    before = readings("13")
+    stale = choose("13", 1, ["toaster"])
+    expect stale.status() == 409 and stale.text_at("code") == "stale_version"
+    expect readings("13") == before
+    expect choose("13", 2, ["toaster"]).int_at("version") == 3
+  })
+}
+
+test "an estimator can turn over a lot that has a newer option" {
+  with_newer_options(() => {
+    expect choose("12", 1, ["toaster", "island"]).status() == 200
+    revision = admin().get("/lots/12").int_at("revision")
+    expect change_design("12", 2, revision, by: hire("ann", :estimator)).int_at("version") == 3
+    expect admin().get("/lots/12").json_at("options") == `["island","toaster"]`
+    expect entries(schedule("12"))["toaster"].at.side == "left"
   })
 }
 
@@ -1444,8 +1588,7 @@ fn ModelLot.expect_rules_hold(self, sheet: Reply) {
   expect json.decode<List<SignOff>>(finished.json_at("items")) == @sign_offs
 
   // A preview is built afresh, so it shows anything that saving or loading the copy has changed.
-  query = @chosen.map(option => "option={option}").join("&")
-  fresh = admin().get("/lots/{@code}/preview?{query}")
+  fresh = preview(@code, @chosen.keys())
   for part in ["circuits", "rooms", "rework"] { expect fresh.json_at(part) == sheet.json_at(part) }
 }
 

@@ -25,8 +25,9 @@ data Trial is http.Query { option: List<Code> = [] }
 
 // Answers as choosing these options would, but saves nothing.
 fn preview(_: SignedIn<Text>, edit tx: Tx, lot: Code, trial: Trial) -> Schedule {
-  wanted = lots.find(edit tx, lot).with_options(trial.option)
-  schedule(none, lots.build(edit tx, wanted), work.load_site(edit tx, lot))
+  current = lots.find(edit tx, lot)
+  built = lots.build(edit tx, current, current.with_options(trial.option))
+  schedule(none, built.lot_copy, work.load_site(edit tx, lot))
 }
 
 // ## The whole schedule
