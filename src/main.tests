@@ -1006,6 +1006,113 @@ test "an estimator can turn over a lot that has a newer option" {
   })
 }
 
+test "a newer option brings no other edit with it, and the lot is still offered its own options" {
+  with_newer_options(() => {
+    _ = choose("13", 1, ["island"])
+    _ = wire("13", 2, ["kitchen", "hall"])
+    dimmed = example_cottage.replace("One-gang", "Dimmer")
+    expect admin().put("/house-types/cottage", dimmed).status() == 200
+    offer("island", [move("kettle", spot("kitchen", 2_500))])
+    withdraw("no-kettle")
+
+    expect choose("13", 2, ["island", "toaster"]).status() == 200
+    expect rework(schedule("13")) == ["add toaster"]
+    expect choose("13", 3, ["no-kettle", "toaster"]).status() == 200
+    expect rework(schedule("13")) == ["remove kettle", "add toaster"]
+  })
+}
+
+test "a buyer keeps a newer option as it was sold, until they drop it" {
+  with_newer_options(() => {
+    _ = choose("13", 1, ["toaster"])
+    offer_toaster("Single")
+    _ = choose("12", 1, ["toaster"])
+    is_withdrawn = each(false, true)
+    if is_withdrawn { withdraw("toaster") }
+
+    expect choose("13", 2, ["toaster"]).int_at("version") == 2  // Nothing has changed.
+    for (lot, fitting) in [("13", "Double"), ("12", "Single")] {
+      expect entries(preview(lot, ["toaster"]))["toaster"].fitting == fitting
+      expect choose(lot, 2, ["toaster", "hall-kettle"]).status() == 200
+      expect change_design(lot, 3, 3, is_mirrored: lot == "13").int_at("version") == 4
+      expect entries(schedule(lot))["toaster"].fitting == fitting
+    }
+
+    expect choose("13", 4, []).status() == 200
+    again = choose("13", 5, ["toaster"])
+    if is_withdrawn {
+      expect_not_offered("toaster", again)
+    } else {
+      expect entries(schedule("13"))["toaster"].fitting == "Single"
+    }
+  })
+}
+
+test "a newer option that needs a newer plan isn't offered until the lot is moved to that" {
+  with_newer_options(() => {
+    redrawn = example_cottage.replace("door-switch", "dimmer").replace(`"lights"`, `"lamps"`)
+    expect admin().put("/house-types/cottage", redrawn).status() == 200
+    offer("late", [each(move("dimmer", spot("hall")), samples.add("tv", :outlet, "hall", "lamps"))])
+
+    expect_not_offered("late", refusal_of("13", ["late", "toaster"]))
+    expect change_design("13", 1, latest_revision()).status() == 200
+    expect choose("13", 2, ["late", "toaster"]).status() == 200
+  })
+}
+
+test "a new design keeps a newer option, unless its revision has one with that code" {
+  with_newer_options(() => {
+    _ = choose("13", 1, ["toaster"])
+    offer_toaster("Single")
+    is_withdrawn = each(false, true)
+    if is_withdrawn { withdraw("toaster") }
+
+    expect change_design("13", 2, latest_revision()).int_at("version") == 3
+    expect entries(schedule("13"))["toaster"].fitting
+      == if is_withdrawn { "Double" } else { "Single" }
+  })
+}
+
+test "a new design is refused if it can't offer an option, even though the latest revision can" {
+  with_newer_options(() => {
+    _ = choose("12", 1, ["island", "toaster"])
+    expect_not_offered("island", change_design("12", 2, 1))
+
+    _ = choose("13", 1, ["toaster"])
+    before = readings("13")
+    expect admin().put("/house-types/villa", example_cottage).status() == 200
+    villa = `{"version": 2, "house_type": "villa", "revision": 1, "is_mirrored": false}`
+    expect_not_offered("toaster", admin().put("/lots/13/design", villa))
+    expect readings("13") == before
+  })
+}
+
+test "a lot isn't moved to a plan that its newer option doesn't fit" {
+  with_newer_options(() => {
+    _ = choose("13", 1, ["toaster"])
+    withdraw("toaster")
+    rewired = example_cottage.replace("power", "sockets")
+    expect admin().put("/house-types/cottage", rewired).status() == 200
+    expect_not_offered("toaster", change_design("13", 2, latest_revision()))
+  })
+}
+
+test "a newer option that's withdrawn as it's chosen is either kept or never sold" {
+  with_newer_options(() => {
+    before = readings("13")
+    outcomes = simulate(only: [], () => tasks.map_index(2, i => {
+      if i == 0 { return outcome(choose("13", 1, ["toaster"])) }
+      outcome(admin().delete("/house-types/cottage/options/toaster"))
+    }))
+
+    if outcomes == ["done", "done"] {
+      expect choose("13", 2, ["toaster", "island"]).int_at("version") == 3
+    } else {
+      expect outcomes == ["not_offered", "done"] and readings("13") == before
+    }
+  })
+}
+
 // ## Cables that an earlier build recorded
 
 // Leaves the rows as a build without confirmed_point would have, and has the server fill that
