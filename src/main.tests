@@ -1822,3 +1822,112 @@ test "two lots with different histories stay apart" {
   second: List<Step> = [:toggle(island), :toggle(no_down), :toggle(brass), :wire(2, 2), :next_door]
   with_lots(() => follow(first + second))
 }
+
+// ## Against a model of what's on sale
+// Each option adds an outlet with its own code, and each edit gives that or the standard kettle a
+// new fitting. So a schedule shows which edit of each one the lot has.
+
+type Extra = oven | tv | washer
+
+type Sale =
+  | define(Extra)
+  | withdraw(Extra)
+  | redraw
+  | toggle(Extra)
+  | choose(Set<Extra>)
+  | move(Lag)
+
+type Sales = List<Sale> where it.size <= 30
+
+type Fittings = Map<Text, Text>
+
+data ModelShop { revisions: List<Fittings>, house: Fittings, revision: Int = 1, version: Int = 1 }
+
+fn ModelShop.latest(self) -> Fittings { @revisions[@revisions.size - 1] }
+fn ModelShop.chosen(self) -> List<Text> { @house.keys().filter(code => code != "kettle") }
+
+// Takes each point from the first of these that has it, and checks the reply to that change.
+fn ModelShop.rebuild(edit self, chosen: [Text], sources: [Fittings], reply: Reply) {
+  var house: Fittings = Map()
+  for code in chosen.sorted() + ["kettle"] {
+    source =
+      sources.first_where(found => found.has(code)) else return expect_not_offered(code, reply)
+    house[code] = source[code]
+  }
+
+  @house = house
+  @version = reply.int_at("version")
+}
+
+fn ModelShop.choose(edit self, chosen: [Text]) {
+  trial = preview("a", chosen)
+  reply = choose("a", @version, chosen)
+  if reply.status() == 200 {
+    expect reply.int_at("version") == @version + Int(chosen.sorted() != @chosen().sorted())
+    sheet = schedule("a")
+    for part in ["circuits", "rooms", "rework"] {
+      expect trial.json_at(part) == sheet.json_at(part)
+    }
+  } else {
+    expect trial.status() == reply.status() and trial.body == reply.body
+  }
+
+  @rebuild(chosen, [@house, @revisions[@revision - 1], @latest()], reply)
+}
+
+fn ModelShop.follow(edit self, sale: Sale) {
+  fitting: Name = "model {@revisions.size}"
+  var next = @latest()
+  match sale {
+    :define(extra) => {
+      offer(extra.name, [:add_point(outlet(extra.name, fitting, "kitchen"))])
+      next[extra.name] = fitting
+    }
+    :withdraw(extra) => if next.swap_remove(extra.name) is not none { withdraw(extra.name) }
+    :redraw => {
+      redrawn = example_cottage.replace("Double", fitting)
+      expect admin().put("/house-types/cottage", redrawn).status() == 200
+      next["kettle"] = fitting
+    }
+    :toggle(extra) => {
+      var wanted = Set.of(@chosen())
+      if not wanted.add(extra.name) { wanted.swap_remove(extra.name) }
+      @choose(wanted.keys())
+    }
+    :choose(extras) => @choose(extras.map(extra => "{extra}"))
+    :move(lag) => {
+      revision = max(@revisions.size - lag, 1)
+      reply = change_design("a", @version, revision, is_mirrored: @version % 2 == 1)
+      @rebuild(
+        @chosen(),
+        [
+          @revisions[revision - 1],
+          @house.filter((code, _) => not @revisions[@revision - 1].has(code)),
+        ],
+        reply,
+      )
+      if reply.status() == 200 { @revision = revision }
+    }
+  }
+
+  if next != @latest() { @revisions.push(next) }
+}
+
+test "a lot has each older or newer option as it was sold, and a preview agrees" (sales: Sales) {
+  set_time_limit(5m)
+  with_server(() => {
+    _ = admin().put("/house-types/cottage", example_cottage)
+    expect add_lot("a").status() == 201 and wire("a", 1, ["kitchen"]).status() == 200
+    standard: Fittings = Map.of_pairs([("kettle", "Double")])
+    var shop = ModelShop { revisions: [standard], house: standard }
+    opening: List<Sale> = [:define(:oven), :move(0), :define(:tv), :toggle(:tv)]
+    for sale in opening + sales {
+      shop.follow(sale)
+      sheet = schedule("a")
+      expect sheet.int_at("lot.version") == shop.version
+      expect sheet.int_at("lot.revision") == shop.revision
+      outlets = entries(sheet).filter((_, entry) => entry.at.room == "kitchen")
+      expect Map.of_pairs(outlets.map((code, entry) => (code, entry.fitting))) == shop.house
+    }
+  })
+}
