@@ -23,8 +23,12 @@ pub fn add_routes(edit router: http.Router<Text>) {
   router.query("GET /lots/:lot", show)
   router.query("GET /lots/:lot/versions", list_versions)
   router.change("POST /lots", add)
-  router.change("PUT /lots/:lot/design", change_design)
-  router.change("PUT /lots/:lot/options", choose_options)
+
+  // Each newer option is tried with the lot's plan.
+  router.with(http.Options { cpu: 5s }, group => {
+    group.change("PUT /lots/:lot/design", change_design)
+    group.change("PUT /lots/:lot/options", choose_options)
+  })
 }
 
 // A lot as of one version. Its options are sorted, so nothing shows the order they were chosen in.

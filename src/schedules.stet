@@ -13,7 +13,9 @@ import ./work
 
 pub fn add_routes(edit router: http.Router<Text>) {
   router.query("GET /lots/:lot/schedule", show)
-  router.query("GET /lots/:lot/preview", preview)
+
+  // A preview needs as much time as the choice would.
+  router.with(http.Options { cpu: 5s }, group => group.query("GET /lots/:lot/preview", preview))
 }
 
 fn show(_: SignedIn<Text>, edit tx: Tx, lot: Code) -> Schedule {

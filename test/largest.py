@@ -238,17 +238,25 @@ def sixty_houses():
     assert len(call("GET", "/lots")["items"]) == 60
 
 
-server = subprocess.Popen([os.environ["PROGRAM"]], env=os.environ | {"ADMIN_TOKEN": TOKEN})
-try:
-    wait_until_ready()
-    sixty_houses()
-    many_accounts()
-    most_parameters()
-    most_clashes()
-    most_swaps()
-    most_lights()
-    most_found_on_record()
-    largest_house()
-finally:
-    server.terminate()
-    server.wait()
+def run(*scenes):
+    server = subprocess.Popen([os.environ["PROGRAM"]], env=os.environ | {"ADMIN_TOKEN": TOKEN})
+    try:
+        wait_until_ready()
+        for scene in scenes:
+            scene()
+    finally:
+        server.terminate()
+        server.wait()
+
+
+if __name__ == "__main__":
+    run(
+        sixty_houses,
+        many_accounts,
+        most_parameters,
+        most_clashes,
+        most_swaps,
+        most_lights,
+        most_found_on_record,
+        largest_house,
+    )
