@@ -118,6 +118,21 @@ fn load_newer(edit tx: Tx, key: Key) -> Packs {
 
 // `own` is the design in `wanted`'s revision. Nothing is read unless that lacks one of its options.
 fn find_offer(edit tx: Tx, current: Lot?, wanted: Lot, own: Design) -> Offer {
+  claim if succeeds
+      and current is some(was)
+      and was.house_type == wanted.house_type
+      and wanted.options.any(option => not own.packs.has(option)) {
+    any load_newer(_, key) returned held { key == was.key() and identical(result.held, held) }
+  }
+
+  claim if succeeds and not result.on_sale.is_empty() {
+    any house_types.find_revision(_, house_type, number) returned some(latest) {
+      house_type == wanted.house_type
+        and number is none
+        and identical(result.on_sale, latest.design.value.packs)
+    }
+  }
+
   was = current else return Offer {}
   lacking = wanted.options.filter(option => not own.packs.has(option))
   if lacking.is_empty() or wanted.house_type != was.house_type { return Offer {} }
@@ -146,6 +161,12 @@ pub fn build(edit tx: Tx, current: Lot?, lot: Lot) -> Built {
         and identical(result.lot_copy.house, built.house)
         and identical(result.lot_copy.finishes, built.finishes)
         and identical(result.lot_copy.sources, design.sources(lot.options))
+        and any find_offer(_, was, wanted, own) returned offer {
+          was == current
+            and wanted == lot
+            and identical(own, saved.design.value)
+            and identical(result.newer, offer.pick(own, lot.options))
+        }
     }
   }
 
@@ -240,9 +261,10 @@ data NewDesign is Json { version: Int, house_type: Code, revision: Int, is_mirro
 
 // The buyer's options are kept, so the new design has to offer them, or fit the newer ones.
 fn change_design(by: Estimator, edit tx: Tx, lot: Code, new: NewDesign) -> Saved {
-  claim before save(_, _, saved) {
+  claim before save(_, _, saved, was) {
     any find(_, code) returned found {
       code == lot
+        and was == found
         and found.version == new.version
         and saved.version == found.version + 1
         and saved == Lot {
@@ -270,9 +292,10 @@ data Choice is Json { version: Int, options: List<Code> }
 
 fn choose_options(by: Sales, edit tx: Tx, lot: Code, choice: Choice) -> Saved {
   // Sales staff write to the same tables as estimators, but can't change a lot's design.
-  claim before save(_, _, saved) {
+  claim before save(_, _, saved, was) {
     any find(_, code) returned found {
       code == lot
+        and was == found
         and found.version == choice.version
         and saved.version == found.version + 1
         and saved == Lot { ..found.with_options(choice.options), version: saved.version }

@@ -9,6 +9,17 @@ pub type Packs = Map<Code, Pack>
 // `held` has the lot's newer options as they were sold, and `on_sale` has those that may be added.
 pub data Offer { held: Packs = Map(), on_sale: Packs = Map() }
 
+spec fn Offer.newer_pack(self, own: Design, option: Code) -> Pack? {
+  source = if @held.has(option) { @held } else { @on_sale }
+  if not own.packs.has(option)
+      and source.get(option) is some(pack)
+      and options.are_compatible(own.standard, pack.changes) {
+    pack
+  } else {
+    none
+  }
+}
+
 fn fits_alone(pack: Pack, standard: Plan) -> Bool {
   _ = options.combine(standard, pack.changes) catch _ { return false }
   true
@@ -16,6 +27,10 @@ fn fits_alone(pack: Pack, standard: Plan) -> Bool {
 
 // Returns the chosen options that the lot's own revision lacks, and that it can be offered.
 pub fn Offer.pick(self, own: Design, chosen: [Code]) -> Packs {
+  claim every option: Code {
+    result.get(option) == if chosen.has(option) { @newer_pack(own, option) } else { none }
+  }
+
   var newer: Packs = Map()
   for option in chosen {
     if own.packs.has(option) { continue }
@@ -28,6 +43,29 @@ pub fn Offer.pick(self, own: Design, chosen: [Code]) -> Packs {
 
 // Returns the design that a lot with these newer options is built from.
 pub fn extend(take own: Design, newer: Packs) -> Design {
+  claim identical(result.standard, (old own).standard)
+  claim every option: Code {
+    result.packs.get(option) == (newer.get(option) else (old own).packs.get(option))
+  }
+
+  claim if newer.is_empty() { identical(result, old own) }
+
   for option, pack in newer { own.packs[option] = pack }
   own
+}
+
+// Whatever is on sale, a choice never swaps the plan or an option for another behind a buyer's
+// back.
+pub proof fn nothing_sold_is_replaced(offer: Offer, own: Design, chosen: [Code]) {
+  claim if extend(own, offer.pick(own, chosen)) returns design {
+    identical(design.standard, own.standard)
+      and (every option, pack in own.packs { design.packs.get(option) == pack })
+      and every option, sold in offer.held {
+        if not own.packs.has(option) and design.packs.get(option) is some(pack) { pack == sold }
+      }
+  }
+
+  claim if chosen.all(option => own.packs.has(option)) {
+    identical(extend(own, offer.pick(own, chosen)), own)
+  }
 }
