@@ -16,6 +16,7 @@ run the program by itself. It also reads `HOST`, `PORT`, and `HOSTS` for the nam
 Stop any build that lacks the migration `confirm_earlier_cables` before you start this one. Cables
 that it recorded after that had run wouldn't count as work on the points that they found on record.
 A build that lacks `add_finish` can't read a revision that has a swap, so stop it before you add one.
+One that lacks `add_newer_options` refuses any change to a lot that keeps a newer option.
 
 ## An example
 
@@ -107,6 +108,18 @@ altered it. Rework goes by the final fitting, and not by `finish`.
   alters. Its `room` has to be standard, or added by some option. Any edit of the house type that
   would break that gets 422 `bad_option`, with a `misfit`, `about` an option that has such a swap.
 
+## Options that are newer than a lot
+
+An option is on sale as soon as it's added. So a choice or a preview may have the options of the
+lot's own revision, and the *newer* ones that its house type has gained since.
+- The lot stays on its revision, so no later edit of the standard plan or of its older options comes
+  with the sale.
+- The buyer gets a newer option as it stands when they choose it. They keep it like that, even if
+  it's edited or withdrawn, until they drop it or an estimator moves the lot to a revision that has it.
+- It has to fit the lot's own standard plan alone. If it doesn't, or it was withdrawn before it was
+  chosen, it gets 422 `not_offered`. So does a new design whose plan it doesn't fit, or another house
+  type's that lacks it.
+
 ## Late reports
 
 A report names its version, and doesn't say when its work was done. So a late report is taken for
@@ -138,6 +151,10 @@ none. **To avoid that, report work in the order that it was done.** These are th
   were defined, or their changes listed. That those two orders change no refusal is only tested.
 - No revision is saved with a swap whose `from` or `room` is nowhere in its plan or in its options'
   other changes.
+- A chosen option is added to a lot's design exactly when its revision lacks it, it's already sold to
+  the lot or else on sale, and it fits that plan alone. One that's sold is never replaced by the one
+  on sale. The plan and the revision's own options stay as they are, and so does the whole design if
+  no newer option is chosen.
 
 **Proved,** of the code that works out schedules and rework:
 - A schedule has each circuit and room once, and each point once, in its own room, all in order. A
@@ -161,7 +178,9 @@ none. **To avoid that, report work in the order that it was done.** These are th
 
 **Proved,** of the routes that change a lot: a new version is only saved if the caller named the one
 that was just read. Choosing options changes nothing else about the lot, and a new design keeps its
-options. The copy that's sent to be saved is built from the revision that was read for that lot.
+options. The copy that's sent to be saved is built from the revision and the newer options that were
+read for that lot. A preview asks the same code for the house, with the lot's latest version and the
+options that it was sent.
 
 **The proofs only cover work that's on record,** which a late report can leave different from the
 walls.
@@ -185,9 +204,11 @@ write it, as package.stet lists.
 
 **Only tested:** saving and loading, working out the version of an earlier build's cables, that a
 request reads and writes only its own lot's rows, that a good request is saved, the JSON of replies,
-which reason a refusal gives, which options a clash blames, roles, that the list of accounts gives
-no token away, that no route ignores a query parameter, and requests that race or are retried. The
-tests include every set of a sample's eleven options, every set of four finish packs and five of
-those in opposite orders, a write that breaks each of the database's rules, and the largest design on
-the built server. Random histories of two lots and their house type run against a model of the walls,
-which predicts each report's outcome and the open rework.
+which reason a refusal gives, which options a clash blames, that the latest revision's options are
+put on sale, that a preview answers as the choice would, that a refused choice saves nothing, roles,
+that the list of accounts gives no token away, that no route ignores a query parameter, and requests
+that race or are retried. The tests include every set of a sample's eleven options, every set of
+four finish packs and five of those in opposite orders, a write that breaks each of the database's
+rules, and the largest design on the built server. Random histories of two lots and their house type
+run against a model of the walls, which predicts each report's outcome and the open rework. Random
+edits and sales run against a model of which edit of each option a lot has.
