@@ -16,7 +16,7 @@ run the program by itself. It also reads `HOST`, `PORT`, and `HOSTS` for the nam
 Stop any build that lacks the migration `confirm_earlier_cables` before you start this one. Cables
 that it recorded after that had run wouldn't count as work on the points that they found on record.
 A build that lacks `add_finish` can't read a revision that has a swap, so stop it before you add one.
-One that lacks `add_newer_options` refuses any change to a lot that keeps a newer option.
+One that lacks `add_newer_options` refuses a lot's newer options, so stop it before you sell one.
 
 ## An example
 
