@@ -142,19 +142,21 @@ none. **To avoid that, report work in the order that it was done.** These are th
   circuit in that house.
 - Offered options are accepted exactly when each change but a swap fits the standard plan, no two
   changes name the same thing, the result passes that check, and each option that only has swaps
-  changes some point's fitting. Before its swaps, the house has every other chosen change, and is
-  standard in every other way. A mirror image only swaps left and right.
+  changes some point's fitting.
+- Before its swaps, the house has every other chosen change. It's standard in every other way,
+  except that a removed point's links go with it. A mirror image only exchanges left and right.
 - Each point that a chosen swap matches gets the winning swap's fitting, with its option as the
   finish. No other point has a finish, and swaps change nothing else.
-- The same options make the same choice and the same house, or are refused, in whatever order they're
-  chosen. If they're accepted, the house and its finishes are also the same in whatever order they
-  were defined, or their changes listed. That those two orders change no refusal is only tested.
+- The order in which options are chosen never changes the house, or whether they're accepted. Nor
+  does an accepted house depend on the order in which they were defined, or their changes listed.
+  That those two orders change no refusal is only tested.
 - No revision is saved with a swap whose `from` or `room` is nowhere in its plan or in its options'
   other changes.
-- A chosen option is added to a lot's design exactly when its revision lacks it, it's already sold to
-  the lot or else on sale, and it fits that plan alone. One that's sold is never replaced by the one
-  on sale. The plan and the revision's own options stay as they are, and so does the whole design if
-  no newer option is chosen.
+- A lot is offered a newer option exactly when it has bought it or it's on sale, and its changes,
+  apart from swaps, fit the lot's plan alone. **Its swaps' `from` and `room` aren't checked against
+  the lot's plan,** so a buyer can get only part of a newer finish pack (see REVIEWS.md).
+- A choice never changes the lot's standard plan, its revision's own options, or a newer option that
+  the buyer keeps.
 
 **Proved,** of the code that works out schedules and rework:
 - A schedule has each circuit and room once, and each point once, in its own room, all in order. A
@@ -166,27 +168,32 @@ none. **To avoid that, report work in the order that it was done.** These are th
   fitting or switching has changed, and one for each point that's missing from a room that no longer
   awaits cables. There are no others. Each has the right action, what's installed and what's wanted.
 - Cables are accepted exactly when each room is on the reported version and awaits them, and none of
-  its points has rework to sign off first by that version. They add just the points that aren't on
-  record in those places, under that version, and change no installed point. One that's installed
-  elsewhere gets a label that no plan can have, so it's rework. The version's other rooms await
-  cables as they did before. That a spare's label is unused is checked on every call.
+  its points has rework to sign off first by that version. Those rooms then stop awaiting cables, and
+  so does any room that the version lacks. Its other rooms stay as they were.
+- Cables record just the points that aren't on record in those places, and change no installed
+  point. If a point is already installed elsewhere, the new one is a spare, which is always rework.
+  That a spare's label is unused is checked on every call.
 - Cables count as work, by the reported version, on every point that it has in their rooms, even one
   that was on record. Apart from those and their spares, they count as work on no point.
 - A point's sign-off is accepted exactly when the reported version has rework for it, and no later
   version has worked on it. It makes that point match, records that version, and changes no other
   point. Once either kind of report has worked on a point, no older version can sign it off.
 
-**Proved,** of the routes that change a lot: a new version is only saved if the caller named the one
-that was just read. Choosing options changes nothing else about the lot, and a new design keeps its
-options. The copy that's sent to be saved is built from the revision and the newer options that were
-read for that lot. A preview asks the same code for the house, with the lot's latest version and the
-options that it was sent.
+**Proved,** of the routes that change a lot:
+- A change is only saved if the caller named the lot's latest version.
+- Choosing options changes nothing else about the lot.
+- A new design keeps the lot's list of options. What each of them does can change, since the lot gets
+  the new revision's option wherever that has the same code.
+- The house that's sent to be saved is built from the lot's revision, its options and its mirroring.
+  A preview asks the same code for its house, with the options that it was sent.
 
 **The proofs only cover work that's on record,** which a late report can leave different from the
 walls.
 
-**The proofs stop at the database.** They don't see which rows a statement reads or writes, or that
-the routes for schedules, cables and sign-offs pass the right lot's data and save the answer.
+**The proofs stop at the database.** They take what's read as right, such as the lot's latest version,
+the newer options that it has bought and those that are on sale. They don't see which rows are
+written, or that the routes for schedules, previews, cables and sign-offs pass on the right lot's
+data, and show or save the answer.
 
 **Checked by the database** at each commit, whoever writes:
 - A saved light has a link, and a new link joins a switch to a light. A point's room and circuit are
