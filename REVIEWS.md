@@ -64,3 +64,62 @@ Each of these was seen. It follows a rule in README.md or NOTES.md, but could hu
 6. **A newer option that's been withdrawn can't be had back** if sales drop it by mistake.
 7. **An option that changes nothing can be sold,** such as one that moves `kettle` to where it is.
    Only an option that has just swaps gets `no_effect`.
+
+## 2027-01-08, second review, at 6367774
+The code hasn't changed since the review above.
+
+### What was tried
+All of it was on the built server, with Postgres. Apart from what's below, nothing went wrong.
+- Upgrades from 3b57283, straight to this build and by way of three others, with random histories on
+  each. Every lot read as before. Also 27f07ce and adb0394, each running beside this build.
+- 10,000 previews on 100 random designs, with every kind of change, against a separate model. The
+  points and the kinds of clash matched, and the options blamed for a clash made it by themselves.
+- Two servers on one database, with sixty callers adding lots and options, wiring and signing off.
+  Revoking a token on one. Two electricians who hold different sheets for one point.
+- Database connections cut during writes that were then retried, and a dump and restore.
+- Misspelled and repeated fields, and codes and names such as `null`, `version`, `{}` and `\N`.
+- A lot with 300 versions and 42,000 sign-offs, and a 3,900-point house after Postgres had analyzed
+  only small ones. Adding that house takes 0.8 s, but of sixty added at once, 47 got 503.
+
+### Bug: signing off an `add` drops an outlet that's installed in another room
+**Input.** Start with examples/cottage.json, an option `hall-kettle` that moves `kettle` to the hall,
+and lot 12. Ann and Bob are electricians. Each report is sent as soon as its work is done, and in order.
+
+| Who | Request | Reply |
+|-|-|-|
+| Ann | `POST /lots/12/cables` `{"version": 1, "rooms": ["hall"]}` | 2 installed |
+| Sales | `PUT /lots/12/options` `{"version": 1, "options": ["hall-kettle"]}` | Version 2 |
+| Bob | `GET /lots/12/schedule` | One item: `add` `kettle` in the hall, with no `was` |
+| Ann, still on her sheet | `POST /lots/12/cables` `{"version": 1, "rooms": ["kitchen"]}` | 1 installed |
+| Bob, having added it | `POST /lots/12/finished-rework` `{"version": 2, "points": ["kettle"]}` | 1 signed off |
+
+**The right answer.** There are now two outlets, and nobody was told to take out the kitchen's. So it
+should still be listed as rework, or Bob should be told that his job has changed. SPEC.md says that
+an installed point is never dropped without a rework item. README.md allows old sheets, and says that
+reporting in order is how to avoid a record that differs from the walls. With the last two requests
+the other way round, the service does list `remove` `kettle@kitchen`.
+
+**What it did.** `kettle` is `installed` in the hall, the kitchen has no points, and `rework` is empty.
+So the kitchen's outlet is on no schedule, with no warning. Finished rework says that Bob did a `move`
+from the kitchen, a job that he never saw. The lot was at version 2 from his reading to his sign-off,
+so checking the version wouldn't have warned him. With the last two requests sent at once, the outlet
+was lost on 58 lots of 60.
+
+It also happens with two sign-offs. In a wired house, the buyer picks an option that adds `tv` in the
+hall (version 2), and then one that adds `tv` in the kitchen instead (version 3). Each sheet says only
+`add`. Ann signs off by version 2, and then Bob by version 3. The hall's `tv` is gone, with no rework.
+
+### For the owner to decide
+Each of these was seen. None breaks a written rule, but each could hurt someone.
+1. **A newer option can be sold onto a weaker circuit than it was drawn for.** Revision 2 raises
+   `power` from 20 to 40 amps, and a new option then adds a 40 A cooker on it. A lot on revision 1
+   buys that, and its schedule has the cooker on 20 amps. No estimator sees this.
+2. **A report that's sent by mistake can't be taken back.** Once a room's cables are recorded on the
+   wrong lot, its points are `installed`, and the real report gets `not_awaited`.
+3. **One estimator can undo another's edit with no warning.** Two start from one revision, and each
+   adds an outlet. Both get 200, and the latest revision has only the second's outlet.
+4. **A buyer can pay for a finish pack that changes no fitting.** With `Double` to `Chrome` chosen for
+   the whole house, the same swap for just the kitchen is sold too, if another room has a `Double`.
+   Only the points' `finish` changes.
+5. **A new circuit with no points is never rework.** An option that adds only a spare 32 A circuit,
+   sold when every room is wired, leaves no job for anyone to fit it.
