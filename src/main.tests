@@ -612,6 +612,61 @@ test "a room that's wired with a point keeps it, whether an older removal comes 
   })
 }
 
+// ## Jobs that change before they're signed off
+
+// Runs the scene with README.md's cottage, options that move the kettle or add a tv, and lot a.
+fn with_jobs(scene: fn()) {
+  with_server(() => {
+    expect admin().put("/house-types/cottage", example_cottage).status() == 200
+    offer("island", [move("kettle", spot("kitchen", 1_800))])
+    offer("hall-kettle", [move("kettle", spot("hall"))])
+    offer("hall-tv", [:add_point(outlet("tv", "Double", "hall"))])
+    offer("kitchen-tv", [:add_point(outlet("tv", "Double", "kitchen"))])
+    expect add_lot("a").status() == 201
+    scene()
+  })
+}
+
+fn expect_job_changed(point: Str, reply: Reply) {
+  expect reply.status() == 409 and reply.text_at("code") == "job_changed"
+  expect reply.text_at("about") == point
+}
+
+fn expect_only_move(point: Str, from_room: Str) {
+  sheet = schedule("a")
+  expect rework(sheet) == ["move {point}"] and sheet.text_at("rework.0.was.at.room") == from_room
+}
+
+fn ask_for_kettle_in_wired_hall() {
+  expect wire("a", 1, ["hall"]).status() == 200
+  expect choose("a", 1, ["hall-kettle"]).int_at("version") == 2
+  expect rework(schedule("a")) == ["add kettle"]
+}
+
+test "signing off an add doesn't drop an outlet that has since been cabled in another room" {
+  with_jobs(() => {
+    ask_for_kettle_in_wired_hall()
+    expect wire("a", 1, ["kitchen"]).status() == 200
+
+    before = test_db.read_rows()
+    expect_job_changed("kettle", sign_off("a", 2, ["kettle"]))
+    expect test_db.read_rows() == before
+    expect_only_move("kettle", from_room: "kitchen")
+  })
+}
+
+test "signing off an add doesn't drop an outlet that another sign-off has since put in" {
+  with_jobs(() => {
+    expect wire("a", 1, ["hall", "kitchen"]).status() == 200
+    expect choose("a", 1, ["hall-tv"]).int_at("version") == 2
+    expect choose("a", 2, ["kitchen-tv"]).int_at("version") == 3
+    expect sign_off("a", 2, ["tv"]).status() == 200
+
+    expect_job_changed("tv", sign_off("a", 3, ["tv"]))
+    expect_only_move("tv", from_room: "hall")
+  })
+}
+
 // ## Finish packs
 
 fn outlet(code: Code, fitting: Name, room: Code) -> NamedPoint {
