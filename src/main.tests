@@ -1616,7 +1616,12 @@ data Printed is json.Json {
 
 data Place is json.Json { room: Text, side: Text, side_mm: Int, front_mm: Int, height_mm: Int }
 
-data Printout { rooms: Set<Text> = Set(), points: Map<Text, Printed> = Map() }
+// A version's schedule as it was first printed. `to_undo` has the `was` of its rework items.
+data Printout {
+  rooms: Set<Text> = Set(),
+  points: Map<Text, Printed> = Map(),
+  to_undo: Map<Text, Printed> = Map(),
+}
 
 fn printout(sheet: Reply) -> Printout {
   var found = Printout {}
@@ -1626,6 +1631,11 @@ fn printout(sheet: Reply) -> Printout {
     for point in room.at("points").items() {
       found.points[point.at("code").text()] = point.decode<Printed>()
     }
+  }
+
+  for item in page.at("rework").items() {
+    if item.at("action").text() == "add" { continue }
+    found.to_undo[item.at("point").text()] = item.at("was").decode<Printed>()
   }
 
   found
@@ -1718,6 +1728,12 @@ fn ModelLot.sign_off(edit self, point: Str, version: Int) {
 
   expect outcome(sign_off(@code, version, [point])) == expected
   if expected != "done" { return }
+
+  // An electrician only takes out what their job listed. A spare's label says where it is.
+  if @walls.has(point) and not point.has('@') {
+    expect @sheets[version - 1].to_undo.get(point) == @walls.get(point)
+  }
+
   now: Printed? = copy @sheets[version - 1].points.get(point)
   @jobs.push((point, version))
   @sign_offs.push(SignOff { point, version, was: @walls.get(point), now })
@@ -1810,6 +1826,22 @@ test "whatever is in the walls is on the schedule, or listed as rework" (
 ) {
   set_time_limit(5m)
   with_lots(() => follow([Step.wire(first_room, 0)] + steps))
+}
+
+data Round { room: Pick, wired_by: Lag, point: Pick, fixed_by: Lag }
+type Rounds = List<Round> where it.size <= 8
+
+// Turning a house over changes every point's job, so old sheets and new ones often meet.
+test "a sign-off only takes out what its job listed, however sheets overlap" (
+  first: Round,
+  rest: Rounds,
+) {
+  set_time_limit(5m)
+  with_lots(() => follow(([first] + rest).flat_map(round => [
+    Step.turn_over,
+    :wire(round.room, round.wired_by),
+    :fix(round.point, round.fixed_by),
+  ])))
 }
 
 test "a spare is listed and signed off like any other point that isn't wanted" {
