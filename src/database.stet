@@ -304,5 +304,8 @@ pub Migrations is db.Schema {
       "add_newer_options",
       "alter table lot_version add column newer_options jsonb not null default '\{}'",
     ),
+
+    // It's null in the rows of earlier builds, which can't be edited.
+    db.step("add_reported_in", "alter table installed_point add column reported_in bigint"),
   ]
 }

@@ -6,7 +6,7 @@ import sql
 import tasks
 import server/access_test { Customer }
 import server/db { Schema }
-import server/scenarios { Reply, TestClient, anonymous, as_user, kill, served_routes, start }
+import server/scenarios { Reply, TestClient, anonymous, as_user, kill, served_routes, start, wait }
 import server/test_db
 import ./design { Pack }
 import ./options { Change, NamedPoint, NamedRoom }
@@ -385,6 +385,14 @@ fn sign_off(lot: Str, version: Int, points: [Text], by: TestClient = admin()) ->
   by.post("/lots/{lot}/finished-rework", body)
 }
 
+// `was` is that member's JSON.
+fn sign_off_with(lot: Str, version: Int, points: [Text], was: Str) -> Reply {
+  body = json.object().put("version", version).put("points", points).raw("was", was).finish()
+  admin().post("/lots/{lot}/finished-rework", body)
+}
+
+fn was_entry(point: Str, line_json: Str) -> Text { json.object().raw(point, line_json).finish() }
+
 fn rework(sheet: Reply) -> List<Text> {
   List.filled_by(sheet.int_at("rework.size"), i => {
     "{sheet.text_at("rework.{i}.action")} {sheet.text_at("rework.{i}.point")}"
@@ -456,13 +464,16 @@ test "a point that's moved and then removed is gone, whichever is reported first
     outcomes = simulate(only: [], () => tasks.map_index(2, i => outcome(sign_off("1", versions[i], [
       "kettle",
     ]))))
-    for i, result in outcomes {
-      expect result == "done" or (versions[i], result) == (2, "old_sheet")
+    by_version = if versions[0] == 2 { outcomes } else { outcomes.reversed() }
+    is_moved = by_version[0] == "done"
+    expect by_version == if is_moved { ["done", "job_changed"] } else { ["old_sheet", "done"] }
+    if is_moved {
+      island = was_entry("kettle", schedule("1").json_at("rework.0.was"))
+      expect sign_off_with("1", 3, ["kettle"], island).status() == 200
     }
 
     expect rework(schedule("1")) == []
-    expect admin().get("/lots/1/finished-rework").int_at("items.size")
-      == outcomes.count(result => result == "done")
+    expect admin().get("/lots/1/finished-rework").int_at("items.size") == 1 + Int(is_moved)
   })
 }
 
@@ -544,7 +555,8 @@ test "a point that's cabled in its old room and its new one leaves rework, thoug
       expect sheet.text_at("rework.{i}.was.at.room") == "kitchen"
     }
 
-    expect sign_off("1", 2, ["fridge", "kettle@kitchen"]).int_at("signed_off") == 2
+    fridge = was_entry("fridge", sheet.json_at("rework.0.was"))
+    expect sign_off_with("1", 2, ["fridge", "kettle@kitchen"], fridge).int_at("signed_off") == 2
     expect rework(schedule("1")) == []
     expect admin().get("/lots/1/finished-rework").text_at("items.1.point") == "kettle@kitchen"
   })
@@ -637,6 +649,12 @@ fn expect_only_move(point: Str, from_room: Str) {
   expect rework(sheet) == ["move {point}"] and sheet.text_at("rework.0.was.at.room") == from_room
 }
 
+// Returns the `was` to send for the first rework item that lot a has now.
+fn first_job() -> Text {
+  sheet = schedule("a")
+  was_entry(sheet.text_at("rework.0.point"), sheet.json_at("rework.0.was"))
+}
+
 fn ask_for_kettle_in_wired_hall() {
   expect wire("a", 1, ["hall"]).status() == 200
   expect choose("a", 1, ["hall-kettle"]).int_at("version") == 2
@@ -650,8 +668,13 @@ test "signing off an add doesn't drop an outlet that has since been cabled in an
 
     before = test_db.read_rows()
     expect_job_changed("kettle", sign_off("a", 2, ["kettle"]))
+    expect_job_changed("kettle", sign_off_with("a", 2, ["kettle"], `{"kettle": null}`))
+    expect sign_off_with("a", 2, ["kettle"], `{"pendant": null}`).status() == 400
     expect test_db.read_rows() == before
     expect_only_move("kettle", from_room: "kitchen")
+
+    expect sign_off_with("a", 2, ["kettle"], first_job()).status() == 200
+    expect rework(schedule("a")) == []
   })
 }
 
@@ -664,6 +687,51 @@ test "signing off an add doesn't drop an outlet that another sign-off has since 
 
     expect_job_changed("tv", sign_off("a", 3, ["tv"]))
     expect_only_move("tv", from_room: "hall")
+  })
+}
+
+test "a move isn't signed off once its point has been moved somewhere else" {
+  with_jobs(() => {
+    expect wire("a", 1, ["hall", "kitchen"]).status() == 200
+    expect choose("a", 1, ["hall-kettle"]).int_at("version") == 2
+    expect choose("a", 2, ["island"]).int_at("version") == 3
+    standard_outlet = first_job()
+    expect sign_off("a", 2, ["kettle"]).status() == 200
+
+    expect_job_changed("kettle", sign_off("a", 3, ["kettle"]))
+    expect_job_changed("kettle", sign_off_with("a", 3, ["kettle"], standard_outlet))
+    expect_only_move("kettle", from_room: "hall")
+  })
+}
+
+test "an add that's signed off before the other room's cables leaves a spare, which needs no was" {
+  with_jobs(() => {
+    ask_for_kettle_in_wired_hall()
+    added = if each(false, true) { `{"kettle": null}` } else { `{}` }
+    expect sign_off_with("a", 2, ["kettle"], added).status() == 200
+    expect wire("a", 1, ["kitchen"]).status() == 200
+    expect rework(schedule("a")) == ["remove kettle@kitchen"]
+
+    spare: List<Text> = ["kettle@kitchen"]
+    expect_job_changed(spare[0], sign_off_with("a", 2, spare, `{"kettle@kitchen": null}`))
+    expect sign_off("a", 2, spare).status() == 200
+  })
+}
+
+test "a changed job is the last reason to refuse a sign-off, and then none of it is recorded" {
+  with_jobs(() => {
+    ask_for_kettle_in_wired_hall()
+    expect choose("a", 2, ["hall-kettle", "hall-tv"]).int_at("version") == 3
+    expect wire("a", 1, ["kitchen"]).status() == 200
+    expect outcome(sign_off_with("a", 1, ["kettle"], `{"kettle": null}`)) == "no_rework"
+    expect outcome(sign_off("a", 3, ["kettle", "pendant"])) == "no_rework"
+    expect_job_changed("kettle", sign_off("a", 3, ["tv", "kettle"]))
+
+    line = schedule("a").json_at("rework.1.was")
+    expect_job_changed("tv", sign_off_with("a", 3, ["tv"], was_entry("tv", line)))
+    kettles = was_entry("kettle", line)
+    expect sign_off_with("a", 3, ["tv", "kettle"], kettles).int_at("signed_off") == 2
+    expect outcome(sign_off_with("a", 2, ["kettle"], kettles)) == "old_sheet"
   })
 }
 
@@ -1224,6 +1292,28 @@ test "a point that's found on record in a second room counts by the later cables
   })
 }
 
+test "an earlier build's work counts as reported after a version by the times that it saved" {
+  with_jobs(() => {
+    _ = add_lot("b")
+    expect wire("a", 1, ["hall"]).status() == 200 and wire("b", 1, ["kitchen"]).status() == 200
+    wait(1s)
+    for lot in ["a", "b"] { expect choose(lot, 1, ["hall-kettle"]).status() == 200 }
+    wait(1s)
+    expect wire("a", 1, ["kitchen"]).status() == 200
+    wait(1s)
+    expect choose("a", 2, ["island"]).status() == 200
+    commit([
+      "alter table installed_point disable trigger user",
+      "update installed_point set reported_in = null",
+      "alter table installed_point enable trigger user",
+    ])
+
+    expect_job_changed("kettle", sign_off("a", 2, ["kettle"]))
+    expect sign_off("a", 3, ["kettle"]).status() == 200
+    expect sign_off("b", 2, ["kettle"]).status() == 200
+  })
+}
+
 // ## Query parameters
 
 fn expect_refuses(parameter: Str, reply: Reply) {
@@ -1591,6 +1681,9 @@ test "nothing about a house can be read without signing in" {
 type Pick = Int where 0 <= it < 15
 type Lag = Int where 0 <= it <= 2  // How many versions old the electrician's sheet is.
 
+// Whether a sign-off has no `was`, the one that its sheet was printed with, or the one listed now.
+type Quoted = nothing | as_printed | as_listed
+
 // `repeat` sends an earlier sign-off again, `redraw` edits the house type, and `next_door` goes
 // over to the other lot.
 type Step =
@@ -1598,6 +1691,7 @@ type Step =
   | turn_over
   | wire(Pick, Lag)
   | fix(Pick, Lag)
+  | fix_quoting(Pick, Lag, Quoted)
   | repeat(Pick)
   | redraw(Pick)
   | next_door
@@ -1652,6 +1746,7 @@ data ModelLot {
   wired_by: Map<Text, Int> = Map(),  // The version that each room was wired by.
   jobs: List<(Text, Int)> = [],      // Each point that was worked on, and by which version.
   sign_offs: List<SignOff> = [],
+  reported: List<(Text, Int)> = [],  // Each point that was put in, and how many sheets there were.
 }
 
 fn ModelLot.awaits(self, room: Str) -> Bool {
@@ -1714,28 +1809,46 @@ fn ModelLot.wire(edit self, room: Str, version: Int) {
     label = if @walls.has(code) { "{code}@{room}" } else { code }
     @jobs.push((label, version))
     @walls[label] = point
+    @reported.push((label, @sheets.size))
   }
 }
 
-fn ModelLot.sign_off(edit self, point: Str, version: Int) {
+fn ModelLot.sign_off(edit self, point: Str, version: Int, quoted: Quoted = :nothing) {
+  job = if quoted == :as_listed { printout(schedule(@code)) } else { @sheets[version - 1] }
+  was: Printed? = copy job.to_undo.get(point)
+  has_changed = if quoted == :nothing {
+    not point.has('@')
+      and @walls.has(point)
+      and @reported.any(((code, sheets)) => code == point and sheets >= version)
+  } else {
+    was != @walls.get(point)
+  }
+
   expected = if @has_later_job(point, version) {
     "old_sheet"
   } else if not @needs_rework(point, version) {
     "no_rework"
+  } else if has_changed {
+    "job_changed"
   } else {
     "done"
   }
 
-  expect outcome(sign_off(@code, version, [point])) == expected
+  reply = if quoted == :nothing {
+    sign_off(@code, version, [point])
+  } else {
+    sign_off_with(@code, version, [point], was_entry(point, json.encode(was)))
+  }
+
+  expect outcome(reply) == expected
   if expected != "done" { return }
 
   // An electrician only takes out what their job listed. A spare's label says where it is.
-  if @walls.has(point) and not point.has('@') {
-    expect @sheets[version - 1].to_undo.get(point) == @walls.get(point)
-  }
+  if @walls.has(point) and not point.has('@') { expect was == @walls.get(point) }
 
   now: Printed? = copy @sheets[version - 1].points.get(point)
   @jobs.push((point, version))
+  @reported.push((point, @sheets.size))
   @sign_offs.push(SignOff { point, version, was: @walls.get(point), now })
   if now is some(fitted) { @walls[point] = fitted } else { @walls.swap_remove(point) }
 }
@@ -1743,6 +1856,13 @@ fn ModelLot.sign_off(edit self, point: Str, version: Int) {
 fn ModelLot.open_rework(self) -> List<Text> {
   codes = Set.of(@walls.keys() + @sheets[@sheets.size - 1].points.keys())
   codes.keys().filter(code => @needs_rework(code, @sheets.size)).sorted()
+}
+
+fn ModelLot.fix(edit self, pick: Pick, lag: Lag, quoted: Quoted) {
+  open = @open_rework()
+  if not open.is_empty() {
+    @sign_off(open[pick % open.size], max(@sheets.size - lag, 1), quoted)
+  }
 }
 
 fn ModelLot.expect_rules_hold(self, sheet: Reply) {
@@ -1790,11 +1910,8 @@ fn follow(steps: [Step]) {
       :toggle(pick) => lot.toggle(offered[pick])
       :turn_over => lot.turn_over()
       :wire(pick, lag) => lot.wire(rooms[pick % rooms.size], max(lot.sheets.size - lag, 1))
-      :fix(pick, lag) => {
-        open = lot.open_rework()
-        if open.is_empty() { continue }
-        lot.sign_off(open[pick % open.size], max(lot.sheets.size - lag, 1))
-      }
+      :fix(pick, lag) => lot.fix(pick, lag, :nothing)
+      :fix_quoting(pick, lag, quoted) => lot.fix(pick, lag, quoted)
       :repeat(pick) => {
         if lot.sign_offs.is_empty() { continue }
         earlier = lot.sign_offs[pick % lot.sign_offs.size]
@@ -1828,7 +1945,7 @@ test "whatever is in the walls is on the schedule, or listed as rework" (
   with_lots(() => follow([Step.wire(first_room, 0)] + steps))
 }
 
-data Round { room: Pick, wired_by: Lag, point: Pick, fixed_by: Lag }
+data Round { room: Pick, wired_by: Lag, point: Pick, fixed_by: Lag, quoted: Quoted }
 type Rounds = List<Round> where it.size <= 8
 
 // Turning a house over changes every point's job, so old sheets and new ones often meet.
@@ -1840,8 +1957,18 @@ test "a sign-off only takes out what its job listed, however sheets overlap" (
   with_lots(() => follow(([first] + rest).flat_map(round => [
     Step.turn_over,
     :wire(round.room, round.wired_by),
-    :fix(round.point, round.fixed_by),
+    :fix_quoting(round.point, round.fixed_by, round.quoted),
   ])))
+}
+
+test "a point that's cabled after a sheet was printed is only signed off with its job as it now is" {
+  (landing, up) = (1, 0)
+  cabled_late: List<Step> = [:turn_over, :wire(landing, 1)]
+  quoted = each(Quoted.all)
+  with_lots(() => {
+    follow(cabled_late + [Step.fix_quoting(up, 0, quoted)])
+    expect rework(schedule("1")).is_empty() == (quoted == :as_listed)
+  })
 }
 
 test "a spare is listed and signed off like any other point that isn't wanted" {

@@ -7,14 +7,16 @@ import sql { Row }
 import ./lines { Line }
 import ./plan { Code, House }
 
-// The version of a lot's schedule that an electrician worked from. It needn't be the latest.
-pub data Sheet { version: Int, rooms: Set<Code>, lines: Map<Code, Line> }
+// The version of a lot's schedule that an electrician worked from. `latest` is the lot's version as
+// their report comes in, which may be a later one.
+pub data Sheet { version: Int, latest: Int, rooms: Set<Code>, lines: Map<Code, Line> }
 
-pub fn Sheet.of(version: Int, house: House) -> Sheet {
-  claim result.version == version and identical(result.lines, lines.of(house))
+pub fn Sheet.of(version: Int, latest: Int, house: House) -> Sheet {
+  claim result.version == version and result.latest == latest
+  claim identical(result.lines, lines.of(house))
   claim every room: Code { result.rooms.has(room) == house.plan.rooms.has(room) }
 
-  Sheet { version, rooms: Set.of(house.plan.rooms.keys()), lines: lines.of(house) }
+  Sheet { version, latest, rooms: Set.of(house.plan.rooms.keys()), lines: lines.of(house) }
 }
 
 spec fn Sheet.has_in(self, rooms: Set<Code>, point: Label) -> Bool {
@@ -36,7 +38,8 @@ fn spare_label(point: Code, room: Code) -> Label {
   point + "@" + room
 }
 
-pub data Installed is Row { line: Line, version: Int }
+// `version` is the one that was worked from, and `reported_in` was the lot's latest at the time.
+pub data Installed is Row { line: Line, version: Int, reported_in: Int }
 
 pub data Site {
   installed: Map<Label, Installed> = Map(),
@@ -182,7 +185,7 @@ pub proof fn new_switching_is_rework(site: Site, was: House, now: House, point: 
 
 // ## Recording work
 
-pub type Objection = no_such_room | not_awaited | rework_first | no_rework | old_sheet
+pub type Objection = no_such_room | not_awaited | rework_first | no_rework | old_sheet | job_changed
 
 // `about` is the room or the point at fault.
 pub data Refused { why: Objection, about: Label }
@@ -207,6 +210,7 @@ spec fn Site.is_reported(
 ) -> Bool {
   rooms.has(fitted.line.at.room)
     and fitted.version == sheet.version
+    and fitted.reported_in == sheet.latest
     and any point, line in sheet.lines {
       line == fitted.line
         and if @line_of(point) is some(other) {
@@ -241,7 +245,7 @@ fn Site.missing_points(self, sheet: Sheet, rooms: Set<Code>) -> Map<Label, Insta
   var missing = Map<Label, Installed>()
   for point, line in sheet.lines {
     if not rooms.has(line.at.room) { continue }
-    reported = Installed { line, version: sheet.version }
+    reported = Installed { line, version: sheet.version, reported_in: sheet.latest }
     fitted = @installed.get(point) else {
       missing[point] = reported
       continue
@@ -385,13 +389,41 @@ fn Site.has_newer_work(self, point: Label, version: Int) -> Bool {
     or (@confirmed_by.get(point) is some(cables) and cables > version)
 }
 
+// Returns the item that a sign-off by this sheet would close.
+pub fn Site.open_job(self, sheet: Sheet, point: Label) -> Item {
+  // A report that's late or repeated mustn't wipe out newer work.
+  if @has_newer_work(point, sheet.version) { fail Refused { why: :old_sheet, about: point } }
+
+  @rework_on(point, sheet.lines) else fail Refused { why: :no_rework, about: point }
+}
+
+// The `was` of the items that an electrician did, for any that they sent. An `add` has none.
+pub type Listed = Map<Label, Line?>
+
+// Rework is worked out afresh on each read, so a report can change a job without a new version.
+fn Site.job_may_have_changed(self, sheet: Sheet, point: Label, listed: Listed) -> Bool {
+  if listed.has(point) { return listed[point] != @line_of(point) }
+
+  // A room is wired once, so a spare's label never stands for another cable.
+  not is_spare(point)
+    and @installed.get(point) is some(fitted)
+    and fitted.reported_in >= sheet.version
+}
+
 // Records that a point has been made to match the sheet, and returns the item that this closes.
-pub fn Site.sign_off(edit self, sheet: Sheet, point: Label) -> Item {
+pub fn Site.sign_off(edit self, sheet: Sheet, point: Label, listed: Listed = Map()) -> Item {
   claim succeeds
     == ((old self).needs_rework(point, sheet.lines)
       and sheet.version >= ((old @installed).get(point)?.version else sheet.version)
       and sheet.version >= ((old @removed_by).get(point) else sheet.version)
-      and sheet.version >= ((old @confirmed_by).get(point) else sheet.version))
+      and sheet.version >= ((old @confirmed_by).get(point) else sheet.version)
+      and if listed.has(point) {
+        listed[point] == (old @installed).get(point)?.line
+      } else {
+        is_spare(point)
+          or not ((old @installed).get(point) is some(was) and was.reported_in >= sheet.version)
+      })
+
   claim if fails { identical(self, old self) }
   claim every other: Label {
     other == point or @installed.get(other) == (old @installed).get(other)
@@ -400,7 +432,10 @@ pub fn Site.sign_off(edit self, sheet: Sheet, point: Label) -> Item {
   claim @awaited_rooms == old @awaited_rooms and identical(@confirmed_by, old @confirmed_by)
   claim if succeeds { result == (old self).rework_on(point, sheet.lines) }
   claim if succeeds { @line_of(point) == sheet.lines.get(point) }
-  claim if succeeds and @installed.get(point) is some(fitted) { fitted.version == sheet.version }
+  claim if succeeds and @installed.get(point) is some(fitted) {
+    fitted.version == sheet.version and fitted.reported_in == sheet.latest
+  }
+
   claim if succeeds {
     every code: Label {
       @removed_by.get(code)
@@ -423,12 +458,17 @@ pub fn Site.sign_off(edit self, sheet: Sheet, point: Label) -> Item {
     }
   }
 
-  // A report that's late or repeated mustn't wipe out newer work.
-  if @has_newer_work(point, sheet.version) { fail Refused { why: :old_sheet, about: point } }
+  item = @open_job(sheet, point)
+  if @job_may_have_changed(sheet, point, listed) {
+    fail Refused { why: :job_changed, about: point }
+  }
 
-  item = @rework_on(point, sheet.lines) else fail Refused { why: :no_rework, about: point }
   match item.now {
-    some(line) => @installed[point] = Installed { line, version: sheet.version }
+    some(line) => @installed[point] = Installed {
+      line,
+      version: sheet.version,
+      reported_in: sheet.latest,
+    }
     none => {
       @installed.swap_remove(point)
       @removed_by[point] = sheet.version

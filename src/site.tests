@@ -2,7 +2,7 @@ import ./plan { Millimeters, Name }
 import ./samples { cottage, cottage_design, link, spot }
 
 fn sheet(version: Int, chosen: [Code]) -> Sheet {
-  Sheet.of(version, cottage_design().draw(chosen, false))
+  Sheet.of(version, version, cottage_design().draw(chosen, false))
 }
 
 // The standard cottage, with cables in these rooms.
@@ -76,7 +76,7 @@ fn kettle_in_hall(version: Int, side_mm: Millimeters = 600, fitting: Name = "whi
   var drawn = cottage()
   drawn.points["kettle"].at = spot("hall", side_mm)
   drawn.points["kettle"].fitting = fitting
-  Sheet.of(version, House.of(drawn))
+  Sheet.of(version, version, House.of(drawn))
 }
 
 test "a point that an old sheet has in a second room is a spare, until that's taken out" {
@@ -140,7 +140,7 @@ test "an older sheet's cables leave a spare of a point that newer cables found o
 
   var drawn = cottage()
   drawn.points["up"].at = spot("hall")
-  expect site.wire(Sheet.of(3, House.of(drawn)), Set.of(["hall"])).has("up@hall")
+  expect site.wire(Sheet.of(3, 4, House.of(drawn)), Set.of(["hall"])).has("up@hall")
   expect jobs(site, ["bungalow"]) == "remove up@hall"
 }
 

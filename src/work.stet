@@ -13,7 +13,7 @@ import ./lines { Line }
 import ./lots
 import ./plan { Code }
 import ./refusals
-import ./site { Action, Installed, Label, Refused, Sheet, Site }
+import ./site { Action, Installed, Label, Listed, Refused, Sheet, Site }
 
 pub fn add_routes(edit router: http.Router<Text>) {
   // A report may name every room or point of the largest house.
@@ -29,7 +29,15 @@ data InstalledRow is Row { lot: Code, code: Label, fitted: Installed, done_by: I
 data LastWork is Row { point: Label, version: Int }
 
 pub fn load_site(edit tx: Tx, lot: Str) -> Site {
-  rows = tx.all<InstalledRow>("select * from {access.installed_points()} where lot = {lot}")
+  // Earlier builds saved no `reported_in`, so it's the number of versions that were made by then.
+  rows = tx.all<InstalledRow>("""
+    select lot, code, kind, fitting, floor, room, side, side_mm, front_mm, height_mm, circuit, amps,
+      linked, version, done_by,
+      coalesce(reported_in, width_bucket(done_at, array(
+        select made_at from {access.versions()} where lot = {lot} order by made_at))) as reported_in
+    from {access.installed_points()} where lot = {lot}
+    """)
+
   removals = tx.all<LastWork>("""
     select point, max(version) as version from {access.finished_rework()}
     where lot = {lot} and action = {Action.remove} group by point
@@ -53,7 +61,7 @@ fn load_sheet(edit tx: Tx, lot: Code, version: Int) -> Sheet {
     fail error.new(422, "the lot's versions are 1 to {latest}", code: "no_such_version")
   }
 
-  Sheet.of(version, copies.load(edit tx, Key { lot, version }).house)
+  Sheet.of(version, latest, copies.load(edit tx, Key { lot, version }).house)
 }
 
 fn install(edit tx: Tx, by: Electrician, lot: Code, points: Map<Label, Installed>) {
@@ -74,6 +82,10 @@ fn refusal(refused: Refused) -> error.Error {
     )
     :no_rework => error.conflict("that version has no rework for that point", code: "no_rework")
     :old_sheet => error.conflict("that point was worked on from a later version", code: "old_sheet")
+    :job_changed => error.conflict(
+      "that point's job may have changed, so read the schedule again, and send its item's `was`",
+      code: "job_changed",
+    )
   }
 
   refusals.about(failure, refused.about)
@@ -110,7 +122,10 @@ fn record_cables(by: Electrician, edit tx: Tx, lot: Code, cables: Cables) -> Wir
 // ## Finished rework
 
 type Labels = Set<Label> where not it.is_empty(), "can't be empty"
-data Report is Json { version: Int, points: Labels }
+
+data Report is Json { version: Int, points: Labels, was: Listed = Map() }
+  where was.all((point, _) => points.has(point)), "`was` has a point that isn't being signed off"
+
 data SignedOff is Json { signed_off: Int }
 
 // `was_version` says which installed point this replaced or took out.
@@ -128,9 +143,15 @@ data FinishedRow is Row {
 fn sign_off(by: Electrician, edit tx: Tx, lot: Code, report: Report) -> SignedOff {
   sheet = load_sheet(edit tx, lot, report.version)
   var site = load_site(edit tx, lot), finished = List<FinishedRow>()
+
+  // A changed job is only reported if no point has another fault.
+  for point in report.points {
+    _ = site.open_job(sheet, point) catch refused { fail refusal(refused) }
+  }
+
   for point in report.points {
     was_version = site.installed.get(point)?.version
-    item = site.sign_off(sheet, point) catch refused { fail refusal(refused) }
+    item = site.sign_off(sheet, point, report.was) catch refused { fail refusal(refused) }
     finished.push(FinishedRow {
       lot,
       point,
