@@ -735,6 +735,36 @@ test "a changed job is the last reason to refuse a sign-off, and then none of it
   })
 }
 
+test "cables that race with a choice are on its first schedule, or else stop its sign-off" {
+  with_jobs(() => {
+    expect wire("a", 1, ["hall"]).status() == 200
+    seen = simulate(only: [], () => tasks.map_index(2, i => {
+      if i == 0 { return outcome(wire("a", 1, ["kitchen"])) }
+      expect choose("a", 1, ["hall-kettle"]).status() == 200
+      schedule("a").text_at("rework.0.action")
+    }))
+
+    expect seen[0] == "done"
+    if seen[1] == "add" { expect_job_changed("kettle", sign_off("a", 2, ["kettle"])) }
+  })
+}
+
+test "an add and another room's cables that come at once leave the other outlet as rework" {
+  with_jobs(() => {
+    ask_for_kettle_in_wired_hall()
+    outcomes = simulate(only: [], () => tasks.map_index(2, i => {
+      outcome(if i == 0 { wire("a", 1, ["kitchen"]) } else { sign_off("a", 2, ["kettle"]) })
+    }))
+
+    if outcomes == ["done", "done"] {
+      expect rework(schedule("a")) == ["remove kettle@kitchen"]
+    } else {
+      expect outcomes == ["done", "job_changed"]
+      expect_only_move("kettle", from_room: "kitchen")
+    }
+  })
+}
+
 // ## Finish packs
 
 fn outlet(code: Code, fitting: Name, room: Code) -> NamedPoint {
