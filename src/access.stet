@@ -6,6 +6,7 @@ import json { Json }
 import keys
 import sql { Row }
 import server/auth
+import server/db { Tx }
 import server/http { SignedIn, Staff }
 import server/tables
 import server/verbs { NoDatabase }
@@ -126,6 +127,12 @@ Lots is tables.Shared {
 
 pub fn lots() -> sql.Rows<Lots> { Lots.rows().read_only() }
 pub fn lots_to_edit(_: Planner) -> Writable<Lots> { Lots.rows() }
+
+// Returns the lot's latest version, which stays so until the commit. Only rows that can be written
+// can be locked, so this is here to keep those from its callers.
+pub fn lock_version(edit tx: Tx, lot: Str) -> Int? {
+  tx.one<Int>("select version from {Lots.rows()} where code = {lot} for share")
+}
 
 pub type Versions {}
 Versions is tables.Shared { name = "lot_version" }

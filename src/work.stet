@@ -56,7 +56,9 @@ pub fn load_site(edit tx: Tx, lot: Str) -> Site {
 }
 
 fn load_sheet(edit tx: Tx, lot: Code, version: Int) -> Sheet {
-  latest = lots.find(edit tx, lot).version
+  // The lock holds back the lot's next version until this report is saved. Otherwise that version
+  // could be printed without the work, though the work would count as reported before it.
+  latest = error.found(access.lock_version(edit tx, lot))
   if version < 1 or version > latest {
     fail error.new(422, "the lot's versions are 1 to {latest}", code: "no_such_version")
   }
