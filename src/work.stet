@@ -16,9 +16,12 @@ import ./refusals
 import ./site { Action, Installed, Label, Listed, Refused, Sheet, Site }
 
 pub fn add_routes(edit router: http.Router<Text>) {
-  // A report may name every room or point of the largest house.
+  // A report may name every room or point of the largest house, and send each point's `was`.
   router.with(http.Options { max_body: 1 << 20 }, group => {
     group.change("POST /lots/:lot/cables", record_cables)
+  })
+
+  router.with(http.Options { max_body: 16 << 20, cpu: 5s }, group => {
     group.change("POST /lots/:lot/finished-rework", sign_off)
   })
 

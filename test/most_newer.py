@@ -29,7 +29,10 @@ def most_newer_options():
 
     turned = {"version": 2, "house_type": "big", "revision": 2, "is_mirrored": True}
     call("PUT", "/lots/big/design", turned)
-    assert len(call("GET", "/lots/big/schedule")["rework"]) == 14498
+    was = {item["point"]: item["was"] for item in call("GET", "/lots/big/schedule")["rework"]}
+    assert len(was) == 14498
+    call("POST", "/lots/big/finished-rework", {"version": 3, "points": list(was), "was": was})
+    assert call("GET", "/lots/big/schedule")["rework"] == []
     assert len(call("GET", "/lots/big/versions")["items"][2]["options"]) == 201
 
 
