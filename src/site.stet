@@ -66,6 +66,14 @@ claim every room: Code { (Site {}).awaits(room) }
 
 pub fn Site.line_of(self, point: Str) -> Line? { @installed.get(point)?.line }
 
+// All that's installed now was on record in `printed`, or was reported once this version was made.
+// Each report keeps that true of any schedule that was printed while the version was the latest.
+spec fn Site.follows(self, printed: Site, version: Int) -> Bool {
+  every point, fitted in @installed {
+    printed.installed.get(point) == fitted or fitted.reported_in >= version
+  }
+}
+
 // ## Listing rework
 
 pub type Action = add | move | alter | remove
@@ -323,6 +331,12 @@ pub fn Site.wire(edit self, sheet: Sheet, rooms: Set<Code>) -> Map<Label, Instal
     every label, fitted in result { (old self).is_reported(label, fitted, sheet, rooms) }
   }
 
+  claim every printed: Site, version: Int {
+    if version <= sheet.latest and (old self).follows(printed, version) {
+      @follows(printed, version)
+    }
+  }
+
   // Cables are work on each point that the sheet has in their rooms, even one that was on record.
   // They shut out older sheets from just those points and their spares, and let none back in.
   claim if succeeds {
@@ -444,6 +458,26 @@ pub fn Site.sign_off(edit self, sheet: Sheet, point: Label, listed: Listed = Map
         } else {
           (old @removed_by).get(code)
         }
+    }
+  }
+
+  // What's taken out was on the electrician's job: the one that they sent, or else the one on every
+  // schedule of their version.
+  claim if succeeds and (old self).line_of(point) is some(taken_out) {
+    if listed.has(point) {
+      listed[point] == taken_out
+    } else {
+      is_spare(point) or every printed: Site {
+        if (old self).follows(printed, sheet.version) {
+          printed.rework_on(point, sheet.lines) is some(job) and job.was == taken_out
+        }
+      }
+    }
+  }
+
+  claim every printed: Site, version: Int {
+    if version <= sheet.latest and (old self).follows(printed, version) {
+      @follows(printed, version)
     }
   }
 
