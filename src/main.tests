@@ -1266,6 +1266,43 @@ test "a newer option that's withdrawn as it's chosen is either kept or never sol
   })
 }
 
+// ## Newer options that were drawn on another plan
+
+// Runs the scene with README.md's cottage, and lot a on its first revision.
+fn with_first_plan(scene: fn()) {
+  with_server(() => {
+    expect admin().put("/house-types/cottage", example_cottage).status() == 200
+    expect add_lot("a").status() == 201
+    scene()
+  })
+}
+
+fn redraw(change: fn(edit Plan)) {
+  var plan = json.decode<Plan>(admin().get("/house-types/cottage").json_at("standard"))
+  change(edit plan)
+  expect put_plan(admin(), plan).status() == 200
+}
+
+fn expect_needs_move(option: Str, chosen: [Text]) {
+  refused = refusal_of("a", chosen)
+  expect_not_offered(option, refused)
+  expect refused.text_at("error").contains("an estimator has to move the lot first")
+}
+
+test "a cooker isn't sold onto a weaker circuit than the latest plan has" {
+  with_first_plan(() => {
+    redraw(plan => plan.circuits["power"].amps = 40)
+    offer("cooker", [:add_point(outlet("cooker", "40 A cooker", "kitchen"))])
+    offer("shaver", [samples.add("shaver", :outlet, "hall", "lights")])
+
+    expect_needs_move("cooker", ["cooker"])
+    expect choose("a", 1, ["shaver"]).int_at("version") == 2
+    expect change_design("a", 2, 4).status() == 200
+    expect choose("a", 3, ["cooker", "shaver"]).int_at("version") == 4
+    expect printout(schedule("a")).points["cooker"].amps == 40
+  })
+}
+
 // ## Cables that an earlier build recorded
 
 // Leaves the rows as a build without confirmed_point would have, and has the server fill that
