@@ -125,11 +125,9 @@ fn find_offer(edit tx: Tx, current: Lot?, wanted: Lot, own: Design) -> Offer {
     any load_newer(_, key) returned held { key == was.key() and identical(result.held, held) }
   }
 
-  claim if succeeds and not result.on_sale.is_empty() {
+  claim if succeeds and result.latest is some(on_sale) {
     any house_types.find_revision(_, house_type, number) returned some(latest) {
-      house_type == wanted.house_type
-        and number is none
-        and identical(result.on_sale, latest.design.value.packs)
+      house_type == wanted.house_type and number is none and identical(on_sale, latest.design.value)
     }
   }
 
@@ -142,7 +140,7 @@ fn find_offer(edit tx: Tx, current: Lot?, wanted: Lot, own: Design) -> Offer {
   if lacking.all(option => was.options.has(option)) { return Offer { held } }
 
   latest = house_types.find_revision(edit tx, wanted.house_type) else fail no_such_design()
-  Offer { held, on_sale: latest.design.value.packs }
+  Offer { held, latest: take latest.design.value }
 }
 
 // ## Making versions

@@ -1,18 +1,24 @@
 // The options that a lot may have beside those of its own revision. They're drawn on the lot's own
 // standard plan, so selling one brings in none of the other edits that have been made since.
 import ./design { Design, Pack }
-import ./options
+import ./lines
+import ./options { NamedPoint }
 import ./plan { Code, Plan }
 
 pub type Packs = Map<Code, Pack>
 
-// `held` has the lot's newer options as they were sold, and `on_sale` has those that may be added.
-pub data Offer { held: Packs = Map(), on_sale: Packs = Map() }
+// `held` has the lot's newer options as they were sold. Any other comes from the `latest` revision,
+// which is none if nothing is being sold.
+pub data Offer { held: Packs = Map(), latest: Design? = none }
+
+spec fn Offer.for_sale(self, option: Code) -> Pack? {
+  if @latest is some(latest) and latest.packs.get(option) is some(pack) { pack } else { none }
+}
 
 spec fn Offer.newer_pack(self, own: Design, option: Code) -> Pack? {
-  source = if @held.has(option) { @held } else { @on_sale }
+  found = if @held.has(option) { @held.get(option) } else { @for_sale(option) }
   if not own.packs.has(option)
-      and source.get(option) is some(pack)
+      and found is some(pack)
       and options.are_compatible(own.standard, pack.changes) {
     pack
   } else {
@@ -34,7 +40,7 @@ pub fn Offer.pick(self, own: Design, chosen: [Code]) -> Packs {
   var newer: Packs = Map()
   for option in chosen {
     if own.packs.has(option) { continue }
-    pack = @held.get(option) else @on_sale.get(option) else continue
+    pack = @held.get(option) else @latest?.packs.get(option) else continue
     if fits_alone(pack, own.standard) { newer[option] = pack }
   }
 
@@ -67,5 +73,22 @@ pub proof fn nothing_sold_is_replaced(offer: Offer, own: Design, chosen: [Code])
 
   claim if chosen.all(option => own.packs.has(option)) {
     identical(extend(own, offer.pick(own, chosen)), own)
+  }
+}
+
+// ## What a sale never does to a buyer
+
+// The lot, whose design is `own`, buys this option from `latest`.
+spec fn is_sold(pack: Pack, own: Design, latest: Design) -> Bool {
+  any option: Code { Offer { latest }.newer_pack(own, option) == pack }
+}
+
+// A point that an option puts in has the amps that it would have in a house on the latest plan.
+pub proof fn points_get_their_amps(pack: Pack, own: Design, latest: Design, named: NamedPoint) {
+  require is_sold(pack, own, latest)
+  require pack.changes.has(:add_point(named)) or pack.changes.has(:alter_point(named))
+  claim if options.combine(own.standard, pack.changes) returns bought
+      and options.combine(latest.standard, pack.changes) returns drawn {
+    lines.of(bought).get(named.code)?.amps == lines.of(drawn).get(named.code)?.amps
   }
 }

@@ -7,9 +7,11 @@ fn packs(code: Code, change: Change) -> Packs {
 
 fn toaster_in(room: Code) -> Packs { packs("toaster", add("toaster", :outlet, room, "power")) }
 
+fn selling(take packs: Packs) -> Design { Design { ..cottage_design(), packs } }
+
 test "a newer option is built along with the lot's own, and only if it's chosen" {
   own = cottage_design()
-  offer = Offer { on_sale: toaster_in("kitchen") }
+  offer = Offer { latest: selling(toaster_in("kitchen")) }
   expect offer.pick(own, ["island", "sauna"]).is_empty()
 
   chosen: List<Code> = ["island", "toaster"]
@@ -18,16 +20,18 @@ test "a newer option is built along with the lot's own, and only if it's chosen"
 }
 
 test "a newer option stays as it was sold, though it's since been edited or withdrawn" {
-  offer = Offer { held: toaster_in("kitchen"), on_sale: each(toaster_in("hall"), Map()) }
+  offer = Offer { held: toaster_in("kitchen"), latest: selling(each(toaster_in("hall"), Map())) }
   expect offer.pick(cottage_design(), ["toaster"]) == toaster_in("kitchen")
 }
 
 test "an option of the lot's own revision is never replaced" {
   edited = packs("island", remove("fridge"))
-  expect Offer { held: edited, on_sale: edited }.pick(cottage_design(), ["island"]).is_empty()
+  expect Offer { held: edited, latest: selling(edited) }.pick(cottage_design(), ["island"])
+    .is_empty()
 }
 
 test "a newer option has to fit the lot's own plan, without another option's help" {
-  offer = each(Offer { held: toaster_in("garage") }, Offer { on_sale: toaster_in("garage") })
+  offer =
+    each(Offer { held: toaster_in("garage") }, Offer { latest: selling(toaster_in("garage")) })
   expect offer.pick(cottage_design(), ["garage", "toaster"]).is_empty()
 }
