@@ -171,14 +171,12 @@ pub fn build(edit tx: Tx, current: Lot?, lot: Lot) -> Built {
   revision =
     house_types.find_revision(edit tx, lot.house_type, lot.revision) else fail no_such_design()
   own = take revision.design.value
-  newer = find_offer(edit tx, current, lot, own).pick(own, lot.options)
+  on_offer = find_offer(edit tx, current, lot, own)
+  newer = on_offer.pick(own, lot.options)
   design = offers.extend(own, newer)
   built = design.build(lot.options, lot.is_mirrored) catch e {
     match e {
-      NotOffered(missing) => fail refusals.about(
-        error.new(422, "revision {lot.revision} doesn't offer that option", code: "not_offered"),
-        missing.option,
-      )
+      NotOffered(missing) => fail not_offered(missing.option, lot.revision, on_offer)
       Incompatible(found) => fail refusals.with_clashes(
         error.conflict("these options can't be built together", code: "clash"),
         clashes.explain(design, lot.options, found.problems),
@@ -188,6 +186,20 @@ pub fn build(edit tx: Tx, current: Lot?, lot: Lot) -> Built {
 
   sources = design.sources(lot.options)
   Built { lot_copy: LotCopy { house: built.house, sources, finishes: built.finishes }, newer }
+}
+
+fn not_offered(option: Code, revision: Int, offer: Offer) -> error.Error {
+  refusal = if offer.is_on_sale(option) {
+    error.new(
+      422,
+      "that option doesn't suit revision {revision}, so an estimator has to move the lot first",
+      code: "not_offered",
+    )
+  } else {
+    error.new(422, "revision {revision} doesn't offer that option", code: "not_offered")
+  }
+
+  refusals.about(refusal, option)
 }
 
 fn no_such_design() -> error.Error {

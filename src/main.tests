@@ -10,7 +10,7 @@ import server/scenarios { Reply, TestClient, anonymous, as_user, kill, served_ro
 import server/test_db
 import ./design { Pack }
 import ./options { Change, NamedPoint, NamedRoom }
-import ./plan { Code, Kind, Name, Plan, Point, Room }
+import ./plan { Amps, Code, Kind, Name, Plan, Point, Room }
 import ./samples { cottage, cottage_with_finishes, move, remove, spot, swap_fitting }
 
 with scenarios
@@ -1040,6 +1040,11 @@ fn expect_not_offered(option: Str, reply: Reply) {
   expect reply.text_at("about") == option
 }
 
+fn expect_needs_move(option: Str, reply: Reply) {
+  expect_not_offered(option, reply)
+  expect reply.text_at("error").contains("an estimator has to move the lot first")
+}
+
 // Runs the scene with README.md's cottage and options, a mirrored lot 12, a lot 13, and three
 // options that were added after those.
 fn with_newer_options(scene: fn()) {
@@ -1130,7 +1135,9 @@ test "a newer option is sold as it stands, and not if it's withdrawn or another 
     expect admin().put("/house-types/villa/options/sauna", sauna).status() == 200
 
     for option in ["hall-kettle", "sauna"] {
-      expect_not_offered(option, refusal_of("13", [option]))
+      refused = refusal_of("13", [option])
+      expect_not_offered(option, refused)
+      expect refused.text_at("error") == "revision 3 doesn't offer that option"
     }
 
     expect choose("13", 1, ["toaster"]).int_at("version") == 2
@@ -1207,7 +1214,7 @@ test "a newer option that needs a newer plan isn't offered until the lot is move
     expect admin().put("/house-types/cottage", redrawn).status() == 200
     offer("late", [each(move("dimmer", spot("hall")), samples.add("tv", :outlet, "hall", "lamps"))])
 
-    expect_not_offered("late", refusal_of("13", ["late", "toaster"]))
+    expect_needs_move("late", refusal_of("13", ["late", "toaster"]))
     expect change_design("13", 1, latest_revision()).status() == 200
     expect choose("13", 2, ["late", "toaster"]).status() == 200
   })
@@ -1283,23 +1290,31 @@ fn redraw(change: fn(edit Plan)) {
   expect put_plan(admin(), plan).status() == 200
 }
 
-fn expect_needs_move(option: Str, chosen: [Text]) {
-  refused = refusal_of("a", chosen)
-  expect_not_offered(option, refused)
-  expect refused.text_at("error").contains("an estimator has to move the lot first")
-}
-
 test "a cooker isn't sold onto a weaker circuit than the latest plan has" {
   with_first_plan(() => {
     redraw(plan => plan.circuits["power"].amps = 40)
     offer("cooker", [:add_point(outlet("cooker", "40 A cooker", "kitchen"))])
     offer("shaver", [samples.add("shaver", :outlet, "hall", "lights")])
 
-    expect_needs_move("cooker", ["cooker"])
+    expect_needs_move("cooker", refusal_of("a", ["cooker"]))
     expect choose("a", 1, ["shaver"]).int_at("version") == 2
     expect change_design("a", 2, 4).status() == 200
     expect choose("a", 3, ["cooker", "shaver"]).int_at("version") == 4
     expect printout(schedule("a")).points["cooker"].amps == 40
+  })
+}
+
+test "a buyer keeps an option whose circuit has changed since it was sold" {
+  with_first_plan(() => {
+    offer_toaster("Double")
+    expect choose("a", 1, ["toaster"]).int_at("version") == 2
+    redraw(plan => plan.circuits["power"].amps = 40)
+    offer("no-kettle", [remove("kettle")])
+
+    expect choose("a", 2, ["toaster", "no-kettle"]).int_at("version") == 3
+    expect printout(schedule("a")).points["toaster"].amps == 20
+    expect change_design("a", 3, 1, is_mirrored: true).int_at("version") == 4
+    expect admin().get("/lots/a").json_at("options") == `["no-kettle","toaster"]`
   })
 }
 
@@ -2106,7 +2121,8 @@ test "two lots with different histories stay apart" {
 
 // ## Against a model of what's on sale
 // Each option adds an outlet with its own code, and each edit gives that or the standard kettle a
-// new fitting. So a schedule shows which edit of each one the lot has.
+// new fitting. So a schedule shows which edit of each one the lot has. They're all on one circuit,
+// whose amps `rerate` changes. A revision's Fittings have those too, as "power".
 
 type Extra = oven | tv | washer
 
@@ -2114,6 +2130,7 @@ type Sale =
   | define(Extra)
   | withdraw(Extra)
   | redraw
+  | rerate
   | toggle(Extra)
   | choose(Set<Extra>)
   | move(Lag)
@@ -2153,7 +2170,9 @@ fn ModelShop.choose(edit self, chosen: [Text]) {
     expect trial.status() == reply.status() and trial.body == reply.body
   }
 
-  @rebuild(chosen, [@house, @revisions[@revision - 1], @latest()], reply)
+  own = @revisions[@revision - 1]
+  on_sale: Fittings = if own["power"] == @latest()["power"] { @latest() } else { Map() }
+  @rebuild(chosen, [@house, own, on_sale], reply)
 }
 
 fn ModelShop.follow(edit self, sale: Sale) {
@@ -2166,9 +2185,13 @@ fn ModelShop.follow(edit self, sale: Sale) {
     }
     :withdraw(extra) => if next.swap_remove(extra.name) is not none { withdraw(extra.name) }
     :redraw => {
-      redrawn = example_cottage.replace("Double", fitting)
-      expect admin().put("/house-types/cottage", redrawn).status() == 200
+      redraw(plan => plan.points["kettle"].fitting = fitting)
       next["kettle"] = fitting
+    }
+    :rerate => {
+      amps: Amps = if next["power"] == "20" { 40 } else { 20 }
+      redraw(plan => plan.circuits["power"].amps = amps)
+      next["power"] = "{amps}"
     }
     :toggle(extra) => {
       var wanted = Set.of(@chosen())
@@ -2201,6 +2224,7 @@ test "a lot has each older or newer option as it was sold, and a preview agrees"
     expect add_lot("a").status() == 201 and wire("a", 1, ["kitchen"]).status() == 200
     standard: Fittings = Map.of_pairs([("kettle", "Double")])
     var shop = ModelShop { revisions: [standard], house: standard }
+    shop.revisions[0]["power"] = "20"
     opening: List<Sale> = [:define(:oven), :move(0), :define(:tv), :toggle(:tv)]
     for sale in opening + sales {
       shop.follow(sale)

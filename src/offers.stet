@@ -3,7 +3,7 @@
 import ./design { Design, Pack }
 import ./lines
 import ./options { NamedPoint }
-import ./plan { Code, Plan }
+import ./plan { Code, House, Plan }
 
 pub type Packs = Map<Code, Pack>
 
@@ -11,12 +11,31 @@ pub type Packs = Map<Code, Pack>
 // which is none if nothing is being sold.
 pub data Offer { held: Packs = Map(), latest: Design? = none }
 
-spec fn Offer.for_sale(self, option: Code) -> Pack? {
-  if @latest is some(latest) and latest.packs.get(option) is some(pack) { pack } else { none }
+pub fn Offer.is_on_sale(self, option: Str) -> Bool {
+  @latest is some(latest) and latest.packs.has(option)
+}
+
+// What a newer option needs of the lot's plan and the latest, to be sold.
+spec fn plans_agree(pack: Pack, own: Plan, latest: Plan) -> Bool {
+  every named: NamedPoint {
+    if pack.changes.has(:add_point(named)) or pack.changes.has(:alter_point(named)) {
+      own.circuits.get(named.point.circuit)?.amps == latest.circuits.get(named.point.circuit)?.amps
+    }
+  }
+}
+
+spec fn Offer.for_sale(self, own: Plan, option: Code) -> Pack? {
+  if @latest is some(latest)
+      and latest.packs.get(option) is some(pack)
+      and plans_agree(pack, own, latest.standard) {
+    pack
+  } else {
+    none
+  }
 }
 
 spec fn Offer.newer_pack(self, own: Design, option: Code) -> Pack? {
-  found = if @held.has(option) { @held.get(option) } else { @for_sale(option) }
+  found = if @held.has(option) { @held.get(option) } else { @for_sale(own.standard, option) }
   if not own.packs.has(option)
       and found is some(pack)
       and options.are_compatible(own.standard, pack.changes) {
@@ -31,6 +50,27 @@ fn fits_alone(pack: Pack, standard: Plan) -> Bool {
   true
 }
 
+fn has_same_amps(circuit: Code, own: Plan, latest: Plan) -> Bool {
+  own.circuits.get(circuit)?.amps == latest.circuits.get(circuit)?.amps
+}
+
+// An option may fit the lot's plan, and yet rely on an edit that only the latest one has.
+fn carries_over(pack: Pack, own: Plan, latest: Plan) -> Bool {
+  claim result == plans_agree(pack, own, latest)
+
+  pack.changes.all(change => match change {
+    :add_point(named) | :alter_point(named) => has_same_amps(named.point.circuit, own, latest)
+    else => true
+  })
+}
+
+// Returns the option as it would be sold now, unless the lot's plan rules that out.
+fn Offer.sell(self, own: Plan, option: Code) -> read Pack? {
+  latest = try @latest
+  pack = try latest.packs.get(option)
+  if carries_over(pack, own, latest.standard) { pack } else { none }
+}
+
 // Returns the chosen options that the lot's own revision lacks, and that it can be offered.
 pub fn Offer.pick(self, own: Design, chosen: [Code]) -> Packs {
   claim every option: Code {
@@ -40,7 +80,7 @@ pub fn Offer.pick(self, own: Design, chosen: [Code]) -> Packs {
   var newer: Packs = Map()
   for option in chosen {
     if own.packs.has(option) { continue }
-    pack = @held.get(option) else @latest?.packs.get(option) else continue
+    pack = @held.get(option) else @sell(own.standard, option) else continue
     if fits_alone(pack, own.standard) { newer[option] = pack }
   }
 
@@ -84,11 +124,21 @@ spec fn is_sold(pack: Pack, own: Design, latest: Design) -> Bool {
 }
 
 // A point that an option puts in has the amps that it would have in a house on the latest plan.
-pub proof fn points_get_their_amps(pack: Pack, own: Design, latest: Design, named: NamedPoint) {
+pub proof fn points_get_their_amps(
+  pack: Pack,
+  own: Design,
+  latest: Design,
+  bought: House,
+  drawn: House,
+  named: NamedPoint,
+) {
   require is_sold(pack, own, latest)
+  require options.is_built_from(bought.plan, own.standard, pack.changes)
+  require options.is_built_from(drawn.plan, latest.standard, pack.changes)
   require pack.changes.has(:add_point(named)) or pack.changes.has(:alter_point(named))
-  claim if options.combine(own.standard, pack.changes) returns bought
-      and options.combine(latest.standard, pack.changes) returns drawn {
-    lines.of(bought).get(named.code)?.amps == lines.of(drawn).get(named.code)?.amps
-  }
+  claim lines.of(bought).get(named.code)?.amps == lines.of(drawn).get(named.code)?.amps
+
+  options.circuit_is_changed_or_standard(
+    bought.plan, own.standard, drawn.plan, latest.standard, pack.changes, named.point.circuit,
+  )
 }

@@ -1,5 +1,6 @@
-import ./options { Change }
-import ./samples { add, cottage_design, remove }
+import ./options { Change, NamedCircuit }
+import ./plan { Circuit }
+import ./samples { add, cottage_design, move, point, remove, spot }
 
 fn packs(code: Code, change: Change) -> Packs {
   Map.of_pairs([(code, Pack { name: "An option", changes: [change] })])
@@ -34,4 +35,34 @@ test "a newer option has to fit the lot's own plan, without another option's hel
   offer =
     each(Offer { held: toaster_in("garage") }, Offer { latest: selling(toaster_in("garage")) })
   expect offer.pick(cottage_design(), ["garage", "toaster"]).is_empty()
+}
+
+// Says whether the cottage is sold an option with these changes, once its plan has been edited.
+fn sells(take changes: List<Change>, redraw: fn(edit Plan)) -> Bool {
+  var latest = selling(Map.of_pairs([("new", Pack { name: "An option", changes })]))
+  redraw(edit latest.standard)
+  Offer { latest }.pick(cottage_design(), ["new"]).has("new")
+}
+
+fn alter(code: Code, room: Code, circuit: Code) -> Change {
+  :alter_point(NamedPoint { code, point: point(:outlet, room, circuit) })
+}
+
+test "a point is only added or altered on a circuit whose amps haven't changed, either way" {
+  change = each(add("tv", :outlet, "hall", "lights"), alter("kettle", "kitchen", "lights"))
+  expect not sells([change], plan => plan.circuits["lights"].amps = each(5, 10))
+  expect sells([change], plan => plan.circuits["lights"].name = "Lamps")
+  expect sells([change], plan => plan.circuits["power"].amps = 40)
+}
+
+test "new amps don't stop a move, a removal, or a point on the option's own circuit" {
+  car = NamedCircuit { code: "car", circuit: Circuit { name: "Car", amps: 32 } }
+  changes: List<Change> = [
+    move("kettle", spot("hall")),
+    remove("fridge"),
+    :add_circuit(car),
+    add("charger", :outlet, "hall", "car"),
+  ]
+
+  expect sells(changes, plan => plan.circuits["power"].amps = 40)
 }

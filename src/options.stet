@@ -156,6 +156,21 @@ pub proof fn same_changes_same_plan(
   prove every link: Link { agree_on(:link(link), a, b) }
 }
 
+// On two standard plans, the same changes give a circuit one value, or else leave it as each had
+// it.
+pub proof fn circuit_is_changed_or_standard(
+  a: Plan,
+  standard_a: Plan,
+  b: Plan,
+  standard_b: Plan,
+  changes: [Change],
+  code: Code,
+) {
+  require is_built_from(a, standard_a, changes), is_built_from(b, standard_b, changes)
+  claim agree_on(:circuit(code), a, b)
+    or (is_standard(:circuit(code), standard_a, a) and is_standard(:circuit(code), standard_b, b))
+}
+
 // ## Combining changes
 
 pub type Problem =
