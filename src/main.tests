@@ -1318,6 +1318,29 @@ test "a buyer keeps an option whose circuit has changed since it was sold" {
   })
 }
 
+test "a finish pack isn't sold if a swap is for a fitting that only the latest plan has" {
+  with_first_plan(() => {
+    redraw(plan => plan.points["kettle"].fitting = "Twin")
+    switches = swap_fitting("One-gang", "Chrome one-gang")
+    offer("chrome", [swap_fitting("Twin", "Chrome twin"), switches])
+    offer("tv", [:add_point(outlet("tv", "Twin", "hall"))])
+    offer("switches", [switches])
+
+    expect_needs_move("chrome", refusal_of("a", ["chrome"]))
+    expect_needs_move("chrome", refusal_of("a", ["chrome", "tv"]))
+    expect choose("a", 1, ["switches", "tv"]).int_at("version") == 2
+  })
+}
+
+test "a finish pack isn't sold if a swap is for a room that only the latest plan has" {
+  with_first_plan(() => {
+    renamed = example_cottage.replace(`"kitchen"`, `"diner"`)
+    expect admin().put("/house-types/cottage", renamed).status() == 200
+    offer("chrome", [swap_fitting("Double", "Chrome double", "diner")])
+    expect_needs_move("chrome", refusal_of("a", ["chrome"]))
+  })
+}
+
 // ## Cables that an earlier build recorded
 
 // Leaves the rows as a build without confirmed_point would have, and has the server fill that
