@@ -119,7 +119,7 @@ spec fn Design.has_swap(self, option: Code, swap: Swap) -> Bool {
   @packs.get(option) is some(pack) and pack.changes.has(:swap_fitting(swap))
 }
 
-spec fn matches(swap: Swap, point: Point) -> Bool {
+pub spec fn matches(swap: Swap, point: Point) -> Bool {
   swap.from == point.fitting and (swap.room is none or swap.room == point.at.room)
 }
 

@@ -2,7 +2,7 @@
 // standard plan, so selling one brings in none of the other edits that have been made since.
 import ./design { Design, Pack }
 import ./lines
-import ./options { NamedPoint }
+import ./options { NamedPoint, Swap }
 import ./plan { Code, House, Plan }
 
 pub type Packs = Map<Code, Pack>
@@ -17,6 +17,20 @@ pub fn Offer.is_on_sale(self, option: Str) -> Bool {
 
 // What a newer option needs of the lot's plan and the latest, to be sold.
 spec fn plans_agree(pack: Pack, own: Plan, latest: Plan) -> Bool {
+  amps_agree(pack, own, latest) and swaps_agree(pack, own, latest)
+}
+
+spec fn has_match(plan: Plan, swap: Swap) -> Bool {
+  any _, point in plan.points { design.matches(swap, point) }
+}
+
+spec fn swaps_agree(pack: Pack, own: Plan, latest: Plan) -> Bool {
+  every swap: Swap {
+    if pack.changes.has(:swap_fitting(swap)) and has_match(latest, swap) { has_match(own, swap) }
+  }
+}
+
+spec fn amps_agree(pack: Pack, own: Plan, latest: Plan) -> Bool {
   every named: NamedPoint {
     if pack.changes.has(:add_point(named)) or pack.changes.has(:alter_point(named)) {
       own.circuits.get(named.point.circuit)?.amps == latest.circuits.get(named.point.circuit)?.amps
