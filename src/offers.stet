@@ -2,7 +2,7 @@
 // standard plan, so selling one brings in none of the other edits that have been made since.
 import ./design { Design, Pack }
 import ./lines
-import ./options { NamedPoint, Swap }
+import ./options { NamedPoint, Swap, Target }
 import ./plan { Code, House, Plan }
 
 pub type Packs = Map<Code, Pack>
@@ -68,21 +68,37 @@ fn has_same_amps(circuit: Code, own: Plan, latest: Plan) -> Bool {
   own.circuits.get(circuit)?.amps == latest.circuits.get(circuit)?.amps
 }
 
+// Returns the targets of all swaps that would match one of the plan's points.
+fn targets_in(plan: Plan) -> Set<Target> {
+  claim every swap: Swap { result.has(swap.target()) == has_match(plan, swap) }
+
+  in_house = plan.points.map((_, point) => Target { fitting: point.fitting, room: none })
+  in_rooms = plan.points.map((_, point) => Target { fitting: point.fitting, room: point.at.room })
+  Set.of(in_house + in_rooms)
+}
+
 // An option may fit the lot's plan, and yet rely on an edit that only the latest one has.
-fn carries_over(pack: Pack, own: Plan, latest: Plan) -> Bool {
+fn carries_over(pack: Pack, own: Plan, latest: Plan, new_targets: Set<Target>) -> Bool {
+  proved require every swap: Swap {
+    new_targets.has(swap.target()) == (has_match(latest, swap) and not has_match(own, swap))
+  }
+
   claim result == plans_agree(pack, own, latest)
 
   pack.changes.all(change => match change {
     :add_point(named) | :alter_point(named) => has_same_amps(named.point.circuit, own, latest)
+    :swap_fitting(swap) => not new_targets.has(swap.target())
     else => true
   })
 }
 
-// Returns the option as it would be sold now, unless the lot's plan rules that out.
-fn Offer.sell(self, own: Plan, option: Code) -> read Pack? {
-  latest = try @latest
-  pack = try latest.packs.get(option)
-  if carries_over(pack, own, latest.standard) { pack } else { none }
+// Returns the latest revision's options that carry over to the lot's plan.
+fn Offer.sellable(self, own: Plan) -> Packs {
+  claim every option: Code { result.get(option) == @for_sale(own, option) }
+
+  latest = @latest else return Map()
+  new_targets = targets_in(latest.standard).difference(targets_in(own))
+  latest.packs.filter((_, pack) => carries_over(pack, own, latest.standard, new_targets))
 }
 
 // Returns the chosen options that the lot's own revision lacks, and that it can be offered.
@@ -91,10 +107,11 @@ pub fn Offer.pick(self, own: Design, chosen: [Code]) -> Packs {
     result.get(option) == if chosen.has(option) { @newer_pack(own, option) } else { none }
   }
 
+  sellable = @sellable(own.standard)
   var newer: Packs = Map()
   for option in chosen {
     if own.packs.has(option) { continue }
-    pack = @held.get(option) else @sell(own.standard, option) else continue
+    pack = @held.get(option) else sellable.get(option) else continue
     if fits_alone(pack, own.standard) { newer[option] = pack }
   }
 

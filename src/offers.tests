@@ -1,6 +1,6 @@
 import ./options { Change, NamedCircuit }
 import ./plan { Circuit }
-import ./samples { add, cottage_design, move, point, remove, spot }
+import ./samples { add, cottage_design, move, point, remove, spot, swap_fitting }
 
 fn packs(code: Code, change: Change) -> Packs {
   Map.of_pairs([(code, Pack { name: "An option", changes: [change] })])
@@ -65,4 +65,19 @@ test "new amps don't stop a move, a removal, or a point on the option's own circ
   ]
 
   expect sells(changes, plan => plan.circuits["power"].amps = 40)
+}
+
+test "a swap that matches in the latest plan needs one point with both its fitting and its room" {
+  in_hall = swap_fitting("white", "chrome", "hall")
+  expect sells([in_hall], plan => plan.points["kettle"].at.room = "hall")
+  expect not sells([swap_fitting("tin", "chrome")], plan => plan.points["kettle"].fitting = "tin")
+
+  // The lot's hall has points, and it has white ones elsewhere.
+  var own = cottage_design()
+  for code in ["pendant", "down"] { own.standard.points[code].fitting = "brass" }
+  expect Offer { latest: selling(packs("new", in_hall)) }.pick(own, ["new"]).is_empty()
+}
+
+test "a swap that's only for other options' points doesn't stop a sale" {
+  expect sells([swap_fitting("brass", "gold"), swap_fitting("white", "tin", "garage")], _ => {})
 }
