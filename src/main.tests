@@ -1341,6 +1341,20 @@ test "a finish pack isn't sold if a swap is for a room that only the latest plan
   })
 }
 
+test "an option that alters a point isn't sold if the plan has since moved that point" {
+  with_first_plan(() => {
+    redraw(plan => plan.points["kettle"].at = spot("hall"))
+    offer("usb", [:alter_point(outlet("kettle", "USB", "hall"))])
+    pendant = admin().get("/house-types/cottage").json_at("standard.points.pendant")
+    batten = Point { ..json.decode<Point>(pendant), fitting: "Batten" }
+    offer("batten", [:alter_point(NamedPoint { code: "pendant", point: batten })])
+
+    expect_needs_move("usb", refusal_of("a", ["usb"]))
+    expect choose("a", 1, ["batten"]).int_at("version") == 2
+    expect entries(schedule("a"))["kettle"].at.room == "kitchen"
+  })
+}
+
 // ## Cables that an earlier build recorded
 
 // Leaves the rows as a build without confirmed_point would have, and has the server fill that
