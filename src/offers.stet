@@ -17,7 +17,17 @@ pub fn Offer.is_on_sale(self, option: Str) -> Bool {
 
 // What a newer option needs of the lot's plan and the latest, to be sold.
 spec fn plans_agree(pack: Pack, own: Plan, latest: Plan) -> Bool {
-  amps_agree(pack, own, latest) and swaps_agree(pack, own, latest)
+  amps_agree(pack, own, latest)
+    and swaps_agree(pack, own, latest)
+    and alters_agree(pack, own, latest)
+}
+
+spec fn amps_agree(pack: Pack, own: Plan, latest: Plan) -> Bool {
+  every named: NamedPoint {
+    if pack.changes.has(:add_point(named)) or pack.changes.has(:alter_point(named)) {
+      own.circuits.get(named.point.circuit)?.amps == latest.circuits.get(named.point.circuit)?.amps
+    }
+  }
 }
 
 spec fn has_match(plan: Plan, swap: Swap) -> Bool {
@@ -30,10 +40,11 @@ spec fn swaps_agree(pack: Pack, own: Plan, latest: Plan) -> Bool {
   }
 }
 
-spec fn amps_agree(pack: Pack, own: Plan, latest: Plan) -> Bool {
-  every named: NamedPoint {
-    if pack.changes.has(:add_point(named)) or pack.changes.has(:alter_point(named)) {
-      own.circuits.get(named.point.circuit)?.amps == latest.circuits.get(named.point.circuit)?.amps
+// An `alter` repeats all of its thing, so it would bring any other edit of that with it.
+spec fn alters_agree(pack: Pack, own: Plan, latest: Plan) -> Bool {
+  every change in pack.changes {
+    if change is :alter_room(_) | :alter_circuit(_) | :alter_point(_) {
+      options.agree_on(change.thing(), own, latest)
     }
   }
 }

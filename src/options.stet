@@ -105,7 +105,7 @@ spec fn is_carried_out(change: Change, standard: Plan, built: Plan) -> Bool {
   }
 }
 
-spec fn agree_on(thing: Thing, a: Plan, b: Plan) -> Bool {
+pub spec fn agree_on(thing: Thing, a: Plan, b: Plan) -> Bool {
   match thing {
     :room(code) => a.rooms.get(code) == b.rooms.get(code)
     :circuit(code) => a.circuits.get(code) == b.circuits.get(code)
