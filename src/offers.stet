@@ -97,9 +97,14 @@ fn carries_over(pack: Pack, own: Plan, latest: Plan, new_targets: Set<Target>) -
   claim result == plans_agree(pack, own, latest)
 
   pack.changes.all(change => match change {
-    :add_point(named) | :alter_point(named) => has_same_amps(named.point.circuit, own, latest)
+    :add_point(named) => has_same_amps(named.point.circuit, own, latest)
+    :alter_point(named) => has_same_amps(named.point.circuit, own, latest)
+      and own.points.get(named.code) == latest.points.get(named.code)
+    :alter_room(named) => own.rooms.get(named.code) == latest.rooms.get(named.code)
+    :alter_circuit(named) => own.circuits.get(named.code) == latest.circuits.get(named.code)
     :swap_fitting(swap) => not new_targets.has(swap.target())
-    else => true
+    :add_room(_) | :add_circuit(_) | :move_point(_) | :connect(_) => true
+    :remove_room(_) | :remove_circuit(_) | :remove_point(_) | :disconnect(_) => true
   })
 }
 

@@ -1,5 +1,5 @@
-import ./options { Change, NamedCircuit }
-import ./plan { Circuit }
+import ./options { Change, NamedCircuit, NamedRoom }
+import ./plan { Circuit, Room }
 import ./samples { add, cottage_design, move, point, remove, spot, swap_fitting }
 
 fn packs(code: Code, change: Change) -> Packs {
@@ -80,4 +80,30 @@ test "a swap that matches in the latest plan needs one point with both its fitti
 
 test "a swap that's only for other options' points doesn't stop a sale" {
   expect sells([swap_fitting("brass", "gold"), swap_fitting("white", "tin", "garage")], _ => {})
+}
+
+test "a room, a circuit or a point is only altered if the plan still has it just as the lot does" {
+  changes: List<Change> = [
+    :alter_room(NamedRoom { code: "hall", room: Room { name: "Lobby", floor: 0 } }),
+    :alter_circuit(NamedCircuit { code: "lights", circuit: Circuit { name: "Lights", amps: 10 } }),
+    alter("kettle", "kitchen", "power"),
+  ]
+
+  expect not sells(changes, plan => plan.rooms["hall"].floor = 1)
+  expect not sells(changes, plan => plan.circuits["lights"].name = "Lamps")
+  expect not sells(changes, plan => plan.points["kettle"].at.height_mm = 451)
+  expect sells(changes, plan => {
+    plan.rooms["landing"].floor = 2
+    plan.circuits["power"].name = "Sockets"
+    plan.points["fridge"].fitting = "steel"
+  })
+}
+
+test "an option that's been sold is kept, though it would fail every check now" {
+  changes: List<Change> = [alter("kettle", "kitchen", "power"), swap_fitting("tin", "chrome")]
+  held: Packs = Map.of_pairs([("sold", Pack { name: "An option", changes })])
+  var latest = selling(held)
+  latest.standard.circuits["power"].amps = 40
+  latest.standard.points["kettle"].fitting = "tin"
+  expect Offer { held, latest }.pick(cottage_design(), ["sold"]) == held
 }
