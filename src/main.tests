@@ -123,15 +123,16 @@ test "the list of accounts is the same whatever their tokens are" {
 
 // ## House types
 
-fn put_plan(by: TestClient, standard: Plan) -> Reply {
+fn put_plan(by: TestClient, standard: Plan, query: Str = "") -> Reply {
   by.put(
-    "/house-types/cottage",
+    "/house-types/cottage{query}",
     json.object().put("name", "Cottage").put("standard", standard).finish(),
   )
 }
 
-fn put_option(by: TestClient, code: Str, take changes: List<Change>) -> Reply {
-  by.put("/house-types/cottage/options/{code}", json.encode(Pack { name: "An option", changes }))
+fn put_option(by: TestClient, code: Str, take changes: List<Change>, query: Str = "") -> Reply {
+  body = json.encode(Pack { name: "An option", changes })
+  by.put("/house-types/cottage/options/{code}{query}", body)
 }
 
 test "each edit of a house type is a new revision, and the old ones can still be read" {
@@ -211,6 +212,36 @@ test "options that are added at the same time are all kept" {
     expect revisions.sorted() == [2, 3, 4]
     expect json.decode<Map<Text, Pack>>(admin().get("/house-types/cottage").json_at("options")).size
       == 3
+  })
+}
+
+fn cottage_with(outlet: Code) -> Plan {
+  var plan = cottage()
+  plan.points[outlet] = samples.point(:outlet, "hall", "power")
+  plan
+}
+
+fn expect_stale(reply: Reply) {
+  expect reply.status() == 409 and reply.text_at("code") == "stale_revision"
+}
+
+test "an edit that names the revision it read doesn't undo a later one" {
+  with_server(() => {
+    _ = put_plan(admin(), cottage())
+    expect put_plan(admin(), cottage_with("a"), "?revision=1").int_at("revision") == 2
+
+    before = test_db.read_rows()
+    expect_stale(put_plan(admin(), cottage_with("b"), "?revision=1"))
+    expect put_plan(admin(), cottage_with("a"), "?revision=1").int_at("revision") == 2
+    expect_stale(put_option(admin(), "no-kettle", [remove("kettle")], "?revision=1"))
+    expect test_db.read_rows() == before
+
+    for _ in 0..2 {
+      expect put_option(admin(), "no-kettle", [remove("kettle")], "?revision=2").int_at("revision")
+        == 3
+    }
+
+    expect put_plan(admin(), cottage_with("b"), each("", "?revision=")).int_at("revision") == 4
   })
 }
 
