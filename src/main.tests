@@ -245,6 +245,70 @@ test "an edit that names the revision it read doesn't undo a later one" {
   })
 }
 
+// An estimator reads a revision that's `lag` old, and adds an outlet to its plan or to its option.
+data Edit { lag: Lag, outlet: Extra, is_optional: Bool }
+type Edits = List<Edit> where it.size <= 12
+
+data Drawn is json.Json { standard: Plan, options: Map<Text, Pack> }
+
+fn drawn_in(revision: Int) -> Drawn {
+  json.decode<Drawn>(admin().get("/house-types/cottage?revision={revision}").body)
+}
+
+fn Edit.code(self) -> Code { "{@outlet}-{@is_optional}" }
+fn Edit.change(self) -> Change { samples.add(@code(), :outlet, "hall", "power") }
+
+fn Edit.send(self, revision: Int) -> Reply {
+  var seen = drawn_in(revision)
+  if @is_optional {
+    var changes = seen.options["extras"].changes
+    changes.push_unique(@change())
+    return put_option(admin(), "extras", changes, "?revision={revision}")
+  }
+
+  seen.standard.points[@code()] = samples.point(:outlet, "hall", "power")
+  put_plan(admin(), seen.standard, "?revision={revision}")
+}
+
+fn Edit.is_in(self, drawn: Drawn) -> Bool {
+  drawn.standard.points.has(@code()) or drawn.options["extras"].changes.has(@change())
+}
+
+fn with_editors(scene: fn()) {
+  with_server(() => {
+    _ = put_plan(admin(), cottage())
+    expect put_option(admin(), "extras", []).int_at("revision") == 2
+    scene()
+  })
+}
+
+test "no outlet that an estimator was told is saved is lost to another's edit" (edits: Edits) {
+  set_time_limit(5m)
+  with_editors(() => {
+    var saved = List<Edit>()
+    for next in edits {
+      latest = latest_revision()
+      seen = max(latest - next.lag, 2)
+      reply = next.send(seen)
+      if seen == latest { expect reply.status() == 200 } else { expect latest_revision() == latest }
+      if reply.status() == 200 { saved.push(next) } else { expect_stale(reply) }
+
+      now = drawn_in(latest_revision())
+      expect saved.all(earlier => earlier.is_in(now))
+    }
+  })
+}
+
+test "of two estimators who edit one revision at once, one is told to look again" {
+  with_editors(() => {
+    is_optional = each(false, true)
+    edits = [Extra.oven, :tv].map(outlet => Edit { lag: 0, outlet, is_optional })
+    outcomes = simulate(only: [], () => tasks.map_index(2, i => outcome(edits[i].send(2))))
+    expect outcomes.sorted() == ["done", "stale_revision"] and latest_revision() == 3
+    for i, sent in edits { expect sent.is_in(drawn_in(3)) == (outcomes[i] == "done") }
+  })
+}
+
 // ## Lots
 
 fn add_lot(lot: Str, is_mirrored: Bool = false, by: TestClient = admin()) -> Reply {
