@@ -44,6 +44,7 @@ data Saved is Json { revision: Int }
 
 fn save(edit tx: Tx, by: Estimator, code: Str, latest: Revision?, take design: Design) -> Saved {
   proved require design.has_no_slips()
+  claim if latest?.design.value == design { Tx.execute never called }
 
   if latest is some(same) and same.design.value == design { return Saved { revision: same.number } }
 
@@ -92,19 +93,32 @@ type Standard = Plan
 data Definition is Json { name: Name, standard: Standard }
 
 // The house type keeps its options, so they have to fit the new plan.
-fn put(by: Estimator, edit tx: Tx, code: Code, new: Definition) -> Saved {
+fn put(by: Estimator, edit tx: Tx, code: Code, seen: Which, new: Definition) -> Saved {
+  claim before save(_, _, _, replaced, saved) { undoes_nothing(seen, replaced, saved) }
+
   latest = find_revision(edit tx, code)
   packs = latest?.design.value.packs else Map()
   design = Design { name: new.name, standard: new.standard, packs }
+  check_is_fresh(seen, latest, design)
   check_builds(design, none)
   check_options(design, design.packs.keys())
   save(edit tx, by, code, latest, design)
 }
 
-fn put_option(by: Estimator, edit tx: Tx, code: Code, option: Code, pack: Pack) -> Saved {
+fn put_option(
+  by: Estimator,
+  edit tx: Tx,
+  code: Code,
+  option: Code,
+  seen: Which,
+  pack: Pack,
+) -> Saved {
+  claim before save(_, _, _, replaced, saved) { undoes_nothing(seen, replaced, saved) }
+
   latest = error.found(find_revision(edit tx, code))
   var design = copy latest.design.value
   design.packs[option] = pack
+  check_is_fresh(seen, latest, design)
   if design.packs.size > max_options
       or design.packs.map((_, offered) => offered.changes.size).sum() > max_changes {
     fail error.new(
@@ -124,6 +138,21 @@ fn withdraw_option(by: Estimator, edit tx: Tx, code: Code, option: Code) -> Save
   _ = error.found(design.packs.swap_remove(option))
   check_options(design, [])
   save(edit tx, by, code, latest, design)
+}
+
+// The edit names no revision, or names the one that it replaces, or leaves that as it is.
+spec fn undoes_nothing(seen: Which, replaced: Revision?, design: Design) -> Bool {
+  seen.revision is none
+    or (replaced is some(latest)
+      and (seen.revision == latest.number or latest.design.value == design))
+}
+
+// A plan or an option is replaced whole, so an edit of an old revision could undo someone's work.
+// It's checked first, since another refusal could be about edits that the caller hasn't seen.
+fn check_is_fresh(seen: Which, latest: Revision?, design: Design) {
+  number = seen.revision else return
+  if latest is some(found) and (found.number == number or found.design.value == design) { return }
+  fail error.conflict("revision {number} isn't the house type's latest", code: "stale_revision")
 }
 
 // Tries these options with the standard plan. Every option's swaps are checked, since any edit may

@@ -245,6 +245,27 @@ test "an edit that names the revision it read doesn't undo a later one" {
   })
 }
 
+test "a revision that isn't the latest is refused before the edit is judged, even if there's none" {
+  with_server(() => {
+    expect_stale(put_plan(admin(), cottage(), each("?revision=0", "?revision=1")))
+    expect put_option(admin(), "no-up", [remove("up")], "?revision=1").status() == 404
+    _ = put_plan(admin(), cottage())
+    _ = put_plan(admin(), cottage_with("a"))
+    _ = put_option(admin(), "no-a", [remove("a")])
+
+    before = test_db.read_rows()
+    for query in ["?revision=1", "?revision=4"] {
+      expect_stale(put_plan(admin(), cottage_with("b"), query))
+      expect_stale(put_option(admin(), "typo", [remove("kettel")], query))
+    }
+
+    expect put_plan(admin(), cottage_with("b"), "?revision=3").text_at("code") == "bad_option"
+    expect put_option(admin(), "no-a", [], "?revision=1&revision=3").status() == 400
+    expect_refuses("revision", admin().delete("/house-types/cottage/options/no-a?revision=1"))
+    expect test_db.read_rows() == before
+  })
+}
+
 // An estimator reads a revision that's `lag` old, and adds an outlet to its plan or to its option.
 data Edit { lag: Lag, outlet: Extra, is_optional: Bool }
 type Edits = List<Edit> where it.size <= 12
@@ -1847,6 +1868,7 @@ fn set_up_team(name: Str) -> Customer {
 
   // Each role does its own job, which also shows the access test a request that works.
   expect put_plan(estimator, cottage()).status() == 200
+  expect put_plan(estimator, cottage(), "?revision=1").status() == 200
   expect put_option(estimator, "spare", [remove("up")]).status() == 200
   expect estimator.delete("/house-types/cottage/options/spare").status() == 200
   revision = put_option(estimator, "bare", [remove("kettle"), remove("fridge")]).int_at("revision")

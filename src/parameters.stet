@@ -6,6 +6,11 @@ import server/http
 
 // Lists the fields of each route's `http.Query`. A route that isn't here takes no parameters.
 fn route_takes(method: Str, pattern: Str, name: Str) -> Bool {
+  if method == "PUT" {
+    return pattern is "/house-types/:code" | "/house-types/:code/options/:option"
+      and name == "revision"
+  }
+
   if method is not "GET" | "HEAD" { return false }
 
   match pattern {

@@ -87,6 +87,8 @@ def largest_house():
 
     call("PUT", "/house-types/big/options/one-more", {"name": NAME, "changes": []}, status=422)
     revision = call("PUT", "/house-types/big", design(3997, 500) | {"name": "Big"})["revision"]
+    stale = call("PUT", f"/house-types/big?revision={revision - 1}", design(3997, 500), status=409)
+    assert stale["code"] == "stale_revision"
     call("GET", "/house-types/big")
     call("POST", "/lots", {"lot": "big", "house_type": "big", "is_mirrored": False}, status=201)
     call("GET", "/lots/big/preview?" + "&".join(f"option={option}" for option in options))
