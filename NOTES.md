@@ -1,11 +1,8 @@
 # Notes
 
 ## Open questions
-- Should a newer option be sold if it doesn't fit the lot's own standard plan, as when it uses a
-  circuit that was drawn later? For now it gets 422 `not_offered` until an estimator moves the lot.
-- Should a buyer keep a newer option that has since been withdrawn, when an estimator moves the lot
-  to a later revision? For now they do, though a withdrawn option of the lot's own revision still
-  stops that move.
+- Should a newer option that *moves* a point be refused if that point, or its circuit's amps, have
+  changed since the lot's revision? For now it's sold, since only adds and alters are compared.
 
 ## Rules that must always hold
 1. Every light keeps at least one switch.
@@ -30,6 +27,10 @@
     latest version would.
 15. A refused choice leaves the lot exactly as it was.
 16. A choice never changes a lot's standard plan, or an option that the buyer keeps.
+17. An installed point is never dropped by signing off a job that didn't list it.
+18. A newer option is sold only if it passes README.md's three checks of the lot's standard plan
+    against the latest, and a buyer never loses one to a later edit.
+19. An edit that names an old revision changes nothing.
 
 ## Other rules
 - There's one contractor and one developer, so everyone who's signed in sees every lot.
@@ -62,14 +63,22 @@
 - A lot has its own rooms, circuits and points, and stays on its revision until an estimator moves it.
 - A lot is offered the options of its own revision as they are there, even if they've since been
   edited or withdrawn. It's also offered the latest revision's other options, which are *newer*, if
-  they each fit the lot's own standard plan alone.
+  they each fit the lot's own standard plan alone and pass rule 18's checks.
+- A newer option that doesn't fit the lot's own standard plan, as when it uses a circuit that was
+  drawn later, gets 422 `not_offered` until an estimator moves the lot.
+- For an altered point, the amps that are compared are those of the circuit that the option puts it
+  on. A room or a circuit that has only been renamed isn't the same, for an option that alters it.
 - A lot keeps a newer option as it was when it was chosen, through later choices, edits and its
   withdrawal. Once it's dropped, it can only be chosen again as it then stands.
 - A new design keeps a lot's newer options too, and is refused with `not_offered` if one doesn't fit
   its plan. But if its revision has an option with that code, the lot gets that one. Another house
   type's revision has to have them all.
+- A buyer keeps a newer option that has since been withdrawn when an estimator moves the lot to a
+  later revision. A withdrawn option of the lot's own revision still stops that move.
 - The limits on options and changes are for each revision, so a lot with newer options may have more.
 - Sending a design or a choice that's already in force succeeds, and makes no revision or version.
+- `stale_revision` comes before an edit's 422s. Any `?revision=N` is stale for a plan whose house
+  type doesn't exist yet. Withdrawing an option takes no revision.
 - House types and lots are never deleted.
 - A report names its version, and doesn't say when its work was done. README.md says what that
   means for a late one.
@@ -90,4 +99,8 @@
 - Builds before the migration `confirm_earlier_cables` didn't save a room's version, so it's taken
   from the points that its cables added. If they added none, they count as work on none. Sign-offs
   that those builds accepted stand.
+- A sign-off only gets `job_changed` if none of its points gets `old_sheet` or `no_rework`.
+- Cables that find a point on record don't count as a new report of it, for `job_changed`.
+- For points that builds before the migration `add_reported_in` recorded, the saved times say whether
+  they were reported after a version was made. A tie counts as after.
 - A report of cables or rework is recorded in full or not at all.

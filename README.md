@@ -17,6 +17,7 @@ Stop any build that lacks the migration `confirm_earlier_cables` before you star
 that it recorded after that had run wouldn't count as work on the points that they found on record.
 A build that lacks `add_finish` can't read a revision that has a swap, so stop it before you add one.
 One that lacks `add_newer_options` refuses a lot's newer options, so stop it before you sell one.
+One that lacks `add_reported_in` doesn't check for changed jobs, or compare plans before a sale.
 
 ## An example
 
@@ -53,8 +54,8 @@ accounts.
 | `GET /accounts` | admin | Lists each account's `id`, `name`, `role`, and `has_token`, which says whether a token for it works now |
 | `POST /accounts` | admin | Adds `{name, role}`. A role is `estimator`, `sales`, `electrician` or `admin` |
 | `POST`, `DELETE /accounts/:id/token` | admin | Replaces or revokes the account's token. Account 1's is `ADMIN_TOKEN`, so change that and restart |
-| `PUT /house-types/:code` | estimator | Sets `{name, standard}`, as in examples/cottage.json |
-| `PUT`, `DELETE /house-types/:code/options/:option` | estimator | Sets `{name, changes}`, or withdraws the option |
+| `PUT /house-types/:code` | estimator | Sets `{name, standard}`, as in examples/cottage.json. Takes `?revision=N` |
+| `PUT`, `DELETE /house-types/:code/options/:option` | estimator | Sets `{name, changes}`, or withdraws the option. `PUT` takes `?revision=N` |
 | `GET /house-types`, `/house-types/:code` | | The latest revision, or `?revision=N` |
 | `POST /lots` | estimator | Adds `{lot, house_type, is_mirrored}`, on the latest revision |
 | `PUT /lots/:lot/design` | estimator | Moves it to `{version, house_type, revision, is_mirrored}` |
@@ -63,7 +64,7 @@ accounts.
 | `GET /lots/:lot/schedule` | | The circuits, each room's points, and the open rework |
 | `GET /lots/:lot/preview?option=a&option=b` | | The schedule and rework, or the clashes, of a choice that isn't saved |
 | `POST /lots/:lot/cables` | electrician | Records `{version, rooms}` as wired |
-| `POST /lots/:lot/finished-rework` | electrician | Signs off the rework on `{version, points}` |
+| `POST /lots/:lot/finished-rework` | electrician | Signs off the rework on `{version, points}`, which may also have `was` |
 | `GET /lots/:lot/finished-rework` | | What has been signed off |
 
 Each edit of a house type makes a *revision*, and each change to a lot makes a *version*. To change a
@@ -71,6 +72,10 @@ lot, send the version that you were looking at, and get 409 if it's no longer th
 electrician sends the version that they worked from, which may be an old one. If that cables a point
 which a later version has already put somewhere else, the second one is a *spare*. It's listed as
 rework to remove, and signed off, under a label such as `kettle@kitchen`.
+
+To set a house type or an option, add `?revision=N` with the revision that you read. If that isn't the
+latest, you get 409 `stale_revision`, unless what you sent is already in force. **If it's absent or
+empty, your edit replaces the plan or the option, and can undo someone else's with no warning.**
 
 A *point* is an outlet, a light or a switch. Its place is measured from its room's left or right
 wall as seen from the street, from the front wall and from the floor. An option's changes each have
@@ -120,6 +125,38 @@ lot's own revision, and the *newer* ones that its house type has gained since.
   chosen, it gets 422 `not_offered`. So does a new design whose plan it doesn't fit, or another house
   type's that lacks it.
 
+It's also only sold if it passes three checks, which compare the lot's standard plan with the latest:
+1. Each standard circuit that it adds or alters a point on has the same amps in both.
+2. Each of its swaps that matches a point in the latest plan matches one in the lot's.
+3. Each room, circuit or point that it alters is the same in both.
+
+If an option that's on sale fails one, or doesn't fit, it gets 422 `not_offered`, and the `error` says
+that an estimator has to move the lot first. One that's already sold isn't checked against the
+latest plan again, by a choice or a new design.
+
+**What those checks can't see:**
+- Which plan the option was drawn for. If a circuit goes up to 40 amps for a cooker and then back to
+  20, the cooker is sold on 20. And a harmless option is refused if its circuit has changed.
+- Loads, or what a fitting needs. Nothing knows that a cooker takes 40 amps.
+- Other options. A swap that's only for their points isn't checked, nor are the amps that they set.
+- How many points a swap matches. One is enough, though the latest plan may have more.
+- Moves, removals and links, or a changed room that a point is added to. Those only have to fit.
+
+## Jobs that change
+
+Someone else's report can change a job without making a new version. An `add` becomes a `move` once
+the point is cabled in another room. So a sign-off may say which job was done, with a `was` that maps
+any of its points to the `was` of that rework item, or to null for an `add`:
+
+    {"version": 2, "points": ["tv"], "was": {"tv": null}}
+
+- An entry that differs from the record gets 409 `job_changed`, `about` that point.
+- So does a point with no entry, unless it's a spare, if what's installed for it was reported after
+  the signed version was made.
+- An entry for a point that isn't being signed off gets 400.
+
+After `job_changed`, read the schedule again, do the job that it lists now, and send that item's `was`.
+
 ## Late reports
 
 A report names its version, and doesn't say when its work was done. So a late report is taken for
@@ -132,7 +169,7 @@ none. **To avoid that, report work in the order that it was done.** These are th
 - Once cables are recorded by a version without some room, that room's own are refused, and its
   points have to be signed off as rework by the version that has them.
 - A sign-off is refused if a later version has worked on the point. If it left a cable somewhere
-  else, no rework lists that.
+  else, no rework lists that. Nor is a cable on record if its sign-off got `job_changed`.
 
 ## How sure it is
 
@@ -152,9 +189,10 @@ none. **To avoid that, report work in the order that it was done.** These are th
   That those two orders change no refusal is only tested.
 - No revision is saved with a swap whose `from` or `room` is nowhere in its plan or in its options'
   other changes.
-- A lot is offered a newer option exactly when it has bought it or it's on sale, and its changes,
-  apart from swaps, fit the lot's plan alone. **Its swaps' `from` and `room` aren't checked against
-  the lot's plan,** so a buyer can get only part of a newer finish pack (see REVIEWS.md).
+- A lot is offered a newer option exactly when its changes, apart from swaps, fit the lot's plan
+  alone, and the lot has either bought it, or it's on sale and passes the three checks.
+- With just that option, each point that it adds or alters gets the same amps when it's sold as it
+  would on the latest plan.
 - A choice never changes the lot's standard plan, its revision's own options, or a newer option that
   the buyer keeps.
 
@@ -175,9 +213,13 @@ none. **To avoid that, report work in the order that it was done.** These are th
   That a spare's label is unused is checked on every call.
 - Cables count as work, by the reported version, on every point that it has in their rooms, even one
   that was on record. Apart from those and their spares, they count as work on no point.
-- A point's sign-off is accepted exactly when the reported version has rework for it, and no later
-  version has worked on it. It makes that point match, records that version, and changes no other
-  point. Once either kind of report has worked on a point, no older version can sign it off.
+- A point's sign-off is accepted exactly when the reported version has rework for it, no later
+  version has worked on it, and it passes the rules in "Jobs that change". It makes that point match,
+  records that version, and changes no other point. Once either kind of report has worked on a point,
+  no older version can sign it off.
+- What a sign-off takes out is the `was` that it sent. If it sent none, it's a spare, or else what
+  every schedule of the signed version listed as that job's `was`. This takes it that each report
+  knows the lot's latest version, which is only tested.
 
 **Proved,** of the routes that change a lot:
 - A change is only saved if the caller named the lot's latest version.
@@ -186,6 +228,9 @@ none. **To avoid that, report work in the order that it was done.** These are th
   the new revision's option wherever that has the same code.
 - The house that's sent to be saved is built from the lot's revision, its options and its mirroring.
   A preview asks the same code for its house, with the options that it was sent.
+
+**Proved,** of the routes that set a house type or an option: an edit that names a revision is only
+saved if that's the one that was read as the latest.
 
 **The proofs only cover work that's on record,** which a late report can leave different from the
 walls.
@@ -209,13 +254,15 @@ data, and show or save the answer.
 **Checked by the compiler:** each table about house types, lots or work has one module that may
 write it, as package.stet lists.
 
-**Only tested:** saving and loading, working out the version of an earlier build's cables, that a
-request reads and writes only its own lot's rows, that a good request is saved, the JSON of replies,
-which reason a refusal gives, which options a clash blames, that the latest revision's options are
-put on sale, that a preview answers as the choice would, that a refused choice saves nothing, roles,
-that the list of accounts gives no token away, that no route ignores a query parameter, and requests
-that race or are retried. The tests include every set of a sample's eleven options, every set of
-four finish packs and five of those in opposite orders, a write that breaks each of the database's
-rules, and the largest design on the built server. Random histories of two lots and their house type
-run against a model of the walls, which predicts each report's outcome and the open rework. Random
-edits and sales run against a model of which edit of each option a lot has.
+**Only tested:** saving and loading, working out the version of an earlier build's cables and when
+its work was reported, that a request reads and writes only its own lot's rows, that a good request
+is saved, the JSON of replies, which reason a refusal gives, which options a clash blames, that the
+latest revision's options are put on sale, that a preview answers as the choice would, that a
+refused choice saves nothing, roles, that the list of accounts gives no token away, that no route
+ignores a query parameter, and requests that race or are retried. The tests include every set of a
+sample's eleven options, every set of four finish packs and five of those in opposite orders, a
+write that breaks each of the database's rules, and the largest design on the built server. Random
+histories of two lots and their house type run against a model of the walls, which predicts each
+report's outcome and the open rework. Random edits and sales run against a model of which edit of
+each option a lot has, and random edits from old and new revisions check that none that was saved is
+lost.
