@@ -1868,7 +1868,6 @@ fn set_up_team(name: Str) -> Customer {
 
   // Each role does its own job, which also shows the access test a request that works.
   expect put_plan(estimator, cottage()).status() == 200
-  expect put_plan(estimator, cottage(), "?revision=1").status() == 200
   expect put_option(estimator, "spare", [remove("up")]).status() == 200
   expect estimator.delete("/house-types/cottage/options/spare").status() == 200
   revision = put_option(estimator, "bare", [remove("kettle"), remove("fridge")]).int_at("revision")

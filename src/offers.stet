@@ -1,5 +1,5 @@
 // The options that a lot may have beside those of its own revision. They're drawn on the lot's own
-// standard plan, so selling one brings in none of the other edits that have been made since.
+// standard plan, so one is only sold if what it relies on in the latest plan is there too.
 import ./design { Design, Pack }
 import ./lines
 import ./options { NamedPoint, Swap, Target }
@@ -13,40 +13,6 @@ pub data Offer { held: Packs = Map(), latest: Design? = none }
 
 pub fn Offer.is_on_sale(self, option: Str) -> Bool {
   @latest is some(latest) and latest.packs.has(option)
-}
-
-// What a newer option needs of the lot's plan and the latest, to be sold.
-spec fn plans_agree(pack: Pack, own: Plan, latest: Plan) -> Bool {
-  amps_agree(pack, own, latest)
-    and swaps_agree(pack, own, latest)
-    and alters_agree(pack, own, latest)
-}
-
-spec fn amps_agree(pack: Pack, own: Plan, latest: Plan) -> Bool {
-  every named: NamedPoint {
-    if pack.changes.has(:add_point(named)) or pack.changes.has(:alter_point(named)) {
-      own.circuits.get(named.point.circuit)?.amps == latest.circuits.get(named.point.circuit)?.amps
-    }
-  }
-}
-
-spec fn has_match(plan: Plan, swap: Swap) -> Bool {
-  any _, point in plan.points { design.matches(swap, point) }
-}
-
-spec fn swaps_agree(pack: Pack, own: Plan, latest: Plan) -> Bool {
-  every swap: Swap {
-    if pack.changes.has(:swap_fitting(swap)) and has_match(latest, swap) { has_match(own, swap) }
-  }
-}
-
-// An `alter` repeats all of its thing, so it would bring any other edit of that with it.
-spec fn alters_agree(pack: Pack, own: Plan, latest: Plan) -> Bool {
-  every change in pack.changes {
-    if change is :alter_room(_) | :alter_circuit(_) | :alter_point(_) {
-      options.agree_on(change.thing(), own, latest)
-    }
-  }
 }
 
 spec fn Offer.for_sale(self, own: Plan, option: Code) -> Pack? {
@@ -73,39 +39,6 @@ spec fn Offer.newer_pack(self, own: Design, option: Code) -> Pack? {
 fn fits_alone(pack: Pack, standard: Plan) -> Bool {
   _ = options.combine(standard, pack.changes) catch _ { return false }
   true
-}
-
-fn has_same_amps(circuit: Code, own: Plan, latest: Plan) -> Bool {
-  own.circuits.get(circuit)?.amps == latest.circuits.get(circuit)?.amps
-}
-
-// Returns the targets of all swaps that would match one of the plan's points.
-fn targets_in(plan: Plan) -> Set<Target> {
-  claim every swap: Swap { result.has(swap.target()) == has_match(plan, swap) }
-
-  in_house = plan.points.map((_, point) => Target { fitting: point.fitting, room: none })
-  in_rooms = plan.points.map((_, point) => Target { fitting: point.fitting, room: point.at.room })
-  Set.of(in_house + in_rooms)
-}
-
-// An option may fit the lot's plan, and yet rely on an edit that only the latest one has.
-fn carries_over(pack: Pack, own: Plan, latest: Plan, new_targets: Set<Target>) -> Bool {
-  proved require every swap: Swap {
-    new_targets.has(swap.target()) == (has_match(latest, swap) and not has_match(own, swap))
-  }
-
-  claim result == plans_agree(pack, own, latest)
-
-  pack.changes.all(change => match change {
-    :add_point(named) => has_same_amps(named.point.circuit, own, latest)
-    :alter_point(named) => has_same_amps(named.point.circuit, own, latest)
-      and own.points.get(named.code) == latest.points.get(named.code)
-    :alter_room(named) => own.rooms.get(named.code) == latest.rooms.get(named.code)
-    :alter_circuit(named) => own.circuits.get(named.code) == latest.circuits.get(named.code)
-    :swap_fitting(swap) => not new_targets.has(swap.target())
-    :add_room(_) | :add_circuit(_) | :move_point(_) | :connect(_) => true
-    :remove_room(_) | :remove_circuit(_) | :remove_point(_) | :disconnect(_) => true
-  })
 }
 
 // Returns the latest revision's options that carry over to the lot's plan.
@@ -163,7 +96,74 @@ pub proof fn nothing_sold_is_replaced(offer: Offer, own: Design, chosen: [Code])
   }
 }
 
-// ## What a sale never does to a buyer
+// ## Comparing the lot's plan with the latest
+
+// What a newer option needs of the lot's plan and the latest, to be sold.
+spec fn plans_agree(pack: Pack, own: Plan, latest: Plan) -> Bool {
+  amps_agree(pack, own, latest)
+    and swaps_agree(pack, own, latest)
+    and alters_agree(pack, own, latest)
+}
+
+spec fn amps_agree(pack: Pack, own: Plan, latest: Plan) -> Bool {
+  every named: NamedPoint {
+    if pack.changes.has(:add_point(named)) or pack.changes.has(:alter_point(named)) {
+      own.circuits.get(named.point.circuit)?.amps == latest.circuits.get(named.point.circuit)?.amps
+    }
+  }
+}
+
+spec fn has_match(plan: Plan, swap: Swap) -> Bool {
+  any _, point in plan.points { design.matches(swap, point) }
+}
+
+spec fn swaps_agree(pack: Pack, own: Plan, latest: Plan) -> Bool {
+  every swap: Swap {
+    if pack.changes.has(:swap_fitting(swap)) and has_match(latest, swap) { has_match(own, swap) }
+  }
+}
+
+// An `alter` repeats all of its thing, so it would bring any other edit of that with it.
+spec fn alters_agree(pack: Pack, own: Plan, latest: Plan) -> Bool {
+  every change in pack.changes {
+    if change is :alter_room(_) | :alter_circuit(_) | :alter_point(_) {
+      options.agree_on(change.thing(), own, latest)
+    }
+  }
+}
+
+fn has_same_amps(circuit: Code, own: Plan, latest: Plan) -> Bool {
+  own.circuits.get(circuit)?.amps == latest.circuits.get(circuit)?.amps
+}
+
+// Returns the targets of all swaps that would match one of the plan's points.
+fn targets_in(plan: Plan) -> Set<Target> {
+  claim every swap: Swap { result.has(swap.target()) == has_match(plan, swap) }
+
+  in_house = plan.points.map((_, point) => Target { fitting: point.fitting, room: none })
+  in_rooms = plan.points.map((_, point) => Target { fitting: point.fitting, room: point.at.room })
+  Set.of(in_house + in_rooms)
+}
+
+// An option may fit the lot's plan, and yet rely on an edit that only the latest one has.
+fn carries_over(pack: Pack, own: Plan, latest: Plan, new_targets: Set<Target>) -> Bool {
+  proved require every swap: Swap {
+    new_targets.has(swap.target()) == (has_match(latest, swap) and not has_match(own, swap))
+  }
+
+  claim result == plans_agree(pack, own, latest)
+
+  pack.changes.all(change => match change {
+    :add_point(named) => has_same_amps(named.point.circuit, own, latest)
+    :alter_point(named) => has_same_amps(named.point.circuit, own, latest)
+      and own.points.get(named.code) == latest.points.get(named.code)
+    :alter_room(named) => own.rooms.get(named.code) == latest.rooms.get(named.code)
+    :alter_circuit(named) => own.circuits.get(named.code) == latest.circuits.get(named.code)
+    :swap_fitting(swap) => not new_targets.has(swap.target())
+    :add_room(_) | :add_circuit(_) | :move_point(_) | :connect(_) => true
+    :remove_room(_) | :remove_circuit(_) | :remove_point(_) | :disconnect(_) => true
+  })
+}
 
 // The lot, whose design is `own`, buys this option from `latest`.
 spec fn is_sold(pack: Pack, own: Design, latest: Design) -> Bool {
