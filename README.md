@@ -155,7 +155,7 @@ any of its points to the `was` of that rework item, or to null for an `add`:
   the signed version was made.
 - An entry for a point that isn't being signed off gets 400.
 
-After `job_changed`, read the schedule again, do the job that it lists now, and send that item's `was`.
+After `job_changed`, read the schedule again, do the job that it lists now, and send its `was`.
 
 ## Late reports
 

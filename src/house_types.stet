@@ -94,7 +94,12 @@ data Definition is Json { name: Name, standard: Standard }
 
 // The house type keeps its options, so they have to fit the new plan.
 fn put(by: Estimator, edit tx: Tx, code: Code, seen: Which, new: Definition) -> Saved {
-  claim before save(_, _, _, replaced, saved) { undoes_nothing(seen, replaced, saved) }
+  claim before save(_, _, _, replaced, saved) {
+    undoes_nothing(seen, replaced, saved)
+      and any find_revision(_, house_type, number) returned found {
+        house_type == code and number is none and identical(found, replaced)
+      }
+  }
 
   latest = find_revision(edit tx, code)
   packs = latest?.design.value.packs else Map()
@@ -113,7 +118,12 @@ fn put_option(
   seen: Which,
   pack: Pack,
 ) -> Saved {
-  claim before save(_, _, _, replaced, saved) { undoes_nothing(seen, replaced, saved) }
+  claim before save(_, _, _, replaced, saved) {
+    undoes_nothing(seen, replaced, saved)
+      and any find_revision(_, house_type, number) returned found {
+        house_type == code and number is none and identical(found, replaced)
+      }
+  }
 
   latest = error.found(find_revision(edit tx, code))
   var design = copy latest.design.value

@@ -467,7 +467,7 @@ pub fn Site.sign_off(edit self, sheet: Sheet, point: Label, listed: Listed = Map
     if listed.has(point) {
       listed[point] == taken_out
     } else {
-      is_spare(point) or every printed: Site {
+      not plan.is_code(point) or every printed: Site {
         if (old self).follows(printed, sheet.version) {
           printed.rework_on(point, sheet.lines) is some(job) and job.was == taken_out
         }
