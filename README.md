@@ -171,6 +171,14 @@ none. **To avoid that, report work in the order that it was done.** These are th
 - A sign-off is refused if a later version has worked on the point. If it left a cable somewhere
   else, no rework lists that. Nor is a cable on record if its sign-off got `job_changed`.
 
+## Limits
+
+- A code is 1 to 40 lower-case letters, digits and hyphens.
+- A plan may have 5,000 rooms, circuits, points and links in all.
+- Each revision may have 200 options, with 5,000 changes among them. A lot with newer options may
+  have more.
+- Circuits' loads aren't checked.
+
 ## How sure it is
 
 **Proved,** of the code that works out houses:
