@@ -1,10 +1,10 @@
 import tasks
 import ./design { Pack }
 import ./samples {
-  add, cottage_design, cottage_with_finishes, link, move, remove, spot, swap_fitting,
+  add, link, move, remove, spot, swap_fitting, two_story_design, two_story_with_finishes,
 }
 
-fn clashes_of(chosen: [Code], design: Design = cottage_design()) -> List<Clash> {
+fn clashes_of(chosen: [Code], design: Design = two_story_design()) -> List<Clash> {
   _ = design.build(chosen, false) catch options.Incompatible(e) {
     return explain(design, chosen, e.problems)
   }
@@ -43,13 +43,13 @@ test "an option clashes with one that removes what it relies on" {
 }
 
 test "an option that parts a switch from its light goes with one that removes the switch" {
-  var design = cottage_design()
+  var design = two_story_design()
   design.packs["one-way"] = Pack { name: "One way", changes: [:disconnect(link("up", "pendant"))] }
   expect clashes_of(["one-way", "no-up"], design) == []
 }
 
 test "two swaps for one room clash, even if they agree and match no point" {
-  var design = cottage_design()
+  var design = two_story_design()
   for code in ["gold", "gilt"] {
     design.packs[code] = Pack { name: "Gold", changes: [swap_fitting("brass", "gold", "hall")] }
   }
@@ -65,7 +65,7 @@ test "two swaps for one room clash, even if they agree and match no point" {
 }
 
 test "only an option that has swaps and nothing else is refused for having no effect" {
-  var design = cottage_design()
+  var design = two_story_design()
   gilding = swap_fitting("brass", "gold")
   design.packs["gold"] = Pack { name: "Gold", changes: [gilding] }
   design.packs["mixed"] = Pack { name: "Mixed", changes: [gilding, remove("fridge")] }
@@ -84,7 +84,7 @@ test "only an option that has swaps and nothing else is refused for having no ef
   ]
 }
 
-// Worked out by hand from the cottage's options, without the code.
+// Worked out by hand from the sample's options, without the code.
 fn should_clash(chosen: [Code]) -> Bool {
   pairs: List<(Code, Code)> = [
     ("island", "no-kettle"),
@@ -107,9 +107,9 @@ fn every_choice(offered: [Code]) -> List<List<Code>> {
   choices
 }
 
-// This tries all of the cottage's 2,048 sets of options.
+// This tries all of the sample's 2,048 sets of options.
 test "just the expected sets clash, each blaming two or more options, in either order" {
-  for chosen in every_choice(cottage_design().packs.keys()) {
+  for chosen in every_choice(two_story_design().packs.keys()) {
     found = clashes_of(chosen)
     expect found.is_empty() != should_clash(chosen)
     expect found == clashes_of(chosen.reversed())
@@ -120,7 +120,7 @@ test "just the expected sets clash, each blaming two or more options, in either 
 }
 
 test "finishes give the same house or clashes, however options and their changes are ordered" {
-  design = cottage_with_finishes()
+  design = two_story_with_finishes()
   backward = Design {
     ..design,
     packs: Map.of(design.packs.keys().reversed(), code => {
@@ -155,7 +155,7 @@ fn mistake(kind: Kind, code: Code, number: Int) -> Change {
 test "the largest option is explained in little memory, whatever it gets wrong and however often" {
   (kind, codes) = (each(Kind.all), each(1, 10, 2_500, 5_000))
   changes = List.filled_by(5_000, i => mistake(kind, "p{i % codes}", i))
-  var design = cottage_design()
+  var design = two_story_design()
   design.packs["wrong"] = Pack { name: "Wrong", changes }
 
   limits = tasks.Limits { memory: 32 << 20 }

@@ -1,7 +1,7 @@
-import ./samples { cottage, link }
+import ./samples { link, two_story_plan }
 
 test "a light lists its switches in order, whatever order the links are in" {
-  var drawn = cottage()
+  var drawn = two_story_plan()
   if each(true, false) { drawn.links = Set.of(drawn.links.keys().reversed()) }
   printed = of(House.of(drawn))
   expect printed["pendant"].linked == ["down", "up"]
@@ -9,7 +9,7 @@ test "a light lists its switches in order, whatever order the links are in" {
 }
 
 test "a link that's taken away goes from both of its ends" {
-  var drawn = cottage()
+  var drawn = two_story_plan()
   drawn.links.swap_remove(link("up", "pendant"))
   printed = of(House.of(drawn))
   expect printed["pendant"].linked == ["down"] and printed["up"].linked == []

@@ -11,12 +11,12 @@ import server/test_db
 import ./design { Pack }
 import ./options { Change, NamedPoint, NamedRoom }
 import ./plan { Amps, Code, Kind, Name, Plan, Point, Room }
-import ./samples { cottage, cottage_with_finishes, move, remove, spot, swap_fitting }
+import ./samples { move, remove, spot, swap_fitting, two_story_plan, two_story_with_finishes }
 
 with scenarios
 
 const admin_token: Str = "the admin's token for tests"
-const example_cottage: Str = embed "../examples/cottage.json"
+const readme_cottage: Str = embed "../examples/cottage.json"
 
 // The test database accepts any client, so its password is empty.
 with Keys, KeyChecks =
@@ -139,14 +139,14 @@ test "each edit of a house type is a new revision, and the old ones can still be
   with_server(() => {
     ann = hire("ann", :estimator)
     expect put_option(ann, "no-up", [remove("up")]).status() == 404
-    expect put_plan(ann, cottage()).int_at("revision") == 1
+    expect put_plan(ann, two_story_plan()).int_at("revision") == 1
     expect put_option(ann, "no-up", [remove("up")]).int_at("revision") == 2
-    expect put_plan(ann, cottage()).int_at("revision") == 2  // Nothing has changed.
+    expect put_plan(ann, two_story_plan()).int_at("revision") == 2  // Nothing has changed.
     expect ann.delete("/house-types/cottage/options/no-up").int_at("revision") == 3
     expect ann.delete("/house-types/cottage/options/no-up").status() == 404
 
     latest = ann.get("/house-types/cottage")
-    expect json.decode<Plan>(latest.json_at("standard")) == cottage()
+    expect json.decode<Plan>(latest.json_at("standard")) == two_story_plan()
     expect latest.json_at("options") == `{}`
     expect ann.get("/house-types/cottage?revision=2").text_at("options.no-up.changes.0.code")
       == "up"
@@ -158,11 +158,11 @@ test "each edit of a house type is a new revision, and the old ones can still be
 
 test "a plan or an option that can't be built is refused, with the reason" {
   with_server(() => {
-    dark = put_plan(admin(), Plan { ..cottage(), links: Set() })
+    dark = put_plan(admin(), Plan { ..two_story_plan(), links: Set() })
     expect dark.status() == 422 and dark.text_at("code") == "bad_plan"
     expect dark.text_at("clashes.0.message") == "Light pendant would have no switch."
 
-    _ = put_plan(admin(), cottage())
+    _ = put_plan(admin(), two_story_plan())
     typo = put_option(admin(), "typo", [remove("kettel")])
     expect typo.status() == 422
       and typo.text_at("clashes.0.message")
@@ -177,7 +177,7 @@ test "a plan or an option that can't be built is refused, with the reason" {
 
 test "an option that repeats one mistake in all of its changes is still explained" {
   with_server(() => {
-    _ = put_plan(admin(), cottage())
+    _ = put_plan(admin(), two_story_plan())
     refused = put_option(admin(), "typo", List.filled(5_000, remove("kettel")))
     expect refused.status() == 422 and refused.int_at("clashes.size") == 2
   })
@@ -185,10 +185,10 @@ test "an option that repeats one mistake in all of its changes is still explaine
 
 test "a standard plan can't be changed from under an option" {
   with_server(() => {
-    _ = put_plan(admin(), cottage())
+    _ = put_plan(admin(), two_story_plan())
     _ = put_option(admin(), "island", [move("kettle", spot("kitchen", 2_000))])
 
-    var plan = cottage()
+    var plan = two_story_plan()
     plan.points.swap_remove("kettle")
     refused = put_plan(admin(), plan)
     expect refused.status() == 422 and refused.text_at("about") == "island"
@@ -197,7 +197,7 @@ test "a standard plan can't be changed from under an option" {
 
 test "a plan can't give one code to two points, or have a malformed one" {
   with_server(() => {
-    body = json.object().put("name", "Cottage").put("standard", cottage()).finish()
+    body = json.object().put("name", "Cottage").put("standard", two_story_plan()).finish()
     for code in ["kettle", "Big Fridge"] {
       expect admin().put("/house-types/cottage", body.replace("fridge", code)).status() == 400
     }
@@ -206,7 +206,7 @@ test "a plan can't give one code to two points, or have a malformed one" {
 
 test "options that are added at the same time are all kept" {
   with_server(() => {
-    _ = put_plan(admin(), cottage())
+    _ = put_plan(admin(), two_story_plan())
     revisions =
       tasks.map_index(3, i => put_option(admin(), "o{i}", [remove("up")]).int_at("revision"))
     expect revisions.sorted() == [2, 3, 4]
@@ -215,8 +215,8 @@ test "options that are added at the same time are all kept" {
   })
 }
 
-fn cottage_with(outlet: Code) -> Plan {
-  var plan = cottage()
+fn two_story_plan_with(outlet: Code) -> Plan {
+  var plan = two_story_plan()
   plan.points[outlet] = samples.point(:outlet, "hall", "power")
   plan
 }
@@ -227,12 +227,12 @@ fn expect_stale(reply: Reply) {
 
 test "an edit that names the revision it read doesn't undo a later one" {
   with_server(() => {
-    _ = put_plan(admin(), cottage())
-    expect put_plan(admin(), cottage_with("a"), "?revision=1").int_at("revision") == 2
+    _ = put_plan(admin(), two_story_plan())
+    expect put_plan(admin(), two_story_plan_with("a"), "?revision=1").int_at("revision") == 2
 
     before = test_db.read_rows()
-    expect_stale(put_plan(admin(), cottage_with("b"), "?revision=1"))
-    expect put_plan(admin(), cottage_with("a"), "?revision=1").int_at("revision") == 2
+    expect_stale(put_plan(admin(), two_story_plan_with("b"), "?revision=1"))
+    expect put_plan(admin(), two_story_plan_with("a"), "?revision=1").int_at("revision") == 2
     expect_stale(put_option(admin(), "no-kettle", [remove("kettle")], "?revision=1"))
     expect test_db.read_rows() == before
 
@@ -241,25 +241,27 @@ test "an edit that names the revision it read doesn't undo a later one" {
         == 3
     }
 
-    expect put_plan(admin(), cottage_with("b"), each("", "?revision=")).int_at("revision") == 4
+    expect put_plan(admin(), two_story_plan_with("b"), each("", "?revision=")).int_at("revision")
+      == 4
   })
 }
 
 test "a revision that isn't the latest is refused before the edit is judged, even if there's none" {
   with_server(() => {
-    expect_stale(put_plan(admin(), cottage(), each("?revision=0", "?revision=1")))
+    expect_stale(put_plan(admin(), two_story_plan(), each("?revision=0", "?revision=1")))
     expect put_option(admin(), "no-up", [remove("up")], "?revision=1").status() == 404
-    _ = put_plan(admin(), cottage())
-    _ = put_plan(admin(), cottage_with("a"))
+    _ = put_plan(admin(), two_story_plan())
+    _ = put_plan(admin(), two_story_plan_with("a"))
     _ = put_option(admin(), "no-a", [remove("a")])
 
     before = test_db.read_rows()
     for query in ["?revision=1", "?revision=4"] {
-      expect_stale(put_plan(admin(), cottage_with("b"), query))
+      expect_stale(put_plan(admin(), two_story_plan_with("b"), query))
       expect_stale(put_option(admin(), "typo", [remove("kettel")], query))
     }
 
-    expect put_plan(admin(), cottage_with("b"), "?revision=3").text_at("code") == "bad_option"
+    expect put_plan(admin(), two_story_plan_with("b"), "?revision=3").text_at("code")
+      == "bad_option"
     expect put_option(admin(), "no-a", [], "?revision=1&revision=3").status() == 400
     expect_refuses("revision", admin().delete("/house-types/cottage/options/no-a?revision=1"))
     expect test_db.read_rows() == before
@@ -297,7 +299,7 @@ fn Edit.is_in(self, drawn: Drawn) -> Bool {
 
 fn with_editors(scene: fn()) {
   with_server(() => {
-    _ = put_plan(admin(), cottage())
+    _ = put_plan(admin(), two_story_plan())
     expect put_option(admin(), "extras", []).int_at("revision") == 2
     scene()
   })
@@ -337,11 +339,11 @@ fn add_lot(lot: Str, is_mirrored: Bool = false, by: TestClient = admin()) -> Rep
   by.post("/lots", body.finish())
 }
 
-// Runs the scene with the cottage, all of its options, and lots 1 and 2.
-fn with_lots(scene: fn()) {
+// Runs the scene with the two-story house, all of its options, and lots 1 and 2.
+fn with_two_story_lots(scene: fn()) {
   with_server(() => {
-    expect put_plan(admin(), cottage()).status() == 200
-    for code, pack in cottage_with_finishes().packs {
+    expect put_plan(admin(), two_story_plan()).status() == 200
+    for code, pack in two_story_with_finishes().packs {
       expect put_option(admin(), code, pack.changes).status() == 200
     }
 
@@ -372,7 +374,7 @@ fn change_design(
 fn latest_revision() -> Int { admin().get("/house-types/cottage").int_at("revision") }
 
 test "sales staff pick a lot's options, and each choice is a version" {
-  with_lots(() => {
+  with_two_story_lots(() => {
     sam = hire("sam", :sales)
     expect choose("1", 1, ["lamp", "island", "lamp"], sam).int_at("version") == 2
     expect choose("1", 1, ["island", "lamp"], sam).int_at("version") == 2  // Nothing has changed.
@@ -388,7 +390,7 @@ test "sales staff pick a lot's options, and each choice is a version" {
 }
 
 test "options that clash, or aren't offered, are explained and change nothing" {
-  with_lots(() => {
+  with_two_story_lots(() => {
     refused = choose("1", 1, ["no-kettle", "lamp", "island"])
     expect refused.status() == 409 and refused.text_at("code") == "clash"
     expect refused.json_at("clashes.0.options") == `["island","no-kettle"]`
@@ -399,7 +401,7 @@ test "options that clash, or aren't offered, are explained and change nothing" {
 }
 
 test "of two people who change a lot at once, one is told to look again" {
-  with_lots(() => {
+  with_two_story_lots(() => {
     picks: List<Text> = ["no-up", "no-down"]
     statuses = tasks.map_index(2, i => choose("1", 1, [picks[i]]).status())
     expect statuses.sorted() == [200, 409]
@@ -409,7 +411,7 @@ test "of two people who change a lot at once, one is told to look again" {
 }
 
 test "a lot stays on its revision until an estimator moves it, and keeps its options then" {
-  with_lots(() => {
+  with_two_story_lots(() => {
     _ = put_option(admin(), "no-fridge", [remove("fridge")])
     expect choose("2", 1, ["no-fridge"]).int_at("version") == 2
     expect admin().get("/lots/2").int_at("revision") == latest_revision() - 1
@@ -427,7 +429,7 @@ test "a lot stays on its revision until an estimator moves it, and keeps its opt
 fn schedule(lot: Str) -> Reply { admin().get("/lots/{lot}/schedule") }
 
 test "a schedule goes room by room, and says which option each point came from" {
-  with_lots(() => {
+  with_two_story_lots(() => {
     _ = choose("1", 1, ["lamp", "heavy"])
     sheet = schedule("1")
     expect sheet.int_at("lot.version") == 2
@@ -442,14 +444,14 @@ test "a schedule goes room by room, and says which option each point came from" 
 }
 
 test "a room with no points is still on the schedule" {
-  with_lots(() => {
+  with_two_story_lots(() => {
     expect admin().get("/lots/1/preview?option=no-power").json_at("rooms.1")
       == `{"code":"kitchen","name":"Kitchen","floor":0,"awaits_cables":true,"points":[]}`
   })
 }
 
 test "a mirrored lot has the same schedule, measured from the other side" {
-  with_lots(() => {
+  with_two_story_lots(() => {
     _ = add_lot("3", is_mirrored: true)
     for lot in ["1", "3"] { expect choose(lot, 1, ["island", "garage"]).status() == 200 }
     expect schedule("1").contains(`"left"`)
@@ -459,7 +461,7 @@ test "a mirrored lot has the same schedule, measured from the other side" {
 }
 
 test "options give the same schedule in any order, at once or one at a time" {
-  with_lots(() => {
+  with_two_story_lots(() => {
     picks: List<Text> = ["door", "no-down", "lamp", "garage", "heavy"]
     for count in 1..=picks.size { expect choose("1", count, picks[..count]).status() == 200 }
     expect choose("2", 1, picks.reversed()).status() == 200
@@ -470,11 +472,11 @@ test "options give the same schedule in any order, at once or one at a time" {
 }
 
 test "a lot's schedule doesn't change with another lot, or with its house type" {
-  with_lots(() => {
+  with_two_story_lots(() => {
     before = schedule("2").body
     expect choose("1", 1, ["no-power", "brass"]).status() == 200
 
-    var plan = cottage()
+    var plan = two_story_plan()
     plan.points["fridge"].fitting = "steel"
     expect put_plan(admin(), plan).status() == 200
     expect schedule("2").body == before
@@ -482,7 +484,7 @@ test "a lot's schedule doesn't change with another lot, or with its house type" 
 }
 
 test "a preview shows the schedule or the clashes, and saves nothing" {
-  with_lots(() => {
+  with_two_story_lots(() => {
     trial = admin().get("/lots/1/preview?option=lamp&option=garage")
     expect admin().get("/lots/1/preview?option=lamp&option=no-up").text_at("code") == "clash"
     expect choose("1", 1, ["garage", "lamp"]).int_at("version") == 2
@@ -516,7 +518,7 @@ fn rework(sheet: Reply) -> List<Text> {
 }
 
 test "a change after the cables are in is rework, until an electrician signs it off" {
-  with_lots(() => {
+  with_two_story_lots(() => {
     eli = hire("eli", :electrician)
     expect wire("1", 1, ["kitchen", "landing"], eli).int_at("installed") == 3
     expect rework(admin().get("/lots/1/preview?option=no-kettle")) == ["remove kettle"]
@@ -541,7 +543,7 @@ test "a change after the cables are in is rework, until an electrician signs it 
 }
 
 test "a point in a room that's gone is still listed, and so is a house that's turned over" {
-  with_lots(() => {
+  with_two_story_lots(() => {
     _ = choose("1", 1, ["garage"])
     _ = wire("1", 2, ["garage", "landing"])
     _ = choose("1", 2, [])
@@ -552,7 +554,7 @@ test "a point in a room that's gone is still listed, and so is a house that's tu
 }
 
 test "a point that's installed while the buyer drops it is rework, whichever comes first" {
-  with_lots(() => {
+  with_two_story_lots(() => {
     statuses = simulate(only: [], () => tasks.map_index(2, i => {
       if i == 0 {
         choose("1", 1, ["no-kettle"]).status()
@@ -568,7 +570,7 @@ test "a point that's installed while the buyer drops it is rework, whichever com
 
 test "a point that's moved and then removed is gone, whichever is reported first" {
   with_server(() => {
-    _ = put_plan(admin(), cottage())
+    _ = put_plan(admin(), two_story_plan())
     _ = put_option(admin(), "island", [move("kettle", spot("kitchen", 2_000))])
     _ = put_option(admin(), "no-kettle", [remove("kettle")])
     _ = add_lot("1")
@@ -594,7 +596,7 @@ test "a point that's moved and then removed is gone, whichever is reported first
 }
 
 test "electricians who report at once don't undo or repeat each other's work" {
-  with_lots(() => {
+  with_two_story_lots(() => {
     rooms: List<Text> = ["hall", "kitchen", "kitchen"]
     expect tasks.map_index(3, i => wire("1", 1, [rooms[i]]).status()).sorted() == [200, 200, 409]
     expect [0, 1, 2].map(i => schedule("1").json_at("rooms.{i}.awaits_cables"))
@@ -607,7 +609,7 @@ test "electricians who report at once don't undo or repeat each other's work" {
 }
 
 test "a report that's partly wrong records nothing" {
-  with_lots(() => {
+  with_two_story_lots(() => {
     expect wire("1", 1, ["kitchen", "attic"]).text_at("about") == "attic"
     expect wire("1", 2, ["kitchen"]).text_at("code") == "no_such_version"
     expect wire("1", 1, []).status() == 400 and wire("3", 1, ["hall"]).status() == 404
@@ -620,7 +622,7 @@ test "a report that's partly wrong records nothing" {
 }
 
 test "a retry signs off once, even if a reply is lost" {
-  with_lots(() => {
+  with_two_story_lots(() => {
     _ = wire("1", 1, ["kitchen"])
     _ = choose("1", 1, ["island"])
     eli = admin().with_header("idempotency-key", "k")
@@ -631,7 +633,7 @@ test "a retry signs off once, even if a reply is lost" {
 }
 
 test "an old report that's sent again doesn't put back a point that has since been taken out" {
-  with_lots(() => {
+  with_two_story_lots(() => {
     for lot in ["1", "2"] {
       _ = wire(lot, 1, ["kitchen"])
       _ = choose(lot, 1, ["garage"])
@@ -657,7 +659,7 @@ test "an old report that's sent again doesn't put back a point that has since be
 
 test "a point that's cabled in its old room and its new one leaves rework, though reported late" {
   with_server(() => {
-    _ = put_plan(admin(), cottage())
+    _ = put_plan(admin(), two_story_plan())
     _ = put_option(admin(), "bar", [move("kettle", spot("hall")), remove("fridge")])
     _ = add_lot("1")
     _ = choose("1", 1, ["bar"])
@@ -681,7 +683,7 @@ test "a point that's cabled in its old room and its new one leaves rework, thoug
 // Runs the scene with README.md's cottage, and lot a, whose kitchen is wired by version 1.
 fn with_wired_kitchen(scene: fn()) {
   with_server(() => {
-    expect admin().put("/house-types/cottage", example_cottage).status() == 200
+    expect admin().put("/house-types/cottage", readme_cottage).status() == 200
     expect put_option(admin(), "island", [move("kettle", spot("kitchen", 1_800))]).status() == 200
     expect put_option(admin(), "no-kettle", [remove("kettle")]).status() == 200
     expect put_option(admin(), "hall-kettle", [move("kettle", spot("hall"))]).status() == 200
@@ -745,7 +747,7 @@ test "a room that's wired with a point keeps it, whether an older removal comes 
 // Runs the scene with README.md's cottage, options that move the kettle or add a tv, and lot a.
 fn with_jobs(scene: fn()) {
   with_server(() => {
-    expect admin().put("/house-types/cottage", example_cottage).status() == 200
+    expect admin().put("/house-types/cottage", readme_cottage).status() == 200
     offer("island", [move("kettle", spot("kitchen", 1_800))])
     offer("hall-kettle", [move("kettle", spot("hall"))])
     offer("hall-tv", [:add_point(outlet("tv", "Double", "hall"))])
@@ -901,7 +903,7 @@ fn offer(code: Str, take changes: List<Change>) {
 // Runs the scene with README.md's cottage, some options that swap its fittings, and lot a.
 fn with_finish_packs(scene: fn()) {
   with_server(() => {
-    expect admin().put("/house-types/cottage", example_cottage).status() == 200
+    expect admin().put("/house-types/cottage", readme_cottage).status() == 200
     offer("island", [move("kettle", spot("kitchen", 1_800))])
     offer("no-kettle", [remove("kettle")])
     offer("hall-kettle", [move("kettle", spot("hall"))])
@@ -1053,7 +1055,7 @@ test "no withdrawal, edit or new plan takes away what a swap names" {
     expect_misfit("garage", "fitting Tin", put_option(admin(), "garage", [
       swap_fitting("Tin", "A"),
     ]))
-    dimmed = example_cottage.replace("One-gang", "Dimmer")
+    dimmed = readme_cottage.replace("One-gang", "Dimmer")
     expect_misfit("chrome", "fitting One-gang", admin().put("/house-types/cottage", dimmed))
     expect latest_revision() == before
 
@@ -1067,7 +1069,7 @@ test "no withdrawal, edit or new plan takes away what a swap names" {
 
 test "of a new swap and the withdrawal of what it names, only the first is accepted" {
   with_server(() => {
-    _ = admin().put("/house-types/cottage", example_cottage)
+    _ = admin().put("/house-types/cottage", readme_cottage)
     offer("garage", garage_with("Metal"))
     statuses = simulate(only: [], () => tasks.map_index(2, i => {
       if i == 0 {
@@ -1165,7 +1167,7 @@ fn expect_needs_move(option: Str, reply: Reply) {
 // options that were added after those.
 fn with_newer_options(scene: fn()) {
   with_server(() => {
-    expect admin().put("/house-types/cottage", example_cottage).status() == 200
+    expect admin().put("/house-types/cottage", readme_cottage).status() == 200
     offer("no-kettle", [remove("kettle")])
     offer("island", [move("kettle", spot("kitchen", 1_800))])
     expect add_lot("12", is_mirrored: true).status() == 201 and add_lot("13").status() == 201
@@ -1246,7 +1248,7 @@ test "a newer option is sold as it stands, and not if it's withdrawn or another 
   with_newer_options(() => {
     offer_toaster("Single")
     withdraw("hall-kettle")
-    expect admin().put("/house-types/villa", example_cottage).status() == 200
+    expect admin().put("/house-types/villa", readme_cottage).status() == 200
     sauna = `{"name": "Sauna", "changes": []}`
     expect admin().put("/house-types/villa/options/sauna", sauna).status() == 200
 
@@ -1286,7 +1288,7 @@ test "a newer option brings no other edit with it, and the lot is still offered 
   with_newer_options(() => {
     _ = choose("13", 1, ["island"])
     _ = wire("13", 2, ["kitchen", "hall"])
-    dimmed = example_cottage.replace("One-gang", "Dimmer")
+    dimmed = readme_cottage.replace("One-gang", "Dimmer")
     expect admin().put("/house-types/cottage", dimmed).status() == 200
     offer("island", [move("kettle", spot("kitchen", 2_500))])
     withdraw("no-kettle")
@@ -1326,7 +1328,7 @@ test "a buyer keeps a newer option as it was sold, until they drop it" {
 
 test "a newer option that needs a newer plan isn't offered until the lot is moved to that" {
   with_newer_options(() => {
-    redrawn = example_cottage.replace("door-switch", "dimmer").replace(`"lights"`, `"lamps"`)
+    redrawn = readme_cottage.replace("door-switch", "dimmer").replace(`"lights"`, `"lamps"`)
     expect admin().put("/house-types/cottage", redrawn).status() == 200
     offer("late", [each(move("dimmer", spot("hall")), samples.add("tv", :outlet, "hall", "lamps"))])
 
@@ -1356,7 +1358,7 @@ test "a new design is refused if it can't offer an option, even though the lates
 
     _ = choose("13", 1, ["toaster"])
     before = readings("13")
-    expect admin().put("/house-types/villa", example_cottage).status() == 200
+    expect admin().put("/house-types/villa", readme_cottage).status() == 200
     villa = `{"version": 2, "house_type": "villa", "revision": 1, "is_mirrored": false}`
     expect_not_offered("toaster", admin().put("/lots/13/design", villa))
     expect readings("13") == before
@@ -1367,7 +1369,7 @@ test "a lot isn't moved to a plan that its newer option doesn't fit" {
   with_newer_options(() => {
     _ = choose("13", 1, ["toaster"])
     withdraw("toaster")
-    rewired = example_cottage.replace("power", "sockets")
+    rewired = readme_cottage.replace("power", "sockets")
     expect admin().put("/house-types/cottage", rewired).status() == 200
     expect_not_offered("toaster", change_design("13", 2, latest_revision()))
   })
@@ -1394,7 +1396,7 @@ test "a newer option that's withdrawn as it's chosen is either kept or never sol
 // Runs the scene with README.md's cottage, and lot a on its first revision.
 fn with_first_plan(scene: fn()) {
   with_server(() => {
-    expect admin().put("/house-types/cottage", example_cottage).status() == 200
+    expect admin().put("/house-types/cottage", readme_cottage).status() == 200
     expect add_lot("a").status() == 201
     scene()
   })
@@ -1450,7 +1452,7 @@ test "a finish pack isn't sold if a swap is for a fitting that only the latest p
 
 test "a finish pack isn't sold if a swap is for a room that only the latest plan has" {
   with_first_plan(() => {
-    renamed = example_cottage.replace(`"kitchen"`, `"diner"`)
+    renamed = readme_cottage.replace(`"kitchen"`, `"diner"`)
     expect admin().put("/house-types/cottage", renamed).status() == 200
     offer("chrome", [swap_fitting("Double", "Chrome double", "diner")])
     expect_needs_move("chrome", refusal_of("a", ["chrome"]))
@@ -1504,7 +1506,7 @@ test "earlier cables count by their own version, even once the points that they 
 
 // The only point that the landing's cables add is the fridge, which had been taken out.
 test "a point that's found on record in a second room counts by the later cables, old build or new" {
-  with_lots(() => {
+  with_two_story_lots(() => {
     _ = put_option(admin(), "bar", [move("kettle", spot("hall")), remove("fridge")])
     _ = put_option(admin(), "loft", [
       move("kettle", spot("landing")),
@@ -1591,7 +1593,7 @@ test "a choice that's sent as a dry run isn't saved" {
 
 test "each list can still be paged" {
   with_wired_kitchen(() => {
-    _ = admin().put("/house-types/villa", example_cottage)
+    _ = admin().put("/house-types/villa", readme_cottage)
     _ = add_lot("b")
     waver_over_kettle()
     _ = choose("a", 4, [])
@@ -1635,7 +1637,7 @@ test "a repeated write doesn't get its first reply if it adds a parameter" {
 
 table working_body(route: Str) -> Str {
   "POST /accounts"                         => `{"name": "Sam", "role": "sales"}`
-  "PUT /house-types/:code"                 => example_cottage
+  "PUT /house-types/:code"                 => readme_cottage
   "PUT /house-types/:code/options/:option" => `{"name": "Nothing", "changes": []}`
   "POST /lots"                             => `{"lot": "b", "house_type": "cottage", "is_mirrored": false}`
   "PUT /lots/:lot/design"                  => `{"version": 2, "house_type": "cottage", "revision": 4, "is_mirrored": true}`
@@ -1722,7 +1724,7 @@ test "the database won't store a token for the first admin" {
 }
 
 test "the database refuses a light with no switch, and a point that's partly in another house" {
-  with_lots(() => {
+  with_two_story_lots(() => {
     expect_commit_breaks("light_has_a_switch", hall_with(:light))
     expect commit(hall_with(:outlet, circuit: "power")) fails error.Error {
       cause: :foreign_key(_),
@@ -1739,7 +1741,7 @@ test "the database refuses a light with no switch, and a point that's partly in 
 }
 
 test "the database refuses a link that doesn't join a switch to a light" {
-  with_lots(() => {
+  with_two_story_lots(() => {
     for kind in [Kind.light, :switch] {
       var statements = hall_with(kind)
       statements.push("insert into lot_link values ('2', 2, 'only', 'only')")
@@ -1749,7 +1751,7 @@ test "the database refuses a link that doesn't join a switch to a light" {
 }
 
 test "the database won't edit, cut or add to a lot's saved copy" {
-  with_lots(() => {
+  with_two_story_lots(() => {
     // Nothing refers to the rows that are deleted here, so no other rule keeps them.
     _ = put_option(admin(), "bare", [remove("kettle"), remove("fridge")])
     _ = change_design("1", 1, latest_revision())
@@ -1791,7 +1793,7 @@ test "the database won't edit, cut or add to a lot's saved copy" {
 }
 
 test "the database won't rewrite a revision or a version, or take a lot back to an old one" {
-  with_lots(() => {
+  with_two_story_lots(() => {
     _ = choose("1", 1, ["lamp"])
     expect_breaks("revision_is_not_edited", "update revision set design = 'null'")
     expect_breaks("revision_is_kept", "delete from revision where number = 1")
@@ -1808,7 +1810,7 @@ test "the database won't rewrite a revision or a version, or take a lot back to 
 }
 
 test "the database won't drop or edit an installed point without rework" {
-  with_lots(() => {
+  with_two_story_lots(() => {
     _ = wire("1", 1, ["kitchen"])
     expect_breaks("installed_point_goes_with_its_rework", "delete from installed_point")
     expect_breaks("installed_point_is_not_edited", "update installed_point set amps = 1")
@@ -1817,7 +1819,7 @@ test "the database won't drop or edit an installed point without rework" {
 }
 
 test "the database won't take an earlier removal as the rework for a point that's been put back" {
-  with_lots(() => {
+  with_two_story_lots(() => {
     _ = wire("1", 1, ["landing"])
     _ = choose("1", 1, ["bungalow"])
     _ = sign_off("1", 2, ["up"])
@@ -1842,7 +1844,7 @@ test "the database won't forget that cables found a point on record" {
 }
 
 test "the database won't rewrite finished rework, or have a wired room await cables again" {
-  with_lots(() => {
+  with_two_story_lots(() => {
     _ = wire("1", 1, ["kitchen"])
     _ = choose("1", 1, ["island"])
     expect sign_off("1", 2, ["kettle"]).status() == 200
@@ -1867,7 +1869,7 @@ fn set_up_team(name: Str) -> Customer {
   electrician = hire("{name} electrician", :electrician)
 
   // Each role does its own job, which also shows the access test a request that works.
-  expect put_plan(estimator, cottage()).status() == 200
+  expect put_plan(estimator, two_story_plan()).status() == 200
   expect put_option(estimator, "spare", [remove("up")]).status() == 200
   expect estimator.delete("/house-types/cottage/options/spare").status() == 200
   revision = put_option(estimator, "bare", [remove("kettle"), remove("fridge")]).int_at("revision")
@@ -1900,7 +1902,7 @@ test "each role is refused the others' writes" {
 }
 
 test "nothing about a house can be read without signing in" {
-  with_lots(() => {
+  with_two_story_lots(() => {
     for path in ["", "/1", "/1/versions", "/1/schedule", "/1/preview", "/1/finished-rework"] {
       expect anonymous().get("/lots{path}").status() == 401
     }
@@ -2135,7 +2137,7 @@ fn ModelLot.expect_database_keeps_walls(self) {
 }
 
 fn follow(steps: [Step]) {
-  offered = cottage_with_finishes().packs.keys()
+  offered = two_story_with_finishes().packs.keys()
   rooms: List<Text> = ["kitchen", "landing", "hall", "garage"]
   var lot = ModelLot { code: "1", sheets: [printout(schedule("1"))] }
   var neighbor = ModelLot { code: "2", sheets: [printout(schedule("2"))] }
@@ -2153,7 +2155,7 @@ fn follow(steps: [Step]) {
         lot.sign_off(earlier.point, earlier.version)
       }
       :redraw(pick) => {
-        var plan = cottage()
+        var plan = two_story_plan()
         plan.points["fridge"].fitting = "model {pick}"
         if pick % 2 == 1 { plan.points["fridge"].at.room = "hall" }
         expect put_plan(admin(), plan).status() == 200
@@ -2177,7 +2179,7 @@ test "whatever is in the walls is on the schedule, or listed as rework" (
   steps: Steps,
 ) {
   set_time_limit(5m)
-  with_lots(() => follow([Step.wire(first_room, 0)] + steps))
+  with_two_story_lots(() => follow([Step.wire(first_room, 0)] + steps))
 }
 
 data Round { room: Pick, wired_by: Lag, point: Pick, fixed_by: Lag, quoted: Quoted }
@@ -2189,7 +2191,7 @@ test "a sign-off only takes out what its job listed, however sheets overlap" (
   rest: Rounds,
 ) {
   set_time_limit(5m)
-  with_lots(() => follow(([first] + rest).flat_map(round => [
+  with_two_story_lots(() => follow(([first] + rest).flat_map(round => [
     Step.turn_over,
     :wire(round.room, round.wired_by),
     :fix_quoting(round.point, round.fixed_by, round.quoted),
@@ -2200,7 +2202,7 @@ test "a point that's cabled after a sheet was printed is only signed off with it
   (landing, up) = (1, 0)
   cabled_late: List<Step> = [:turn_over, :wire(landing, 1)]
   quoted = each(Quoted.all)
-  with_lots(() => {
+  with_two_story_lots(() => {
     follow(cabled_late + [Step.fix_quoting(up, 0, quoted)])
     expect rework(schedule("1")).is_empty() == (quoted == :as_listed)
   })
@@ -2209,7 +2211,7 @@ test "a point that's cabled after a sheet was printed is only signed off with it
 test "a spare is listed and signed off like any other point that isn't wanted" {
   (kitchen, hall) = (0, 2)
   cabled_twice: List<Step> = [:redraw(1), :turn_over, :wire(hall, 0), :wire(kitchen, 1)]
-  with_lots(() => {
+  with_two_story_lots(() => {
     follow(cabled_twice + [Step.fix(0, 0), :repeat(0)])
     expect admin().get("/lots/1/finished-rework").text_at("items.0.point") == "fridge@kitchen"
   })
@@ -2219,7 +2221,7 @@ test "a point that's put back by the version that it was taken out from is kept 
   (kitchen, landing, no_up, bungalow, up) = (0, 1, 2, 10, 0)
   moved: List<Step> = [:wire(landing, 0), :toggle(bungalow), :fix(up, 0)]
   removed: List<Step> = [:toggle(bungalow), :toggle(no_up), :fix(up, 0)]
-  with_lots(() => follow(moved + removed + [Step.wire(kitchen, 2)]))
+  with_two_story_lots(() => follow(moved + removed + [Step.wire(kitchen, 2)]))
 }
 
 // The kitchen is wired by version 4 on one lot and by 2 next door, and `up` signed off by 3, 4
@@ -2230,7 +2232,7 @@ test "a point that's on record when its room is wired is only signed off by a sh
   fixed: List<Step> = [:turn_over, :fix(2, each(0, 1, 2)), :next_door]
   first = moved + [Step.wire(kitchen, 0)] + fixed
   second = moved + [Step.wire(kitchen, 2)] + fixed
-  with_lots(() => follow(first + second))
+  with_two_story_lots(() => follow(first + second))
 }
 
 test "each fitting that changes in the walls is rework, as finishes come and go" {
@@ -2238,7 +2240,7 @@ test "each fitting that changes in the walls is rework, as finishes come and go"
   wired: List<Step> = [:toggle(chrome), :wire(landing, 0), :wire(hall, 1), :fix(0, 0)]
   upstairs: List<Step> = [:toggle(chrome_landing), :toggle(chrome), :toggle(chrome_landing)]
   gilded: List<Step> = [:toggle(brass_stairs), :toggle(brass), :toggle(gold), :fix(1, 1)]
-  with_lots(() => {
+  with_two_story_lots(() => {
     follow(wired + upstairs + gilded)
     expect rework(schedule("1")) == ["alter down", "alter pendant", "alter up"]
   })
@@ -2261,7 +2263,7 @@ test "two lots with the same history stay apart" {
     :turn_over,
   ]
 
-  with_lots(() => follow(history + [Step.next_door] + history))
+  with_two_story_lots(() => follow(history + [Step.next_door] + history))
 }
 
 // Here a copy that was loaded with the other lot's rows, or from the wrong version, would differ.
@@ -2269,7 +2271,7 @@ test "two lots with different histories stay apart" {
   (island, no_down, lamp, brass, heavy, garage) = (0, 3, 5, 6, 7, 8)
   first: List<Step> = [:toggle(heavy), :toggle(lamp), :toggle(garage), :wire(1, 2), :next_door]
   second: List<Step> = [:toggle(island), :toggle(no_down), :toggle(brass), :wire(2, 2), :next_door]
-  with_lots(() => follow(first + second))
+  with_two_story_lots(() => follow(first + second))
 }
 
 // ## Against a model of what's on sale
@@ -2373,7 +2375,7 @@ fn ModelShop.follow(edit self, sale: Sale) {
 test "a lot has each older or newer option as it was sold, and a preview agrees" (sales: Sales) {
   set_time_limit(5m)
   with_server(() => {
-    _ = admin().put("/house-types/cottage", example_cottage)
+    _ = admin().put("/house-types/cottage", readme_cottage)
     expect add_lot("a").status() == 201 and wire("a", 1, ["kitchen"]).status() == 200
     standard: Fittings = Map.of_pairs([("kettle", "Double")])
     var shop = ModelShop { revisions: [standard], house: standard }

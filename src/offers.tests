@@ -1,6 +1,6 @@
 import ./options { Change, NamedCircuit, NamedRoom }
 import ./plan { Circuit, Room }
-import ./samples { add, cottage_design, move, point, remove, spot, swap_fitting }
+import ./samples { add, move, point, remove, spot, swap_fitting, two_story_design }
 
 fn packs(code: Code, change: Change) -> Packs {
   Map.of_pairs([(code, Pack { name: "An option", changes: [change] })])
@@ -8,10 +8,10 @@ fn packs(code: Code, change: Change) -> Packs {
 
 fn toaster_in(room: Code) -> Packs { packs("toaster", add("toaster", :outlet, room, "power")) }
 
-fn selling(take packs: Packs) -> Design { Design { ..cottage_design(), packs } }
+fn selling(take packs: Packs) -> Design { Design { ..two_story_design(), packs } }
 
 test "a newer option is built along with the lot's own, and only if it's chosen" {
-  own = cottage_design()
+  own = two_story_design()
   offer = Offer { latest: selling(toaster_in("kitchen")) }
   expect offer.pick(own, ["island", "sauna"]).is_empty()
 
@@ -22,26 +22,26 @@ test "a newer option is built along with the lot's own, and only if it's chosen"
 
 test "a newer option stays as it was sold, though it's since been edited or withdrawn" {
   offer = Offer { held: toaster_in("kitchen"), latest: selling(each(toaster_in("hall"), Map())) }
-  expect offer.pick(cottage_design(), ["toaster"]) == toaster_in("kitchen")
+  expect offer.pick(two_story_design(), ["toaster"]) == toaster_in("kitchen")
 }
 
 test "an option of the lot's own revision is never replaced" {
   edited = packs("island", remove("fridge"))
-  expect Offer { held: edited, latest: selling(edited) }.pick(cottage_design(), ["island"])
+  expect Offer { held: edited, latest: selling(edited) }.pick(two_story_design(), ["island"])
     .is_empty()
 }
 
 test "a newer option has to fit the lot's own plan, without another option's help" {
   offer =
     each(Offer { held: toaster_in("garage") }, Offer { latest: selling(toaster_in("garage")) })
-  expect offer.pick(cottage_design(), ["garage", "toaster"]).is_empty()
+  expect offer.pick(two_story_design(), ["garage", "toaster"]).is_empty()
 }
 
-// Says whether the cottage is sold an option with these changes, once its plan has been edited.
+// Says whether the sample is sold an option with these changes, once its plan has been edited.
 fn sells(take changes: List<Change>, redraw: fn(edit Plan)) -> Bool {
   var latest = selling(Map.of_pairs([("new", Pack { name: "An option", changes })]))
   redraw(edit latest.standard)
-  Offer { latest }.pick(cottage_design(), ["new"]).has("new")
+  Offer { latest }.pick(two_story_design(), ["new"]).has("new")
 }
 
 fn alter(code: Code, room: Code, circuit: Code) -> Change {
@@ -73,7 +73,7 @@ test "a swap that matches in the latest plan needs one point with both its fitti
   expect not sells([swap_fitting("tin", "chrome")], plan => plan.points["kettle"].fitting = "tin")
 
   // The lot's hall has points, and it has white ones elsewhere.
-  var own = cottage_design()
+  var own = two_story_design()
   for code in ["pendant", "down"] { own.standard.points[code].fitting = "brass" }
   expect Offer { latest: selling(packs("new", in_hall)) }.pick(own, ["new"]).is_empty()
 }
@@ -105,5 +105,5 @@ test "an option that's been sold is kept, though it would fail every check now" 
   var latest = selling(held)
   latest.standard.circuits["power"].amps = 40
   latest.standard.points["kettle"].fitting = "tin"
-  expect Offer { held, latest }.pick(cottage_design(), ["sold"]) == held
+  expect Offer { held, latest }.pick(two_story_design(), ["sold"]) == held
 }

@@ -1,12 +1,12 @@
-import ./samples { add, cottage, link, move, remove, spot }
+import ./samples { add, link, move, remove, spot, two_story_plan }
 
 fn problems(changes: [Change]) -> List<Problem> {
-  _ = combine(cottage(), changes) catch e { return e.problems }
+  _ = combine(two_story_plan(), changes) catch e { return e.problems }
   []
 }
 
 test "changes to different things are all made" {
-  built = combine(cottage(), [
+  built = combine(two_story_plan(), [
     :connect(link("down", "lamp")),
     add("lamp", :light, "hall", "lights"),
     move("kettle", spot("hall")),

@@ -1,4 +1,5 @@
-// A small house, for all of the tests.
+// A two-story house and its options, for the tests. It isn't README.md's cottage, which has one
+// floor and three points.
 import ./design { Design, Pack }
 import ./options { Change, Move, Named, NamedCircuit, NamedPoint, NamedRoom, Swap }
 import ./plan { Circuit, Code, Kind, Link, Millimeters, Name, Plan, Point, Room, Spot }
@@ -14,7 +15,7 @@ pub fn point(kind: Kind, room: Code, circuit: Code) -> Point {
 pub fn link(switch: Code, light: Code) -> Link { Link { switch, light } }
 
 // The hall's light has a switch in the hall, and another on the landing.
-pub fn cottage() -> Plan {
+pub fn two_story_plan() -> Plan {
   Plan {
     rooms: Map.of_pairs([
       ("landing", Room { name: "Landing", floor: 1 }),
@@ -51,11 +52,11 @@ fn pack(code: Code, take changes: List<Change>) -> (Code, Pack) {
   (code, Pack { name: "An option", changes })
 }
 
-// Each of these options fits the cottage alone, but many of them clash.
-pub fn cottage_design() -> Design {
+// Each of these options fits the plan alone, but many of them clash.
+pub fn two_story_design() -> Design {
   Design {
     name: "Cottage",
-    standard: cottage(),
+    standard: two_story_plan(),
     packs: Map.of_pairs([
       pack("island", [move("kettle", spot("kitchen", 2_000))]),
       pack("no-kettle", [remove("kettle")]),
@@ -90,8 +91,8 @@ pub fn cottage_design() -> Design {
 }
 
 // The same, with four finish packs after its other options.
-pub fn cottage_with_finishes() -> Design {
-  var design = cottage_design()
+pub fn two_story_with_finishes() -> Design {
+  var design = two_story_design()
   for (code, added) in [
     pack("chrome", [
       swap_fitting("white", "chrome"),

@@ -1,11 +1,11 @@
 import ./plan { Millimeters, Name }
-import ./samples { cottage, cottage_design, link, spot }
+import ./samples { link, spot, two_story_design, two_story_plan }
 
 fn sheet(version: Int, chosen: [Code]) -> Sheet {
-  Sheet.of(version, version, cottage_design().draw(chosen, false))
+  Sheet.of(version, version, two_story_design().draw(chosen, false))
 }
 
-// The standard cottage, with cables in these rooms.
+// The standard house, with cables in these rooms.
 fn wired(rooms: [Code] = ["hall", "kitchen", "landing"]) -> Site {
   var site = Site {}
   _ = site.wire(sheet(1, []), Set.of(rooms))
@@ -28,7 +28,7 @@ test "each kind of change is rework once the cables are in, and none is before" 
 }
 
 test "a new floor is a move, new switching alters both ends, and a new name isn't rework" {
-  var drawn = cottage()
+  var drawn = two_story_plan()
   drawn.rooms["kitchen"].floor = -1
   drawn.links.swap_remove(link("up", "pendant"))
   drawn.rooms["hall"].name = "Lobby"
@@ -73,7 +73,7 @@ test "cables by an old sheet put back a point that was taken out, and it's rewor
 }
 
 fn kettle_in_hall(version: Int, side_mm: Millimeters = 600, fitting: Name = "white") -> Sheet {
-  var drawn = cottage()
+  var drawn = two_story_plan()
   drawn.points["kettle"].at = spot("hall", side_mm)
   drawn.points["kettle"].fitting = fitting
   Sheet.of(version, version, House.of(drawn))
@@ -138,7 +138,7 @@ test "an older sheet's cables leave a spare of a point that newer cables found o
   _ = site.sign_off(sheet(2, ["bungalow"]), "up")
   _ = site.wire(sheet(4, ["bungalow"]), Set.of(["kitchen"]))
 
-  var drawn = cottage()
+  var drawn = two_story_plan()
   drawn.points["up"].at = spot("hall")
   expect site.wire(Sheet.of(3, 4, House.of(drawn)), Set.of(["hall"])).has("up@hall")
   expect jobs(site, ["bungalow"]) == "remove up@hall"
