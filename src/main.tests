@@ -1,40 +1,27 @@
 // These tests run the real server beside an empty database, on a simulated network and clock.
 import error
 import json
-import keys { FakeKeys }
 import sql
 import tasks
 import server/access_test { Customer }
 import server/db { Schema }
-import server/scenarios { Reply, TestClient, anonymous, as_user, kill, served_routes, start, wait }
+import server/scenarios { Reply, TestClient, anonymous, kill, served_routes, start, wait }
 import server/test_db
 import ./design { Pack }
 import ./options { Change, NamedPoint, NamedRoom }
 import ./plan { Amps, Code, Kind, Name, Plan, Point, Room }
 import ./samples { move, remove, spot, swap_fitting, two_story_plan, two_story_with_finishes }
+import ./scenes/helpers/plain_sql { commit, expect_breaks, expect_commit_breaks }
+import ./scenes/helpers/requests {
+  add_lot, admin, change_design, choose, hire, latest_revision, offer, preview, put_option,
+  put_plan, redraw, schedule, sign_off, was_entry, wire, with_token, withdraw,
+}
 
-with scenarios
+with main
 
-const admin_token: Str = "the admin's token for tests"
 const readme_cottage: Str = embed "../examples/cottage.json"
 
-// The test database accepts any client, so its password is empty.
-with Keys, KeyChecks =
-  FakeKeys.with_keys([("DATABASE_URL", "".bytes), ("ADMIN_TOKEN", admin_token.bytes)])
-
 fn with_server(scene: fn()) { test_db.run(main, database.Migrations.steps, scene) }
-
-fn with_token(name: Str, token: Str) -> TestClient {
-  as_user(name).with_header("authorization", "Bearer {token}")
-}
-
-fn admin() -> TestClient { with_token("admin", admin_token) }
-
-fn hire(name: Str, role: Role) -> TestClient {
-  body = json.object().text("name", name).text("role", role.name).finish()
-  id = admin().post("/accounts", body).int_at("id")
-  with_token(name, admin().post("/accounts/{id}/token", "").text_at("token"))
-}
 
 // ## Accounts
 
@@ -122,18 +109,6 @@ test "the list of accounts is the same whatever their tokens are" {
 }
 
 // ## House types
-
-fn put_plan(by: TestClient, standard: Plan, query: Str = "") -> Reply {
-  by.put(
-    "/house-types/cottage{query}",
-    json.object().put("name", "Cottage").put("standard", standard).finish(),
-  )
-}
-
-fn put_option(by: TestClient, code: Str, take changes: List<Change>, query: Str = "") -> Reply {
-  body = json.encode(Pack { name: "An option", changes })
-  by.put("/house-types/cottage/options/{code}{query}", body)
-}
 
 test "each edit of a house type is a new revision, and the old ones can still be read" {
   with_server(() => {
@@ -334,11 +309,6 @@ test "of two estimators who edit one revision at once, one is told to look again
 
 // ## Lots
 
-fn add_lot(lot: Str, is_mirrored: Bool = false, by: TestClient = admin()) -> Reply {
-  body = json.object().put("lot", lot).put("house_type", "cottage").put("is_mirrored", is_mirrored)
-  by.post("/lots", body.finish())
-}
-
 // Runs the scene with the two-story house, all of its options, and lots 1 and 2.
 fn with_two_story_lots(scene: fn()) {
   with_server(() => {
@@ -351,27 +321,6 @@ fn with_two_story_lots(scene: fn()) {
     scene()
   })
 }
-
-fn choose(lot: Str, version: Int, chosen: [Text], by: TestClient = admin()) -> Reply {
-  by.put(
-    "/lots/{lot}/options",
-    json.object().put("version", version).put("options", chosen).finish(),
-  )
-}
-
-fn change_design(
-  lot: Str,
-  version: Int,
-  revision: Int,
-  is_mirrored: Bool = false,
-  by: TestClient = admin(),
-) -> Reply {
-  body =
-    json.object().put("version", version).put("house_type", "cottage").put("revision", revision)
-  by.put("/lots/{lot}/design", body.put("is_mirrored", is_mirrored).finish())
-}
-
-fn latest_revision() -> Int { admin().get("/house-types/cottage").int_at("revision") }
 
 test "sales staff pick a lot's options, and each choice is a version" {
   with_two_story_lots(() => {
@@ -425,8 +374,6 @@ test "a lot stays on its revision until an estimator moves it, and keeps its opt
 }
 
 // ## Schedules
-
-fn schedule(lot: Str) -> Reply { admin().get("/lots/{lot}/schedule") }
 
 test "a schedule goes room by room, and says which option each point came from" {
   with_two_story_lots(() => {
@@ -494,23 +441,6 @@ test "a preview shows the schedule or the clashes, and saves nothing" {
 
 // ## Cables and rework
 
-fn wire(lot: Str, version: Int, rooms: [Text], by: TestClient = admin()) -> Reply {
-  by.post("/lots/{lot}/cables", json.object().put("version", version).put("rooms", rooms).finish())
-}
-
-fn sign_off(lot: Str, version: Int, points: [Text], by: TestClient = admin()) -> Reply {
-  body = json.object().put("version", version).put("points", points).finish()
-  by.post("/lots/{lot}/finished-rework", body)
-}
-
-// `was` is that member's JSON.
-fn sign_off_with(lot: Str, version: Int, points: [Text], was: Str) -> Reply {
-  body = json.object().put("version", version).put("points", points).raw("was", was).finish()
-  admin().post("/lots/{lot}/finished-rework", body)
-}
-
-fn was_entry(point: Str, line_json: Str) -> Text { json.object().raw(point, line_json).finish() }
-
 fn rework(sheet: Reply) -> List<Text> {
   List.filled_by(sheet.int_at("rework.size"), i => {
     "{sheet.text_at("rework.{i}.action")} {sheet.text_at("rework.{i}.point")}"
@@ -534,7 +464,7 @@ test "a change after the cables are in is rework, until an electrician signs it 
     expect [0, 1].map(i => sheet.json_at("rooms.{i}.awaits_cables")) == ["true", "false"]
     expect rework(schedule("2")) == []
 
-    expect sign_off("1", 2, ["kettle", "up"], eli).int_at("signed_off") == 2
+    expect sign_off("1", 2, ["kettle", "up"], by: eli).int_at("signed_off") == 2
     expect rework(schedule("1")) == ["add lamp"]
     finished = eli.get("/lots/1/finished-rework")
     expect finished.int_at("items.size") == 2 and finished.int_at("items.0.done_by") == 2
@@ -587,7 +517,7 @@ test "a point that's moved and then removed is gone, whichever is reported first
     expect by_version == if is_moved { ["done", "job_changed"] } else { ["old_sheet", "done"] }
     if is_moved {
       island = was_entry("kettle", schedule("1").json_at("rework.0.was"))
-      expect sign_off_with("1", 3, ["kettle"], island).status() == 200
+      expect sign_off("1", 3, ["kettle"], was: island).status() == 200
     }
 
     expect rework(schedule("1")) == []
@@ -626,8 +556,8 @@ test "a retry signs off once, even if a reply is lost" {
     _ = wire("1", 1, ["kitchen"])
     _ = choose("1", 1, ["island"])
     eli = admin().with_header("idempotency-key", "k")
-    _ = simulate(only: [:lost_reply], () => sign_off("1", 2, ["kettle"], eli))
-    expect sign_off("1", 2, ["kettle"], eli).int_at("signed_off") == 1
+    _ = simulate(only: [:lost_reply], () => sign_off("1", 2, ["kettle"], by: eli))
+    expect sign_off("1", 2, ["kettle"], by: eli).int_at("signed_off") == 1
     expect admin().get("/lots/1/finished-rework").int_at("items.size") == 1
   })
 }
@@ -674,7 +604,7 @@ test "a point that's cabled in its old room and its new one leaves rework, thoug
     }
 
     fridge = was_entry("fridge", sheet.json_at("rework.0.was"))
-    expect sign_off_with("1", 2, ["fridge", "kettle@kitchen"], fridge).int_at("signed_off") == 2
+    expect sign_off("1", 2, ["fridge", "kettle@kitchen"], was: fridge).int_at("signed_off") == 2
     expect rework(schedule("1")) == []
     expect admin().get("/lots/1/finished-rework").text_at("items.1.point") == "kettle@kitchen"
   })
@@ -786,12 +716,12 @@ test "signing off an add doesn't drop an outlet that has since been cabled in an
 
     before = test_db.read_rows()
     expect_job_changed("kettle", sign_off("a", 2, ["kettle"]))
-    expect_job_changed("kettle", sign_off_with("a", 2, ["kettle"], `{"kettle": null}`))
-    expect sign_off_with("a", 2, ["kettle"], `{"pendant": null}`).status() == 400
+    expect_job_changed("kettle", sign_off("a", 2, ["kettle"], was: `{"kettle": null}`))
+    expect sign_off("a", 2, ["kettle"], was: `{"pendant": null}`).status() == 400
     expect test_db.read_rows() == before
     expect_only_move("kettle", from_room: "kitchen")
 
-    expect sign_off_with("a", 2, ["kettle"], first_job()).status() == 200
+    expect sign_off("a", 2, ["kettle"], was: first_job()).status() == 200
     expect rework(schedule("a")) == []
   })
 }
@@ -817,7 +747,7 @@ test "a move isn't signed off once its point has been moved somewhere else" {
     expect sign_off("a", 2, ["kettle"]).status() == 200
 
     expect_job_changed("kettle", sign_off("a", 3, ["kettle"]))
-    expect_job_changed("kettle", sign_off_with("a", 3, ["kettle"], standard_outlet))
+    expect_job_changed("kettle", sign_off("a", 3, ["kettle"], was: standard_outlet))
     expect_only_move("kettle", from_room: "hall")
   })
 }
@@ -826,12 +756,12 @@ test "an add that's signed off before the other room's cables leaves a spare, wh
   with_jobs(() => {
     ask_for_kettle_in_wired_hall()
     added = if each(false, true) { `{"kettle": null}` } else { `{}` }
-    expect sign_off_with("a", 2, ["kettle"], added).status() == 200
+    expect sign_off("a", 2, ["kettle"], was: added).status() == 200
     expect wire("a", 1, ["kitchen"]).status() == 200
     expect rework(schedule("a")) == ["remove kettle@kitchen"]
 
     spare: List<Text> = ["kettle@kitchen"]
-    expect_job_changed(spare[0], sign_off_with("a", 2, spare, `{"kettle@kitchen": null}`))
+    expect_job_changed(spare[0], sign_off("a", 2, spare, was: `{"kettle@kitchen": null}`))
     expect sign_off("a", 2, spare).status() == 200
   })
 }
@@ -841,15 +771,15 @@ test "a changed job is the last reason to refuse a sign-off, and then none of it
     ask_for_kettle_in_wired_hall()
     expect choose("a", 2, ["hall-kettle", "hall-tv"]).int_at("version") == 3
     expect wire("a", 1, ["kitchen"]).status() == 200
-    expect outcome(sign_off_with("a", 1, ["kettle"], `{"kettle": null}`)) == "no_rework"
+    expect outcome(sign_off("a", 1, ["kettle"], was: `{"kettle": null}`)) == "no_rework"
     expect outcome(sign_off("a", 3, ["kettle", "pendant"])) == "no_rework"
     expect_job_changed("kettle", sign_off("a", 3, ["tv", "kettle"]))
 
     line = schedule("a").json_at("rework.1.was")
-    expect_job_changed("tv", sign_off_with("a", 3, ["tv"], was_entry("tv", line)))
+    expect_job_changed("tv", sign_off("a", 3, ["tv"], was: was_entry("tv", line)))
     kettles = was_entry("kettle", line)
-    expect sign_off_with("a", 3, ["tv", "kettle"], kettles).int_at("signed_off") == 2
-    expect outcome(sign_off_with("a", 2, ["kettle"], kettles)) == "old_sheet"
+    expect sign_off("a", 3, ["tv", "kettle"], was: kettles).int_at("signed_off") == 2
+    expect outcome(sign_off("a", 2, ["kettle"], was: kettles)) == "old_sheet"
   })
 }
 
@@ -894,10 +824,6 @@ fn garage_with(fitting: Name) -> List<Change> {
     :add_room(NamedRoom { code: "garage", room: Room { name: "Garage", floor: 0 } }),
     :add_point(outlet("bench", fitting, "garage")),
   ]
-}
-
-fn offer(code: Str, take changes: List<Change>) {
-  expect put_option(admin(), code, changes).status() == 200
 }
 
 // Runs the scene with README.md's cottage, some options that swap its fittings, and lot a.
@@ -1138,14 +1064,6 @@ test "an installed point that moves out of a swap's room is one item, with both 
 
 fn offer_toaster(fitting: Name) {
   offer("toaster", [:add_point(outlet("toaster", fitting, "kitchen"))])
-}
-
-fn withdraw(option: Str) {
-  expect admin().delete("/house-types/cottage/options/{option}").status() == 200
-}
-
-fn preview(lot: Str, chosen: [Text]) -> Reply {
-  admin().get("/lots/{lot}/preview?{chosen.map(option => "option={option}").join("&")}")
 }
 
 // Returns all that can be read about a lot's house and its versions.
@@ -1400,12 +1318,6 @@ fn with_first_plan(scene: fn()) {
     expect add_lot("a").status() == 201
     scene()
   })
-}
-
-fn redraw(change: fn(edit Plan)) {
-  var plan = json.decode<Plan>(admin().get("/house-types/cottage").json_at("standard"))
-  change(edit plan)
-  expect put_plan(admin(), plan).status() == 200
 }
 
 test "a cooker isn't sold onto a weaker circuit than the latest plan has" {
@@ -1675,24 +1587,6 @@ test "no route ignores a query parameter, or saves anything when it refuses one"
 // ## The database's own rules
 // No route should be able to break these, so the tests send plain SQL.
 
-fn commit(statements: [sql.Statement]) {
-  with db.Pool = db.new_pool(), Db = test_db.of_scene() {
-    db.transaction(tx => {
-      for statement in statements { tx.execute(statement) }
-    })
-  }
-}
-
-fn expect_commit_breaks(rule: Str, statements: [sql.Statement]) {
-  var outcome = "it was committed"
-  commit(statements) catch e { outcome = "{e}" }
-  expect outcome == "it broke the rule {rule}"
-}
-
-fn expect_breaks(rule: Str, take statement: sql.Statement) {
-  expect_commit_breaks(rule, [statement])
-}
-
 // Gives lot 2 a second version, with nothing in it.
 fn empty_version() -> List<sql.Statement> {
   [
@@ -1879,7 +1773,7 @@ fn set_up_team(name: Str) -> Customer {
   expect change_design(lot, 1, revision, is_mirrored: true, by: estimator).status() == 200
   expect wire(lot, 2, ["kitchen", "hall"], electrician).status() == 200
   expect choose(lot, 2, ["bare"], seller).status() == 200
-  expect sign_off(lot, 3, ["kettle", "fridge"], electrician).status() == 200
+  expect sign_off(lot, 3, ["kettle", "fridge"], by: electrician).status() == 200
   expect change_design(lot, 3, revision, by: estimator).status() == 200
 
   writes = "POST PUT PATCH DELETE /*"
@@ -2074,7 +1968,7 @@ fn ModelLot.sign_off(edit self, point: Str, version: Int, quoted: Quoted = :noth
   reply = if quoted == :nothing {
     sign_off(@code, version, [point])
   } else {
-    sign_off_with(@code, version, [point], was_entry(point, json.encode(was)))
+    sign_off(@code, version, [point], was: was_entry(point, json.encode(was)))
   }
 
   expect outcome(reply) == expected
