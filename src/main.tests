@@ -11,6 +11,7 @@ import ./design { Pack }
 import ./options { Change, NamedPoint, NamedRoom }
 import ./plan { Amps, Code, Kind, Name, Plan, Point, Room }
 import ./samples { move, remove, spot, swap_fitting, two_story_plan, two_story_with_finishes }
+import ./scenes/helpers/outcomes { clashes, expect_refused, expect_unknown_parameter, outcome }
 import ./scenes/helpers/plain_sql { commit, expect_breaks, expect_commit_breaks }
 import ./scenes/helpers/requests {
   add_lot, admin, change_design, choose, hire, latest_revision, offer, preview, put_option,
@@ -134,7 +135,7 @@ test "each edit of a house type is a new revision, and the old ones can still be
 test "a plan or an option that can't be built is refused, with the reason" {
   with_server(() => {
     dark = put_plan(admin(), Plan { ..two_story_plan(), links: Set() })
-    expect dark.status() == 422 and dark.text_at("code") == "bad_plan"
+    expect_refused(dark, :bad_plan)
     expect dark.text_at("clashes.0.message") == "Light pendant would have no switch."
 
     _ = put_plan(admin(), two_story_plan())
@@ -196,19 +197,18 @@ fn two_story_plan_with(outlet: Code) -> Plan {
   plan
 }
 
-fn expect_stale(reply: Reply) {
-  expect reply.status() == 409 and reply.text_at("code") == "stale_revision"
-}
-
 test "an edit that names the revision it read doesn't undo a later one" {
   with_server(() => {
     _ = put_plan(admin(), two_story_plan())
     expect put_plan(admin(), two_story_plan_with("a"), "?revision=1").int_at("revision") == 2
 
     before = test_db.read_rows()
-    expect_stale(put_plan(admin(), two_story_plan_with("b"), "?revision=1"))
+    expect_refused(put_plan(admin(), two_story_plan_with("b"), "?revision=1"), :stale_revision)
     expect put_plan(admin(), two_story_plan_with("a"), "?revision=1").int_at("revision") == 2
-    expect_stale(put_option(admin(), "no-kettle", [remove("kettle")], "?revision=1"))
+    expect_refused(
+      put_option(admin(), "no-kettle", [remove("kettle")], "?revision=1"),
+      :stale_revision,
+    )
     expect test_db.read_rows() == before
 
     for _ in 0..2 {
@@ -223,7 +223,10 @@ test "an edit that names the revision it read doesn't undo a later one" {
 
 test "a revision that isn't the latest is refused before the edit is judged, even if there's none" {
   with_server(() => {
-    expect_stale(put_plan(admin(), two_story_plan(), each("?revision=0", "?revision=1")))
+    expect_refused(
+      put_plan(admin(), two_story_plan(), each("?revision=0", "?revision=1")),
+      :stale_revision,
+    )
     expect put_option(admin(), "no-up", [remove("up")], "?revision=1").status() == 404
     _ = put_plan(admin(), two_story_plan())
     _ = put_plan(admin(), two_story_plan_with("a"))
@@ -231,14 +234,17 @@ test "a revision that isn't the latest is refused before the edit is judged, eve
 
     before = test_db.read_rows()
     for query in ["?revision=1", "?revision=4"] {
-      expect_stale(put_plan(admin(), two_story_plan_with("b"), query))
-      expect_stale(put_option(admin(), "typo", [remove("kettel")], query))
+      expect_refused(put_plan(admin(), two_story_plan_with("b"), query), :stale_revision)
+      expect_refused(put_option(admin(), "typo", [remove("kettel")], query), :stale_revision)
     }
 
     expect put_plan(admin(), two_story_plan_with("b"), "?revision=3").text_at("code")
       == "bad_option"
     expect put_option(admin(), "no-a", [], "?revision=1&revision=3").status() == 400
-    expect_refuses("revision", admin().delete("/house-types/cottage/options/no-a?revision=1"))
+    expect_unknown_parameter(
+      "revision",
+      admin().delete("/house-types/cottage/options/no-a?revision=1"),
+    )
     expect test_db.read_rows() == before
   })
 }
@@ -289,7 +295,7 @@ test "no outlet that an estimator was told is saved is lost to another's edit" (
       seen = max(latest - next.lag, 2)
       reply = next.send(seen)
       if seen == latest { expect reply.status() == 200 } else { expect latest_revision() == latest }
-      if reply.status() == 200 { saved.push(next) } else { expect_stale(reply) }
+      if reply.status() == 200 { saved.push(next) } else { expect_refused(reply, :stale_revision) }
 
       now = drawn_in(latest_revision())
       expect saved.all(earlier => earlier.is_in(now))
@@ -341,7 +347,7 @@ test "sales staff pick a lot's options, and each choice is a version" {
 test "options that clash, or aren't offered, are explained and change nothing" {
   with_two_story_lots(() => {
     refused = choose("1", 1, ["no-kettle", "lamp", "island"])
-    expect refused.status() == 409 and refused.text_at("code") == "clash"
+    expect_refused(refused, :clash)
     expect refused.json_at("clashes.0.options") == `["island","no-kettle"]`
     expect choose("1", 1, ["no-up", "no-down"]).text_at("clashes.0.kind") == "no_switch"
     expect choose("1", 1, ["sauna"]).text_at("about") == "sauna"
@@ -636,8 +642,7 @@ test "a late sign-off doesn't take out a point that its room has since been wire
     expect wire("a", 4, ["hall"]).int_at("installed") == 2
 
     late = sign_off("a", 3, ["kettle"])
-    expect late.status() == 409
-    expect late.text_at("code") == "old_sheet" and late.text_at("about") == "kettle"
+    expect_refused(late, :old_sheet, about: "kettle")
     sheet = schedule("a")
     expect rework(sheet) == [] and sheet.text_at("rooms.0.code") == "hall"
     expect sheet.text_at("rooms.0.points.1.code") == "kettle"
@@ -687,11 +692,6 @@ fn with_jobs(scene: fn()) {
   })
 }
 
-fn expect_job_changed(point: Str, reply: Reply) {
-  expect reply.status() == 409 and reply.text_at("code") == "job_changed"
-  expect reply.text_at("about") == point
-}
-
 fn expect_only_move(point: Str, from_room: Str) {
   sheet = schedule("a")
   expect rework(sheet) == ["move {point}"] and sheet.text_at("rework.0.was.at.room") == from_room
@@ -715,8 +715,12 @@ test "signing off an add doesn't drop an outlet that has since been cabled in an
     expect wire("a", 1, ["kitchen"]).status() == 200
 
     before = test_db.read_rows()
-    expect_job_changed("kettle", sign_off("a", 2, ["kettle"]))
-    expect_job_changed("kettle", sign_off("a", 2, ["kettle"], was: `{"kettle": null}`))
+    expect_refused(sign_off("a", 2, ["kettle"]), :job_changed, about: "kettle")
+    expect_refused(
+      sign_off("a", 2, ["kettle"], was: `{"kettle": null}`),
+      :job_changed,
+      about: "kettle",
+    )
     expect sign_off("a", 2, ["kettle"], was: `{"pendant": null}`).status() == 400
     expect test_db.read_rows() == before
     expect_only_move("kettle", from_room: "kitchen")
@@ -733,7 +737,7 @@ test "signing off an add doesn't drop an outlet that another sign-off has since 
     expect choose("a", 2, ["kitchen-tv"]).int_at("version") == 3
     expect sign_off("a", 2, ["tv"]).status() == 200
 
-    expect_job_changed("tv", sign_off("a", 3, ["tv"]))
+    expect_refused(sign_off("a", 3, ["tv"]), :job_changed, about: "tv")
     expect_only_move("tv", from_room: "hall")
   })
 }
@@ -746,8 +750,12 @@ test "a move isn't signed off once its point has been moved somewhere else" {
     standard_outlet = first_job()
     expect sign_off("a", 2, ["kettle"]).status() == 200
 
-    expect_job_changed("kettle", sign_off("a", 3, ["kettle"]))
-    expect_job_changed("kettle", sign_off("a", 3, ["kettle"], was: standard_outlet))
+    expect_refused(sign_off("a", 3, ["kettle"]), :job_changed, about: "kettle")
+    expect_refused(
+      sign_off("a", 3, ["kettle"], was: standard_outlet),
+      :job_changed,
+      about: "kettle",
+    )
     expect_only_move("kettle", from_room: "hall")
   })
 }
@@ -761,7 +769,11 @@ test "an add that's signed off before the other room's cables leaves a spare, wh
     expect rework(schedule("a")) == ["remove kettle@kitchen"]
 
     spare: List<Text> = ["kettle@kitchen"]
-    expect_job_changed(spare[0], sign_off("a", 2, spare, was: `{"kettle@kitchen": null}`))
+    expect_refused(
+      sign_off("a", 2, spare, was: `{"kettle@kitchen": null}`),
+      :job_changed,
+      about: spare[0],
+    )
     expect sign_off("a", 2, spare).status() == 200
   })
 }
@@ -773,10 +785,10 @@ test "a changed job is the last reason to refuse a sign-off, and then none of it
     expect wire("a", 1, ["kitchen"]).status() == 200
     expect outcome(sign_off("a", 1, ["kettle"], was: `{"kettle": null}`)) == "no_rework"
     expect outcome(sign_off("a", 3, ["kettle", "pendant"])) == "no_rework"
-    expect_job_changed("kettle", sign_off("a", 3, ["tv", "kettle"]))
+    expect_refused(sign_off("a", 3, ["tv", "kettle"]), :job_changed, about: "kettle")
 
     line = schedule("a").json_at("rework.1.was")
-    expect_job_changed("tv", sign_off("a", 3, ["tv"], was: was_entry("tv", line)))
+    expect_refused(sign_off("a", 3, ["tv"], was: was_entry("tv", line)), :job_changed, about: "tv")
     kettles = was_entry("kettle", line)
     expect sign_off("a", 3, ["tv", "kettle"], was: kettles).int_at("signed_off") == 2
     expect outcome(sign_off("a", 2, ["kettle"], was: kettles)) == "old_sheet"
@@ -793,7 +805,9 @@ test "cables that race with a choice are on its first schedule, or else stop its
     }))
 
     expect seen[0] == "done"
-    if seen[1] == "add" { expect_job_changed("kettle", sign_off("a", 2, ["kettle"])) }
+    if seen[1] == "add" {
+      expect_refused(sign_off("a", 2, ["kettle"]), :job_changed, about: "kettle")
+    }
   })
 }
 
@@ -899,25 +913,20 @@ test "one swap's result doesn't feed another" {
 test "two swaps of one fitting are one clash, however many points have it" {
   with_finish_packs(() => {
     refused = choose("a", 1, ["chrome", "chrome-outlets", "toaster"])
-    expect refused.status() == 409 and refused.text_at("code") == "clash"
-    expect refused.int_at("clashes.size") == 1 and refused.text_at("clashes.0.kind") == "same_thing"
-    expect refused.json_at("clashes.0.options") == `["chrome","chrome-outlets"]`
+    expect_refused(refused, :clash)
+    expect clashes(refused) == ["same_thing: chrome, chrome-outlets"]
     expect refused.text_at("clashes.0.message").contains("fitting Double in the whole house")
     expect choose("a", 1, ["chrome", "chrome-outlets", "toaster", "sealed"]).body == refused.body
 
     twice = put_option(admin(), "twice", [swap_fitting("Metal", "A"), swap_fitting("Metal", "B")])
-    expect twice.status() == 422 and twice.text_at("code") == "bad_option"
+    expect_refused(twice, :bad_option)
     expect twice.text_at("clashes.0.kind") == "same_thing"
   })
 }
 
 fn expect_no_effect(blamed: [Text], reply: Reply) {
-  expect reply.status() == 409 and reply.text_at("code") == "clash"
-  expect reply.int_at("clashes.size") == blamed.size
-  for at, option in blamed {
-    expect reply.text_at("clashes.{at}.kind") == "no_effect"
-    expect reply.json_at("clashes.{at}.options") == json.encode([option])
-  }
+  expect_refused(reply, :clash)
+  expect clashes(reply) == blamed.map(option => "no_effect: {option}")
 }
 
 test "a buyer can't choose or preview a finish that no point would get" {
@@ -941,10 +950,8 @@ test "a lot isn't moved to a design in which its finish has no effect" {
 }
 
 fn expect_misfit(about: Str, named: Str, reply: Reply) {
-  expect reply.status() == 422 and reply.text_at("code") == "bad_option"
-  expect reply.text_at("about") == about
-  expect reply.int_at("clashes.size") == 1 and reply.text_at("clashes.0.kind") == "misfit"
-  expect reply.json_at("clashes.0.options") == "[{json.quote(about)}]"
+  expect_refused(reply, :bad_option, about)
+  expect clashes(reply) == ["misfit: {about}"]
   expect reply.text_at("clashes.0.message").contains("has {named}:")
 }
 
@@ -1071,13 +1078,8 @@ fn readings(lot: Str) -> List<Text> {
   ["", "/versions", "/schedule"].map(path => admin().get("/lots/{lot}{path}").body)
 }
 
-fn expect_not_offered(option: Str, reply: Reply) {
-  expect reply.status() == 422 and reply.text_at("code") == "not_offered"
-  expect reply.text_at("about") == option
-}
-
 fn expect_needs_move(option: Str, reply: Reply) {
-  expect_not_offered(option, reply)
+  expect_refused(reply, :not_offered, about: option)
   expect reply.text_at("error").contains("an estimator has to move the lot first")
 }
 
@@ -1144,9 +1146,8 @@ fn refusal_of(lot: Str, chosen: [Text]) -> Reply {
 test "a newer option clashes like any other" {
   with_newer_options(() => {
     refused = refusal_of("13", ["hall-kettle", "island"])
-    expect refused.status() == 409 and refused.text_at("code") == "clash"
-    expect refused.int_at("clashes.size") == 1 and refused.text_at("clashes.0.kind") == "same_thing"
-    expect refused.json_at("clashes.0.options") == `["hall-kettle","island"]`
+    expect_refused(refused, :clash)
+    expect clashes(refused) == ["same_thing: hall-kettle, island"]
     expect_no_effect(["chrome-outlets"], refusal_of("13", ["chrome-outlets", "no-kettle"]))
   })
 }
@@ -1172,7 +1173,7 @@ test "a newer option is sold as it stands, and not if it's withdrawn or another 
 
     for option in ["hall-kettle", "sauna"] {
       refused = refusal_of("13", [option])
-      expect_not_offered(option, refused)
+      expect_refused(refused, :not_offered, about: option)
       expect refused.text_at("error") == "revision 3 doesn't offer that option"
     }
 
@@ -1186,7 +1187,7 @@ test "a newer option can't be chosen by a stale version" {
     expect choose("13", 1, ["island"]).int_at("version") == 2
     before = readings("13")
     stale = choose("13", 1, ["toaster"])
-    expect stale.status() == 409 and stale.text_at("code") == "stale_version"
+    expect_refused(stale, :stale_version)
     expect readings("13") == before
     expect choose("13", 2, ["toaster"]).int_at("version") == 3
   })
@@ -1237,7 +1238,7 @@ test "a buyer keeps a newer option as it was sold, until they drop it" {
     expect choose("13", 4, []).status() == 200
     again = choose("13", 5, ["toaster"])
     if is_withdrawn {
-      expect_not_offered("toaster", again)
+      expect_refused(again, :not_offered, about: "toaster")
     } else {
       expect entries(schedule("13"))["toaster"].fitting == "Single"
     }
@@ -1272,13 +1273,13 @@ test "a new design keeps a newer option, unless its revision has one with that c
 test "a new design is refused if it can't offer an option, even though the latest revision can" {
   with_newer_options(() => {
     _ = choose("12", 1, ["island", "toaster"])
-    expect_not_offered("island", change_design("12", 2, 1))
+    expect_refused(change_design("12", 2, 1), :not_offered, about: "island")
 
     _ = choose("13", 1, ["toaster"])
     before = readings("13")
     expect admin().put("/house-types/villa", readme_cottage).status() == 200
     villa = `{"version": 2, "house_type": "villa", "revision": 1, "is_mirrored": false}`
-    expect_not_offered("toaster", admin().put("/lots/13/design", villa))
+    expect_refused(admin().put("/lots/13/design", villa), :not_offered, about: "toaster")
     expect readings("13") == before
   })
 }
@@ -1289,7 +1290,7 @@ test "a lot isn't moved to a plan that its newer option doesn't fit" {
     withdraw("toaster")
     rewired = readme_cottage.replace("power", "sockets")
     expect admin().put("/house-types/cottage", rewired).status() == 200
-    expect_not_offered("toaster", change_design("13", 2, latest_revision()))
+    expect_refused(change_design("13", 2, latest_revision()), :not_offered, about: "toaster")
   })
 }
 
@@ -1457,7 +1458,7 @@ test "an earlier build's work counts as reported after a version by the times th
       "alter table installed_point enable trigger user",
     ])
 
-    expect_job_changed("kettle", sign_off("a", 2, ["kettle"]))
+    expect_refused(sign_off("a", 2, ["kettle"]), :job_changed, about: "kettle")
     expect sign_off("a", 3, ["kettle"]).status() == 200
     expect sign_off("b", 2, ["kettle"]).status() == 200
   })
@@ -1465,19 +1466,20 @@ test "an earlier build's work counts as reported after a version by the times th
 
 // ## Query parameters
 
-fn expect_refuses(parameter: Str, reply: Reply) {
-  expect reply.status() == 400
-  expect reply.text_at("error") == "{parameter}: isn't a query parameter that this route takes"
-}
-
 test "a preview with a misspelled parameter is refused, and doesn't show the standard house" {
   with_wired_kitchen(() => {
-    expect_refuses("options", admin().get("/lots/a/preview?options=island&options=no-kettle"))
-    expect_refuses("options", admin().get("/lots/a/preview?options=island"))
-    expect_refuses("optoin", admin().get("/lots/a/preview?option=island&optoin=no-kettle"))
+    expect_unknown_parameter(
+      "options",
+      admin().get("/lots/a/preview?options=island&options=no-kettle"),
+    )
+    expect_unknown_parameter("options", admin().get("/lots/a/preview?options=island"))
+    expect_unknown_parameter(
+      "optoin",
+      admin().get("/lots/a/preview?option=island&optoin=no-kettle"),
+    )
 
     clash = admin().get("/lots/a/preview?option=island&option=no-kettle")
-    expect clash.status() == 409 and clash.text_at("code") == "clash"
+    expect_refused(clash, :clash)
     expect rework(admin().get("/lots/a/preview?option=island")) == ["move kettle"]
     expect rework(admin().get("/lots/a/preview")) == []
   })
@@ -1485,9 +1487,9 @@ test "a preview with a misspelled parameter is refused, and doesn't show the sta
 
 test "a read isn't answered without a parameter that it sent, unless it's the health check" {
   with_wired_kitchen(() => {
-    expect_refuses("rev", admin().get("/house-types/cottage?rev=1"))
-    expect_refuses("version", admin().get("/lots/a/schedule?version=1"))
-    expect_refuses("house_type", admin().get("/lots?house_type=cottage"))
+    expect_unknown_parameter("rev", admin().get("/house-types/cottage?rev=1"))
+    expect_unknown_parameter("version", admin().get("/lots/a/schedule?version=1"))
+    expect_unknown_parameter("house_type", admin().get("/lots?house_type=cottage"))
     for path in ["/house-types/cottage?revision=1", "/lots?limit=1", "/healthz?x=1"] {
       expect admin().get(path).status() == 200
     }
@@ -1497,7 +1499,7 @@ test "a read isn't answered without a parameter that it sent, unless it's the he
 test "a choice that's sent as a dry run isn't saved" {
   with_wired_kitchen(() => {
     choice = `{"version": 1, "options": ["island"]}`
-    expect_refuses("dry_run", admin().put("/lots/a/options?dry_run=true", choice))
+    expect_unknown_parameter("dry_run", admin().put("/lots/a/options?dry_run=true", choice))
     lot = admin().get("/lots/a")
     expect lot.int_at("version") == 1 and lot.json_at("options") == "[]"
   })
@@ -1522,8 +1524,8 @@ test "each list can still be paged" {
 test "a parameter's name is read as the route would read it, once the caller has signed in" {
   with_wired_kitchen(() => {
     expect rework(admin().get("/lots/a/preview?&%6Fption=island&")) == ["move kettle"]
-    expect_refuses("option[]", admin().get("/lots/a/preview?option%5B%5D=island"))
-    expect_refuses("island", admin().get("/lots/a/preview?island"))
+    expect_unknown_parameter("option[]", admin().get("/lots/a/preview?option%5B%5D=island"))
+    expect_unknown_parameter("island", admin().get("/lots/a/preview?island"))
     for query in [
       "=island", "%zz=1", "%ff=1", "option+=island", "?option=island", "a;option=island",
     ] {
@@ -1543,7 +1545,7 @@ test "a repeated write doesn't get its first reply if it adds a parameter" {
     sam = admin().with_header("idempotency-key", "k")
     choice = `{"version": 1, "options": ["island"]}`
     expect sam.put("/lots/a/options", choice).status() == 200
-    expect_refuses("dry_run", sam.put("/lots/a/options?dry_run=true", choice))
+    expect_unknown_parameter("dry_run", sam.put("/lots/a/options?dry_run=true", choice))
   })
 }
 
@@ -1894,10 +1896,6 @@ fn ModelLot.has_later_job(self, point: Str, version: Int) -> Bool {
   @jobs.any(((code, done_by)) => code == point and done_by > version)
 }
 
-fn outcome(reply: Reply) -> Text {
-  if reply.status() == 200 { "done" } else { reply.text_at("code") }
-}
-
 fn ModelLot.toggle(edit self, option: Str) {
   var wanted = copy @chosen
   if not wanted.add(option) { wanted.swap_remove(option) }
@@ -2197,8 +2195,8 @@ fn ModelShop.chosen(self) -> List<Text> { @house.keys().filter(code => code != "
 fn ModelShop.rebuild(edit self, chosen: [Text], sources: [Fittings], reply: Reply) {
   var house: Fittings = Map()
   for code in chosen.sorted() + ["kettle"] {
-    source =
-      sources.first_where(found => found.has(code)) else return expect_not_offered(code, reply)
+    source = sources.first_where(found => found.has(code))
+      else return expect_refused(reply, :not_offered, about: code)
     house[code] = source[code]
   }
 
