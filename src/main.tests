@@ -13,6 +13,7 @@ import ./plan { Amps, Code, Kind, Name, Plan, Point, Room }
 import ./samples { move, remove, spot, swap_fitting, two_story_plan, two_story_with_finishes }
 import ./scenes/helpers/outcomes { clashes, expect_refused, expect_unknown_parameter, outcome }
 import ./scenes/helpers/plain_sql { commit, expect_breaks, expect_commit_breaks }
+import ./scenes/helpers/printouts { Entry, Place, Printout, Wiring, points_of, printout, rework }
 import ./scenes/helpers/requests {
   add_lot, admin, change_design, choose, hire, latest_revision, offer, preview, put_option,
   put_plan, redraw, schedule, sign_off, was_entry, wire, with_token, withdraw,
@@ -447,12 +448,6 @@ test "a preview shows the schedule or the clashes, and saves nothing" {
 
 // ## Cables and rework
 
-fn rework(sheet: Reply) -> List<Text> {
-  List.filled_by(sheet.int_at("rework.size"), i => {
-    "{sheet.text_at("rework.{i}.action")} {sheet.text_at("rework.{i}.point")}"
-  })
-}
-
 test "a change after the cables are in is rework, until an electrician signs it off" {
   with_two_story_lots(() => {
     eli = hire("eli", :electrician)
@@ -862,30 +857,20 @@ fn with_finish_packs(scene: fn()) {
   })
 }
 
-data Entry is json.Json { fitting: Text, at: Place, option: Text?, finish: Text?, status: Text }
-
-fn entries(sheet: Reply) -> Map<Text, Entry> {
-  var found = Map<Text, Entry>()
-  page = json.parse(sheet.body)
-  for room in page.at("rooms").items() {
-    for point in room.at("points").items() {
-      found[point.at("code").text()] = point.decode<Entry>()
-    }
-  }
-
-  found
-}
-
 test "a swap goes with options that move, add or remove its points" {
   with_finish_packs(() => {
     _ = add_lot("b", is_mirrored: true)
     expect choose("b", 1, ["chrome", "island", "toaster"]).status() == 200
-    points = entries(schedule("b"))
-    expect points["kettle"] is Entry { fitting: "Chrome double", option: some("island"), .. }
-    expect points["kettle"].at is Place { side: "right", side_mm: 1_800, .. }
-    expect points["toaster"] is Entry { fitting: "Chrome double", option: some("toaster"), .. }
-    expect points["door-switch"] is Entry { fitting: "Chrome one-gang", option: none, .. }
-    expect points["pendant"] is Entry { fitting: "Pendant", finish: none, .. }
+    points = points_of("b")
+    expect points["kettle"].wiring.fitting == "Chrome double"
+    expect points["kettle"].option == "island"
+    expect points["kettle"].wiring.at is Place { side: "right", side_mm: 1_800, .. }
+    expect points["toaster"].wiring.fitting == "Chrome double"
+    expect points["toaster"].option == "toaster"
+    expect points["door-switch"].wiring.fitting == "Chrome one-gang"
+    expect points["door-switch"].option is none
+    expect points["pendant"].wiring.fitting == "Pendant"
+    expect points["pendant"].finish is none
     for code in ["kettle", "toaster", "door-switch"] { expect points[code].finish == "chrome" }
 
     expect choose("a", 1, ["chrome", "no-kettle"]).status() == 200
@@ -895,18 +880,20 @@ test "a swap goes with options that move, add or remove its points" {
 test "a room's swap beats the whole house's, for the points that end up in that room" {
   with_finish_packs(() => {
     expect choose("a", 1, ["chrome", "steel-kitchen", "toaster", "hall-kettle"]).status() == 200
-    points = entries(schedule("a"))
-    expect points["toaster"] is Entry { fitting: "Steel double", finish: some("steel-kitchen"), .. }
-    expect points["kettle"] is Entry { fitting: "Chrome double", finish: some("chrome"), .. }
-    expect points["kettle"].at.room == "hall"
+    points = points_of("a")
+    expect points["toaster"].wiring.fitting == "Steel double"
+    expect points["toaster"].finish == "steel-kitchen"
+    expect points["kettle"].wiring.fitting == "Chrome double"
+    expect points["kettle"].finish == "chrome"
+    expect points["kettle"].wiring.at.room == "hall"
   })
 }
 
 test "one swap's result doesn't feed another" {
   with_finish_packs(() => {
     expect choose("a", 1, ["garage", "metal", "sealed"]).status() == 200
-    points = entries(schedule("a"))
-    expect points["kettle"].fitting == "Metal" and points["bench"].fitting == "Sealed"
+    points = points_of("a")
+    expect points["kettle"].wiring.fitting == "Metal" and points["bench"].wiring.fitting == "Sealed"
   })
 }
 
@@ -1042,12 +1029,12 @@ test "a new fitting is rework, and the same fitting from another option isn't" {
     expect rework(sheet) == ["alter kettle"]
     expect sheet.text_at("rework.0.was.fitting") == "Double"
     expect sheet.text_at("rework.0.now.fitting") == "Chrome double"
-    expect entries(sheet)["door-switch"].status == "to_install"
+    expect printout(sheet).points["door-switch"].status == "to_install"
 
     expect sign_off("a", 2, ["kettle"]).status() == 200
     expect choose("a", 2, ["chrome-outlets"]).status() == 200
     expect rework(schedule("a")) == []
-    expect entries(schedule("a"))["kettle"]
+    expect points_of("a")["kettle"]
       is Entry { status: "installed", finish: some("chrome-outlets"), .. }
   })
 }
@@ -1105,8 +1092,8 @@ test "sales sell a newer option with an older one, in one version of just that l
   with_newer_options(() => {
     next_door = readings("13")
     expect choose("12", 1, ["toaster", "island"], hire("sam", :sales)).body == `{"version":2}`
-    points = entries(schedule("12"))
-    expect points["toaster"].option == "toaster" and points["toaster"].at.side == "right"
+    points = points_of("12")
+    expect points["toaster"].option == "toaster" and points["toaster"].wiring.at.side == "right"
     expect points["kettle"].option == "island"
 
     history = admin().get("/lots/12/versions")
@@ -1123,8 +1110,8 @@ test "a preview takes newer options and finish packs, and saves nothing" {
     before = test_db.read_rows()
     trial = preview("13", ["toaster", "chrome-outlets"])
     for code in ["kettle", "toaster"] {
-      expect entries(trial)[code]
-        is Entry { fitting: "Chrome double", finish: some("chrome-outlets"), .. }
+      entry = printout(trial).points[code]
+      expect entry.wiring.fitting == "Chrome double" and entry.finish == "chrome-outlets"
     }
 
     expect test_db.read_rows() == before
@@ -1157,7 +1144,7 @@ test "a newer option in a wired room is rework, until it's dropped" {
     expect wire("13", 1, ["kitchen"]).status() == 200
     expect choose("13", 1, ["toaster"]).status() == 200
     expect rework(schedule("13")) == ["add toaster"]
-    expect entries(schedule("13"))["kettle"].status == "installed"
+    expect points_of("13")["kettle"].status == "installed"
     expect choose("13", 2, []).int_at("version") == 3
     expect rework(schedule("13")) == []
   })
@@ -1178,7 +1165,7 @@ test "a newer option is sold as it stands, and not if it's withdrawn or another 
     }
 
     expect choose("13", 1, ["toaster"]).int_at("version") == 2
-    expect entries(schedule("13"))["toaster"].fitting == "Single"
+    expect points_of("13")["toaster"].wiring.fitting == "Single"
   })
 }
 
@@ -1199,7 +1186,7 @@ test "an estimator can turn over a lot that has a newer option" {
     revision = admin().get("/lots/12").int_at("revision")
     expect change_design("12", 2, revision, by: hire("ann", :estimator)).int_at("version") == 3
     expect admin().get("/lots/12").json_at("options") == `["island","toaster"]`
-    expect entries(schedule("12"))["toaster"].at.side == "left"
+    expect points_of("12")["toaster"].wiring.at.side == "left"
   })
 }
 
@@ -1229,10 +1216,10 @@ test "a buyer keeps a newer option as it was sold, until they drop it" {
 
     expect choose("13", 2, ["toaster"]).int_at("version") == 2  // Nothing has changed.
     for (lot, fitting) in [("13", "Double"), ("12", "Single")] {
-      expect entries(preview(lot, ["toaster"]))["toaster"].fitting == fitting
+      expect printout(preview(lot, ["toaster"])).points["toaster"].wiring.fitting == fitting
       expect choose(lot, 2, ["toaster", "hall-kettle"]).status() == 200
       expect change_design(lot, 3, 3, is_mirrored: lot == "13").int_at("version") == 4
-      expect entries(schedule(lot))["toaster"].fitting == fitting
+      expect points_of(lot)["toaster"].wiring.fitting == fitting
     }
 
     expect choose("13", 4, []).status() == 200
@@ -1240,7 +1227,7 @@ test "a buyer keeps a newer option as it was sold, until they drop it" {
     if is_withdrawn {
       expect_refused(again, :not_offered, about: "toaster")
     } else {
-      expect entries(schedule("13"))["toaster"].fitting == "Single"
+      expect points_of("13")["toaster"].wiring.fitting == "Single"
     }
   })
 }
@@ -1265,7 +1252,7 @@ test "a new design keeps a newer option, unless its revision has one with that c
     if is_withdrawn { withdraw("toaster") }
 
     expect change_design("13", 2, latest_revision()).int_at("version") == 3
-    expect entries(schedule("13"))["toaster"].fitting
+    expect points_of("13")["toaster"].wiring.fitting
       == if is_withdrawn { "Double" } else { "Single" }
   })
 }
@@ -1331,7 +1318,7 @@ test "a cooker isn't sold onto a weaker circuit than the latest plan has" {
     expect choose("a", 1, ["shaver"]).int_at("version") == 2
     expect change_design("a", 2, 4).status() == 200
     expect choose("a", 3, ["cooker", "shaver"]).int_at("version") == 4
-    expect printout(schedule("a")).points["cooker"].amps == 40
+    expect points_of("a")["cooker"].wiring.amps == 40
   })
 }
 
@@ -1343,7 +1330,7 @@ test "a buyer keeps an option whose circuit has changed since it was sold" {
     offer("no-kettle", [remove("kettle")])
 
     expect choose("a", 2, ["toaster", "no-kettle"]).int_at("version") == 3
-    expect printout(schedule("a")).points["toaster"].amps == 20
+    expect points_of("a")["toaster"].wiring.amps == 20
     expect change_design("a", 3, 1, is_mirrored: true).int_at("version") == 4
     expect admin().get("/lots/a").json_at("options") == `["no-kettle","toaster"]`
   })
@@ -1382,7 +1369,7 @@ test "an option that alters a point isn't sold if the plan has since moved that 
 
     expect_needs_move("usb", refusal_of("a", ["usb"]))
     expect choose("a", 1, ["batten"]).int_at("version") == 2
-    expect entries(schedule("a"))["kettle"].at.room == "kitchen"
+    expect points_of("a")["kettle"].wiring.at.room == "kitchen"
   })
 }
 
@@ -1831,51 +1818,18 @@ type Step =
 
 type Steps = List<Step> where it.size <= 30
 
-data Printed is json.Json {
-  kind: Text,
-  fitting: Text,
-  floor: Int,
-  at: Place,
-  circuit: Text,
-  amps: Int,
-  linked: List<Text>,
+fn Printout.wirings(self) -> Map<Text, Wiring> {
+  Map.of_pairs(@points.map((code, entry) => (code, entry.wiring)))
 }
 
-data Place is json.Json { room: Text, side: Text, side_mm: Int, front_mm: Int, height_mm: Int }
-
-// A version's schedule as it was first printed. `to_undo` has the `was` of its rework items.
-data Printout {
-  rooms: Set<Text> = Set(),
-  points: Map<Text, Printed> = Map(),
-  to_undo: Map<Text, Printed> = Map(),
-}
-
-fn printout(sheet: Reply) -> Printout {
-  var found = Printout {}
-  page = json.parse(sheet.body)
-  for room in page.at("rooms").items() {
-    expect found.rooms.add(room.at("code").text())
-    for point in room.at("points").items() {
-      found.points[point.at("code").text()] = point.decode<Printed>()
-    }
-  }
-
-  for item in page.at("rework").items() {
-    if item.at("action").text() == "add" { continue }
-    found.to_undo[item.at("point").text()] = item.at("was").decode<Printed>()
-  }
-
-  found
-}
-
-data SignOff is json.Json { point: Text, version: Int, was: Printed?, now: Printed? }
+data SignOff is json.Json { point: Text, version: Int, was: Wiring?, now: Wiring? }
 
 data ModelLot {
   code: Text,
-  sheets: List<Printout>,
+  sheets: List<Printout>,  // Each version's schedule, as it was first printed.
   chosen: Set<Text> = Set(),
   is_mirrored: Bool = false,
-  walls: Map<Text, Printed> = Map(),
+  walls: Map<Text, Wiring> = Map(),
   wired_by: Map<Text, Int> = Map(),  // The version that each room was wired by.
   jobs: List<(Text, Int)> = [],      // Each point that was worked on, and by which version.
   sign_offs: List<SignOff> = [],
@@ -1887,7 +1841,7 @@ fn ModelLot.awaits(self, room: Str) -> Bool {
 }
 
 fn ModelLot.needs_rework(self, code: Str, version: Int) -> Bool {
-  wanted = @sheets[version - 1].points.get(code)
+  wanted = @sheets[version - 1].points.get(code)?.wiring
   if @walls.has(code) { return @walls.get(code) != wanted }
   wanted is some(point) and not @awaits(point.at.room)
 }
@@ -1916,7 +1870,7 @@ fn ModelLot.turn_over(edit self) {
 
 fn ModelLot.wire(edit self, room: Str, version: Int) {
   sheet = @sheets[version - 1]
-  points = sheet.points.filter((_, point) => point.at.room == room)
+  points = sheet.wirings().filter((_, point) => point.at.room == room)
   expected = if not sheet.rooms.has(room) {
     "no_such_room"
   } else if not @awaits(room) {
@@ -1944,7 +1898,7 @@ fn ModelLot.wire(edit self, room: Str, version: Int) {
 
 fn ModelLot.sign_off(edit self, point: Str, version: Int, quoted: Quoted = :nothing) {
   job = if quoted == :as_listed { printout(schedule(@code)) } else { @sheets[version - 1] }
-  was: Printed? = copy job.to_undo.get(point)
+  was: Wiring? = copy job.to_undo.get(point)
   has_changed = if quoted == :nothing {
     not point.has('@')
       and @walls.has(point)
@@ -1975,7 +1929,7 @@ fn ModelLot.sign_off(edit self, point: Str, version: Int, quoted: Quoted = :noth
   // An electrician only takes out what their job listed. A spare's label says where it is.
   if @walls.has(point) and not point.has('@') { expect was == @walls.get(point) }
 
-  now: Printed? = copy @sheets[version - 1].points.get(point)
+  now: Wiring? = copy @sheets[version - 1].points.get(point)?.wiring
   @jobs.push((point, version))
   @reported.push((point, @sheets.size))
   @sign_offs.push(SignOff { point, version, was: @walls.get(point), now })
@@ -1995,8 +1949,8 @@ fn ModelLot.fix(edit self, pick: Pick, lag: Lag, quoted: Quoted) {
 }
 
 fn ModelLot.expect_rules_hold(self, sheet: Reply) {
-  wanted = @sheets[@sheets.size - 1].points
-  expect printout(sheet).points == wanted
+  wanted = @sheets[@sheets.size - 1].wirings()
+  expect printout(sheet).wirings() == wanted
   circuits = List.filled_by(sheet.int_at("circuits.size"), i => sheet.text_at("circuits.{i}.code"))
   for _, point in wanted {
     expect circuits.has(point.circuit)
@@ -2007,7 +1961,7 @@ fn ModelLot.expect_rules_hold(self, sheet: Reply) {
   expect listed.sorted() == @open_rework()
   for code, fitted in @walls {
     if listed.find(code) is some(i) {
-      expect json.decode<Printed>(sheet.json_at("rework.{i}.was")) == fitted
+      expect json.decode<Wiring>(sheet.json_at("rework.{i}.was")) == fitted
     }
   }
 
@@ -2278,8 +2232,8 @@ test "a lot has each older or newer option as it was sold, and a preview agrees"
       sheet = schedule("a")
       expect sheet.int_at("lot.version") == shop.version
       expect sheet.int_at("lot.revision") == shop.revision
-      outlets = entries(sheet).filter((_, entry) => entry.at.room == "kitchen")
-      expect Map.of_pairs(outlets.map((code, entry) => (code, entry.fitting))) == shop.house
+      outlets = printout(sheet).points.filter((_, entry) => entry.wiring.at.room == "kitchen")
+      expect Map.of_pairs(outlets.map((code, entry) => (code, entry.wiring.fitting))) == shop.house
     }
   })
 }
