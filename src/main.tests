@@ -15,15 +15,18 @@ import ./scenes/helpers/outcomes { clashes, expect_refused, expect_unknown_param
 import ./scenes/helpers/plain_sql { commit, expect_breaks, expect_commit_breaks }
 import ./scenes/helpers/printouts { Entry, Place, Printout, Wiring, points_of, printout, rework }
 import ./scenes/helpers/requests {
-  add_lot, admin, change_design, choose, hire, latest_revision, offer, preview, put_option,
-  put_plan, redraw, schedule, sign_off, was_entry, wire, with_token, withdraw,
+  add_lot, admin, change_design, choose, delete_option, hire, latest_revision, offer, preview,
+  put_house_type, put_option, put_plan, redraw, schedule, sign_off, was_entry, wire, with_token,
+  withdraw,
+}
+import ./scenes/helpers/setups {
+  offer_cottage_options, outlet, readme_cottage, waver_over_kettle, with_cottage, with_cottage_lot,
+  with_two_story_lots, with_wired_kitchen,
 }
 
 with main
 
-const readme_cottage: Str = embed "../examples/cottage.json"
-
-fn with_server(scene: fn()) { test_db.run(main, database.Migrations.steps, scene) }
+pub fn with_server(scene: fn()) { test_db.run(main, database.Migrations.steps, scene) }
 
 // ## Accounts
 
@@ -176,7 +179,7 @@ test "a plan can't give one code to two points, or have a malformed one" {
   with_server(() => {
     body = json.object().put("name", "Cottage").put("standard", two_story_plan()).finish()
     for code in ["kettle", "Big Fridge"] {
-      expect admin().put("/house-types/cottage", body.replace("fridge", code)).status() == 400
+      expect put_house_type(body.replace("fridge", code)).status() == 400
     }
   })
 }
@@ -315,19 +318,6 @@ test "of two estimators who edit one revision at once, one is told to look again
 }
 
 // ## Lots
-
-// Runs the scene with the two-story house, all of its options, and lots 1 and 2.
-fn with_two_story_lots(scene: fn()) {
-  with_server(() => {
-    expect put_plan(admin(), two_story_plan()).status() == 200
-    for code, pack in two_story_with_finishes().packs {
-      expect put_option(admin(), code, pack.changes).status() == 200
-    }
-
-    expect add_lot("1").status() == 201 and add_lot("2").status() == 201
-    scene()
-  })
-}
 
 test "sales staff pick a lot's options, and each choice is a version" {
   with_two_story_lots(() => {
@@ -611,26 +601,6 @@ test "a point that's cabled in its old room and its new one leaves rework, thoug
   })
 }
 
-// Runs the scene with README.md's cottage, and lot a, whose kitchen is wired by version 1.
-fn with_wired_kitchen(scene: fn()) {
-  with_server(() => {
-    expect admin().put("/house-types/cottage", readme_cottage).status() == 200
-    expect put_option(admin(), "island", [move("kettle", spot("kitchen", 1_800))]).status() == 200
-    expect put_option(admin(), "no-kettle", [remove("kettle")]).status() == 200
-    expect put_option(admin(), "hall-kettle", [move("kettle", spot("hall"))]).status() == 200
-    expect add_lot("a").status() == 201 and wire("a", 1, ["kitchen"]).status() == 200
-    scene()
-  })
-}
-
-// Version 2 moves the kettle to the hall, which is signed off. 3 drops it, and 4 has it back.
-fn waver_over_kettle() {
-  expect choose("a", 1, ["hall-kettle"]).status() == 200
-  expect sign_off("a", 2, ["kettle"]).status() == 200
-  expect choose("a", 2, ["no-kettle"]).status() == 200
-  expect choose("a", 3, ["hall-kettle"]).int_at("version") == 4
-}
-
 test "a late sign-off doesn't take out a point that its room has since been wired with" {
   with_wired_kitchen(() => {
     waver_over_kettle()
@@ -674,17 +644,9 @@ test "a room that's wired with a point keeps it, whether an older removal comes 
 
 // ## Jobs that change before they're signed off
 
-// Runs the scene with README.md's cottage, options that move the kettle or add a tv, and lot a.
+// Runs the scene with lot a, and options that move the kettle or add a tv.
 fn with_jobs(scene: fn()) {
-  with_server(() => {
-    expect admin().put("/house-types/cottage", readme_cottage).status() == 200
-    offer("island", [move("kettle", spot("kitchen", 1_800))])
-    offer("hall-kettle", [move("kettle", spot("hall"))])
-    offer("hall-tv", [:add_point(outlet("tv", "Double", "hall"))])
-    offer("kitchen-tv", [:add_point(outlet("tv", "Double", "kitchen"))])
-    expect add_lot("a").status() == 201
-    scene()
-  })
+  with_cottage_lot(["island", "hall-kettle", "hall-tv", "kitchen-tv"], scene)
 }
 
 fn expect_only_move(point: Str, from_room: Str) {
@@ -824,10 +786,6 @@ test "an add and another room's cables that come at once leave the other outlet 
 
 // ## Finish packs
 
-fn outlet(code: Code, fitting: Name, room: Code) -> NamedPoint {
-  NamedPoint { code, point: Point { kind: :outlet, fitting, circuit: "power", at: spot(room) } }
-}
-
 fn garage_with(fitting: Name) -> List<Change> {
   [
     :add_room(NamedRoom { code: "garage", room: Room { name: "Garage", floor: 0 } }),
@@ -837,18 +795,12 @@ fn garage_with(fitting: Name) -> List<Change> {
 
 // Runs the scene with README.md's cottage, some options that swap its fittings, and lot a.
 fn with_finish_packs(scene: fn()) {
-  with_server(() => {
-    expect admin().put("/house-types/cottage", readme_cottage).status() == 200
-    offer("island", [move("kettle", spot("kitchen", 1_800))])
-    offer("no-kettle", [remove("kettle")])
-    offer("hall-kettle", [move("kettle", spot("hall"))])
-    offer("toaster", [:add_point(outlet("toaster", "Double", "kitchen"))])
+  with_cottage(["island", "no-kettle", "hall-kettle", "toaster", "chrome-outlets"], () => {
     offer("garage", garage_with("Metal"))
     offer("chrome", [
       swap_fitting("Double", "Chrome double"),
       swap_fitting("One-gang", "Chrome one-gang"),
     ])
-    offer("chrome-outlets", [swap_fitting("Double", "Chrome double")])
     offer("steel-kitchen", [swap_fitting("Double", "Steel double", "kitchen")])
     offer("metal", [swap_fitting("Double", "Metal")])
     offer("sealed", [swap_fitting("Metal", "Sealed")])
@@ -970,32 +922,29 @@ test "a slip in a swap is reported along with the option's other clashes" {
 test "no withdrawal, edit or new plan takes away what a swap names" {
   with_finish_packs(() => {
     before = latest_revision()
-    expect_misfit("sealed", "fitting Metal", admin().delete("/house-types/cottage/options/garage"))
+    expect_misfit("sealed", "fitting Metal", delete_option("garage"))
     expect_misfit("sealed", "fitting Metal", put_option(admin(), "garage", garage_with("Double")))
     expect_misfit("garage", "fitting Tin", put_option(admin(), "garage", [
       swap_fitting("Tin", "A"),
     ]))
     dimmed = readme_cottage.replace("One-gang", "Dimmer")
-    expect_misfit("chrome", "fitting One-gang", admin().put("/house-types/cottage", dimmed))
+    expect_misfit("chrome", "fitting One-gang", put_house_type(dimmed))
     expect latest_revision() == before
 
     offer("sealed", [swap_fitting("Double", "Sealed", "garage")])
-    expect_misfit("sealed", "room garage", admin().delete("/house-types/cottage/options/garage"))
-    for option in ["sealed", "garage"] {
-      expect admin().delete("/house-types/cottage/options/{option}").status() == 200
-    }
+    expect_misfit("sealed", "room garage", delete_option("garage"))
+    for option in ["sealed", "garage"] { withdraw(option) }
   })
 }
 
 test "of a new swap and the withdrawal of what it names, only the first is accepted" {
-  with_server(() => {
-    _ = admin().put("/house-types/cottage", readme_cottage)
+  with_cottage([], () => {
     offer("garage", garage_with("Metal"))
     statuses = simulate(only: [], () => tasks.map_index(2, i => {
       if i == 0 {
         put_option(admin(), "sealed", [swap_fitting("Metal", "Sealed")]).status()
       } else {
-        admin().delete("/house-types/cottage/options/garage").status()
+        delete_option("garage").status()
       }
     }))
 
@@ -1056,8 +1005,9 @@ test "an installed point that moves out of a swap's room is one item, with both 
 
 // ## Options that are newer than the lot
 
-fn offer_toaster(fitting: Name) {
-  offer("toaster", [:add_point(outlet("toaster", fitting, "kitchen"))])
+// Edits the option, which starts with a Double.
+fn make_toaster_single() {
+  offer("toaster", [:add_point(outlet("toaster", "Single", "kitchen"))])
 }
 
 // Returns all that can be read about a lot's house and its versions.
@@ -1073,16 +1023,11 @@ fn expect_needs_move(option: Str, reply: Reply) {
 // Runs the scene with README.md's cottage and options, a mirrored lot 12, a lot 13, and three
 // options that were added after those.
 fn with_newer_options(scene: fn()) {
-  with_server(() => {
-    expect admin().put("/house-types/cottage", readme_cottage).status() == 200
-    offer("no-kettle", [remove("kettle")])
-    offer("island", [move("kettle", spot("kitchen", 1_800))])
+  with_cottage(["no-kettle", "island"], () => {
     expect add_lot("12", is_mirrored: true).status() == 201 and add_lot("13").status() == 201
 
     as_added = readings("12") + readings("13")
-    offer_toaster("Double")
-    offer("hall-kettle", [move("kettle", spot("hall"))])
-    offer("chrome-outlets", [swap_fitting("Double", "Chrome double")])
+    offer_cottage_options(["toaster", "hall-kettle", "chrome-outlets"])
     expect readings("12") + readings("13") == as_added
     scene()
   })
@@ -1152,9 +1097,9 @@ test "a newer option in a wired room is rework, until it's dropped" {
 
 test "a newer option is sold as it stands, and not if it's withdrawn or another house type's" {
   with_newer_options(() => {
-    offer_toaster("Single")
+    make_toaster_single()
     withdraw("hall-kettle")
-    expect admin().put("/house-types/villa", readme_cottage).status() == 200
+    expect put_house_type(readme_cottage, code: "villa").status() == 200
     sauna = `{"name": "Sauna", "changes": []}`
     expect admin().put("/house-types/villa/options/sauna", sauna).status() == 200
 
@@ -1195,7 +1140,7 @@ test "a newer option brings no other edit with it, and the lot is still offered 
     _ = choose("13", 1, ["island"])
     _ = wire("13", 2, ["kitchen", "hall"])
     dimmed = readme_cottage.replace("One-gang", "Dimmer")
-    expect admin().put("/house-types/cottage", dimmed).status() == 200
+    expect put_house_type(dimmed).status() == 200
     offer("island", [move("kettle", spot("kitchen", 2_500))])
     withdraw("no-kettle")
 
@@ -1209,7 +1154,7 @@ test "a newer option brings no other edit with it, and the lot is still offered 
 test "a buyer keeps a newer option as it was sold, until they drop it" {
   with_newer_options(() => {
     _ = choose("13", 1, ["toaster"])
-    offer_toaster("Single")
+    make_toaster_single()
     _ = choose("12", 1, ["toaster"])
     is_withdrawn = each(false, true)
     if is_withdrawn { withdraw("toaster") }
@@ -1235,7 +1180,7 @@ test "a buyer keeps a newer option as it was sold, until they drop it" {
 test "a newer option that needs a newer plan isn't offered until the lot is moved to that" {
   with_newer_options(() => {
     redrawn = readme_cottage.replace("door-switch", "dimmer").replace(`"lights"`, `"lamps"`)
-    expect admin().put("/house-types/cottage", redrawn).status() == 200
+    expect put_house_type(redrawn).status() == 200
     offer("late", [each(move("dimmer", spot("hall")), samples.add("tv", :outlet, "hall", "lamps"))])
 
     expect_needs_move("late", refusal_of("13", ["late", "toaster"]))
@@ -1247,7 +1192,7 @@ test "a newer option that needs a newer plan isn't offered until the lot is move
 test "a new design keeps a newer option, unless its revision has one with that code" {
   with_newer_options(() => {
     _ = choose("13", 1, ["toaster"])
-    offer_toaster("Single")
+    make_toaster_single()
     is_withdrawn = each(false, true)
     if is_withdrawn { withdraw("toaster") }
 
@@ -1264,7 +1209,7 @@ test "a new design is refused if it can't offer an option, even though the lates
 
     _ = choose("13", 1, ["toaster"])
     before = readings("13")
-    expect admin().put("/house-types/villa", readme_cottage).status() == 200
+    expect put_house_type(readme_cottage, code: "villa").status() == 200
     villa = `{"version": 2, "house_type": "villa", "revision": 1, "is_mirrored": false}`
     expect_refused(admin().put("/lots/13/design", villa), :not_offered, about: "toaster")
     expect readings("13") == before
@@ -1276,7 +1221,7 @@ test "a lot isn't moved to a plan that its newer option doesn't fit" {
     _ = choose("13", 1, ["toaster"])
     withdraw("toaster")
     rewired = readme_cottage.replace("power", "sockets")
-    expect admin().put("/house-types/cottage", rewired).status() == 200
+    expect put_house_type(rewired).status() == 200
     expect_refused(change_design("13", 2, latest_revision()), :not_offered, about: "toaster")
   })
 }
@@ -1286,7 +1231,7 @@ test "a newer option that's withdrawn as it's chosen is either kept or never sol
     before = readings("13")
     outcomes = simulate(only: [], () => tasks.map_index(2, i => {
       if i == 0 { return outcome(choose("13", 1, ["toaster"])) }
-      outcome(admin().delete("/house-types/cottage/options/toaster"))
+      outcome(delete_option("toaster"))
     }))
 
     if outcomes == ["done", "done"] {
@@ -1299,17 +1244,8 @@ test "a newer option that's withdrawn as it's chosen is either kept or never sol
 
 // ## Newer options that were drawn on another plan
 
-// Runs the scene with README.md's cottage, and lot a on its first revision.
-fn with_first_plan(scene: fn()) {
-  with_server(() => {
-    expect admin().put("/house-types/cottage", readme_cottage).status() == 200
-    expect add_lot("a").status() == 201
-    scene()
-  })
-}
-
 test "a cooker isn't sold onto a weaker circuit than the latest plan has" {
-  with_first_plan(() => {
+  with_cottage_lot([], () => {
     redraw(plan => plan.circuits["power"].amps = 40)
     offer("cooker", [:add_point(outlet("cooker", "40 A cooker", "kitchen"))])
     offer("shaver", [samples.add("shaver", :outlet, "hall", "lights")])
@@ -1323,8 +1259,8 @@ test "a cooker isn't sold onto a weaker circuit than the latest plan has" {
 }
 
 test "a buyer keeps an option whose circuit has changed since it was sold" {
-  with_first_plan(() => {
-    offer_toaster("Double")
+  with_cottage_lot([], () => {
+    offer_cottage_options(["toaster"])
     expect choose("a", 1, ["toaster"]).int_at("version") == 2
     redraw(plan => plan.circuits["power"].amps = 40)
     offer("no-kettle", [remove("kettle")])
@@ -1337,7 +1273,7 @@ test "a buyer keeps an option whose circuit has changed since it was sold" {
 }
 
 test "a finish pack isn't sold if a swap is for a fitting that only the latest plan has" {
-  with_first_plan(() => {
+  with_cottage_lot([], () => {
     redraw(plan => plan.points["kettle"].fitting = "Twin")
     switches = swap_fitting("One-gang", "Chrome one-gang")
     offer("chrome", [swap_fitting("Twin", "Chrome twin"), switches])
@@ -1351,16 +1287,16 @@ test "a finish pack isn't sold if a swap is for a fitting that only the latest p
 }
 
 test "a finish pack isn't sold if a swap is for a room that only the latest plan has" {
-  with_first_plan(() => {
+  with_cottage_lot([], () => {
     renamed = readme_cottage.replace(`"kitchen"`, `"diner"`)
-    expect admin().put("/house-types/cottage", renamed).status() == 200
+    expect put_house_type(renamed).status() == 200
     offer("chrome", [swap_fitting("Double", "Chrome double", "diner")])
     expect_needs_move("chrome", refusal_of("a", ["chrome"]))
   })
 }
 
 test "an option that alters a point isn't sold if the plan has since moved that point" {
-  with_first_plan(() => {
+  with_cottage_lot([], () => {
     redraw(plan => plan.points["kettle"].at = spot("hall"))
     offer("usb", [:alter_point(outlet("kettle", "USB", "hall"))])
     pendant = admin().get("/house-types/cottage").json_at("standard.points.pendant")
@@ -1494,7 +1430,7 @@ test "a choice that's sent as a dry run isn't saved" {
 
 test "each list can still be paged" {
   with_wired_kitchen(() => {
-    _ = admin().put("/house-types/villa", readme_cottage)
+    _ = put_house_type(readme_cottage, code: "villa")
     _ = add_lot("b")
     waver_over_kettle()
     _ = choose("a", 4, [])
@@ -2220,9 +2156,8 @@ fn ModelShop.follow(edit self, sale: Sale) {
 
 test "a lot has each older or newer option as it was sold, and a preview agrees" (sales: Sales) {
   set_time_limit(5m)
-  with_server(() => {
-    _ = admin().put("/house-types/cottage", readme_cottage)
-    expect add_lot("a").status() == 201 and wire("a", 1, ["kitchen"]).status() == 200
+  with_cottage_lot([], () => {
+    expect wire("a", 1, ["kitchen"]).status() == 200
     standard: Fittings = Map.of_pairs([("kettle", "Double")])
     var shop = ModelShop { revisions: [standard], house: standard }
     shop.revisions[0]["power"] = "20"

@@ -24,6 +24,10 @@ pub fn hire(name: Str, role: Role) -> TestClient {
 
 // ## House types
 
+pub fn put_house_type(body: Str, code: Str = "cottage") -> Reply {
+  admin().put("/house-types/{code}", body)
+}
+
 pub fn put_plan(by: TestClient, standard: Plan, query: Str = "") -> Reply {
   by.put(
     "/house-types/cottage{query}",
@@ -36,15 +40,17 @@ pub fn put_option(by: TestClient, code: Str, take changes: List<Change>, query: 
   by.put("/house-types/cottage/options/{code}{query}", body)
 }
 
+pub fn delete_option(code: Str) -> Reply { admin().delete("/house-types/cottage/options/{code}") }
+
 pub fn latest_revision() -> Int { admin().get("/house-types/cottage").int_at("revision") }
+
+// ## Edits that have to succeed
 
 pub fn offer(code: Str, take changes: List<Change>) {
   expect put_option(admin(), code, changes).status() == 200
 }
 
-pub fn withdraw(option: Str) {
-  expect admin().delete("/house-types/cottage/options/{option}").status() == 200
-}
+pub fn withdraw(option: Str) { expect delete_option(option).status() == 200 }
 
 pub fn redraw(change: fn(edit Plan)) {
   var plan = json.decode<Plan>(admin().get("/house-types/cottage").json_at("standard"))
