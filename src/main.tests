@@ -3,21 +3,19 @@ import error
 import json
 import sql
 import tasks
-import server/access_test { Customer }
 import server/db { Schema }
-import server/scenarios { Reply, TestClient, anonymous, kill, served_routes, start, wait }
+import server/scenarios { Reply, anonymous, kill, served_routes, start, wait }
 import server/test_db
-import ./design { Pack }
 import ./options { Change, NamedPoint, NamedRoom }
-import ./plan { Amps, Code, Kind, Name, Plan, Point, Room }
+import ./plan { Amps, Kind, Name, Point, Room }
 import ./samples { move, remove, spot, swap_fitting, two_story_plan, two_story_with_finishes }
+import ./scenes/helpers/draws { ExtraOutlet, Lag }
 import ./scenes/helpers/outcomes { clashes, expect_refused, expect_unknown_parameter, outcome }
 import ./scenes/helpers/plain_sql { commit, expect_breaks, expect_commit_breaks }
 import ./scenes/helpers/printouts { Entry, Place, Printout, Wiring, points_of, printout, rework }
 import ./scenes/helpers/requests {
   add_lot, admin, change_design, choose, delete_option, hire, latest_revision, offer, preview,
-  put_house_type, put_option, put_plan, redraw, schedule, sign_off, was_entry, wire, with_token,
-  withdraw,
+  put_house_type, put_option, put_plan, redraw, schedule, sign_off, was_entry, wire, withdraw,
 }
 import ./scenes/helpers/setups {
   offer_cottage_options, outlet, readme_cottage, waver_over_kettle, with_cottage, with_cottage_lot,
@@ -27,295 +25,6 @@ import ./scenes/helpers/setups {
 with main
 
 pub fn with_server(scene: fn()) { test_db.run(main, database.Migrations.steps, scene) }
-
-// ## Accounts
-
-test "only an admin hands out tokens, and a replaced or revoked one stops working" {
-  with_server(() => {
-    ann = hire("ann", :estimator)
-    expect anonymous().post("/accounts/2/token", "").status() == 401
-    expect ann.post("/accounts/2/token", "").status() == 403
-
-    renewed = with_token("ann", admin().post("/accounts/2/token", "").text_at("token"))
-    expect ann.delete("/accounts/2/token").status() == 401
-    expect renewed.delete("/accounts/2/token").status() == 403
-    expect admin().delete("/accounts/2/token").status() == 204
-    expect renewed.delete("/accounts/2/token").status() == 401
-  })
-}
-
-test "the first admin isn't told that their token is revoked while it still works" {
-  with_server(() => {
-    expect admin().delete("/accounts/1/token").status() == 409
-    expect admin().post("/accounts/1/token", "").text_at("code") == "token_is_a_setting"
-  })
-}
-
-test "any account's token stops working exactly when the reply says that it's replaced or revoked" {
-  with_server(() => {
-    var holders: List<TestClient> = [admin()]
-    for role in Role.all { holders.push(hire("a new {role}", role)) }
-
-    is_replaced = each(true, false)
-    for at, holder in holders {
-      path = "/accounts/{at + 1}/token"
-      reply = if is_replaced { admin().post(path, "") } else { admin().delete(path) }
-      expect holder.get("/lots").status() == if reply.status() < 300 { 401 } else { 200 }
-    }
-  })
-}
-
-test "an admin lists the accounts by number, a page at a time" {
-  with_server(() => {
-    _ = hire("Wiring 1", :electrician)
-    _ = admin().post("/accounts", `{"name": "Sales desk", "role": "sales"}`)
-    accounts = [
-      `{"id":1,"name":"admin","role":"admin","has_token":true}`,
-      `{"id":2,"name":"Wiring 1","role":"electrician","has_token":true}`,
-      `{"id":3,"name":"Sales desk","role":"sales","has_token":false}`,
-    ]
-
-    expect admin().get("/accounts").body == `{"items":[` + accounts.join(",") + "]}"
-    page = admin().get("/accounts?limit=2")
-    expect page.json_at("items") == "[{accounts[..2].join(",")}]"
-    expect admin().get("/accounts?limit=2&after={page.text_at("next")}").body
-      == `{"items":[` + accounts[2] + "]}"
-  })
-}
-
-test "only an admin lists accounts, and the list says whose token works now" {
-  with_server(() => {
-    role = each(Role.all)
-    holder = hire("holder", role)
-    expect holder.get("/accounts").status() == if role == :admin { 200 } else { 403 }
-    expect anonymous().get("/accounts").status() == 401
-
-    expect admin().delete("/accounts/2/token").status() == 204
-    expect holder.get("/accounts").status() == 401
-    revoked = admin().get("/accounts")
-    expect revoked.int_at("items.1.id") == 2 and revoked.json_at("items.1.has_token") == "false"
-
-    _ = admin().post("/accounts/2/token", "")
-    expect admin().get("/accounts").json_at("items.1.has_token") == "true"
-  })
-}
-
-// Anything that was made from the token would change with it, even in a page's `next`.
-test "the list of accounts is the same whatever their tokens are" {
-  with_server(() => {
-    for name in ["ann", "bob"] { _ = hire(name, :sales) }
-    path = each("/accounts", "/accounts?limit=2")
-    before = admin().get(path)
-    token = admin().post("/accounts/2/token", "").text_at("token")
-    after = admin().get(path)
-    expect after.status() == 200 and after.body == before.body
-    expect not after.contains(token) and not after.contains(admin_token)
-  })
-}
-
-// ## House types
-
-test "each edit of a house type is a new revision, and the old ones can still be read" {
-  with_server(() => {
-    ann = hire("ann", :estimator)
-    expect put_option(ann, "no-up", [remove("up")]).status() == 404
-    expect put_plan(ann, two_story_plan()).int_at("revision") == 1
-    expect put_option(ann, "no-up", [remove("up")]).int_at("revision") == 2
-    expect put_plan(ann, two_story_plan()).int_at("revision") == 2  // Nothing has changed.
-    expect ann.delete("/house-types/cottage/options/no-up").int_at("revision") == 3
-    expect ann.delete("/house-types/cottage/options/no-up").status() == 404
-
-    latest = ann.get("/house-types/cottage")
-    expect json.decode<Plan>(latest.json_at("standard")) == two_story_plan()
-    expect latest.json_at("options") == `{}`
-    expect ann.get("/house-types/cottage?revision=2").text_at("options.no-up.changes.0.code")
-      == "up"
-    expect ann.get("/house-types/cottage?revision=4").status() == 404
-    expect ann.get("/house-types").json_at("items")
-      == `[{"code":"cottage","name":"Cottage","revision":3}]`
-  })
-}
-
-test "a plan or an option that can't be built is refused, with the reason" {
-  with_server(() => {
-    dark = put_plan(admin(), Plan { ..two_story_plan(), links: Set() })
-    expect_refused(dark, :bad_plan)
-    expect dark.text_at("clashes.0.message") == "Light pendant would have no switch."
-
-    _ = put_plan(admin(), two_story_plan())
-    typo = put_option(admin(), "typo", [remove("kettel")])
-    expect typo.status() == 422
-      and typo.text_at("clashes.0.message")
-        == "The standard plan doesn't have point kettel: option typo removes point kettel."
-    expect put_option(admin(), "dark", [remove("up"), remove("down")]).text_at("clashes.0.kind")
-      == "no_switch"
-    expect put_option(admin(), "twice", [remove("up"), remove("up")]).text_at("clashes.0.kind")
-      == "same_thing"
-    expect admin().get("/house-types/cottage").int_at("revision") == 1
-  })
-}
-
-test "an option that repeats one mistake in all of its changes is still explained" {
-  with_server(() => {
-    _ = put_plan(admin(), two_story_plan())
-    refused = put_option(admin(), "typo", List.filled(5_000, remove("kettel")))
-    expect refused.status() == 422 and refused.int_at("clashes.size") == 2
-  })
-}
-
-test "a standard plan can't be changed from under an option" {
-  with_server(() => {
-    _ = put_plan(admin(), two_story_plan())
-    _ = put_option(admin(), "island", [move("kettle", spot("kitchen", 2_000))])
-
-    var plan = two_story_plan()
-    plan.points.swap_remove("kettle")
-    refused = put_plan(admin(), plan)
-    expect refused.status() == 422 and refused.text_at("about") == "island"
-  })
-}
-
-test "a plan can't give one code to two points, or have a malformed one" {
-  with_server(() => {
-    body = json.object().put("name", "Cottage").put("standard", two_story_plan()).finish()
-    for code in ["kettle", "Big Fridge"] {
-      expect put_house_type(body.replace("fridge", code)).status() == 400
-    }
-  })
-}
-
-test "options that are added at the same time are all kept" {
-  with_server(() => {
-    _ = put_plan(admin(), two_story_plan())
-    revisions =
-      tasks.map_index(3, i => put_option(admin(), "o{i}", [remove("up")]).int_at("revision"))
-    expect revisions.sorted() == [2, 3, 4]
-    expect json.decode<Map<Text, Pack>>(admin().get("/house-types/cottage").json_at("options")).size
-      == 3
-  })
-}
-
-fn two_story_plan_with(outlet: Code) -> Plan {
-  var plan = two_story_plan()
-  plan.points[outlet] = samples.point(:outlet, "hall", "power")
-  plan
-}
-
-test "an edit that names the revision it read doesn't undo a later one" {
-  with_server(() => {
-    _ = put_plan(admin(), two_story_plan())
-    expect put_plan(admin(), two_story_plan_with("a"), "?revision=1").int_at("revision") == 2
-
-    before = test_db.read_rows()
-    expect_refused(put_plan(admin(), two_story_plan_with("b"), "?revision=1"), :stale_revision)
-    expect put_plan(admin(), two_story_plan_with("a"), "?revision=1").int_at("revision") == 2
-    expect_refused(
-      put_option(admin(), "no-kettle", [remove("kettle")], "?revision=1"),
-      :stale_revision,
-    )
-    expect test_db.read_rows() == before
-
-    for _ in 0..2 {
-      expect put_option(admin(), "no-kettle", [remove("kettle")], "?revision=2").int_at("revision")
-        == 3
-    }
-
-    expect put_plan(admin(), two_story_plan_with("b"), each("", "?revision=")).int_at("revision")
-      == 4
-  })
-}
-
-test "a revision that isn't the latest is refused before the edit is judged, even if there's none" {
-  with_server(() => {
-    expect_refused(
-      put_plan(admin(), two_story_plan(), each("?revision=0", "?revision=1")),
-      :stale_revision,
-    )
-    expect put_option(admin(), "no-up", [remove("up")], "?revision=1").status() == 404
-    _ = put_plan(admin(), two_story_plan())
-    _ = put_plan(admin(), two_story_plan_with("a"))
-    _ = put_option(admin(), "no-a", [remove("a")])
-
-    before = test_db.read_rows()
-    for query in ["?revision=1", "?revision=4"] {
-      expect_refused(put_plan(admin(), two_story_plan_with("b"), query), :stale_revision)
-      expect_refused(put_option(admin(), "typo", [remove("kettel")], query), :stale_revision)
-    }
-
-    expect put_plan(admin(), two_story_plan_with("b"), "?revision=3").text_at("code")
-      == "bad_option"
-    expect put_option(admin(), "no-a", [], "?revision=1&revision=3").status() == 400
-    expect_unknown_parameter(
-      "revision",
-      admin().delete("/house-types/cottage/options/no-a?revision=1"),
-    )
-    expect test_db.read_rows() == before
-  })
-}
-
-// An estimator reads a revision that's `lag` old, and adds an outlet to its plan or to its option.
-data Edit { lag: Lag, outlet: Extra, is_optional: Bool }
-type Edits = List<Edit> where it.size <= 12
-
-data Drawn is json.Json { standard: Plan, options: Map<Text, Pack> }
-
-fn drawn_in(revision: Int) -> Drawn {
-  json.decode<Drawn>(admin().get("/house-types/cottage?revision={revision}").body)
-}
-
-fn Edit.code(self) -> Code { "{@outlet}-{@is_optional}" }
-fn Edit.change(self) -> Change { samples.add(@code(), :outlet, "hall", "power") }
-
-fn Edit.send(self, revision: Int) -> Reply {
-  var seen = drawn_in(revision)
-  if @is_optional {
-    var changes = seen.options["extras"].changes
-    changes.push_unique(@change())
-    return put_option(admin(), "extras", changes, "?revision={revision}")
-  }
-
-  seen.standard.points[@code()] = samples.point(:outlet, "hall", "power")
-  put_plan(admin(), seen.standard, "?revision={revision}")
-}
-
-fn Edit.is_in(self, drawn: Drawn) -> Bool {
-  drawn.standard.points.has(@code()) or drawn.options["extras"].changes.has(@change())
-}
-
-fn with_editors(scene: fn()) {
-  with_server(() => {
-    _ = put_plan(admin(), two_story_plan())
-    expect put_option(admin(), "extras", []).int_at("revision") == 2
-    scene()
-  })
-}
-
-test "no outlet that an estimator was told is saved is lost to another's edit" (edits: Edits) {
-  set_time_limit(5m)
-  with_editors(() => {
-    var saved = List<Edit>()
-    for next in edits {
-      latest = latest_revision()
-      seen = max(latest - next.lag, 2)
-      reply = next.send(seen)
-      if seen == latest { expect reply.status() == 200 } else { expect latest_revision() == latest }
-      if reply.status() == 200 { saved.push(next) } else { expect_refused(reply, :stale_revision) }
-
-      now = drawn_in(latest_revision())
-      expect saved.all(earlier => earlier.is_in(now))
-    }
-  })
-}
-
-test "of two estimators who edit one revision at once, one is told to look again" {
-  with_editors(() => {
-    is_optional = each(false, true)
-    edits = [Extra.oven, :tv].map(outlet => Edit { lag: 0, outlet, is_optional })
-    outcomes = simulate(only: [], () => tasks.map_index(2, i => outcome(edits[i].send(2))))
-    expect outcomes.sorted() == ["done", "stale_revision"] and latest_revision() == 3
-    for i, sent in edits { expect sent.is_in(drawn_in(3)) == (outcomes[i] == "done") }
-  })
-}
 
 // ## Lots
 
@@ -1680,62 +1389,11 @@ test "the database won't rewrite finished rework, or have a wired room await cab
   })
 }
 
-// ## Roles
-
-fn set_up_team(name: Str) -> Customer {
-  estimator = hire("{name} estimator", :estimator)
-  seller = hire("{name} seller", :sales)
-  electrician = hire("{name} electrician", :electrician)
-
-  // Each role does its own job, which also shows the access test a request that works.
-  expect put_plan(estimator, two_story_plan()).status() == 200
-  expect put_option(estimator, "spare", [remove("up")]).status() == 200
-  expect estimator.delete("/house-types/cottage/options/spare").status() == 200
-  revision = put_option(estimator, "bare", [remove("kettle"), remove("fridge")]).int_at("revision")
-
-  lot = name.lower_ascii()
-  expect add_lot(lot, by: estimator).status() == 201
-  expect change_design(lot, 1, revision, is_mirrored: true, by: estimator).status() == 200
-  expect wire(lot, 2, ["kitchen", "hall"], electrician).status() == 200
-  expect choose(lot, 2, ["bare"], seller).status() == 200
-  expect sign_off(lot, 3, ["kettle", "fridge"], by: electrician).status() == 200
-  expect change_design(lot, 3, revision, by: estimator).status() == 200
-
-  writes = "POST PUT PATCH DELETE /*"
-  Customer {
-    people: [estimator, seller, electrician],
-    staff: [admin()],
-    staff_only: ["/accounts/*"],
-    refused: [
-      (estimator, "{writes} except /house-types/* /lots /lots/:lot/design"),
-      (seller, "{writes} except /lots/:lot/options"),
-      (electrician, "{writes} except /lots/:lot/cables /lots/:lot/finished-rework"),
-    ],
-  }
-}
-
-// This finds each route by itself, including any that are added later.
-test "each role is refused the others' writes" {
-  set_time_limit(5m)
-  access_test.run(with_server, set_up_team, [:shared("/house-types/*"), :shared("/lots/*")])
-}
-
-test "nothing about a house can be read without signing in" {
-  with_two_story_lots(() => {
-    for path in ["", "/1", "/1/versions", "/1/schedule", "/1/preview", "/1/finished-rework"] {
-      expect anonymous().get("/lots{path}").status() == 401
-    }
-
-    for path in ["", "/cottage"] { expect anonymous().get("/house-types{path}").status() == 401 }
-  })
-}
-
 // ## Against a model of the walls
 // The model only knows what an electrician does: it reads printed schedules, and keeps a list of
 // what it has put in the walls.
 
 type Pick = Int where 0 <= it < 15
-type Lag = Int where 0 <= it <= 2  // How many versions old the electrician's sheet is.
 
 // Whether a sign-off has no `was`, the one that its sheet was printed with, or the one listed now.
 type Quoted = nothing | as_printed | as_listed
@@ -2061,15 +1719,13 @@ test "two lots with different histories stay apart" {
 // new fitting. So a schedule shows which edit of each one the lot has. They're all on one circuit,
 // whose amps `rerate` changes. A revision's Fittings have those too, as "power".
 
-type Extra = oven | tv | washer
-
 type Sale =
-  | define(Extra)
-  | withdraw(Extra)
+  | define(ExtraOutlet)
+  | withdraw(ExtraOutlet)
   | redraw
   | rerate
-  | toggle(Extra)
-  | choose(Set<Extra>)
+  | toggle(ExtraOutlet)
+  | choose(Set<ExtraOutlet>)
   | move(Lag)
 
 type Sales = List<Sale> where it.size <= 30
