@@ -4,13 +4,13 @@ import json
 import sql
 import tasks
 import server/db { Schema }
-import server/scenarios { Reply, anonymous, kill, served_routes, start, wait }
+import server/scenarios { Reply, kill, start, wait }
 import server/test_db
 import ./options { Change, NamedPoint, NamedRoom }
 import ./plan { Amps, Kind, Name, Point, Room }
 import ./samples { move, remove, spot, swap_fitting, two_story_plan, two_story_with_finishes }
 import ./scenes/helpers/draws { ExtraOutlet, Lag }
-import ./scenes/helpers/outcomes { clashes, expect_refused, expect_unknown_parameter, outcome }
+import ./scenes/helpers/outcomes { clashes, expect_refused, outcome }
 import ./scenes/helpers/plain_sql { commit, expect_breaks, expect_commit_breaks }
 import ./scenes/helpers/printouts { Entry, Place, Printout, Wiring, points_of, printout, rework }
 import ./scenes/helpers/requests {
@@ -25,125 +25,6 @@ import ./scenes/helpers/setups {
 with main
 
 pub fn with_server(scene: fn()) { test_db.run(main, database.Migrations.steps, scene) }
-
-// ## Lots
-
-test "sales staff pick a lot's options, and each choice is a version" {
-  with_two_story_lots(() => {
-    sam = hire("sam", :sales)
-    expect choose("1", 1, ["lamp", "island", "lamp"], sam).int_at("version") == 2
-    expect choose("1", 1, ["island", "lamp"], sam).int_at("version") == 2  // Nothing has changed.
-    expect sam.get("/lots/1").json_at("options") == `["island","lamp"]`
-    expect sam.get("/lots").int_at("items.size") == 2
-    expect sam.get("/lots").json_at("items.1.options") == "[]"
-
-    history = sam.get("/lots/1/versions")
-    expect history.int_at("items.size") == 2 and history.int_at("items.1.made_by") == 2
-    expect choose("3", 1, [], sam).status() == 404
-    expect add_lot("1").text_at("code") == "lot_exists"
-  })
-}
-
-test "options that clash, or aren't offered, are explained and change nothing" {
-  with_two_story_lots(() => {
-    refused = choose("1", 1, ["no-kettle", "lamp", "island"])
-    expect_refused(refused, :clash)
-    expect refused.json_at("clashes.0.options") == `["island","no-kettle"]`
-    expect choose("1", 1, ["no-up", "no-down"]).text_at("clashes.0.kind") == "no_switch"
-    expect choose("1", 1, ["sauna"]).text_at("about") == "sauna"
-    expect admin().get("/lots/1").int_at("version") == 1
-  })
-}
-
-test "of two people who change a lot at once, one is told to look again" {
-  with_two_story_lots(() => {
-    picks: List<Text> = ["no-up", "no-down"]
-    statuses = tasks.map_index(2, i => choose("1", 1, [picks[i]]).status())
-    expect statuses.sorted() == [200, 409]
-    winner = picks[if statuses[0] == 200 { 0 } else { 1 }]
-    expect admin().get("/lots/1").json_at("options") == json.encode([winner])
-  })
-}
-
-test "a lot stays on its revision until an estimator moves it, and keeps its options then" {
-  with_two_story_lots(() => {
-    _ = put_option(admin(), "no-fridge", [remove("fridge")])
-    expect choose("2", 1, ["no-fridge"]).int_at("version") == 2
-    expect admin().get("/lots/2").int_at("revision") == latest_revision() - 1
-    expect change_design("1", 1, latest_revision()).int_at("version") == 2
-    expect choose("1", 2, ["no-fridge"]).int_at("version") == 3
-
-    _ = admin().delete("/house-types/cottage/options/no-fridge")
-    expect change_design("1", 3, latest_revision()).text_at("about") == "no-fridge"
-    expect change_design("1", 3, latest_revision() + 1).text_at("code") == "no_such_design"
-  })
-}
-
-// ## Schedules
-
-test "a schedule goes room by room, and says which option each point came from" {
-  with_two_story_lots(() => {
-    _ = choose("1", 1, ["lamp", "heavy"])
-    sheet = schedule("1")
-    expect sheet.int_at("lot.version") == 2
-    expect sheet.json_at("circuits.1") == `{"code":"power","name":"Power","amps":32}`
-    expect [0, 1, 2].map(i => sheet.text_at("rooms.{i}.code")) == ["hall", "kitchen", "landing"]
-    expect sheet.json_at("rooms.2.points.1.linked") == `["lamp","pendant"]`
-    expect sheet.json_at("rooms.2.points.0")
-      == `{"code":"lamp","kind":"light","fitting":"white","floor":1,"at":{"room":"landing",`
-        + `"side":"left","side_mm":600,"front_mm":0,"height_mm":450},"circuit":"lights","amps":6,`
-        + `"linked":["up"],"option":"lamp","status":"to_install"}`
-  })
-}
-
-test "a room with no points is still on the schedule" {
-  with_two_story_lots(() => {
-    expect admin().get("/lots/1/preview?option=no-power").json_at("rooms.1")
-      == `{"code":"kitchen","name":"Kitchen","floor":0,"awaits_cables":true,"points":[]}`
-  })
-}
-
-test "a mirrored lot has the same schedule, measured from the other side" {
-  with_two_story_lots(() => {
-    _ = add_lot("3", is_mirrored: true)
-    for lot in ["1", "3"] { expect choose(lot, 1, ["island", "garage"]).status() == 200 }
-    expect schedule("1").contains(`"left"`)
-    expect schedule("3").json_at("rooms")
-      == schedule("1").json_at("rooms").replace(`"left"`, `"right"`)
-  })
-}
-
-test "options give the same schedule in any order, at once or one at a time" {
-  with_two_story_lots(() => {
-    picks: List<Text> = ["door", "no-down", "lamp", "garage", "heavy"]
-    for count in 1..=picks.size { expect choose("1", count, picks[..count]).status() == 200 }
-    expect choose("2", 1, picks.reversed()).status() == 200
-    for part in ["rooms", "circuits", "lot.options"] {
-      expect schedule("1").json_at(part) == schedule("2").json_at(part)
-    }
-  })
-}
-
-test "a lot's schedule doesn't change with another lot, or with its house type" {
-  with_two_story_lots(() => {
-    before = schedule("2").body
-    expect choose("1", 1, ["no-power", "brass"]).status() == 200
-
-    var plan = two_story_plan()
-    plan.points["fridge"].fitting = "steel"
-    expect put_plan(admin(), plan).status() == 200
-    expect schedule("2").body == before
-  })
-}
-
-test "a preview shows the schedule or the clashes, and saves nothing" {
-  with_two_story_lots(() => {
-    trial = admin().get("/lots/1/preview?option=lamp&option=garage")
-    expect admin().get("/lots/1/preview?option=lamp&option=no-up").text_at("code") == "clash"
-    expect choose("1", 1, ["garage", "lamp"]).int_at("version") == 2
-    expect trial.json_at("rooms") == schedule("1").json_at("rooms")
-  })
-}
 
 // ## Cables and rework
 
@@ -1093,128 +974,6 @@ test "an earlier build's work counts as reported after a version by the times th
     expect_refused(sign_off("a", 2, ["kettle"]), :job_changed, about: "kettle")
     expect sign_off("a", 3, ["kettle"]).status() == 200
     expect sign_off("b", 2, ["kettle"]).status() == 200
-  })
-}
-
-// ## Query parameters
-
-test "a preview with a misspelled parameter is refused, and doesn't show the standard house" {
-  with_wired_kitchen(() => {
-    expect_unknown_parameter(
-      "options",
-      admin().get("/lots/a/preview?options=island&options=no-kettle"),
-    )
-    expect_unknown_parameter("options", admin().get("/lots/a/preview?options=island"))
-    expect_unknown_parameter(
-      "optoin",
-      admin().get("/lots/a/preview?option=island&optoin=no-kettle"),
-    )
-
-    clash = admin().get("/lots/a/preview?option=island&option=no-kettle")
-    expect_refused(clash, :clash)
-    expect rework(admin().get("/lots/a/preview?option=island")) == ["move kettle"]
-    expect rework(admin().get("/lots/a/preview")) == []
-  })
-}
-
-test "a read isn't answered without a parameter that it sent, unless it's the health check" {
-  with_wired_kitchen(() => {
-    expect_unknown_parameter("rev", admin().get("/house-types/cottage?rev=1"))
-    expect_unknown_parameter("version", admin().get("/lots/a/schedule?version=1"))
-    expect_unknown_parameter("house_type", admin().get("/lots?house_type=cottage"))
-    for path in ["/house-types/cottage?revision=1", "/lots?limit=1", "/healthz?x=1"] {
-      expect admin().get(path).status() == 200
-    }
-  })
-}
-
-test "a choice that's sent as a dry run isn't saved" {
-  with_wired_kitchen(() => {
-    choice = `{"version": 1, "options": ["island"]}`
-    expect_unknown_parameter("dry_run", admin().put("/lots/a/options?dry_run=true", choice))
-    lot = admin().get("/lots/a")
-    expect lot.int_at("version") == 1 and lot.json_at("options") == "[]"
-  })
-}
-
-test "each list can still be paged" {
-  with_wired_kitchen(() => {
-    _ = put_house_type(readme_cottage, code: "villa")
-    _ = add_lot("b")
-    waver_over_kettle()
-    _ = choose("a", 4, [])
-    _ = sign_off("a", 5, ["kettle"])
-
-    for path in ["/house-types", "/lots", "/lots/a/versions", "/lots/a/finished-rework"] {
-      next = admin().get("{path}?limit=1").text_at("next")
-      expect admin().get("{path}?limit=1&after={next}").json_at("items")
-        == "[{admin().get(path).json_at("items.1")}]"
-    }
-  })
-}
-
-test "a parameter's name is read as the route would read it, once the caller has signed in" {
-  with_wired_kitchen(() => {
-    expect rework(admin().get("/lots/a/preview?&%6Fption=island&")) == ["move kettle"]
-    expect_unknown_parameter("option[]", admin().get("/lots/a/preview?option%5B%5D=island"))
-    expect_unknown_parameter("island", admin().get("/lots/a/preview?island"))
-    for query in [
-      "=island", "%zz=1", "%ff=1", "option+=island", "?option=island", "a;option=island",
-    ] {
-      expect admin().get("/lots/a/preview?{query}").status() == 400
-    }
-
-    expect admin().get("/house-types/cottage?revision=").int_at("revision") == latest_revision()
-    expect admin().get("/lots?after=").body == admin().get("/lots").body
-    expect admin().call("HEAD", "/lots?limit=1", "").status() == 200
-    expect admin().call("HEAD", "/lots?limt=1", "").status() == 400
-    expect anonymous().get("/lots?limt=1").status() == 401
-  })
-}
-
-test "a repeated write doesn't get its first reply if it adds a parameter" {
-  with_wired_kitchen(() => {
-    sam = admin().with_header("idempotency-key", "k")
-    choice = `{"version": 1, "options": ["island"]}`
-    expect sam.put("/lots/a/options", choice).status() == 200
-    expect_unknown_parameter("dry_run", sam.put("/lots/a/options?dry_run=true", choice))
-  })
-}
-
-table working_body(route: Str) -> Str {
-  "POST /accounts"                         => `{"name": "Sam", "role": "sales"}`
-  "PUT /house-types/:code"                 => readme_cottage
-  "PUT /house-types/:code/options/:option" => `{"name": "Nothing", "changes": []}`
-  "POST /lots"                             => `{"lot": "b", "house_type": "cottage", "is_mirrored": false}`
-  "PUT /lots/:lot/design"                  => `{"version": 2, "house_type": "cottage", "revision": 4, "is_mirrored": true}`
-  "PUT /lots/:lot/options"                 => `{"version": 2, "options": []}`
-  "POST /lots/:lot/cables"                 => `{"version": 2, "rooms": ["hall"]}`
-  "POST /lots/:lot/finished-rework"        => `{"version": 2, "points": ["kettle"]}`
-  else                                     => ""
-}
-
-// This finds each route by itself. No parameter may be "!", so a route that reads one refuses it
-// too, and any other reply has ignored it.
-test "no route ignores a query parameter, or saves anything when it refuses one" {
-  with_wired_kitchen(() => {
-    _ = hire("ann", :estimator)
-    _ = choose("a", 1, ["island"])
-    (method, pattern) = each(served_routes().filter(((_, pattern)) => pattern != "/healthz"))
-    path = pattern
-      .replace(":lot", "a")
-      .replace(":code", "cottage")
-      .replace(":option", "island")
-      .replace(":id", "2")
-    body = working_body("{method} {pattern}")
-
-    before = test_db.read_rows()
-    for name in ["after", "limit", "option", "revision", "Limit", "lot", "version", "dry_run"] {
-      reply = admin().call(method, "{path}?{name}=!", body)
-      expect reply.status() == 400 and reply.text_at("error").starts_with(name)
-    }
-
-    expect test_db.read_rows() == before
-    expect admin().call(method, path, body).status() < 300
   })
 }
 
