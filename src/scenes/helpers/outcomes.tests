@@ -32,6 +32,11 @@ pub fn clashes(reply: Reply) -> List<Text> {
   })
 }
 
+pub fn expect_no_effect(blamed: [Text], reply: Reply) {
+  expect_refused(reply, :clash)
+  expect clashes(reply) == blamed.map(option => "no_effect: {option}")
+}
+
 // This refusal has no code.
 pub fn expect_unknown_parameter(parameter: Str, reply: Reply) {
   expect reply.status() == 400
