@@ -1,460 +1,5 @@
-// These tests run the real server beside an empty database, on a simulated network and clock.
-import json
+// A scene runs the real server beside an empty database. The scenes are in scenes/, by subject.
 import server/db { Schema }
-import server/scenarios { Reply }
 import server/test_db
-import ./plan { Amps, Name }
-import ./samples { two_story_plan, two_story_with_finishes }
-import ./scenes/helpers/draws { ExtraOutlet, Lag }
-import ./scenes/helpers/outcomes { expect_refused, outcome }
-import ./scenes/helpers/plain_sql { expect_breaks }
-import ./scenes/helpers/printouts { Printout, Wiring, printout, rework }
-import ./scenes/helpers/requests {
-  admin, change_design, choose, latest_revision, offer, preview, put_plan, redraw, schedule,
-  sign_off, was_entry, wire, withdraw,
-}
-import ./scenes/helpers/setups { outlet, with_cottage_lot, with_two_story_lots }
-
-with main
 
 pub fn with_server(scene: fn()) { test_db.run(main, database.Migrations.steps, scene) }
-
-// ## Against a model of the walls
-// The model only knows what an electrician does: it reads printed schedules, and keeps a list of
-// what it has put in the walls.
-
-type Pick = Int where 0 <= it < 15
-
-// Whether a sign-off has no `was`, the one that its sheet was printed with, or the one listed now.
-type Quoted = nothing | as_printed | as_listed
-
-// `repeat` sends an earlier sign-off again, `redraw` edits the house type, and `next_door` goes
-// over to the other lot.
-type Step =
-  | toggle(Pick)
-  | turn_over
-  | wire(Pick, Lag)
-  | fix(Pick, Lag)
-  | fix_quoting(Pick, Lag, Quoted)
-  | repeat(Pick)
-  | redraw(Pick)
-  | next_door
-
-type Steps = List<Step> where it.size <= 30
-
-fn Printout.wirings(self) -> Map<Text, Wiring> {
-  Map.of_pairs(@points.map((code, entry) => (code, entry.wiring)))
-}
-
-data SignOff is json.Json { point: Text, version: Int, was: Wiring?, now: Wiring? }
-
-data ModelLot {
-  code: Text,
-  sheets: List<Printout>,  // Each version's schedule, as it was first printed.
-  chosen: Set<Text> = Set(),
-  is_mirrored: Bool = false,
-  walls: Map<Text, Wiring> = Map(),
-  wired_by: Map<Text, Int> = Map(),  // The version that each room was wired by.
-  jobs: List<(Text, Int)> = [],      // Each point that was worked on, and by which version.
-  sign_offs: List<SignOff> = [],
-  reported: List<(Text, Int)> = [],  // Each point that was put in, and how many sheets there were.
-}
-
-fn ModelLot.awaits(self, room: Str) -> Bool {
-  not @wired_by.has(room) and @wired_by.all((_, version) => @sheets[version - 1].rooms.has(room))
-}
-
-fn ModelLot.needs_rework(self, code: Str, version: Int) -> Bool {
-  wanted = @sheets[version - 1].points.get(code)?.wiring
-  if @walls.has(code) { return @walls.get(code) != wanted }
-  wanted is some(point) and not @awaits(point.at.room)
-}
-
-fn ModelLot.has_later_job(self, point: Str, version: Int) -> Bool {
-  @jobs.any(((code, done_by)) => code == point and done_by > version)
-}
-
-fn ModelLot.toggle(edit self, option: Str) {
-  var wanted = copy @chosen
-  if not wanted.add(option) { wanted.swap_remove(option) }
-  reply = choose(@code, @sheets.size, wanted.keys())
-  if reply.status() == 200 {
-    @chosen = wanted
-    @sheets.push(printout(schedule(@code)))
-  } else {
-    expect reply.text_at("code") == "clash"
-  }
-}
-
-fn ModelLot.turn_over(edit self) {
-  @is_mirrored = not @is_mirrored
-  expect change_design(@code, @sheets.size, latest_revision(), @is_mirrored).status() == 200
-  @sheets.push(printout(schedule(@code)))
-}
-
-fn ModelLot.wire(edit self, room: Str, version: Int) {
-  sheet = @sheets[version - 1]
-  points = sheet.wirings().filter((_, point) => point.at.room == room)
-  expected = if not sheet.rooms.has(room) {
-    "no_such_room"
-  } else if not @awaits(room) {
-    "not_awaited"
-  } else if points.any((code, point) => {
-    @walls.has(code) and @walls[code] != point and not @has_later_job(code, version)
-  }) {
-    "rework_first"
-  } else {
-    "done"
-  }
-
-  expect outcome(wire(@code, version, [room])) == expected
-  if expected != "done" { return }
-  @wired_by[room] = version
-  for code, point in points {
-    @jobs.push((code, version))
-    if @walls.get(code)?.at == point.at { continue }
-    label = if @walls.has(code) { "{code}@{room}" } else { code }
-    @jobs.push((label, version))
-    @walls[label] = point
-    @reported.push((label, @sheets.size))
-  }
-}
-
-fn ModelLot.sign_off(edit self, point: Str, version: Int, quoted: Quoted = :nothing) {
-  job = if quoted == :as_listed { printout(schedule(@code)) } else { @sheets[version - 1] }
-  was: Wiring? = copy job.to_undo.get(point)
-  has_changed = if quoted == :nothing {
-    not point.has('@')
-      and @walls.has(point)
-      and @reported.any(((code, sheets)) => code == point and sheets >= version)
-  } else {
-    was != @walls.get(point)
-  }
-
-  expected = if @has_later_job(point, version) {
-    "old_sheet"
-  } else if not @needs_rework(point, version) {
-    "no_rework"
-  } else if has_changed {
-    "job_changed"
-  } else {
-    "done"
-  }
-
-  reply = if quoted == :nothing {
-    sign_off(@code, version, [point])
-  } else {
-    sign_off(@code, version, [point], was: was_entry(point, json.encode(was)))
-  }
-
-  expect outcome(reply) == expected
-  if expected != "done" { return }
-
-  // An electrician only takes out what their job listed. A spare's label says where it is.
-  if @walls.has(point) and not point.has('@') { expect was == @walls.get(point) }
-
-  now: Wiring? = copy @sheets[version - 1].points.get(point)?.wiring
-  @jobs.push((point, version))
-  @reported.push((point, @sheets.size))
-  @sign_offs.push(SignOff { point, version, was: @walls.get(point), now })
-  if now is some(fitted) { @walls[point] = fitted } else { @walls.swap_remove(point) }
-}
-
-fn ModelLot.open_rework(self) -> List<Text> {
-  codes = Set.of(@walls.keys() + @sheets[@sheets.size - 1].points.keys())
-  codes.keys().filter(code => @needs_rework(code, @sheets.size)).sorted()
-}
-
-fn ModelLot.fix(edit self, pick: Pick, lag: Lag, quoted: Quoted) {
-  open = @open_rework()
-  if not open.is_empty() {
-    @sign_off(open[pick % open.size], max(@sheets.size - lag, 1), quoted)
-  }
-}
-
-fn ModelLot.expect_rules_hold(self, sheet: Reply) {
-  wanted = @sheets[@sheets.size - 1].wirings()
-  expect printout(sheet).wirings() == wanted
-  circuits = List.filled_by(sheet.int_at("circuits.size"), i => sheet.text_at("circuits.{i}.code"))
-  for _, point in wanted {
-    expect circuits.has(point.circuit)
-    expect point.kind != "light" or point.linked.any(code => wanted.get(code)?.kind == "switch")
-  }
-
-  listed = List.filled_by(sheet.int_at("rework.size"), i => sheet.text_at("rework.{i}.point"))
-  expect listed.sorted() == @open_rework()
-  for code, fitted in @walls {
-    if listed.find(code) is some(i) {
-      expect json.decode<Wiring>(sheet.json_at("rework.{i}.was")) == fitted
-    }
-  }
-
-  finished = admin().get("/lots/{@code}/finished-rework")
-  expect json.decode<List<SignOff>>(finished.json_at("items")) == @sign_offs
-
-  // A preview is built afresh, so it shows anything that saving or loading the copy has changed.
-  fresh = preview(@code, @chosen.keys())
-  for part in ["circuits", "rooms", "rework"] { expect fresh.json_at(part) == sheet.json_at(part) }
-}
-
-fn ModelLot.expect_database_keeps_walls(self) {
-  for code, _ in @walls {
-    expect_breaks(
-      "installed_point_goes_with_its_rework",
-      "delete from installed_point where lot = {@code} and code = {code}",
-    )
-  }
-}
-
-fn follow(steps: [Step]) {
-  offered = two_story_with_finishes().packs.keys()
-  rooms: List<Text> = ["kitchen", "landing", "hall", "garage"]
-  var lot = ModelLot { code: "1", sheets: [printout(schedule("1"))] }
-  var neighbor = ModelLot { code: "2", sheets: [printout(schedule("2"))] }
-  var neighbors_schedule = schedule("2").body
-  for step in steps {
-    match step {
-      :toggle(pick) => lot.toggle(offered[pick])
-      :turn_over => lot.turn_over()
-      :wire(pick, lag) => lot.wire(rooms[pick % rooms.size], max(lot.sheets.size - lag, 1))
-      :fix(pick, lag) => lot.fix(pick, lag, :nothing)
-      :fix_quoting(pick, lag, quoted) => lot.fix(pick, lag, quoted)
-      :repeat(pick) => {
-        if lot.sign_offs.is_empty() { continue }
-        earlier = lot.sign_offs[pick % lot.sign_offs.size]
-        lot.sign_off(earlier.point, earlier.version)
-      }
-      :redraw(pick) => {
-        var plan = two_story_plan()
-        plan.points["fridge"].fitting = "model {pick}"
-        if pick % 2 == 1 { plan.points["fridge"].at.room = "hall" }
-        expect put_plan(admin(), plan).status() == 200
-      }
-      :next_door => {
-        neighbors_schedule = schedule(lot.code).body
-        swap(edit lot, edit neighbor)
-      }
-    }
-
-    lot.expect_rules_hold(schedule(lot.code))
-    expect schedule(neighbor.code).body == neighbors_schedule
-  }
-
-  lot.expect_database_keeps_walls()
-  neighbor.expect_database_keeps_walls()
-}
-
-test "whatever is in the walls is on the schedule, or listed as rework" (
-  first_room: Pick,
-  steps: Steps,
-) {
-  set_time_limit(5m)
-  with_two_story_lots(() => follow([Step.wire(first_room, 0)] + steps))
-}
-
-data Round { room: Pick, wired_by: Lag, point: Pick, fixed_by: Lag, quoted: Quoted }
-type Rounds = List<Round> where it.size <= 8
-
-// Turning a house over changes every point's job, so old sheets and new ones often meet.
-test "a sign-off only takes out what its job listed, however sheets overlap" (
-  first: Round,
-  rest: Rounds,
-) {
-  set_time_limit(5m)
-  with_two_story_lots(() => follow(([first] + rest).flat_map(round => [
-    Step.turn_over,
-    :wire(round.room, round.wired_by),
-    :fix_quoting(round.point, round.fixed_by, round.quoted),
-  ])))
-}
-
-test "a point that's cabled after a sheet was printed is only signed off with its job as it now is" {
-  (landing, up) = (1, 0)
-  cabled_late: List<Step> = [:turn_over, :wire(landing, 1)]
-  quoted = each(Quoted.all)
-  with_two_story_lots(() => {
-    follow(cabled_late + [Step.fix_quoting(up, 0, quoted)])
-    expect rework(schedule("1")).is_empty() == (quoted == :as_listed)
-  })
-}
-
-test "a spare is listed and signed off like any other point that isn't wanted" {
-  (kitchen, hall) = (0, 2)
-  cabled_twice: List<Step> = [:redraw(1), :turn_over, :wire(hall, 0), :wire(kitchen, 1)]
-  with_two_story_lots(() => {
-    follow(cabled_twice + [Step.fix(0, 0), :repeat(0)])
-    expect admin().get("/lots/1/finished-rework").text_at("items.0.point") == "fridge@kitchen"
-  })
-}
-
-test "a point that's put back by the version that it was taken out from is kept like any other" {
-  (kitchen, landing, no_up, bungalow, up) = (0, 1, 2, 10, 0)
-  moved: List<Step> = [:wire(landing, 0), :toggle(bungalow), :fix(up, 0)]
-  removed: List<Step> = [:toggle(bungalow), :toggle(no_up), :fix(up, 0)]
-  with_two_story_lots(() => follow(moved + removed + [Step.wire(kitchen, 2)]))
-}
-
-// The kitchen is wired by version 4 on one lot and by 2 next door, and `up` signed off by 3, 4
-// or 5.
-test "a point that's on record when its room is wired is only signed off by a sheet that's as new" {
-  (kitchen, landing, bungalow) = (0, 1, 10)
-  moved: List<Step> = [:wire(landing, 0), :toggle(bungalow), :fix(0, 0), :turn_over, :turn_over]
-  fixed: List<Step> = [:turn_over, :fix(2, each(0, 1, 2)), :next_door]
-  first = moved + [Step.wire(kitchen, 0)] + fixed
-  second = moved + [Step.wire(kitchen, 2)] + fixed
-  with_two_story_lots(() => follow(first + second))
-}
-
-test "each fitting that changes in the walls is rework, as finishes come and go" {
-  (landing, hall, brass, chrome, chrome_landing, brass_stairs, gold) = (1, 2, 6, 11, 12, 13, 14)
-  wired: List<Step> = [:toggle(chrome), :wire(landing, 0), :wire(hall, 1), :fix(0, 0)]
-  upstairs: List<Step> = [:toggle(chrome_landing), :toggle(chrome), :toggle(chrome_landing)]
-  gilded: List<Step> = [:toggle(brass_stairs), :toggle(brass), :toggle(gold), :fix(1, 1)]
-  with_two_story_lots(() => {
-    follow(wired + upstairs + gilded)
-    expect rework(schedule("1")) == ["alter down", "alter pendant", "alter up"]
-  })
-}
-
-// Their codes and version numbers match, so a statement that forgot its lot would reach both.
-test "two lots with the same history stay apart" {
-  (island, garage) = (0, 8)
-  history: List<Step> = [
-    :wire(0, 0),
-    :toggle(island),
-    :fix(0, 0),
-    :toggle(garage),
-    :fix(0, 0),
-    :toggle(garage),
-    :fix(0, 0),
-    :repeat(1),
-    :wire(1, 1),
-    :redraw(0),
-    :turn_over,
-  ]
-
-  with_two_story_lots(() => follow(history + [Step.next_door] + history))
-}
-
-// Here a copy that was loaded with the other lot's rows, or from the wrong version, would differ.
-test "two lots with different histories stay apart" {
-  (island, no_down, lamp, brass, heavy, garage) = (0, 3, 5, 6, 7, 8)
-  first: List<Step> = [:toggle(heavy), :toggle(lamp), :toggle(garage), :wire(1, 2), :next_door]
-  second: List<Step> = [:toggle(island), :toggle(no_down), :toggle(brass), :wire(2, 2), :next_door]
-  with_two_story_lots(() => follow(first + second))
-}
-
-// ## Against a model of what's on sale
-// Each option adds an outlet with its own code, and each edit gives that or the standard kettle a
-// new fitting. So a schedule shows which edit of each one the lot has. They're all on one circuit,
-// whose amps `rerate` changes. A revision's Fittings have those too, as "power".
-
-type Sale =
-  | define(ExtraOutlet)
-  | withdraw(ExtraOutlet)
-  | redraw
-  | rerate
-  | toggle(ExtraOutlet)
-  | choose(Set<ExtraOutlet>)
-  | move(Lag)
-
-type Sales = List<Sale> where it.size <= 30
-
-type Fittings = Map<Text, Text>
-
-data ModelShop { revisions: List<Fittings>, house: Fittings, revision: Int = 1, version: Int = 1 }
-
-fn ModelShop.latest(self) -> Fittings { @revisions[@revisions.size - 1] }
-fn ModelShop.chosen(self) -> List<Text> { @house.keys().filter(code => code != "kettle") }
-
-// Takes each point from the first of these that has it, and checks the reply to that change.
-fn ModelShop.rebuild(edit self, chosen: [Text], sources: [Fittings], reply: Reply) {
-  var house: Fittings = Map()
-  for code in chosen.sorted() + ["kettle"] {
-    source = sources.first_where(found => found.has(code))
-      else return expect_refused(reply, :not_offered, about: code)
-    house[code] = source[code]
-  }
-
-  @house = house
-  @version = reply.int_at("version")
-}
-
-fn ModelShop.choose(edit self, chosen: [Text]) {
-  trial = preview("a", chosen)
-  reply = choose("a", @version, chosen)
-  if reply.status() == 200 {
-    expect reply.int_at("version") == @version + Int(chosen.sorted() != @chosen().sorted())
-    sheet = schedule("a")
-    for part in ["circuits", "rooms", "rework"] {
-      expect trial.json_at(part) == sheet.json_at(part)
-    }
-  } else {
-    expect trial.status() == reply.status() and trial.body == reply.body
-  }
-
-  own = @revisions[@revision - 1]
-  on_sale: Fittings = if own["power"] == @latest()["power"] { @latest() } else { Map() }
-  @rebuild(chosen, [@house, own, on_sale], reply)
-}
-
-fn ModelShop.follow(edit self, sale: Sale) {
-  fitting: Name = "model {@revisions.size}"
-  var next = @latest()
-  match sale {
-    :define(extra) => {
-      offer(extra.name, [:add_point(outlet(extra.name, fitting, "kitchen"))])
-      next[extra.name] = fitting
-    }
-    :withdraw(extra) => if next.swap_remove(extra.name) is not none { withdraw(extra.name) }
-    :redraw => {
-      redraw(plan => plan.points["kettle"].fitting = fitting)
-      next["kettle"] = fitting
-    }
-    :rerate => {
-      amps: Amps = if next["power"] == "20" { 40 } else { 20 }
-      redraw(plan => plan.circuits["power"].amps = amps)
-      next["power"] = "{amps}"
-    }
-    :toggle(extra) => {
-      var wanted = Set.of(@chosen())
-      if not wanted.add(extra.name) { wanted.swap_remove(extra.name) }
-      @choose(wanted.keys())
-    }
-    :choose(extras) => @choose(extras.map(extra => "{extra}"))
-    :move(lag) => {
-      revision = max(@revisions.size - lag, 1)
-      reply = change_design("a", @version, revision, is_mirrored: @version % 2 == 1)
-      @rebuild(
-        @chosen(),
-        [
-          @revisions[revision - 1],
-          @house.filter((code, _) => not @revisions[@revision - 1].has(code)),
-        ],
-        reply,
-      )
-      if reply.status() == 200 { @revision = revision }
-    }
-  }
-
-  if next != @latest() { @revisions.push(next) }
-}
-
-test "a lot has each older or newer option as it was sold, and a preview agrees" (sales: Sales) {
-  set_time_limit(5m)
-  with_cottage_lot([], () => {
-    expect wire("a", 1, ["kitchen"]).status() == 200
-    standard: Fittings = Map.of_pairs([("kettle", "Double")])
-    var shop = ModelShop { revisions: [standard], house: standard }
-    shop.revisions[0]["power"] = "20"
-    opening: List<Sale> = [:define(:oven), :move(0), :define(:tv), :toggle(:tv)]
-    for sale in opening + sales {
-      shop.follow(sale)
-      sheet = schedule("a")
-      expect sheet.int_at("lot.version") == shop.version
-      expect sheet.int_at("lot.revision") == shop.revision
-      outlets = printout(sheet).points.filter((_, entry) => entry.wiring.at.room == "kitchen")
-      expect Map.of_pairs(outlets.map((code, entry) => (code, entry.wiring.fitting))) == shop.house
-    }
-  })
-}
