@@ -16,24 +16,57 @@ import ./helpers/setups { with_two_story_lots }
 
 with main
 
-type Pick = Int where 0 <= it < 15
+// ## Histories
+
+type Option =
+  | island
+  | no_kettle
+  | no_up
+  | no_down
+  | door
+  | lamp
+  | brass
+  | heavy
+  | garage
+  | no_power
+  | bungalow
+  | chrome
+  | chrome_landing
+  | brass_stairs
+  | gold
+
+fn Option.code(self) -> Text { @name.replace("_", "-") }
+
+test "a history can name each of the sample's options" {
+  expect Option.all.map(option => option.code()).sorted()
+    == two_story_with_finishes().packs.keys().sorted()
+}
+
+type Room = kitchen | landing | hall | garage
+
+// An edit of the house type gives the standard fridge this fitting, and may put it in the hall.
+data Fridge { model: u8, is_in_hall: Bool }
 
 // Whether a sign-off has no `was`, the one that its sheet was printed with, or the one listed now.
 type Quoted = nothing | as_printed | as_listed
 
-// `repeat` sends an earlier sign-off again, `redraw` edits the house type, and `next_door` goes
-// over to the other lot.
-type Step =
-  | toggle(Pick)
-  | turn_over
-  | wire(Pick, Lag)
-  | fix(Pick, Lag)
-  | fix_quoting(Pick, Lag, Quoted)
-  | repeat(Pick)
-  | redraw(Pick)
-  | next_door
+// A written history's `Which` is a point's label, and a drawn one's is a `Pick`.
+type Step<Which> =
+  | toggle(Option)
+  | turn_over  // Mirrors the lot, and moves it to the latest revision.
+  | wire(Room, Lag)
+  | fix(Which, Lag, Quoted)  // Signs off one of the points that have rework now.
+  | repeat(Which)            // Sends one of the earlier sign-offs again.
+  | redraw(Fridge)
+  | next_door  // Goes over to the other lot.
 
-type Steps = List<Step> where it.size <= 30
+// A drawn history can't know which points there will be, so it counts round those that there are.
+type Pick = u8
+
+type Written = List<Step<Text>>
+type Drawn = List<Step<Pick>> where it.size <= 30
+
+// ## The model
 
 fn Printout.wirings(self) -> Map<Text, Wiring> {
   Map.of_pairs(@points.map((code, entry) => (code, entry.wiring)))
@@ -53,6 +86,8 @@ data ModelLot {
   reported: List<(Text, Int)> = [],  // Each point that was put in, and how many sheets there were.
 }
 
+fn ModelLot.version_behind(self, lag: Lag) -> Int { max(@sheets.size - lag, 1) }
+
 fn ModelLot.awaits(self, room: Str) -> Bool {
   not @wired_by.has(room) and @wired_by.all((_, version) => @sheets[version - 1].rooms.has(room))
 }
@@ -64,7 +99,7 @@ fn ModelLot.needs_rework(self, code: Str, version: Int) -> Bool {
 }
 
 fn ModelLot.has_later_job(self, point: Str, version: Int) -> Bool {
-  @jobs.any(((code, done_by)) => code == point and done_by > version)
+  @jobs.any(((code, sheet)) => code == point and sheet > version)
 }
 
 fn ModelLot.toggle(edit self, option: Str) {
@@ -158,13 +193,6 @@ fn ModelLot.open_rework(self) -> List<Text> {
   codes.keys().filter(code => @needs_rework(code, @sheets.size)).sorted()
 }
 
-fn ModelLot.fix(edit self, pick: Pick, lag: Lag, quoted: Quoted) {
-  open = @open_rework()
-  if not open.is_empty() {
-    @sign_off(open[pick % open.size], max(@sheets.size - lag, 1), quoted)
-  }
-}
-
 fn ModelLot.expect_rules_hold(self, sheet: Reply) {
   wanted = @sheets[@sheets.size - 1].wirings()
   expect printout(sheet).wirings() == wanted
@@ -199,28 +227,32 @@ fn ModelLot.expect_database_keeps_walls(self) {
   }
 }
 
-fn follow(steps: [Step]) {
-  offered = two_story_with_finishes().packs.keys()
-  rooms: List<Text> = ["kitchen", "landing", "hall", "garage"]
+// `locate` returns the position of a step's point among those that it could mean, or none to skip
+// it.
+fn follow<Which>(steps: [Step<Which>], locate: fn(Which, [Text]) -> Int?) {
   var lot = ModelLot { code: "1", sheets: [printout(schedule("1"))] }
   var neighbor = ModelLot { code: "2", sheets: [printout(schedule("2"))] }
   var neighbors_schedule = schedule("2").body
   for step in steps {
     match step {
-      :toggle(pick) => lot.toggle(offered[pick])
+      :toggle(option) => lot.toggle(option.code())
       :turn_over => lot.turn_over()
-      :wire(pick, lag) => lot.wire(rooms[pick % rooms.size], max(lot.sheets.size - lag, 1))
-      :fix(pick, lag) => lot.fix(pick, lag, :nothing)
-      :fix_quoting(pick, lag, quoted) => lot.fix(pick, lag, quoted)
-      :repeat(pick) => {
-        if lot.sign_offs.is_empty() { continue }
-        earlier = lot.sign_offs[pick % lot.sign_offs.size]
+      :wire(room, lag) => lot.wire(room.name, lot.version_behind(lag))
+      :fix(which, lag, quoted) => {
+        open = lot.open_rework()
+        if locate(which, open) is some(at) {
+          lot.sign_off(open[at], lot.version_behind(lag), quoted)
+        }
+      }
+      :repeat(which) => {
+        at = locate(which, lot.sign_offs.map(earlier => earlier.point)) else continue
+        earlier = lot.sign_offs[at]
         lot.sign_off(earlier.point, earlier.version)
       }
-      :redraw(pick) => {
+      :redraw(fridge) => {
         var plan = two_story_plan()
-        plan.points["fridge"].fitting = "model {pick}"
-        if pick % 2 == 1 { plan.points["fridge"].at.room = "hall" }
+        plan.points["fridge"].fitting = "model {fridge.model}"
+        if fridge.is_in_hall { plan.points["fridge"].at.room = "hall" }
         expect put_plan(admin(), plan).status() == 200
       }
       :next_door => {
@@ -237,15 +269,21 @@ fn follow(steps: [Step]) {
   neighbor.expect_database_keeps_walls()
 }
 
-test "whatever is in the walls is on the schedule, or listed as rework" (
-  first_room: Pick,
-  steps: Steps,
-) {
-  set_time_limit(5m)
-  with_two_story_lots(() => follow([Step.wire(first_room, 0)] + steps))
+// ## Drawn histories
+
+fn follow_drawn(steps: [Step<Pick>]) {
+  follow(steps, (pick, points) => if points.is_empty() { none } else { Int(pick) % points.size })
 }
 
-data Round { room: Pick, wired_by: Lag, point: Pick, fixed_by: Lag, quoted: Quoted }
+test "whatever is in the walls is on the schedule, or listed as rework" (
+  first_room: Room,
+  steps: Drawn,
+) {
+  set_time_limit(5m)
+  with_two_story_lots(() => follow_drawn([Step<Pick>.wire(first_room, 0)] + steps))
+}
+
+data Round { room: Room, cables_lag: Lag, point: Pick, sign_off_lag: Lag, quoted: Quoted }
 type Rounds = List<Round> where it.size <= 8
 
 // Turning a house over changes every point's job, so old sheets and new ones often meet.
@@ -254,85 +292,112 @@ test "a sign-off only takes out what its job listed, however sheets overlap" (
   rest: Rounds,
 ) {
   set_time_limit(5m)
-  with_two_story_lots(() => follow(([first] + rest).flat_map(round => [
-    Step.turn_over,
-    :wire(round.room, round.wired_by),
-    :fix_quoting(round.point, round.fixed_by, round.quoted),
+  with_two_story_lots(() => follow_drawn(([first] + rest).flat_map(round => [
+    Step<Pick>.turn_over,
+    :wire(round.room, round.cables_lag),
+    :fix(round.point, round.sign_off_lag, round.quoted),
   ])))
 }
 
+// ## Written histories
+
+fn follow_written(steps: Written) {
+  follow(steps, (point, points) => {
+    expect points.has(point)
+    points.find(point)
+  })
+}
+
 test "a point that's cabled after a sheet was printed is only signed off with its job as it now is" {
-  (landing, up) = (1, 0)
-  cabled_late: List<Step> = [:turn_over, :wire(landing, 1)]
   quoted = each(Quoted.all)
   with_two_story_lots(() => {
-    follow(cabled_late + [Step.fix_quoting(up, 0, quoted)])
+    follow_written([:turn_over, :wire(:landing, 1), :fix("up", 0, quoted)])
     expect rework(schedule("1")).is_empty() == (quoted == :as_listed)
   })
 }
 
 test "a spare is listed and signed off like any other point that isn't wanted" {
-  (kitchen, hall) = (0, 2)
-  cabled_twice: List<Step> = [:redraw(1), :turn_over, :wire(hall, 0), :wire(kitchen, 1)]
+  moved: Written = [:redraw(Fridge { model: 1, is_in_hall: true }), :turn_over]
+  cabled_twice: Written = [:wire(:hall, 0), :wire(:kitchen, 1)]
+  removed: Written = [:fix("fridge@kitchen", 0, :nothing), :repeat("fridge@kitchen")]
   with_two_story_lots(() => {
-    follow(cabled_twice + [Step.fix(0, 0), :repeat(0)])
+    follow_written(moved + cabled_twice + removed)
     expect admin().get("/lots/1/finished-rework").text_at("items.0.point") == "fridge@kitchen"
   })
 }
 
 test "a point that's put back by the version that it was taken out from is kept like any other" {
-  (kitchen, landing, no_up, bungalow, up) = (0, 1, 2, 10, 0)
-  moved: List<Step> = [:wire(landing, 0), :toggle(bungalow), :fix(up, 0)]
-  removed: List<Step> = [:toggle(bungalow), :toggle(no_up), :fix(up, 0)]
-  with_two_story_lots(() => follow(moved + removed + [Step.wire(kitchen, 2)]))
+  moved: Written = [:wire(:landing, 0), :toggle(:bungalow), :fix("up", 0, :nothing)]
+  removed: Written = [:toggle(:bungalow), :toggle(:no_up), :fix("up", 0, :nothing)]
+  put_back: Written = [:wire(:kitchen, 2)]
+  with_two_story_lots(() => follow_written(moved + removed + put_back))
 }
 
 // The kitchen is wired by version 4 on one lot and by 2 next door, and `up` signed off by 3, 4
 // or 5.
 test "a point that's on record when its room is wired is only signed off by a sheet that's as new" {
-  (kitchen, landing, bungalow) = (0, 1, 10)
-  moved: List<Step> = [:wire(landing, 0), :toggle(bungalow), :fix(0, 0), :turn_over, :turn_over]
-  fixed: List<Step> = [:turn_over, :fix(2, each(0, 1, 2)), :next_door]
-  first = moved + [Step.wire(kitchen, 0)] + fixed
-  second = moved + [Step.wire(kitchen, 2)] + fixed
-  with_two_story_lots(() => follow(first + second))
+  moved: Written = [:wire(:landing, 0), :toggle(:bungalow), :fix("up", 0, :nothing)]
+  wired_by_4: Written = [:turn_over, :turn_over, :wire(:kitchen, 0)]
+  wired_by_2: Written = [:turn_over, :turn_over, :wire(:kitchen, 2)]
+  fixed: Written = [:turn_over, :fix("up", each(0, 1, 2), :nothing), :next_door]
+  with_two_story_lots(() => follow_written(moved + wired_by_4 + fixed + moved + wired_by_2 + fixed))
 }
 
 test "each fitting that changes in the walls is rework, as finishes come and go" {
-  (landing, hall, brass, chrome, chrome_landing, brass_stairs, gold) = (1, 2, 6, 11, 12, 13, 14)
-  wired: List<Step> = [:toggle(chrome), :wire(landing, 0), :wire(hall, 1), :fix(0, 0)]
-  upstairs: List<Step> = [:toggle(chrome_landing), :toggle(chrome), :toggle(chrome_landing)]
-  gilded: List<Step> = [:toggle(brass_stairs), :toggle(brass), :toggle(gold), :fix(1, 1)]
+  wired: Written = [
+    :toggle(:chrome),
+    :wire(:landing, 0),
+    :wire(:hall, 1),
+    :fix("down", 0, :nothing),
+  ]
+  upstairs: Written = [:toggle(:chrome_landing), :toggle(:chrome), :toggle(:chrome_landing)]
+  gilded: Written = [
+    :toggle(:brass_stairs),
+    :toggle(:brass),
+    :toggle(:gold),
+    :fix("pendant", 1, :nothing),
+  ]
   with_two_story_lots(() => {
-    follow(wired + upstairs + gilded)
+    follow_written(wired + upstairs + gilded)
     expect rework(schedule("1")) == ["alter down", "alter pendant", "alter up"]
   })
 }
 
 // Their codes and version numbers match, so a statement that forgot its lot would reach both.
 test "two lots with the same history stay apart" {
-  (island, garage) = (0, 8)
-  history: List<Step> = [
-    :wire(0, 0),
-    :toggle(island),
-    :fix(0, 0),
-    :toggle(garage),
-    :fix(0, 0),
-    :toggle(garage),
-    :fix(0, 0),
-    :repeat(1),
-    :wire(1, 1),
-    :redraw(0),
+  history: Written = [
+    :wire(:kitchen, 0),
+    :toggle(:island),
+    :fix("kettle", 0, :nothing),
+    :toggle(:garage),
+    :fix("charger", 0, :nothing),
+    :toggle(:garage),
+    :fix("charger", 0, :nothing),
+    :repeat("charger"),  // This is its first sign-off, which added it.
+    :wire(:landing, 1),
+    :redraw(Fridge { model: 0, is_in_hall: false }),
     :turn_over,
+    :next_door,
   ]
 
-  with_two_story_lots(() => follow(history + [Step.next_door] + history))
+  with_two_story_lots(() => follow_written(history + history))
 }
 
 // Here a copy that was loaded with the other lot's rows, or from the wrong version, would differ.
 test "two lots with different histories stay apart" {
-  (island, no_down, lamp, brass, heavy, garage) = (0, 3, 5, 6, 7, 8)
-  first: List<Step> = [:toggle(heavy), :toggle(lamp), :toggle(garage), :wire(1, 2), :next_door]
-  second: List<Step> = [:toggle(island), :toggle(no_down), :toggle(brass), :wire(2, 2), :next_door]
-  with_two_story_lots(() => follow(first + second))
+  first: Written = [
+    :toggle(:heavy),
+    :toggle(:lamp),
+    :toggle(:garage),
+    :wire(:landing, 2),
+    :next_door,
+  ]
+  second: Written = [
+    :toggle(:island),
+    :toggle(:no_down),
+    :toggle(:brass),
+    :wire(:hall, 2),
+    :next_door,
+  ]
+  with_two_story_lots(() => follow_written(first + second))
 }
