@@ -275,12 +275,15 @@ fn follow_drawn(steps: [Step<Pick>]) {
   follow(steps, (pick, points) => if points.is_empty() { none } else { Int(pick) % points.size })
 }
 
+// Only one step in seven is a `fix`, so each history ends with a few, once rework has built up.
 test "whatever is in the walls is on the schedule, or listed as rework" (
   first_room: Room,
   steps: Drawn,
+  last_jobs: [(Pick, Lag, Quoted); 3],
 ) {
   set_time_limit(5m)
-  with_two_story_lots(() => follow_drawn([Step<Pick>.wire(first_room, 0)] + steps))
+  fixes = last_jobs.map(((point, lag, quoted)) => Step<Pick>.fix(point, lag, quoted))
+  with_two_story_lots(() => follow_drawn([Step<Pick>.wire(first_room, 0)] + steps + fixes))
 }
 
 data Round { room: Room, cables_lag: Lag, point: Pick, sign_off_lag: Lag, quoted: Quoted }
