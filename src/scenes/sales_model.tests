@@ -1,7 +1,7 @@
 // Histories of edits and sales, run against a model of what's on sale.
 // Each option adds an outlet with its own code, and each edit gives that or the standard kettle a
 // new fitting. So a schedule shows which edit of each one the lot has. They're all on one circuit,
-// whose amps `rerate` changes. A revision's Fittings have those too, as "power".
+// whose amps `rerate` changes.
 import server/scenarios { Reply }
 import /src/main
 import /src/plan { Amps, Name }
@@ -15,6 +15,7 @@ import ./helpers/setups { outlet, with_cottage_lot }
 
 with main
 
+// `redraw` gives the standard kettle a new fitting, and `move` takes the lot to a recent revision.
 type Sale =
   | define(ExtraOutlet)
   | withdraw(ExtraOutlet)
@@ -26,11 +27,21 @@ type Sale =
 
 type Sales = List<Sale> where it.size <= 30
 
+// Each kitchen outlet's fitting, by its code.
 type Fittings = Map<Text, Text>
 
-data ModelShop { revisions: List<Fittings>, house: Fittings, revision: Int = 1, version: Int = 1 }
+data ModelRevision { fittings: Fittings, amps: Amps }
 
-fn ModelShop.latest(self) -> Fittings { @revisions[@revisions.size - 1] }
+// `house`, `revision` and `version` are those of lot a.
+data ModelShop {
+  revisions: List<ModelRevision>,
+  house: Fittings,
+  revision: Int = 1,
+  version: Int = 1,
+}
+
+fn ModelShop.latest(self) -> ModelRevision { @revisions[@revisions.size - 1] }
+fn ModelShop.own(self) -> ModelRevision { @revisions[@revision - 1] }
 fn ModelShop.chosen(self) -> List<Text> { @house.keys().filter(code => code != "kettle") }
 
 // Takes each point from the first of these that has it, and checks the reply to that change.
@@ -59,9 +70,15 @@ fn ModelShop.choose(edit self, chosen: [Text]) {
     expect trial.status() == reply.status() and trial.body == reply.body
   }
 
-  own = @revisions[@revision - 1]
-  on_sale: Fittings = if own["power"] == @latest()["power"] { @latest() } else { Map() }
-  @rebuild(chosen, [@house, own, on_sale], reply)
+  on_sale: Fittings = if @own().amps == @latest().amps { @latest().fittings } else { Map() }
+  @rebuild(chosen, [@house, @own().fittings, on_sale], reply)
+}
+
+fn ModelShop.move_to(edit self, revision: Int) {
+  newer = @house.filter((code, _) => not @own().fittings.has(code))
+  reply = change_design("a", @version, revision, is_mirrored: @version % 2 == 1)
+  @rebuild(@chosen(), [@revisions[revision - 1].fittings, newer], reply)
+  if reply.status() == 200 { @revision = revision }
 }
 
 fn ModelShop.follow(edit self, sale: Sale) {
@@ -70,17 +87,18 @@ fn ModelShop.follow(edit self, sale: Sale) {
   match sale {
     :define(extra) => {
       offer(extra.name, [:add_point(outlet(extra.name, fitting, "kitchen"))])
-      next[extra.name] = fitting
+      next.fittings[extra.name] = fitting
     }
-    :withdraw(extra) => if next.swap_remove(extra.name) is not none { withdraw(extra.name) }
+    :withdraw(extra) => if next.fittings.swap_remove(extra.name) is not none {
+      withdraw(extra.name)
+    }
     :redraw => {
       redraw(plan => plan.points["kettle"].fitting = fitting)
-      next["kettle"] = fitting
+      next.fittings["kettle"] = fitting
     }
     :rerate => {
-      amps: Amps = if next["power"] == "20" { 40 } else { 20 }
-      redraw(plan => plan.circuits["power"].amps = amps)
-      next["power"] = "{amps}"
+      next.amps = if next.amps == 20 { 40 } else { 20 }
+      redraw(plan => plan.circuits["power"].amps = next.amps)
     }
     :toggle(extra) => {
       var wanted = Set.of(@chosen())
@@ -88,19 +106,7 @@ fn ModelShop.follow(edit self, sale: Sale) {
       @choose(wanted.keys())
     }
     :choose(extras) => @choose(extras.map(extra => "{extra}"))
-    :move(lag) => {
-      revision = max(@revisions.size - lag, 1)
-      reply = change_design("a", @version, revision, is_mirrored: @version % 2 == 1)
-      @rebuild(
-        @chosen(),
-        [
-          @revisions[revision - 1],
-          @house.filter((code, _) => not @revisions[@revision - 1].has(code)),
-        ],
-        reply,
-      )
-      if reply.status() == 200 { @revision = revision }
-    }
+    :move(lag) => @move_to(max(@revisions.size - lag, 1))
   }
 
   if next != @latest() { @revisions.push(next) }
@@ -111,8 +117,11 @@ test "a lot has each older or newer option as it was sold, and a preview agrees"
   with_cottage_lot([], () => {
     expect wire("a", 1, ["kitchen"]).status() == 200
     standard: Fittings = Map.of_pairs([("kettle", "Double")])
-    var shop = ModelShop { revisions: [standard], house: standard }
-    shop.revisions[0]["power"] = "20"
+    var shop = ModelShop {
+      revisions: [ModelRevision { fittings: standard, amps: 20 }],
+      house: standard,
+    }
+
     opening: List<Sale> = [:define(:oven), :move(0), :define(:tv), :toggle(:tv)]
     for sale in opening + sales {
       shop.follow(sale)
