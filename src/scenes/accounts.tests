@@ -34,6 +34,13 @@ test "the first admin isn't told that their token is revoked while it still work
   })
 }
 
+test "an account that doesn't exist has no token to replace or revoke" {
+  with_server(() => {
+    expect admin().post("/accounts/99/token", "").status() == 404
+    expect admin().delete("/accounts/99/token").status() == 404
+  })
+}
+
 test "any account's token stops working exactly when the reply says that it's replaced or revoked" {
   with_server(() => {
     var holders: List<TestClient> = [admin()]

@@ -198,6 +198,24 @@ test "a swap reads back as it was sent, and a malformed one is refused" {
   })
 }
 
+test "a swap whose room is null is for the whole house" {
+  with_cottage([], () => {
+    chrome = `{"name":"Chrome","changes":[`
+      + `{"action":"swap_fitting","from":"Double","to":"Chrome","room":null}]}`
+    expect admin().put("/house-types/cottage/options/chrome", chrome).status() == 200
+    expect admin().get("/house-types/cottage").json_at("options.chrome")
+      == chrome.replace(`,"room":null`, "")
+    offer("steel", [swap_fitting("Double", "Steel")])
+    expect add_lot("a").status() == 201
+
+    refused = choose("a", 1, ["chrome", "steel"])
+    expect_refused(refused, :clash)
+    expect clashes(refused) == ["same_thing: chrome, steel"]
+    expect choose("a", 1, ["chrome"]).int_at("version") == 2
+    expect points_of("a")["kettle"].wiring.fitting == "Chrome"
+  })
+}
+
 // ## Rework
 
 test "a new fitting is rework, and the same fitting from another option isn't" {

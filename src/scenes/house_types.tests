@@ -11,6 +11,7 @@ import /src/samples { move, remove, spot, two_story_plan }
 import ./helpers/draws { ExtraOutlet, Lag }
 import ./helpers/outcomes { expect_refused, expect_unknown_parameter, outcome }
 import ./helpers/requests { admin, hire, latest_revision, put_house_type, put_option, put_plan }
+import ./helpers/setups { readme_cottage, with_cottage_lot }
 
 with main
 
@@ -32,6 +33,16 @@ test "each edit of a house type is a new revision, and the old ones can still be
     expect ann.get("/house-types/cottage?revision=4").status() == 404
     expect ann.get("/house-types").json_at("items")
       == `[{"code":"cottage","name":"Cottage","revision":3}]`
+  })
+}
+
+test "a new name is a revision too, and leaves lots where they were" {
+  with_cottage_lot([], () => {
+    expect put_house_type(readme_cottage.replace("Cottage", "Lodge")).int_at("revision") == 2
+    expect admin().get("/house-types").text_at("items.0.name") == "Lodge"
+    expect admin().get("/house-types/cottage?revision=1").text_at("name") == "Cottage"
+    lot = admin().get("/lots/a")
+    expect lot.int_at("version") == 1 and lot.int_at("revision") == 1
   })
 }
 

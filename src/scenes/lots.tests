@@ -4,10 +4,12 @@ import tasks
 import /src/main
 import /src/samples { remove }
 import ./helpers/outcomes { expect_refused }
+import ./helpers/printouts { rework }
 import ./helpers/requests {
-  add_lot, admin, change_design, choose, hire, latest_revision, put_option,
+  add_lot, admin, change_design, choose, hire, latest_revision, put_house_type, put_option,
+  schedule, wire,
 }
-import ./helpers/setups { with_two_story_lots }
+import ./helpers/setups { readme_cottage, with_cottage_lot, with_two_story_lots }
 
 with main
 
@@ -59,5 +61,44 @@ test "a lot stays on its revision until an estimator moves it, and keeps its opt
     _ = admin().delete("/house-types/cottage/options/no-fridge")
     expect change_design("1", 3, latest_revision()).text_at("about") == "no-fridge"
     expect change_design("1", 3, latest_revision() + 1).text_at("code") == "no_such_design"
+  })
+}
+
+test "a lot that's moved to another house type keeps its options, and only what differs is rework" {
+  with_cottage_lot(["hall-kettle"], () => {
+    expect choose("a", 1, ["hall-kettle"]).int_at("version") == 2
+    expect wire("a", 2, ["hall", "kitchen"]).status() == 200
+    expect put_house_type(readme_cottage.replace("Double", "USB"), code: "villa").status() == 200
+    option = admin().get("/house-types/cottage").json_at("options.hall-kettle")
+    expect admin().put("/house-types/villa/options/hall-kettle", option).status() == 200
+
+    expect change_design("a", 2, 2, house_type: "villa").int_at("version") == 3
+    sheet = schedule("a")
+    expect sheet.json_at("lot.options") == `["hall-kettle"]` and rework(sheet) == ["alter kettle"]
+    for (part, fitting) in [("was", "Double"), ("now", "USB")] {
+      expect sheet.text_at("rework.0.{part}.fitting") == fitting
+      expect sheet.text_at("rework.0.{part}.at.room") == "hall"
+    }
+  })
+}
+
+test "a design that names a stale version is only accepted if it's in force already" {
+  with_cottage_lot([], () => {
+    for _ in 0..2 {
+      mirrored = change_design("a", 1, 1, is_mirrored: true)
+      expect mirrored.status() == 200 and mirrored.int_at("version") == 2
+    }
+
+    expect_refused(change_design("a", 1, 1, is_mirrored: false), :stale_version)
+    expect admin().get("/lots/a/versions").int_at("items.size") == 2
+  })
+}
+
+test "a lot of an unknown house type isn't added" {
+  with_cottage_lot([], () => {
+    expect_refused(add_lot("99", house_type: "manor"), :no_such_design)
+    for path in ["", "/versions", "/schedule", "/preview", "/finished-rework"] {
+      expect admin().get("/lots/99{path}").status() == 404
+    }
   })
 }

@@ -224,8 +224,7 @@ test "a new design is refused if it can't offer an option, even though the lates
     _ = choose("13", 1, ["toaster"])
     before = readings("13")
     expect put_house_type(readme_cottage, code: "villa").status() == 200
-    villa = `{"version": 2, "house_type": "villa", "revision": 1, "is_mirrored": false}`
-    expect_refused(admin().put("/lots/13/design", villa), :not_offered, about: "toaster")
+    expect_refused(change_design("13", 2, 1, house_type: "villa"), :not_offered, about: "toaster")
     expect readings("13") == before
   })
 }
@@ -320,5 +319,20 @@ test "an option that alters a point isn't sold if the plan has since moved that 
     expect_needs_move("usb", refusal_of("a", ["usb"]))
     expect choose("a", 1, ["batten"]).int_at("version") == 2
     expect points_of("a")["kettle"].wiring.at.room == "kitchen"
+  })
+}
+
+test "an option that only moves a point is sold, and brings no later edit of that point" {
+  with_cottage_lot([], () => {
+    redraw(plan => {
+      plan.points["kettle"].fitting = "Twin"
+      plan.circuits["power"].amps = 40
+    })
+
+    offer_cottage_options(["hall-kettle"])
+
+    expect choose("a", 1, ["hall-kettle"]).int_at("version") == 2
+    kettle = points_of("a")["kettle"].wiring
+    expect kettle.at.room == "hall" and kettle.fitting == "Double" and kettle.amps == 20
   })
 }

@@ -2,14 +2,16 @@
 import tasks
 import server/scenarios { kill, start }
 import /src/main { with_server }
-import /src/samples { move, remove, spot, two_story_plan }
+import /src/samples { add, link, move, remove, spot, two_story_plan }
 import ./helpers/outcomes { expect_refused, outcome }
 import ./helpers/printouts { rework }
 import ./helpers/requests {
-  add_lot, admin, change_design, choose, hire, latest_revision, put_option, put_plan, schedule,
-  sign_off, was_entry, wire,
+  add_lot, admin, change_design, choose, hire, latest_revision, offer, put_option, put_plan,
+  schedule, sign_off, was_entry, wire,
 }
-import ./helpers/setups { waver_over_kettle, with_two_story_lots, with_wired_kitchen }
+import ./helpers/setups {
+  waver_over_kettle, with_cottage, with_cottage_lot, with_two_story_lots, with_wired_kitchen,
+}
 
 with main
 
@@ -46,6 +48,23 @@ test "a point in a room that's gone is still listed, and so is a house that's tu
     expect rework(schedule("1")) == ["remove charger"]
     _ = change_design("1", 3, latest_revision(), is_mirrored: true)
     expect rework(schedule("1")) == ["remove charger", "move up"]
+  })
+}
+
+test "a light that's given another switch is rework, and so are both switches" {
+  with_cottage([], () => {
+    offer("far-switch", [
+      add("far-switch", :switch, "kitchen", "lights"),
+      :connect(link("far-switch", "pendant")),
+      :disconnect(link("door-switch", "pendant")),
+    ])
+    expect add_lot("a").status() == 201 and wire("a", 1, ["hall", "kitchen"]).status() == 200
+    expect choose("a", 1, ["far-switch"]).status() == 200
+
+    sheet = schedule("a")
+    expect rework(sheet) == ["alter door-switch", "alter pendant", "add far-switch"]
+    expect sheet.json_at("rework.0.now.linked") == "[]"
+    expect sheet.json_at("rework.1.now.linked") == `["far-switch"]`
   })
 }
 
@@ -87,6 +106,14 @@ test "a report that's partly wrong records nothing" {
     _ = choose("1", 1, ["island"])
     expect sign_off("1", 2, ["kettle", "fridge"]).text_at("about") == "fridge"
     expect rework(schedule("1")) == ["move kettle"]
+  })
+}
+
+test "a sign-off has to name a version that the lot has" {
+  with_cottage_lot([], () => {
+    for version in [0, 2] {
+      expect_refused(sign_off("a", version, ["kettle"]), :no_such_version)
+    }
   })
 }
 

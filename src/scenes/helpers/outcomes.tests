@@ -13,6 +13,8 @@ pub table Refusal | status: Int {
   bad_plan        | 422
   clash           | 409
   job_changed     | 409
+  no_such_design  | 422
+  no_such_version | 422
   not_offered     | 422
   old_sheet       | 409
   stale_revision  | 409

@@ -1,5 +1,5 @@
-// The requests that scenes send. The admin sends each one unless it's told who does, and its house
-// type has the code `cottage`, whichever plan that has.
+// The requests that scenes send. Unless a scene says otherwise, the admin sends each one, and the
+// house type's code is `cottage`, whichever sample's plan it has.
 import json
 import server/scenarios { Reply, TestClient, as_user }
 import /src/access { Role }
@@ -60,8 +60,13 @@ pub fn redraw(change: fn(edit Plan)) {
 
 // ## Lots
 
-pub fn add_lot(lot: Str, is_mirrored: Bool = false, by: TestClient = admin()) -> Reply {
-  body = json.object().put("lot", lot).put("house_type", "cottage").put("is_mirrored", is_mirrored)
+pub fn add_lot(
+  lot: Str,
+  is_mirrored: Bool = false,
+  house_type: Str = "cottage",
+  by: TestClient = admin(),
+) -> Reply {
+  body = json.object().put("lot", lot).put("house_type", house_type).put("is_mirrored", is_mirrored)
   by.post("/lots", body.finish())
 }
 
@@ -77,10 +82,11 @@ pub fn change_design(
   version: Int,
   revision: Int,
   is_mirrored: Bool = false,
+  house_type: Str = "cottage",
   by: TestClient = admin(),
 ) -> Reply {
   body =
-    json.object().put("version", version).put("house_type", "cottage").put("revision", revision)
+    json.object().put("version", version).put("house_type", house_type).put("revision", revision)
   by.put("/lots/{lot}/design", body.put("is_mirrored", is_mirrored).finish())
 }
 
