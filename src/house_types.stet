@@ -71,11 +71,13 @@ fn list(_: SignedIn<Text>, paging: owned.Wanted<100>) -> Page<Summary> {
   db.page<Summary>(access.house_types(), "code", paging.page())
 }
 
-data Which is http.Query { revision: Int? }
+// The revision to show, which is the latest if none is named.
+data ToShow is http.Query { revision: Int? }
+
 data Shown is Json { revision: Int, name: Name, standard: Plan, options: Map<Code, Pack> }
 
-fn show(_: SignedIn<Text>, edit tx: Tx, code: Code, which: Which) -> Shown {
-  found = error.found(find_revision(edit tx, code, which.revision))
+fn show(_: SignedIn<Text>, edit tx: Tx, code: Code, wanted: ToShow) -> Shown {
+  found = error.found(find_revision(edit tx, code, wanted.revision))
   Design { name, standard, packs } = found.design.value
   Shown { revision: found.number, name, standard, options: packs }
 }
@@ -92,22 +94,15 @@ type Standard = Plan
 
 data Definition is Json { name: Name, standard: Standard }
 
-// The house type keeps its options, so they have to fit the new plan.
-fn put(by: Estimator, edit tx: Tx, code: Code, seen: Which, new: Definition) -> Saved {
-  claim before save(_, _, _, replaced, saved) {
-    undoes_nothing(seen, replaced, saved)
-      and any find_revision(_, house_type, number) returned found {
-        house_type == code and number is none and identical(found, replaced)
-      }
-  }
+// The revision that an estimator read before they made their edit, if they say.
+data Seen is http.Query { revision: Int? }
 
-  latest = find_revision(edit tx, code)
-  packs = latest?.design.value.packs else Map()
-  design = Design { name: new.name, standard: new.standard, packs }
-  check_is_fresh(seen, latest, design)
-  check_builds(design, none)
-  check_options(design, design.packs.keys())
-  save(edit tx, by, code, latest, design)
+type Edit = set_plan(Definition) | set_option(Code, Pack) | withdraw(Code)
+
+fn put(by: Estimator, edit tx: Tx, code: Code, seen: Seen, take new: Definition) -> Saved {
+  claim before save(_, _, _, replaced, design) { undoes_nothing(code, seen, replaced, design) }
+
+  revise(edit tx, by, code, seen, :set_plan(new))
 }
 
 fn put_option(
@@ -115,20 +110,86 @@ fn put_option(
   edit tx: Tx,
   code: Code,
   option: Code,
-  seen: Which,
-  pack: Pack,
+  seen: Seen,
+  take pack: Pack,
 ) -> Saved {
-  claim before save(_, _, _, replaced, saved) {
-    undoes_nothing(seen, replaced, saved)
-      and any find_revision(_, house_type, number) returned found {
-        house_type == code and number is none and identical(found, replaced)
-      }
-  }
+  claim before save(_, _, _, replaced, design) { undoes_nothing(code, seen, replaced, design) }
 
-  latest = error.found(find_revision(edit tx, code))
-  var design = copy latest.design.value
-  design.packs[option] = pack
+  revise(edit tx, by, code, seen, :set_option(option, pack))
+}
+
+fn withdraw_option(by: Estimator, edit tx: Tx, code: Code, option: Code) -> Saved {
+  revise(edit tx, by, code, Seen { revision: none }, :withdraw(option))
+}
+
+// The edit replaces what was read as the house type's latest revision. It names that one or none,
+// or else leaves it as it is.
+spec fn undoes_nothing(code: Code, seen: Seen, replaced: Revision?, design: Design) -> Bool {
+  (any find_revision(_, house_type, number) returned found {
+    house_type == code and number is none and identical(found, replaced)
+  })
+    and (seen.revision is none
+      or (replaced is some(latest)
+        and (seen.revision == latest.number or latest.design.value == design)))
+}
+
+fn revise(edit tx: Tx, by: Estimator, code: Code, seen: Seen, asked: Edit) -> Saved {
+  latest = find_revision(edit tx, code)
+  design = asked.applied_to(latest)
   check_is_fresh(seen, latest, design)
+  asked.check(design)
+  save(edit tx, by, code, latest, design)
+}
+
+// Only a plan can start a new house type. One that's there already keeps its options.
+fn Edit.applied_to(self, latest: Revision?) -> Design {
+  match self {
+    :set_plan(new) => Design {
+      name: new.name,
+      standard: new.standard,
+      packs: latest?.design.value.packs else Map(),
+    }
+    :set_option(option, pack) => {
+      var design: Design = error.found(latest?.design.value)
+      design.packs[option] = pack
+      design
+    }
+    :withdraw(option) => {
+      var design: Design = error.found(latest?.design.value)
+      _ = error.found(design.packs.swap_remove(option))
+      design
+    }
+  }
+}
+
+// ## Checking an edit
+
+// A plan or an option is replaced whole, so an edit of an old revision could undo someone's work.
+// It's checked first, since another refusal could be about edits that the caller hasn't seen.
+fn check_is_fresh(seen: Seen, latest: Revision?, design: Design) {
+  number = seen.revision else return
+  if latest is some(found) and (found.number == number or found.design.value == design) { return }
+  fail error.conflict("revision {number} isn't the house type's latest", code: "stale_revision")
+}
+
+// Checks whatever this edit could have broken in the design that it made.
+fn Edit.check(self, design: Design) {
+  claim if succeeds { design.has_no_slips() }
+
+  match self {
+    :set_plan(_) => {
+      check_plan(design)
+      check_options(design, design.packs.keys())
+    }
+    :set_option(option, _) => {
+      check_option_limits(design)
+      check_options(design, [option])
+    }
+    :withdraw(_) => check_options(design, [])
+  }
+}
+
+fn check_option_limits(design: Design) {
   if design.packs.size > max_options
       or design.packs.map((_, offered) => offered.changes.size).sum() > max_changes {
     fail error.new(
@@ -137,64 +198,43 @@ fn put_option(
       code: "too_many",
     )
   }
-
-  check_options(design, [option])
-  save(edit tx, by, code, latest, design)
 }
 
-fn withdraw_option(by: Estimator, edit tx: Tx, code: Code, option: Code) -> Saved {
-  latest = error.found(find_revision(edit tx, code))
-  var design = copy latest.design.value
-  _ = error.found(design.packs.swap_remove(option))
-  check_options(design, [])
-  save(edit tx, by, code, latest, design)
+fn check_plan(design: Design) {
+  problems = drawing_problems(design, [])
+  if problems.is_empty() { return }
+  fail refusals.with_clashes(
+    error.new(422, "the standard plan can't be built", code: "bad_plan"),
+    clashes.explain(design, [], problems),
+  )
 }
 
-// The edit names no revision, or names the one that it replaces, or leaves that as it is.
-spec fn undoes_nothing(seen: Which, replaced: Revision?, design: Design) -> Bool {
-  seen.revision is none
-    or (replaced is some(latest)
-      and (seen.revision == latest.number or latest.design.value == design))
-}
-
-// A plan or an option is replaced whole, so an edit of an old revision could undo someone's work.
-// It's checked first, since another refusal could be about edits that the caller hasn't seen.
-fn check_is_fresh(seen: Which, latest: Revision?, design: Design) {
-  number = seen.revision else return
-  if latest is some(found) and (found.number == number or found.design.value == design) { return }
-  fail error.conflict("revision {number} isn't the house type's latest", code: "stale_revision")
-}
-
-// Tries these options with the standard plan. Every option's swaps are checked, since any edit may
-// take away the fitting or the room that one of them names.
+// Tries each of these options alone with the standard plan. Every option's swaps are checked for
+// slips, since any edit may take away the fitting or the room that one of them names.
 fn check_options(design: Design, tried: [Code]) {
   claim if succeeds { design.has_no_slips() }
 
   slips = design.slips()
-  for option in tried + slips.keys() { check_builds(design, option, slips.get(option) else []) }
+  for option in tried + slips.keys() {
+    problems = (slips.get(option) else []) + drawing_problems(design, [option])
+    if not problems.is_empty() { fail bad_option(design, option, problems) }
+  }
 }
 
-// Refuses a design that can't be drawn with just this option, or with none, or that has these
-// slips. Its swaps aren't made, since they may only have an effect along with other options.
-fn check_builds(design: Design, option: Code?, slips: [Problem] = []) {
-  claim if succeeds { slips.is_empty() }
+fn bad_option(design: Design, option: Code, problems: [Problem]) -> error.Error {
+  refusal = error.new(422, "an option doesn't fit the standard plan", code: "bad_option")
+  refusals.with_clashes(
+    refusals.about(refusal, option),
+    clashes.explain(design, [option], problems),
+  )
+}
 
-  chosen: List<Code> = if option is some(code) { [code] } else { [] }
-  var problems = copy slips
+// No swaps are made, since they may only have an effect along with other options.
+fn drawing_problems(design: Design, chosen: [Code]) -> List<Problem> {
   _ = design.draw(chosen, false) catch e {
     Incompatible(found) = e else panic("the option is one of the design's own")
-    problems.extend(found.problems)
+    return found.problems
   }
 
-  if problems.is_empty() { return }
-  refusal = if option is some(code) {
-    refusals.about(
-      error.new(422, "an option doesn't fit the standard plan", code: "bad_option"),
-      code,
-    )
-  } else {
-    error.new(422, "the standard plan can't be built", code: "bad_plan")
-  }
-
-  fail refusals.with_clashes(refusal, clashes.explain(design, chosen, problems))
+  []
 }

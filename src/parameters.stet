@@ -5,21 +5,17 @@ import url
 import server/http
 
 // Lists the fields of each route's `http.Query`. A route that isn't here takes no parameters.
-fn route_takes(method: Str, pattern: Str, name: Str) -> Bool {
-  if method == "PUT" {
-    return pattern is "/house-types/:code" | "/house-types/:code/options/:option"
-      and name == "revision"
-  }
-
-  if method is not "GET" | "HEAD" { return false }
-
-  match pattern {
-    "/accounts" | "/house-types" | "/lots" | "/lots/:lot/versions" | "/lots/:lot/finished-rework" =>
-      name is "after" | "limit"
-    "/house-types/:code" => name == "revision"
-    "/lots/:lot/preview" => name == "option"
-    else => false
-  }
+table route_takes(method: Str, pattern: Str, name: Str) -> Bool {
+  "GET" or "HEAD" | "/accounts"                          | "after" or "limit" => true
+  "GET" or "HEAD" | "/house-types"                       | "after" or "limit" => true
+  "GET" or "HEAD" | "/house-types/:code"                 | "revision"         => true
+  "PUT"           | "/house-types/:code"                 | "revision"         => true
+  "PUT"           | "/house-types/:code/options/:option" | "revision"         => true
+  "GET" or "HEAD" | "/lots"                              | "after" or "limit" => true
+  "GET" or "HEAD" | "/lots/:lot/versions"                | "after" or "limit" => true
+  "GET" or "HEAD" | "/lots/:lot/preview"                 | "option"           => true
+  "GET" or "HEAD" | "/lots/:lot/finished-rework"         | "after" or "limit" => true
+  _               | _                                    | _                  => false
 }
 
 // The library's usual order of refusals, with this one just before the route runs. Every request
