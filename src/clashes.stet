@@ -1,8 +1,9 @@
 // Explains why a house can't be built, in terms of the options that are to blame.
 import json { Json }
 import ./design { Design }
-import ./options { Change, Problem, Target, Thing }
+import ./options { Change, Target, Thing }
 import ./plan { Code, Link, Plan }
+import ./problems { Problem }
 
 pub type Kind = same_thing | misfit | no_room | no_circuit | broken_link | no_switch | no_effect
 

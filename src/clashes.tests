@@ -1,11 +1,12 @@
 import tasks
 import ./design { Pack }
+import ./problems { Incompatible }
 import ./samples {
   add, link, move, remove, spot, swap_fitting, two_story_design, two_story_with_finishes,
 }
 
 fn clashes_of(chosen: [Code], design: Design = two_story_design()) -> List<Clash> {
-  _ = design.build(chosen, false) catch options.Incompatible(e) {
+  _ = design.build(chosen, false) catch Incompatible(e) {
     return explain(design, chosen, e.problems)
   }
 

@@ -10,8 +10,8 @@ import server/verbs { Verbs }
 import ./access { Estimator }
 import ./clashes { Clash }
 import ./design { Design, Pack }
-import ./options { Incompatible, Problem }
 import ./plan { Code, Name, Plan }
+import ./problems { Incompatible, Problem }
 import ./refusals
 
 pub fn add_routes(edit router: http.Router<Text>) {

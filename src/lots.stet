@@ -14,8 +14,8 @@ import ./copies { Key, LotCopy }
 import ./design { Design, NotOffered }
 import ./house_types
 import ./offers { Offer, Packs }
-import ./options { Incompatible }
 import ./plan { Code }
+import ./problems { Incompatible }
 import ./refusals
 
 pub fn add_routes(edit router: http.Router<Text>) {

@@ -2,9 +2,10 @@
 //
 // Each change is about one thing, and is judged against the standard plan. Changes are only
 // combined if they're about different things, so none can undo another, or depend on coming first.
-// Swaps of fittings can clash here like any other change, but they're made later, in finishes.stet.
+// A swap of fittings can clash here like any other change. The rest is in design/swaps.stet.
 import json { Json }
-import ./plan { Circuit, Code, Fault, House, Link, Name, Plan, Point, Room, Spot }
+import ./plan { Circuit, Code, House, Link, Name, Plan, Point, Room, Spot }
+import ./problems { Incompatible, Problem }
 
 pub data Named { code: Code }
 pub data NamedRoom { code: Code, room: Room }
@@ -172,16 +173,6 @@ pub proof fn circuit_is_changed_or_standard(
 }
 
 // ## Combining changes
-
-pub type Problem =
-  | misfit(Change)
-  | unknown_fitting(Target)
-  | unknown_room(fitting: Name, room: Code)
-  | overlap(Thing)
-  | fault(Fault)
-  | no_effect(option: Code)
-
-pub data Incompatible { problems: List<Problem> }
 
 // Lists each thing that more than one change is about.
 fn overlaps(changes: [Change]) -> List<Thing> {

@@ -123,8 +123,8 @@ proof fn same_finishes(
 ) {
   require drawn_a == drawn_b, a.has_one_swap_each(of_a)
   require list_the_same(a, of_a, b, of_b)
-  require finishes.differ_only_in_fittings(drawn_a, first.house.plan),
-    finishes.differ_only_in_fittings(drawn_b, second.house.plan)
+  require differ_only_in_fittings(drawn_a, first.house.plan),
+    differ_only_in_fittings(drawn_b, second.house.plan)
   require every code, _ in first.finishes { drawn_a.points.has(code) }
   require every code, _ in second.finishes { drawn_b.points.has(code) }
   require every code, point in drawn_a.points { a.is_finished(of_a, code, point, first) }
