@@ -135,7 +135,6 @@ test "finishes give the same house or clashes, however options and their changes
     expect found == clashes_of(chosen.reversed(), backward)
     if found.is_empty() {
       expect design.build(chosen, true) == backward.build(chosen.reversed(), true)
-      expect design.sources(chosen) == backward.sources(chosen.reversed())
     }
   }
 }

@@ -3,11 +3,8 @@
 import sql { Row }
 import server/db { Tx }
 import ./access { Planner }
+import ./design { BuiltHouse }
 import ./plan { Circuit, Code, House, Link, Plan, Point, Room }
-
-// `sources` has the option that each point came from, unless it's standard. `finishes` has the one
-// that swapped its fitting, if any did.
-pub data LotCopy { house: House, sources: Map<Code, Code>, finishes: Map<Code, Code> }
 
 pub data Key is Row { lot: Code, version: Int }
 
@@ -16,7 +13,7 @@ data CircuitRow is Row { key: Key, code: Code, circuit: Circuit }
 data PointRow is Row { key: Key, code: Code, point: Point, option: Code?, finish: Code? }
 data LinkRow is Row { key: Key, link: Link }
 
-pub fn save(edit tx: Tx, by: Planner, key: Key, new: LotCopy) {
+pub fn save(edit tx: Tx, by: Planner, key: Key, new: BuiltHouse) {
   drawn = new.house.plan
   rooms = drawn.rooms.map((code, room) => RoomRow { key, code, room })
   circuits = drawn.circuits.map((code, circuit) => CircuitRow { key, code, circuit })
@@ -32,7 +29,7 @@ pub fn save(edit tx: Tx, by: Planner, key: Key, new: LotCopy) {
   _ = tx.insert_all(access.links_to_add(by), links)
 }
 
-pub fn load(edit tx: Tx, key: Key) -> LotCopy {
+pub fn load(edit tx: Tx, key: Key) -> BuiltHouse {
   Key { lot, version } = key
   rooms =
     tx.all<RoomRow>("select * from {access.rooms()} where lot = {lot} and version = {version}")
@@ -51,7 +48,7 @@ pub fn load(edit tx: Tx, key: Key) -> LotCopy {
     links: Set.of(links.map(row => row.link)),
   }
 
-  LotCopy {
+  BuiltHouse {
     house: House.of(drawn) catch _ { panic("only a sound house is saved") },
     sources: Map.of_pairs(points.filter_map(row => (row.code, try row.option))),
     finishes: Map.of_pairs(points.filter_map(row => (row.code, try row.finish))),

@@ -15,6 +15,8 @@ pub Design is Json { is_saved = true }
 
 pub data NotOffered { option: Code }
 
+// ## Drawing a house
+
 spec fn Design.has_change(self, option: Code, thing: Thing) -> Bool {
   @packs.get(option) is some(pack) and any change in pack.changes { change.thing() == thing }
 }
@@ -74,8 +76,14 @@ pub fn Design.draw(self, chosen: [Code], is_mirrored: Bool) -> House {
   if is_mirrored { house.mirrored() } else { house }
 }
 
+// ## Building a house
+
+// `sources` has the option that each point came from, unless it's standard. `finishes` has the one
+// that swapped its fitting, if any did.
+pub data BuiltHouse { house: House, sources: Map<Code, Code>, finishes: Map<Code, Code> }
+
 // Returns the option that added, moved or altered each point that isn't standard.
-pub fn Design.sources(self, chosen: [Code]) -> Map<Code, Code> {
+fn Design.sources(self, chosen: [Code]) -> Map<Code, Code> {
   claim every point, option in result { chosen.has(option) and @has_change(option, :point(point)) }
   claim every option: Code, point: Code {
     if chosen.has(option) and @has_change(option, :point(point)) { result.has(point) }
@@ -104,8 +112,18 @@ pub fn Design.sources(self, chosen: [Code]) -> Map<Code, Code> {
   sources
 }
 
+fn Design.fit_out(self, chosen: [Code], drawn: House) -> BuiltHouse {
+  claim differ_only_in_fittings(drawn.plan, result.house.plan)
+  claim every code, _ in result.finishes { drawn.plan.points.has(code) }
+  claim every code, point in drawn.plan.points { @is_finished(chosen, code, point, result) }
+  claim identical(result.sources, @sources(chosen))
+
+  (house, finishes) = make_swaps(drawn, @swaps(chosen))
+  BuiltHouse { house, sources: @sources(chosen), finishes }
+}
+
 // Returns the house that a buyer of these options gets.
-pub fn Design.build(self, chosen: [Code], is_mirrored: Bool) -> Finished {
+pub fn Design.build(self, chosen: [Code], is_mirrored: Bool) -> BuiltHouse {
   claim if succeeds {
     drawn = @draw(chosen, is_mirrored).plan
     differ_only_in_fittings(drawn, result.house.plan)
@@ -113,9 +131,11 @@ pub fn Design.build(self, chosen: [Code], is_mirrored: Bool) -> Finished {
       and every code, point in drawn.points { @is_finished(chosen, code, point, result) }
   }
 
+  claim if succeeds { identical(result.sources, @sources(chosen)) }
+
   // Options that can be drawn are only refused if one of them would be wasted.
   claim if fails and @draw(chosen, is_mirrored) returns drawn {
-    any option in chosen { @is_wasted(option, @swapped(chosen, drawn)) }
+    any option in chosen { @is_wasted(option, @fit_out(chosen, drawn)) }
   }
 
   // Nobody pays for nothing. Each finish pack swaps a point, and that point's fitting is new.
@@ -130,7 +150,7 @@ pub fn Design.build(self, chosen: [Code], is_mirrored: Bool) -> Finished {
     }
   }
 
-  built = @swapped(chosen, @draw(chosen, is_mirrored))
+  built = @fit_out(chosen, @draw(chosen, is_mirrored))
   wasted = @without_effect(chosen, built)
   if not wasted.is_empty() {
     prove wasted.has(wasted[0]) and chosen.has(wasted[0]) and @is_wasted(wasted[0], built)
@@ -164,8 +184,8 @@ spec fn list_the_same(a: Design, of_a: [Code], b: Design, of_b: [Code]) -> Bool 
   }
 }
 
-// A house and its finishes depend on which changes each chosen option has, and not on the order in
-// which the options were chosen or defined, or their changes listed.
+// A built house depends on which changes each chosen option has, and not on the order in which
+// the options were chosen or defined, or their changes listed.
 pub proof fn listing_is_ignored(
   a: Design,
   of_a: [Code],
@@ -176,19 +196,20 @@ pub proof fn listing_is_ignored(
   require a.standard == b.standard
   require list_the_same(a, of_a, b, of_b)
   claim if a.draw(of_a, is_mirrored) returns first and b.draw(of_b, is_mirrored) returns second {
-    a.swapped(of_a, first) == b.swapped(of_b, second)
+    a.fit_out(of_a, first) == b.fit_out(of_b, second)
   } by {
     same_drawing(a, of_a, b, of_b, is_mirrored)
+    same_sources(a, of_a, b, of_b)
     one_swap_each(a, of_a)
     same_finishes(
       a,
       of_a,
       a.draw(of_a, is_mirrored).plan,
-      a.swapped(of_a, a.draw(of_a, is_mirrored)),
+      a.fit_out(of_a, a.draw(of_a, is_mirrored)),
       b,
       of_b,
       b.draw(of_b, is_mirrored).plan,
-      b.swapped(of_b, b.draw(of_b, is_mirrored)),
+      b.fit_out(of_b, b.draw(of_b, is_mirrored)),
     )
   }
 

@@ -10,8 +10,8 @@ import server/row
 import server/verbs { Verbs }
 import ./access { Estimator, Planner, Sales }
 import ./clashes
-import ./copies { Key, LotCopy }
-import ./design { Design, NotOffered }
+import ./copies { Key }
+import ./design { BuiltHouse, Design, NotOffered }
 import ./house_types
 import ./offers { Offer, Packs }
 import ./plan { Code }
@@ -145,25 +145,22 @@ fn find_offer(edit tx: Tx, current: Lot?, wanted: Lot, own: Design) -> Offer {
 
 // ## Making versions
 
-pub data Built { lot_copy: LotCopy, newer: Packs }
-
-// Works out the house that the lot would have next, or refuses the request and explains why.
-// `current` is its latest version, unless it's new.
-pub fn build(edit tx: Tx, current: Lot?, lot: Lot) -> Built {
+// Returns the house that the lot would have next and its newer options, or refuses the request and
+// explains why. `current` is its latest version, unless it's new.
+pub fn build(edit tx: Tx, current: Lot?, lot: Lot) -> (BuiltHouse, Packs) {
   claim if succeeds {
+    (house, newer) = result
     any house_types.find_revision(_, house_type, number) returned some(saved) {
-      design = offers.extend(saved.design.value, result.newer)
+      design = offers.extend(saved.design.value, newer)
       house_type == lot.house_type
         and number == lot.revision
         and design.build(lot.options, lot.is_mirrored) returns built
-        and identical(result.lot_copy.house, built.house)
-        and identical(result.lot_copy.finishes, built.finishes)
-        and identical(result.lot_copy.sources, design.sources(lot.options))
+        and identical(house, built)
         and any find_offer(_, was, wanted, own) returned offer {
           was == current
             and wanted == lot
             and identical(own, saved.design.value)
-            and identical(result.newer, offer.pick(own, lot.options))
+            and identical(newer, offer.pick(own, lot.options))
         }
     }
   }
@@ -184,8 +181,7 @@ pub fn build(edit tx: Tx, current: Lot?, lot: Lot) -> Built {
     }
   }
 
-  sources = design.sources(lot.options)
-  Built { lot_copy: LotCopy { house: built.house, sources, finishes: built.finishes }, newer }
+  (built, newer)
 }
 
 fn not_offered(option: Code, revision: Int, offer: Offer) -> error.Error {
@@ -210,14 +206,15 @@ data Saved is Json { version: Int }
 
 fn save(edit tx: Tx, by: Planner, lot: Lot, current: Lot? = none) -> Saved {
   claim before copies.save(_, _, key, new) {
-    key == Key { lot: lot.lot, version: lot.version } and any build(_, was, asked) returned made {
-      was == current and asked == lot and identical(new, made.lot_copy)
-    }
+    key == Key { lot: lot.lot, version: lot.version }
+      and any build(_, was, asked) returned (house, _) {
+        was == current and asked == lot and identical(new, house)
+      }
   }
 
   claim if succeeds { copies.save returned _ }
 
-  built = build(edit tx, current, lot)
+  (built, newer) = build(edit tx, current, lot)
   tx.execute("""
     insert into {access.lots_to_edit(by)} (code, version) values ({lot.lot}, {lot.version})
     on conflict (code) do update set version = excluded.version
@@ -227,10 +224,10 @@ fn save(edit tx: Tx, by: Planner, lot: Lot, current: Lot? = none) -> Saved {
     insert into {access.versions_to_add(by)}
       (lot, version, house_type, revision, is_mirrored, options, newer_options, made_by)
     values ({lot.lot}, {lot.version}, {lot.house_type}, {lot.revision}, {lot.is_mirrored},
-      {lot.options}::text[], {AsText(SavedPacks(built.newer))}, {by.account})
+      {lot.options}::text[], {AsText(SavedPacks(newer))}, {by.account})
     """)
 
-  copies.save(edit tx, by, lot.key(), built.lot_copy)
+  copies.save(edit tx, by, lot.key(), built)
   Saved { version: lot.version }
 }
 

@@ -4,7 +4,8 @@ import json { Json }
 import server/db { Tx }
 import server/http { SignedIn }
 import server/verbs { Verbs }
-import ./copies { LotCopy }
+import ./copies
+import ./design { BuiltHouse }
 import ./lines { Line }
 import ./lots { Lot }
 import ./plan { Amps, Circuit, Code, Floor, Name, Plan, Room }
@@ -34,8 +35,8 @@ fn preview(_: SignedIn<Text>, edit tx: Tx, lot: Code, trial: Trial) -> Schedule 
   }
 
   current = lots.find(edit tx, lot)
-  built = lots.build(edit tx, current, current.with_options(trial.option))
-  schedule(none, built.lot_copy, work.load_site(edit tx, lot))
+  (built, _) = lots.build(edit tx, current, current.with_options(trial.option))
+  schedule(none, built, work.load_site(edit tx, lot))
 }
 
 // ## The whole schedule
@@ -69,7 +70,7 @@ data PointEntry is Json {
 }
 
 // Rooms go by floor and then by code, and all else by code, so equal houses read the same.
-fn schedule(lot: Lot?, built: LotCopy, site: Site) -> Schedule {
+fn schedule(lot: Lot?, built: BuiltHouse, site: Site) -> Schedule {
   claim result.lot == lot
   claim result.rework == site.rework(lines.of(built.house))
   claim lists_circuits(result.circuits, built.house.plan)
@@ -88,7 +89,12 @@ fn schedule(lot: Lot?, built: LotCopy, site: Site) -> Schedule {
 
 // Nothing that's in the walls is left off the page. It's shown as installed, just as it is, or
 // it's listed as rework.
-pub proof fn installed_point_is_accounted_for(lot: Lot?, built: LotCopy, site: Site, point: Label) {
+pub proof fn installed_point_is_accounted_for(
+  lot: Lot?,
+  built: BuiltHouse,
+  site: Site,
+  point: Label,
+) {
   claim if site.installed.get(point) is some(fitted) and schedule(lot, built, site) returns page {
     (any item in page.rework { item.point == point and item.was == fitted.line })
       or any room in page.rooms {
@@ -104,7 +110,7 @@ pub proof fn installed_point_is_accounted_for(lot: Lot?, built: LotCopy, site: S
 }
 
 // A point is marked as rework in its room exactly when the same page has an item for it.
-pub proof fn status_agrees_with_rework(lot: Lot?, built: LotCopy, site: Site) {
+pub proof fn status_agrees_with_rework(lot: Lot?, built: BuiltHouse, site: Site) {
   claim if schedule(lot, built, site) returns page {
     every room in page.rooms {
       every entry in room.points {
@@ -182,7 +188,12 @@ fn room_entries(drawn: Plan, site: Site, points: [PointEntry]) -> List<RoomEntry
 // ## Points
 
 // The room has each of its own points once, in order, and no others.
-spec fn lists_points(room: RoomEntry, wanted: Map<Code, Line>, built: LotCopy, site: Site) -> Bool {
+spec fn lists_points(
+  room: RoomEntry,
+  wanted: Map<Code, Line>,
+  built: BuiltHouse,
+  site: Site,
+) -> Bool {
   (every code, line in wanted {
     if line.at.room == room.code {
       any entry in room.points { entry.code == code }
@@ -198,7 +209,7 @@ proof fn room_has_its_points(
   room: RoomEntry,
   points: [PointEntry],
   wanted: Map<Code, Line>,
-  built: LotCopy,
+  built: BuiltHouse,
   site: Site,
 ) {
   require every code, _ in wanted {
@@ -212,7 +223,12 @@ proof fn room_has_its_points(
 }
 
 // A point that's neither installed as it's wanted, nor waiting for the first cables, is rework.
-spec fn PointEntry.is_accurate(self, wanted: Map<Code, Line>, built: LotCopy, site: Site) -> Bool {
+spec fn PointEntry.is_accurate(
+  self,
+  wanted: Map<Code, Line>,
+  built: BuiltHouse,
+  site: Site,
+) -> Bool {
   line = @line.value
   wanted.get(@code) == line
     and @option == built.sources.get(@code)
@@ -221,7 +237,7 @@ spec fn PointEntry.is_accurate(self, wanted: Map<Code, Line>, built: LotCopy, si
     and (@status == :to_install) == (not site.installed.has(@code) and site.awaits(line.at.room))
 }
 
-fn point_entries(wanted: Map<Code, Line>, built: LotCopy, site: Site) -> List<PointEntry> {
+fn point_entries(wanted: Map<Code, Line>, built: BuiltHouse, site: Site) -> List<PointEntry> {
   claim every code, _ in wanted {
     any entry in result { entry.code == code }
   }

@@ -29,7 +29,7 @@ spec fn Design.is_finished(
   chosen: [Code],
   code: Code,
   point: Point,
-  built: Finished,
+  built: BuiltHouse,
 ) -> Bool {
   fitting = built.house.plan.points.get(code)?.fitting
   if built.finishes.get(code) is some(option) {
@@ -58,9 +58,6 @@ spec fn differ_only_in_fittings(a: Plan, b: Plan) -> Bool {
 
 // The fitting that a swap gives, and the option that it's in.
 data Finish { option: Code, fitting: Name }
-
-// `finishes` has the option that swapped each point, if any did.
-pub data Finished { house: House, finishes: Map<Code, Code> }
 
 fn Design.swaps(self, chosen: [Code]) -> Map<Target, Finish> {
   claim every target, finish in result {
@@ -102,14 +99,15 @@ fn winner(swaps: Map<Target, Finish>, point: Point) -> Finish? {
     else swaps.get(Target { fitting: point.fitting, room: none })
 }
 
-// Each point is looked up as it was drawn, so one swap's result never feeds another.
-fn make_swaps(drawn: House, swaps: Map<Target, Finish>) -> Finished {
-  claim differ_only_in_fittings(drawn.plan, result.house.plan)
-  claim every code, _ in result.finishes { drawn.plan.points.has(code) }
+// Returns the house with its new fittings, and the option that gave each. Each point is looked up
+// as it was drawn, so one swap's result never feeds another.
+fn make_swaps(drawn: House, swaps: Map<Target, Finish>) -> (House, Map<Code, Code>) {
+  claim differ_only_in_fittings(drawn.plan, result.0.plan)
+  claim every code, _ in result.1 { drawn.plan.points.has(code) }
   claim every code, point in drawn.plan.points {
-    result.finishes.get(code) == winner(swaps, point)?.option
-      and result.house.plan.points.get(code)?.fitting
-        == (winner(swaps, point)?.fitting else point.fitting)
+    (house, finishes) = result
+    finishes.get(code) == winner(swaps, point)?.option
+      and house.plan.points.get(code)?.fitting == (winner(swaps, point)?.fitting else point.fitting)
   }
 
   var house = copy drawn, finishes = Map<Code, Code>()
@@ -128,21 +126,13 @@ fn make_swaps(drawn: House, swaps: Map<Target, Finish>) -> Finished {
     finishes[code] = finish.option
   }
 
-  Finished { house, finishes }
-}
-
-fn Design.swapped(self, chosen: [Code], drawn: House) -> Finished {
-  claim differ_only_in_fittings(drawn.plan, result.house.plan)
-  claim every code, _ in result.finishes { drawn.plan.points.has(code) }
-  claim every code, point in drawn.plan.points { @is_finished(chosen, code, point, result) }
-
-  make_swaps(drawn, @swaps(chosen))
+  (house, finishes)
 }
 
 // ## Options with no effect
 
 // The option has swaps and no other changes, and no point has its finish.
-spec fn Design.is_wasted(self, option: Code, built: Finished) -> Bool {
+spec fn Design.is_wasted(self, option: Code, built: BuiltHouse) -> Bool {
   @packs.get(option) is some(pack)
     and pack.changes.size > 0
     and (every change in pack.changes { change is :swap_fitting(_) })
@@ -154,7 +144,7 @@ fn Pack.only_swaps(self) -> Bool {
 }
 
 // Lists the chosen options that the buyer would pay for and get nothing from.
-fn Design.without_effect(self, chosen: [Code], built: Finished) -> List<Code> {
+fn Design.without_effect(self, chosen: [Code], built: BuiltHouse) -> List<Code> {
   claim every option: Code {
     result.has(option) == (chosen.has(option) and @is_wasted(option, built))
   }

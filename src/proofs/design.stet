@@ -87,6 +87,28 @@ proof fn changes_are_listed(design: Design, chosen: [Code]) {
   }
 }
 
+proof fn same_sources(a: Design, of_a: [Code], b: Design, of_b: [Code]) {
+  require list_the_same(a, of_a, b, of_b), a.has_no_rivals(of_a)
+  claim a.sources(of_a) == b.sources(of_b)
+
+  changes_name_things(a, of_a)
+  changes_name_things(b, of_b)
+  prove every option: Code, thing: Thing {
+    (of_a.has(option) and a.has_change(option, thing))
+      == (of_b.has(option) and b.has_change(option, thing))
+  }
+
+  prove every point: Code { a.sources(of_a).get(point) == b.sources(of_b).get(point) }
+}
+
+proof fn changes_name_things(design: Design, chosen: [Code]) {
+  claim every option: Code, thing: Thing {
+    (chosen.has(option) and design.has_change(option, thing)) == any change: Change {
+      design.lists(chosen, option, change) and change.thing() == thing
+    }
+  }
+}
+
 spec fn Design.has_one_swap_each(self, chosen: [Code]) -> Bool {
   every a: Code, b: Code, swap: Swap, other: Swap {
     if chosen.has(a)
@@ -115,14 +137,14 @@ proof fn same_finishes(
   a: Design,
   of_a: [Code],
   drawn_a: Plan,
-  first: Finished,
+  first: BuiltHouse,
   b: Design,
   of_b: [Code],
   drawn_b: Plan,
-  second: Finished,
+  second: BuiltHouse,
 ) {
   require drawn_a == drawn_b, a.has_one_swap_each(of_a)
-  require list_the_same(a, of_a, b, of_b)
+  require list_the_same(a, of_a, b, of_b), first.sources == second.sources
   require differ_only_in_fittings(drawn_a, first.house.plan),
     differ_only_in_fittings(drawn_b, second.house.plan)
   require every code, _ in first.finishes { drawn_a.points.has(code) }
