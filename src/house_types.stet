@@ -40,6 +40,12 @@ pub fn find_revision(edit tx: Tx, house_type: Str, number: Int? = none) -> Revis
     """)
 }
 
+// The same, for a design that a lot is to be built from.
+pub fn require_revision(edit tx: Tx, house_type: Str, number: Int? = none) -> Revision {
+  find_revision(edit tx, house_type, number)
+    else fail error.new(422, "there's no such house type or revision", code: "no_such_design")
+}
+
 data Saved is Json { revision: Int }
 
 fn save(edit tx: Tx, by: Estimator, code: Str, latest: Revision?, take design: Design) -> Saved {

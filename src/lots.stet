@@ -6,14 +6,13 @@ import sql { Row }
 import server/db { Page, Tx }
 import server/http { Created, SignedIn }
 import server/owned
-import server/row
 import server/verbs { Verbs }
 import ./access { Estimator, Planner, Sales }
 import ./clashes
 import ./copies { Key }
 import ./design { BuiltHouse, Design, NotOffered }
 import ./house_types
-import ./offers { Offer, Packs }
+import ./offers { Occasion, Packs, SavedPacks }
 import ./plan { Code }
 import ./problems { Incompatible }
 import ./refusals
@@ -103,51 +102,11 @@ fn list_versions(
   tx.page<Version>(versions, "version", paging.page())
 }
 
-// ## Newer options
-
-type SavedPacks = distinct Packs
-SavedPacks is Json { is_saved = true }
-
-fn load_newer(edit tx: Tx, key: Key) -> Packs {
-  saved = row.required(tx.one<AsText<SavedPacks>>("""
-    select newer_options from {access.versions()} where lot = {key.lot} and version = {key.version}
-    """))
-
-  saved.value.value
-}
-
-// `own` is the design in `wanted`'s revision. Nothing is read unless that lacks one of its options.
-fn find_offer(edit tx: Tx, current: Lot?, wanted: Lot, own: Design) -> Offer {
-  claim if succeeds
-      and current is some(was)
-      and was.house_type == wanted.house_type
-      and wanted.options.any(option => not own.packs.has(option)) {
-    any load_newer(_, key) returned held { key == was.key() and identical(result.held, held) }
-  }
-
-  claim if succeeds and result.latest is some(on_sale) {
-    any house_types.find_revision(_, house_type, number) returned some(latest) {
-      house_type == wanted.house_type and number is none and identical(on_sale, latest.design.value)
-    }
-  }
-
-  was = current else return Offer {}
-  lacking = wanted.options.filter(option => not own.packs.has(option))
-  if lacking.is_empty() or wanted.house_type != was.house_type { return Offer {} }
-
-  // A new design adds no option, so it never takes one from the latest revision.
-  held = load_newer(edit tx, was.key())
-  if lacking.all(option => was.options.has(option)) { return Offer { held } }
-
-  latest = house_types.find_revision(edit tx, wanted.house_type) else fail no_such_design()
-  Offer { held, latest: take latest.design.value }
-}
-
 // ## Making versions
 
 // Returns the house that the lot would have next and its newer options, or refuses the request and
-// explains why. `current` is its latest version, unless it's new.
-pub fn build(edit tx: Tx, current: Lot?, lot: Lot) -> (BuiltHouse, Packs) {
+// explains why.
+pub fn build(edit tx: Tx, occasion: Occasion, lot: Lot) -> (BuiltHouse, Packs) {
   claim if succeeds {
     (house, newer) = result
     any house_types.find_revision(_, house_type, number) returned some(saved) {
@@ -156,8 +115,8 @@ pub fn build(edit tx: Tx, current: Lot?, lot: Lot) -> (BuiltHouse, Packs) {
         and number == lot.revision
         and design.build(lot.options, lot.is_mirrored) returns built
         and identical(house, built)
-        and any find_offer(_, was, wanted, own) returned offer {
-          was == current
+        and any offers.find(_, why, wanted, own) returned offer {
+          why == occasion
             and wanted == lot
             and identical(own, saved.design.value)
             and identical(newer, offer.pick(own, lot.options))
@@ -165,15 +124,14 @@ pub fn build(edit tx: Tx, current: Lot?, lot: Lot) -> (BuiltHouse, Packs) {
     }
   }
 
-  revision =
-    house_types.find_revision(edit tx, lot.house_type, lot.revision) else fail no_such_design()
+  revision = house_types.require_revision(edit tx, lot.house_type, lot.revision)
   own = take revision.design.value
-  on_offer = find_offer(edit tx, current, lot, own)
+  on_offer = offers.find(edit tx, occasion, lot, own)
   newer = on_offer.pick(own, lot.options)
   design = offers.extend(own, newer)
   built = design.build(lot.options, lot.is_mirrored) catch e {
     match e {
-      NotOffered(missing) => fail not_offered(missing.option, lot.revision, on_offer)
+      NotOffered(missing) => fail on_offer.refusal(missing.option, lot.revision)
       Incompatible(found) => fail refusals.with_clashes(
         error.conflict("these options can't be built together", code: "clash"),
         clashes.explain(design, lot.options, found.problems),
@@ -184,37 +142,19 @@ pub fn build(edit tx: Tx, current: Lot?, lot: Lot) -> (BuiltHouse, Packs) {
   (built, newer)
 }
 
-fn not_offered(option: Code, revision: Int, offer: Offer) -> error.Error {
-  refusal = if offer.is_on_sale(option) {
-    error.new(
-      422,
-      "that option doesn't suit revision {revision}, so an estimator has to move the lot first",
-      code: "not_offered",
-    )
-  } else {
-    error.new(422, "revision {revision} doesn't offer that option", code: "not_offered")
-  }
-
-  refusals.about(refusal, option)
-}
-
-fn no_such_design() -> error.Error {
-  error.new(422, "there's no such house type or revision", code: "no_such_design")
-}
-
 data Saved is Json { version: Int }
 
-fn save(edit tx: Tx, by: Planner, lot: Lot, current: Lot? = none) -> Saved {
+fn save(edit tx: Tx, by: Planner, lot: Lot, occasion: Occasion) -> Saved {
   claim before copies.save(_, _, key, new) {
     key == Key { lot: lot.lot, version: lot.version }
-      and any build(_, was, asked) returned (house, _) {
-        was == current and asked == lot and identical(new, house)
+      and any build(_, why, asked) returned (house, _) {
+        why == occasion and asked == lot and identical(new, house)
       }
   }
 
   claim if succeeds { copies.save returned _ }
 
-  (built, newer) = build(edit tx, current, lot)
+  (built, newer) = build(edit tx, occasion, lot)
   tx.execute("""
     insert into {access.lots_to_edit(by)} (code, version) values ({lot.lot}, {lot.version})
     on conflict (code) do update set version = excluded.version
@@ -233,13 +173,20 @@ fn save(edit tx: Tx, by: Planner, lot: Lot, current: Lot? = none) -> Saved {
 
 // `seen` is the version that the caller was looking at. If someone has changed the lot since, this
 // could undo their work, so it's refused.
-fn revise(edit tx: Tx, by: Planner, seen: Int, current: Lot, wanted: Lot) -> Saved {
+fn revise(
+  edit tx: Tx,
+  by: Planner,
+  seen: Int,
+  current: Lot,
+  wanted: Lot,
+  occasion: Occasion,
+) -> Saved {
   if wanted == current { return Saved { version: current.version } }
   if seen != current.version {
     fail error.conflict("the lot is now at version {current.version}", code: "stale_version")
   }
 
-  save(edit tx, by, Lot { ..wanted, version: current.version + 1 }, current)
+  save(edit tx, by, Lot { ..wanted, version: current.version + 1 }, occasion)
 }
 
 data NewLot is Json { lot: Code, house_type: Code, is_mirrored: Bool }
@@ -253,25 +200,27 @@ fn add(by: Estimator, edit tx: Tx, new: NewLot) -> Created<Saved> {
     fail error.conflict("there's already a lot with that code", code: "lot_exists")
   }
 
-  latest = house_types.find_revision(edit tx, new.house_type) else fail no_such_design()
-  Created(save(edit tx, by.as_planner(), Lot {
+  latest = house_types.require_revision(edit tx, new.house_type)
+  first = Lot {
     lot: new.lot,
     version: 1,
     house_type: new.house_type,
     revision: latest.number,
     is_mirrored: new.is_mirrored,
     options: [],
-  }))
+  }
+
+  Created(save(edit tx, by.as_planner(), first, :new_lot))
 }
 
 data NewDesign is Json { version: Int, house_type: Code, revision: Int, is_mirrored: Bool }
 
 // The buyer's options are kept, so the new design has to offer them, or fit the newer ones.
 fn change_design(by: Estimator, edit tx: Tx, lot: Code, new: NewDesign) -> Saved {
-  claim before save(_, _, saved, was) {
+  claim before save(_, _, saved, occasion) {
     any find(_, code) returned found {
       code == lot
-        and was == found
+        and occasion == :new_design(found)
         and found.version == new.version
         and saved.version == found.version + 1
         and saved == Lot {
@@ -286,12 +235,8 @@ fn change_design(by: Estimator, edit tx: Tx, lot: Code, new: NewDesign) -> Saved
 
   current = find(edit tx, lot)
   NewDesign { version, house_type, revision, is_mirrored } = new
-  revise(edit tx, by.as_planner(), version, current, Lot {
-    ..current,
-    house_type,
-    revision,
-    is_mirrored,
-  })
+  wanted = Lot { ..current, house_type, revision, is_mirrored }
+  revise(edit tx, by.as_planner(), version, current, wanted, :new_design(current))
 }
 
 // The whole list is sent at once, since two options may only go together if there's a third.
@@ -299,10 +244,10 @@ data Choice is Json { version: Int, options: List<Code> }
 
 fn choose_options(by: Sales, edit tx: Tx, lot: Code, choice: Choice) -> Saved {
   // Sales staff write to the same tables as estimators, but can't change a lot's design.
-  claim before save(_, _, saved, was) {
+  claim before save(_, _, saved, occasion) {
     any find(_, code) returned found {
       code == lot
-        and was == found
+        and occasion == :choice(found)
         and found.version == choice.version
         and saved.version == found.version + 1
         and saved == Lot { ..found.with_options(choice.options), version: saved.version }
@@ -310,5 +255,6 @@ fn choose_options(by: Sales, edit tx: Tx, lot: Code, choice: Choice) -> Saved {
   }
 
   current = find(edit tx, lot)
-  revise(edit tx, by.as_planner(), choice.version, current, current.with_options(choice.options))
+  wanted = current.with_options(choice.options)
+  revise(edit tx, by.as_planner(), choice.version, current, wanted, :choice(current))
 }

@@ -1,9 +1,19 @@
-// The options that a lot may have beside those of its own revision. They're drawn on the lot's own
-// standard plan, so one is only sold if what it relies on in the latest plan is there too.
+// What a lot may buy. It can always have the options of its own revision. Any other is *newer*, and
+// is drawn on the lot's own standard plan, so it's only sold if what it relies on in the latest
+// plan is there too.
+import error
+import json { AsText, Json }
+import server/db { Tx }
+import server/row
+import ./access
+import ./copies { Key }
 import ./design { Design, Pack }
+import ./house_types
 import ./lines
+import ./lots { Lot }
 import ./options { NamedPoint, Swap, Target }
 import ./plan { Code, House, Plan }
+import ./refusals
 
 pub type Packs = Map<Code, Pack>
 
@@ -11,11 +21,65 @@ pub type Packs = Map<Code, Pack>
 // which is none if nothing is being sold.
 pub data Offer { held: Packs = Map(), latest: Design? = none }
 
-pub fn Offer.is_on_sale(self, option: Str) -> Bool {
-  @latest is some(latest) and latest.packs.has(option)
+// ## Finding a lot's offer
+
+// Why a lot's house is being built. Each Lot here is its latest version.
+pub type Occasion = new_lot | new_design(Lot) | choice(Lot)
+
+pub type SavedPacks = distinct Packs
+pub SavedPacks is Json { is_saved = true }
+
+fn load_held(edit tx: Tx, key: Key) -> Packs {
+  saved = row.required(tx.one<AsText<SavedPacks>>("""
+    select newer_options from {access.versions()} where lot = {key.lot} and version = {key.version}
+    """))
+
+  saved.value.value
 }
 
-spec fn Offer.for_sale(self, own: Plan, option: Code) -> Pack? {
+// `own` is the design in `wanted`'s revision. Nothing is read unless that lacks one of its options.
+pub fn find(edit tx: Tx, occasion: Occasion, wanted: Lot, own: Design) -> Offer {
+  claim if succeeds
+      and occasion is :new_design(was) | :choice(was)
+      and was.house_type == wanted.house_type
+      and wanted.options.any(option => not own.packs.has(option)) {
+    any load_held(_, key) returned held { key == was.key() and identical(result.held, held) }
+  }
+
+  claim if succeeds and result.latest is some(on_sale) {
+    occasion is :choice(_)
+      and any house_types.find_revision(_, house_type, number) returned some(latest) {
+        house_type == wanted.house_type
+          and number is none
+          and identical(on_sale, latest.design.value)
+      }
+  }
+
+  newer = wanted.options.filter(option => not own.packs.has(option))
+  if newer.is_empty() { return Offer {} }
+
+  var offer = Offer {}
+  match occasion {
+    :new_lot => {}
+    // Newer options don't go with a lot to another house type.
+    :new_design(was) => if was.house_type == wanted.house_type {
+      offer.held = load_held(edit tx, was.key())
+    }
+    :choice(was) => {
+      offer.held = load_held(edit tx, was.key())
+      if newer.any(option => not was.options.has(option)) {
+        latest = house_types.require_revision(edit tx, wanted.house_type)
+        offer.latest = take latest.design.value
+      }
+    }
+  }
+
+  offer
+}
+
+// ## Picking from an offer
+
+spec fn Offer.pack_if_plans_agree(self, own: Plan, option: Code) -> Pack? {
   if @latest is some(latest)
       and latest.packs.get(option) is some(pack)
       and plans_agree(pack, own, latest.standard) {
@@ -26,7 +90,12 @@ spec fn Offer.for_sale(self, own: Plan, option: Code) -> Pack? {
 }
 
 spec fn Offer.newer_pack(self, own: Design, option: Code) -> Pack? {
-  found = if @held.has(option) { @held.get(option) } else { @for_sale(own.standard, option) }
+  found = if @held.has(option) {
+    @held.get(option)
+  } else {
+    @pack_if_plans_agree(own.standard, option)
+  }
+
   if not own.packs.has(option)
       and found is some(pack)
       and options.are_compatible(own.standard, pack.changes) {
@@ -42,8 +111,8 @@ fn fits_alone(pack: Pack, standard: Plan) -> Bool {
 }
 
 // Returns the latest revision's options that carry over to the lot's plan.
-fn Offer.sellable(self, own: Plan) -> Packs {
-  claim every option: Code { result.get(option) == @for_sale(own, option) }
+fn Offer.packs_that_carry_over(self, own: Plan) -> Packs {
+  claim every option: Code { result.get(option) == @pack_if_plans_agree(own, option) }
 
   latest = @latest else return Map()
   new_targets = targets_in(latest.standard).difference(targets_in(own))
@@ -56,15 +125,30 @@ pub fn Offer.pick(self, own: Design, chosen: [Code]) -> Packs {
     result.get(option) == if chosen.has(option) { @newer_pack(own, option) } else { none }
   }
 
-  sellable = @sellable(own.standard)
+  carried_over = @packs_that_carry_over(own.standard)
   var newer: Packs = Map()
   for option in chosen {
     if own.packs.has(option) { continue }
-    pack = @held.get(option) else sellable.get(option) else continue
+    pack = @held.get(option) else carried_over.get(option) else continue
     if fits_alone(pack, own.standard) { newer[option] = pack }
   }
 
   newer
+}
+
+// The refusal of an option that the lot's revision lacks, and that `pick` left out.
+pub fn Offer.refusal(self, option: Code, revision: Int) -> error.Error {
+  refusal = if @latest is some(latest) and latest.packs.has(option) {
+    error.new(
+      422,
+      "that option doesn't suit revision {revision}, so an estimator has to move the lot first",
+      code: "not_offered",
+    )
+  } else {
+    error.new(422, "revision {revision} doesn't offer that option", code: "not_offered")
+  }
+
+  refusals.about(refusal, option)
 }
 
 // Returns the design that a lot with these newer options is built from.
@@ -166,7 +250,7 @@ fn carries_over(pack: Pack, own: Plan, latest: Plan, new_targets: Set<Target>) -
 }
 
 // The lot, whose design is `own`, buys this option from `latest`.
-spec fn is_sold(pack: Pack, own: Design, latest: Design) -> Bool {
+spec fn is_bought_from(pack: Pack, own: Design, latest: Design) -> Bool {
   any option: Code { Offer { latest }.newer_pack(own, option) == pack }
 }
 
@@ -179,7 +263,7 @@ pub proof fn points_get_their_amps(
   drawn: House,
   named: NamedPoint,
 ) {
-  require is_sold(pack, own, latest)
+  require is_bought_from(pack, own, latest)
   require options.is_built_from(bought.plan, own.standard, pack.changes)
   require options.is_built_from(drawn.plan, latest.standard, pack.changes)
   require pack.changes.has(:add_point(named)) or pack.changes.has(:alter_point(named))

@@ -28,14 +28,14 @@ data Trial is http.Query { option: List<Code> = [] }
 
 // Answers as choosing these options would, but saves nothing.
 fn preview(_: SignedIn<Text>, edit tx: Tx, lot: Code, trial: Trial) -> Schedule {
-  claim before lots.build(_, was, wanted) {
+  claim before lots.build(_, occasion, wanted) {
     any lots.find(_, code) returned found {
-      code == lot and was == found and wanted == found.with_options(trial.option)
+      code == lot and occasion == :choice(found) and wanted == found.with_options(trial.option)
     }
   }
 
   current = lots.find(edit tx, lot)
-  (built, _) = lots.build(edit tx, current, current.with_options(trial.option))
+  (built, _) = lots.build(edit tx, :choice(current), current.with_options(trial.option))
   schedule(none, built, work.load_site(edit tx, lot))
 }
 
