@@ -13,7 +13,7 @@ import ./lines { Line }
 import ./lots
 import ./plan { Code }
 import ./refusals
-import ./site { Action, Installed, Label, Listed, Refused, Sheet, Site }
+import ./site { Action, Installed, Label, QuotedJobs, Refused, Sheet, Site }
 
 pub fn add_routes(edit router: http.Router<Text>) {
   // A report may name every room or point of the largest house, and send each point's `was`.
@@ -50,18 +50,19 @@ pub fn load_site(edit tx: Tx, lot: Str) -> Site {
 
   Site {
     installed: Map.of(rows, row => (row.code, row.fitted)),
-    removed_by: Map.of(removals, removal => (removal.point, removal.version)),
-    confirmed_by: Map.of(confirmations, found => (found.point, found.version)),
+    removal_versions: Map.of(removals, removal => (removal.point, removal.version)),
+    confirmation_versions: Map.of(confirmations, found => (found.point, found.version)),
     awaited_rooms: tx.one<Set<Code>>(
       "select awaited_rooms from {access.sites()} where lot = {lot}"
     ),
   }
 }
 
-fn load_sheet(edit tx: Tx, lot: Code, version: Int) -> Sheet {
-  // The lock holds back the lot's next version until this report is saved. Otherwise that version
-  // could be printed without the work, though the work would count as reported before it.
-  latest = error.found(access.lock_version(edit tx, lot))
+// Returns the lot's latest version, and holds back its next until this report is saved. Otherwise
+// that one could be printed without the work, though the work would count as reported before it.
+fn lock_lot(edit tx: Tx, lot: Code) -> Int { error.found(access.lock_version(edit tx, lot)) }
+
+fn load_sheet(edit tx: Tx, lot: Code, version: Int, latest: Int) -> Sheet {
   if version < 1 or version > latest {
     fail error.new(422, "the lot's versions are 1 to {latest}", code: "no_such_version")
   }
@@ -103,7 +104,8 @@ data Cables is Json { version: Int, rooms: Codes }
 data Wired is Json { installed: Int }
 
 fn record_cables(by: Electrician, edit tx: Tx, lot: Code, cables: Cables) -> Wired {
-  sheet = load_sheet(edit tx, lot, cables.version)
+  latest = lock_lot(edit tx, lot)
+  sheet = load_sheet(edit tx, lot, cables.version, latest)
   var site = load_site(edit tx, lot)
   added = site.wire(sheet, cables.rooms) catch refused { fail refusal(refused) }
   awaited = site.awaited_rooms else panic("the first cables are in")
@@ -113,7 +115,7 @@ fn record_cables(by: Electrician, edit tx: Tx, lot: Code, cables: Cables) -> Wir
     on conflict (lot) do update set awaited_rooms = excluded.awaited_rooms
     """)
 
-  confirmed = site.confirmed_by.filter((_, version) => version == sheet.version).keys()
+  confirmed = site.confirmation_versions.filter((_, version) => version == sheet.version).keys()
   tx.execute("""
     insert into {access.confirmed_points_to_edit(by)} (lot, point, version)
     select {lot}, unnest({confirmed}::text[]), {sheet.version}
@@ -128,7 +130,7 @@ fn record_cables(by: Electrician, edit tx: Tx, lot: Code, cables: Cables) -> Wir
 
 type Labels = Set<Label> where not it.is_empty(), "can't be empty"
 
-data Report is Json { version: Int, points: Labels, was: Listed = Map() }
+data Report is Json { version: Int, points: Labels, was: QuotedJobs = Map() }
   where was.all((point, _) => points.has(point)), "`was` has a point that isn't being signed off"
 
 data SignedOff is Json { signed_off: Int }
@@ -146,7 +148,8 @@ data FinishedRow is Row {
 }
 
 fn sign_off(by: Electrician, edit tx: Tx, lot: Code, report: Report) -> SignedOff {
-  sheet = load_sheet(edit tx, lot, report.version)
+  latest = lock_lot(edit tx, lot)
+  sheet = load_sheet(edit tx, lot, report.version, latest)
   var site = load_site(edit tx, lot), finished = List<FinishedRow>()
 
   // A changed job is only reported if no point has another fault.
@@ -179,7 +182,8 @@ fn sign_off(by: Electrician, edit tx: Tx, lot: Code, report: Report) -> SignedOf
   SignedOff { signed_off: finished.size }
 }
 
-data Finished is Json, Row {
+// A rework item that has been signed off, as it's shown.
+data FinishedItem is Json, Row {
   id: Int,
   point: Label,
   action: Action,
@@ -195,7 +199,7 @@ fn list_finished(
   edit tx: Tx,
   lot: Code,
   paging: owned.Wanted<100>,
-) -> Page<Finished> {
+) -> Page<FinishedItem> {
   _ = lots.find(edit tx, lot)
-  tx.page<Finished>(access.finished_rework().where("lot = {lot}"), "id", paging.page())
+  tx.page<FinishedItem>(access.finished_rework().where("lot = {lot}"), "id", paging.page())
 }

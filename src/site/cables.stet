@@ -84,15 +84,15 @@ fn Site.missing_points(self, sheet: Sheet, rooms: Set<Code>) -> Map<Label, Insta
 
 // Counts cables as work on the points that are on record already, unless there's newer work.
 fn Site.confirm(edit self, sheet: Sheet, rooms: Set<Code>) {
-  claim identical(self, Site { ..old self, confirmed_by: @confirmed_by })
+  claim identical(self, Site { ..old self, confirmation_versions: @confirmation_versions })
   claim every point: Label {
-    @confirmed_by.get(point)
+    @confirmation_versions.get(point)
       == if sheet.has_in(rooms, point)
           and @installed.has(point)
           and not (old self).has_newer_work(point, sheet.version) {
             some(sheet.version)
           } else {
-            (old @confirmed_by).get(point)
+            (old @confirmation_versions).get(point)
           }
   }
 
@@ -100,7 +100,7 @@ fn Site.confirm(edit self, sheet: Sheet, rooms: Set<Code>) {
     if rooms.has(line.at.room)
         and @installed.has(point)
         and not @has_newer_work(point, sheet.version) {
-      @confirmed_by[point] = sheet.version
+      @confirmation_versions[point] = sheet.version
     }
   }
 }
@@ -111,7 +111,7 @@ pub fn Site.wire(edit self, sheet: Sheet, rooms: Set<Code>) -> Map<Label, Instal
     == (not (old self).has_rework_first(sheet, rooms)
       and every room in rooms { sheet.rooms.has(room) and (old self).awaits(room) })
   claim if fails { identical(self, old self) }
-  claim identical(@removed_by, old @removed_by)
+  claim identical(@removal_versions, old @removal_versions)
   claim every room: Code { (old self).awaits(room) or not @awaits(room) }
   claim every point, fitted in old @installed { @installed.get(point) == fitted }
   claim if succeeds {
@@ -139,8 +139,8 @@ pub fn Site.wire(edit self, sheet: Sheet, rooms: Set<Code>) -> Map<Label, Instal
   }
 
   claim every printed: Site, version: Int {
-    if version <= sheet.latest and (old self).follows(printed, version) {
-      @follows(printed, version)
+    if version <= sheet.latest and (old self).only_gained_work_since(printed, version) {
+      @only_gained_work_since(printed, version)
     }
   }
 

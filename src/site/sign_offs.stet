@@ -1,9 +1,6 @@
 // Records that rework has been done.
 part of site
 
-// The `was` of the items that an electrician did, for any that they sent. An `add` has none.
-pub type Listed = Map<Label, Line?>
-
 // Returns the item that a sign-off by this sheet would close.
 pub fn Site.open_job(self, sheet: Sheet, point: Label) -> Item {
   // A report that's late or repeated mustn't wipe out newer work.
@@ -12,25 +9,15 @@ pub fn Site.open_job(self, sheet: Sheet, point: Label) -> Item {
   @rework_on(point, sheet.lines) else fail Refused { why: :no_rework, about: point }
 }
 
-// Rework is worked out afresh on each read, so a report can change a job without a new version.
-fn Site.job_may_have_changed(self, sheet: Sheet, point: Label, listed: Listed) -> Bool {
-  if listed.has(point) { return listed[point] != @line_of(point) }
-
-  // A room is wired once, so a spare's label never stands for another cable.
-  not is_spare(point)
-    and @installed.get(point) is some(fitted)
-    and fitted.reported_in >= sheet.version
-}
-
 // Records that a point has been made to match the sheet, and returns the item that this closes.
-pub fn Site.sign_off(edit self, sheet: Sheet, point: Label, listed: Listed = Map()) -> Item {
+pub fn Site.sign_off(edit self, sheet: Sheet, point: Label, quoted: QuotedJobs = Map()) -> Item {
   claim succeeds
     == ((old self).needs_rework(point, sheet.lines)
       and sheet.version >= ((old @installed).get(point)?.version else sheet.version)
-      and sheet.version >= ((old @removed_by).get(point) else sheet.version)
-      and sheet.version >= ((old @confirmed_by).get(point) else sheet.version)
-      and if listed.has(point) {
-        listed[point] == (old @installed).get(point)?.line
+      and sheet.version >= ((old @removal_versions).get(point) else sheet.version)
+      and sheet.version >= ((old @confirmation_versions).get(point) else sheet.version)
+      and if quoted.has(point) {
+        quoted[point] == (old @installed).get(point)?.line
       } else {
         is_spare(point)
           or not ((old @installed).get(point) is some(was) and was.reported_in >= sheet.version)
@@ -41,7 +28,8 @@ pub fn Site.sign_off(edit self, sheet: Sheet, point: Label, listed: Listed = Map
     other == point or @installed.get(other) == (old @installed).get(other)
   }
 
-  claim @awaited_rooms == old @awaited_rooms and identical(@confirmed_by, old @confirmed_by)
+  claim @awaited_rooms == old @awaited_rooms
+    and identical(@confirmation_versions, old @confirmation_versions)
   claim if succeeds { result == (old self).rework_on(point, sheet.lines) }
   claim if succeeds { @line_of(point) == sheet.lines.get(point) }
   claim if succeeds and @installed.get(point) is some(fitted) {
@@ -50,11 +38,11 @@ pub fn Site.sign_off(edit self, sheet: Sheet, point: Label, listed: Listed = Map
 
   claim if succeeds {
     every code: Label {
-      @removed_by.get(code)
+      @removal_versions.get(code)
         == if code == point and not sheet.lines.has(point) {
           some(sheet.version)
         } else {
-          (old @removed_by).get(code)
+          (old @removal_versions).get(code)
         }
     }
   }
@@ -62,11 +50,11 @@ pub fn Site.sign_off(edit self, sheet: Sheet, point: Label, listed: Listed = Map
   // What's taken out was on the electrician's job: the one that they sent, or else the one on every
   // schedule of their version.
   claim if succeeds and (old self).line_of(point) is some(taken_out) {
-    if listed.has(point) {
-      listed[point] == taken_out
+    if quoted.has(point) {
+      quoted[point] == taken_out
     } else {
       not plan.is_code(point) or every printed: Site {
-        if (old self).follows(printed, sheet.version) {
+        if (old self).only_gained_work_since(printed, sheet.version) {
           printed.rework_on(point, sheet.lines) is some(job) and job.was == taken_out
         }
       }
@@ -74,8 +62,8 @@ pub fn Site.sign_off(edit self, sheet: Sheet, point: Label, listed: Listed = Map
   }
 
   claim every printed: Site, version: Int {
-    if version <= sheet.latest and (old self).follows(printed, version) {
-      @follows(printed, version)
+    if version <= sheet.latest and (old self).only_gained_work_since(printed, version) {
+      @only_gained_work_since(printed, version)
     }
   }
 
@@ -91,7 +79,7 @@ pub fn Site.sign_off(edit self, sheet: Sheet, point: Label, listed: Listed = Map
   }
 
   item = @open_job(sheet, point)
-  if @job_may_have_changed(sheet, point, listed) {
+  if @job_may_have_changed(sheet, point, quoted) {
     fail Refused { why: :job_changed, about: point }
   }
 
@@ -103,7 +91,7 @@ pub fn Site.sign_off(edit self, sheet: Sheet, point: Label, listed: Listed = Map
     }
     none => {
       @installed.swap_remove(point)
-      @removed_by[point] = sheet.version
+      @removal_versions[point] = sheet.version
     }
   }
 
