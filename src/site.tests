@@ -12,6 +12,10 @@ fn wired(rooms: [Code] = ["hall", "kitchen", "landing"]) -> Site {
   site
 }
 
+fn Site.sign_off_one(edit self, from: Sheet, point: Label) -> Item {
+  @sign_off(from, Set.of([point]), Map())[0].item
+}
+
 fn jobs(site: Site, chosen: [Code]) -> Text {
   site.rework(sheet(9, chosen).lines).map(item => "{item.action} {item.point}").join(", ")
 }
@@ -44,10 +48,14 @@ test "a room that's still to be wired changes freely, but a new room is rework" 
 
 test "a point that's been taken out is rework again if it comes back" {
   var site = wired()
-  expect site.sign_off(sheet(2, ["no-kettle"]), "kettle").action == :remove
+  expect site.sign_off_one(sheet(2, ["no-kettle"]), "kettle").action == :remove
   expect jobs(site, ["no-kettle"]) == "" and jobs(site, []) == "add kettle"
-  expect site.sign_off(sheet(1, []), "kettle") fails Refused { why: :old_sheet, about: "kettle" }
-  expect site.sign_off(sheet(3, []), "kettle").action == :add
+  expect site.sign_off_one(sheet(1, []), "kettle") fails Refused {
+    why: :old_sheet,
+    about: "kettle",
+  }
+
+  expect site.sign_off_one(sheet(3, []), "kettle").action == :add
 }
 
 test "a room that was left out while the cables went in is rework if it comes back" {
@@ -61,13 +69,13 @@ test "wiring a room doesn't lose a point that's moved there from another" {
   var site = wired(["landing"])
   moved = sheet(2, ["bungalow"])
   expect site.wire(moved, Set.of(["kitchen"])) fails Refused { why: :rework_first, about: "up" }
-  expect site.sign_off(moved, "up").action == :move
+  expect site.sign_off_one(moved, "up").action == :move
   expect site.wire(moved, Set.of(["kitchen"])).keys().sorted() == ["fridge", "kettle"]
 }
 
 test "cables by an old sheet put back a point that was taken out, and it's rework again" {
   var site = wired(["landing"])
-  _ = site.sign_off(sheet(3, ["no-up"]), "up")
+  _ = site.sign_off_one(sheet(3, ["no-up"]), "up")
   expect site.wire(sheet(2, ["bungalow"]), Set.of(["kitchen"])).has("up")
   expect jobs(site, ["no-up"]) == "remove up"
 }
@@ -86,14 +94,14 @@ test "a point that an old sheet has in a second room is a spare, until that's ta
   expect site.wire(sheet(1, []), Set.of(["kitchen"])).keys() == ["kettle@kitchen", "fridge"]
   expect jobs(site, ["no-kettle"]) == "remove kettle, remove kettle@kitchen"
   expect jobs(site, []) == "move kettle, remove kettle@kitchen"
-  expect site.sign_off(moved, "kettle@kitchen").action == :remove
+  expect site.sign_off_one(moved, "kettle@kitchen").action == :remove
   expect site.rework(moved.lines) == []
 }
 
 test "in the room that a point has since moved to, an old sheet leaves a spare only in another place" {
   var site = wired(["kitchen"])
   latest = kettle_in_hall(3, side_mm: 600, fitting: "brass")
-  _ = site.sign_off(latest, "kettle")
+  _ = site.sign_off_one(latest, "kettle")
 
   side_mm = each(600, 900)
   _ = site.wire(kettle_in_hall(2, side_mm), Set.of(["hall"]))
@@ -120,22 +128,22 @@ test "late cables in a room that's since been dropped go on record by a sign-off
   early = sheet(1, ["lamp"])
   _ = site.wire(sheet(2, ["bungalow"]), Set.of(["kitchen"]))
   expect site.wire(early, Set.of(["landing"])) fails Refused { why: :not_awaited, .. }
-  expect site.sign_off(early, "lamp").action == :add
-  expect site.sign_off(early, "up") fails Refused { why: :old_sheet, .. }
+  expect site.sign_off_one(early, "lamp").action == :add
+  expect site.sign_off_one(early, "up") fails Refused { why: :old_sheet, .. }
   expect jobs(site, ["bungalow"]) == "remove lamp"
 }
 
 test "cables that find a point on record stop an older sheet from taking it out" {
   var site = wired(["landing"])
-  _ = site.sign_off(sheet(2, ["bungalow"]), "up")
+  _ = site.sign_off_one(sheet(2, ["bungalow"]), "up")
   _ = site.wire(sheet(4, ["bungalow"]), Set.of(["kitchen"]))
-  expect site.sign_off(sheet(3, ["no-up"]), "up") fails Refused { why: :old_sheet, about: "up" }
+  expect site.sign_off_one(sheet(3, ["no-up"]), "up") fails Refused { why: :old_sheet, about: "up" }
   expect jobs(site, ["bungalow"]) == ""
 }
 
 test "an older sheet's cables leave a spare of a point that newer cables found on record" {
   var site = wired(["landing"])
-  _ = site.sign_off(sheet(2, ["bungalow"]), "up")
+  _ = site.sign_off_one(sheet(2, ["bungalow"]), "up")
   _ = site.wire(sheet(4, ["bungalow"]), Set.of(["kitchen"]))
 
   var drawn = two_story_plan()
@@ -148,11 +156,11 @@ test "work that can't have been done is refused" {
   var site = wired(["kitchen"])
   expect site.wire(sheet(1, []), Set.of(["attic"])) fails Refused { why: :no_such_room, .. }
   expect site.wire(sheet(1, []), Set.of(["kitchen"])) fails Refused { why: :not_awaited, .. }
-  expect site.sign_off(sheet(1, []), each("kettle", "up", "missing")) fails Refused {
+  expect site.sign_off_one(sheet(1, []), each("kettle", "up", "missing")) fails Refused {
     why: :no_rework,
     ..,
   }
 
-  _ = site.sign_off(sheet(3, ["island"]), "kettle")
-  expect site.sign_off(sheet(2, ["no-kettle"]), "kettle") fails Refused { why: :old_sheet, .. }
+  _ = site.sign_off_one(sheet(3, ["island"]), "kettle")
+  expect site.sign_off_one(sheet(2, ["no-kettle"]), "kettle") fails Refused { why: :old_sheet, .. }
 }

@@ -150,27 +150,18 @@ data FinishedRow is Row {
 fn sign_off(by: Electrician, edit tx: Tx, lot: Code, report: Report) -> SignedOff {
   latest = lock_lot(edit tx, lot)
   sheet = load_sheet(edit tx, lot, report.version, latest)
-  var site = load_site(edit tx, lot), finished = List<FinishedRow>()
-
-  // A changed job is only reported if no point has another fault.
-  for point in report.points {
-    _ = site.open_job(sheet, point) catch refused { fail refusal(refused) }
-  }
-
-  for point in report.points {
-    was_version = site.installed.get(point)?.version
-    item = site.sign_off(sheet, point, report.was) catch refused { fail refusal(refused) }
-    finished.push(FinishedRow {
-      lot,
-      point,
-      action: item.action,
-      was: item.was.map(line => AsText(line)),
-      was_version,
-      now: item.now.map(line => AsText(line)),
-      version: sheet.version,
-      done_by: by.account,
-    })
-  }
+  var site = load_site(edit tx, lot)
+  jobs = site.sign_off(sheet, report.points, report.was) catch refused { fail refusal(refused) }
+  finished = jobs.map(job => FinishedRow {
+    lot,
+    point: job.item.point,
+    action: job.item.action,
+    was: job.item.was.map(line => AsText(line)),
+    was_version: job.was_version,
+    now: job.item.now.map(line => AsText(line)),
+    version: sheet.version,
+    done_by: by.account,
+  })
 
   _ = tx.insert_all(access.finished_rework_to_add(by), finished)
   tx.execute("""

@@ -1,61 +1,73 @@
 // Records that rework has been done.
 part of site
 
-// Returns the item that a sign-off by this sheet would close.
-pub fn Site.open_job(self, sheet: Sheet, point: Label) -> Item {
-  // A report that's late or repeated mustn't wipe out newer work.
-  if @has_newer_work(point, sheet.version) { fail Refused { why: :old_sheet, about: point } }
+// A rework item that's being signed off. `was_version` is the sheet that its `was` was installed
+// by.
+pub data Job { item: Item, was_version: Int? }
 
-  @rework_on(point, sheet.lines) else fail Refused { why: :no_rework, about: point }
+// The sheet has rework for the point, is as new as any work on it, and listed the job as it now is.
+spec fn Site.allows_sign_off(self, sheet: Sheet, point: Label, quoted: QuotedJobs) -> Bool {
+  @needs_rework(point, sheet.lines)
+    and sheet.version >= (@installed.get(point)?.version else sheet.version)
+    and sheet.version >= (@removal_versions.get(point) else sheet.version)
+    and sheet.version >= (@confirmation_versions.get(point) else sheet.version)
+    and if quoted.has(point) {
+      quoted[point] == @installed.get(point)?.line
+    } else {
+      is_spare(point)
+        or not (@installed.get(point) is some(was) and was.reported_in >= sheet.version)
+    }
 }
 
-// Records that a point has been made to match the sheet, and returns the item that this closes.
-pub fn Site.sign_off(edit self, sheet: Sheet, point: Label, quoted: QuotedJobs = Map()) -> Item {
-  claim succeeds
-    == ((old self).needs_rework(point, sheet.lines)
-      and sheet.version >= ((old @installed).get(point)?.version else sheet.version)
-      and sheet.version >= ((old @removal_versions).get(point) else sheet.version)
-      and sheet.version >= ((old @confirmation_versions).get(point) else sheet.version)
-      and if quoted.has(point) {
-        quoted[point] == (old @installed).get(point)?.line
-      } else {
-        is_spare(point)
-          or not ((old @installed).get(point) is some(was) and was.reported_in >= sheet.version)
-      })
-
+// Records that these points have been made to match the sheet, and returns the jobs that this
+// closes.
+pub fn Site.sign_off(edit self, sheet: Sheet, points: Set<Label>, quoted: QuotedJobs) -> List<Job> {
+  claim succeeds == every point in points { (old self).allows_sign_off(sheet, point, quoted) }
   claim if fails { identical(self, old self) }
   claim every other: Label {
-    other == point or @installed.get(other) == (old @installed).get(other)
+    points.has(other) or @installed.get(other) == (old @installed).get(other)
   }
 
   claim @awaited_rooms == old @awaited_rooms
     and identical(@confirmation_versions, old @confirmation_versions)
-  claim if succeeds { result == (old self).rework_on(point, sheet.lines) }
-  claim if succeeds { @line_of(point) == sheet.lines.get(point) }
-  claim if succeeds and @installed.get(point) is some(fitted) {
-    fitted.version == sheet.version and fitted.reported_in == sheet.latest
+  claim if succeeds {
+    result.size == points.size and every at, point in points.keys() {
+      result[at].item == (old self).rework_on(point, sheet.lines)
+    }
   }
 
   claim if succeeds {
-    every code: Label {
-      @removal_versions.get(code)
-        == if code == point and not sheet.lines.has(point) {
+    every point in points { @line_of(point) == sheet.lines.get(point) }
+  }
+
+  claim every point in points {
+    if succeeds and @installed.get(point) is some(fitted) {
+      fitted.version == sheet.version and fitted.reported_in == sheet.latest
+    }
+  }
+
+  claim if succeeds {
+    every point: Label {
+      @removal_versions.get(point)
+        == if points.has(point) and not sheet.lines.has(point) {
           some(sheet.version)
         } else {
-          (old @removal_versions).get(code)
+          (old @removal_versions).get(point)
         }
     }
   }
 
   // What's taken out was on the electrician's job: the one that they sent, or else the one on every
   // schedule of their version.
-  claim if succeeds and (old self).line_of(point) is some(taken_out) {
-    if quoted.has(point) {
-      quoted[point] == taken_out
-    } else {
-      not plan.is_code(point) or every printed: Site {
-        if (old self).only_gained_work_since(printed, sheet.version) {
-          printed.rework_on(point, sheet.lines) is some(job) and job.was == taken_out
+  claim every point in points {
+    if succeeds and (old self).line_of(point) is some(taken_out) {
+      if quoted.has(point) {
+        quoted[point] == taken_out
+      } else {
+        not plan.is_code(point) or every printed: Site {
+          if (old self).only_gained_work_since(printed, sheet.version) {
+            printed.rework_on(point, sheet.lines) is some(job) and job.was == taken_out
+          }
         }
       }
     }
@@ -68,32 +80,76 @@ pub fn Site.sign_off(edit self, sheet: Sheet, point: Label, quoted: QuotedJobs =
   }
 
   // Newer work is never undone, whichever kind of report recorded it.
-  claim if (old self).has_newer_work(point, sheet.version) { fails }
+  claim every point in points {
+    if (old self).has_newer_work(point, sheet.version) { fails }
+  }
 
   // The same job can't be signed off twice, and a sheet that's too old never becomes good again.
-  claim if succeeds { not @needs_rework(point, sheet.lines) }
-  claim every version: Int {
-    if (old self).has_newer_work(point, version) or (succeeds and version < sheet.version) {
+  claim if succeeds {
+    every point in points { not @needs_rework(point, sheet.lines) }
+  }
+
+  claim every point: Label, version: Int {
+    if (old self).has_newer_work(point, version)
+        or (succeeds and points.has(point) and version < sheet.version) {
       @has_newer_work(point, version)
     }
   }
 
-  item = @open_job(sheet, point)
-  if @job_may_have_changed(sheet, point, quoted) {
-    fail Refused { why: :job_changed, about: point }
+  // Every job is found first, so that a changed one is only reported if no point has another fault.
+  jobs = points.map(point => @open_job(sheet, point))
+  for point in points {
+    if @job_may_have_changed(sheet, point, quoted) {
+      fail Refused { why: :job_changed, about: point }
+    }
   }
 
-  match item.now {
-    some(line) => @installed[point] = Installed {
-      line,
-      version: sheet.version,
-      reported_in: sheet.latest,
-    }
-    none => {
+  @make_match(sheet, points)
+  jobs
+}
+
+// Returns the job that a sign-off by this sheet would close.
+fn Site.open_job(self, sheet: Sheet, point: Label) -> Job {
+  // A report that's late or repeated mustn't wipe out newer work.
+  if @has_newer_work(point, sheet.version) { fail Refused { why: :old_sheet, about: point } }
+
+  item = @rework_on(point, sheet.lines) else fail Refused { why: :no_rework, about: point }
+  Job { item, was_version: @installed.get(point)?.version }
+}
+
+fn Site.make_match(edit self, sheet: Sheet, points: Set<Label>) {
+  claim identical(self, Site {
+    ..old self,
+    installed: @installed,
+    removal_versions: @removal_versions,
+  })
+
+  claim every point: Label {
+    @installed.get(point)
+      == if not points.has(point) {
+        (old @installed).get(point)
+      } else if sheet.lines.get(point) is some(line) {
+        some(Installed { line, version: sheet.version, reported_in: sheet.latest })
+      } else {
+        none
+      }
+  }
+
+  claim every point: Label {
+    @removal_versions.get(point)
+      == if points.has(point) and not sheet.lines.has(point) {
+        some(sheet.version)
+      } else {
+        (old @removal_versions).get(point)
+      }
+  }
+
+  for point in points {
+    if sheet.lines.get(point) is some(line) {
+      @installed[point] = Installed { line, version: sheet.version, reported_in: sheet.latest }
+    } else {
       @installed.swap_remove(point)
       @removal_versions[point] = sheet.version
     }
   }
-
-  item
 }
