@@ -8,8 +8,8 @@ import /src/samples { move, spot, swap_fitting }
 import ./helpers/outcomes { clashes, expect_no_effect, expect_refused }
 import ./helpers/printouts { Entry, Place, points_of, printout, rework }
 import ./helpers/requests {
-  add_lot, admin, change_design, choose, delete_option, latest_revision, offer, put_house_type,
-  put_option, schedule, sign_off, wire, withdraw,
+  add_lot, admin, change_design, choose, delete_option, latest_revision, offer, preview,
+  put_house_type, put_option, schedule, sign_off, wire, withdraw,
 }
 import ./helpers/setups { outlet, readme_cottage, with_cottage }
 
@@ -102,7 +102,7 @@ test "a buyer can't choose or preview a finish that no point would get" {
     expect_no_effect(["steel-kitchen"], choose("a", 1, ["steel-kitchen", "hall-kettle"]))
     expect_no_effect(["chrome-outlets"], choose("a", 1, ["chrome-outlets", "steel-kitchen"]))
     expect_no_effect(["metal", "sealed"], choose("a", 1, ["sealed", "no-kettle", "metal"]))
-    expect_no_effect(["sealed"], admin().get("/lots/a/preview?option=metal&option=sealed"))
+    expect_no_effect(["sealed"], preview("a", ["metal", "sealed"]))
     expect admin().get("/lots/a").int_at("version") == 1
   })
 }
@@ -221,7 +221,7 @@ test "a swap whose room is null is for the whole house" {
 test "a new fitting is rework, and the same fitting from another option isn't" {
   with_finish_packs(() => {
     expect wire("a", 1, ["kitchen"]).status() == 200
-    trial = admin().get("/lots/a/preview?option=chrome")
+    trial = preview("a", ["chrome"])
     expect choose("a", 1, ["chrome"]).int_at("version") == 2
     sheet = schedule("a")
     for part in ["rooms", "rework"] { expect trial.json_at(part) == sheet.json_at(part) }

@@ -6,8 +6,8 @@ import /src/samples { add, link, move, remove, spot, two_story_plan }
 import ./helpers/outcomes { expect_refused, outcome }
 import ./helpers/printouts { rework }
 import ./helpers/requests {
-  add_lot, admin, change_design, choose, hire, latest_revision, offer, put_option, put_plan,
-  schedule, sign_off, was_entry, wire,
+  add_lot, admin, change_design, choose, hire, latest_revision, offer, preview, put_option,
+  put_plan, schedule, sign_off, was_entry, wire,
 }
 import ./helpers/setups {
   waver_over_kettle, with_cottage, with_cottage_lot, with_two_story_lots, with_wired_kitchen,
@@ -19,7 +19,7 @@ test "a change after the cables are in is rework, until an electrician signs it 
   with_two_story_lots(() => {
     eli = hire("eli", :electrician)
     expect wire("1", 1, ["kitchen", "landing"], eli).int_at("installed") == 3
-    expect rework(admin().get("/lots/1/preview?option=no-kettle")) == ["remove kettle"]
+    expect rework(preview("1", ["no-kettle"])) == ["remove kettle"]
     _ = choose("1", 1, ["no-kettle", "lamp", "brass"])
     kill()
     start([])
@@ -242,6 +242,6 @@ test "a room that's wired with a point keeps it, whether an older removal comes 
 
     expect outcomes == ["done", "old_sheet"] or outcomes == ["done", "done"]
     expect rework(schedule("a")) == []
-    expect rework(admin().get("/lots/a/preview?option=no-kettle")) == ["remove kettle"]
+    expect rework(preview("a", ["no-kettle"])) == ["remove kettle"]
   })
 }

@@ -1,7 +1,7 @@
 // What a schedule or a preview shows, before any work is done.
 import /src/main
 import /src/samples { two_story_plan }
-import ./helpers/requests { add_lot, admin, choose, put_plan, schedule }
+import ./helpers/requests { add_lot, admin, choose, preview, put_plan, schedule }
 import ./helpers/setups { with_two_story_lots }
 
 with main
@@ -23,7 +23,7 @@ test "a schedule goes room by room, and says which option each point came from" 
 
 test "a room with no points is still on the schedule" {
   with_two_story_lots(() => {
-    expect admin().get("/lots/1/preview?option=no-power").json_at("rooms.1")
+    expect preview("1", ["no-power"]).json_at("rooms.1")
       == `{"code":"kitchen","name":"Kitchen","floor":0,"awaits_cables":true,"points":[]}`
   })
 }
@@ -63,8 +63,8 @@ test "a lot's schedule doesn't change with another lot, or with its house type" 
 
 test "a preview shows the schedule or the clashes, and saves nothing" {
   with_two_story_lots(() => {
-    trial = admin().get("/lots/1/preview?option=lamp&option=garage")
-    expect admin().get("/lots/1/preview?option=lamp&option=no-up").text_at("code") == "clash"
+    trial = preview("1", ["lamp", "garage"])
+    expect preview("1", ["lamp", "no-up"]).text_at("code") == "clash"
     expect choose("1", 1, ["garage", "lamp"]).int_at("version") == 2
     expect trial.json_at("rooms") == schedule("1").json_at("rooms")
   })
