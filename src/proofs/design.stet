@@ -91,22 +91,7 @@ proof fn same_sources(a: Design, of_a: [Code], b: Design, of_b: [Code]) {
   require list_the_same(a, of_a, b, of_b), a.has_no_rivals(of_a)
   claim a.sources(of_a) == b.sources(of_b)
 
-  changes_name_things(a, of_a)
-  changes_name_things(b, of_b)
-  prove every option: Code, thing: Thing {
-    (of_a.has(option) and a.has_change(option, thing))
-      == (of_b.has(option) and b.has_change(option, thing))
-  }
-
   prove every point: Code { a.sources(of_a).get(point) == b.sources(of_b).get(point) }
-}
-
-proof fn changes_name_things(design: Design, chosen: [Code]) {
-  claim every option: Code, thing: Thing {
-    (chosen.has(option) and design.has_change(option, thing)) == any change: Change {
-      design.lists(chosen, option, change) and change.thing() == thing
-    }
-  }
 }
 
 spec fn Design.has_one_swap_each(self, chosen: [Code]) -> Bool {
