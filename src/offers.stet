@@ -26,6 +26,7 @@ pub data Offer { held: Packs = Map(), latest: Design? = none }
 // Why a lot's house is being built. Each Lot here is its latest version.
 pub type Occasion = new_lot | new_design(Lot) | choice(Lot)
 
+// The newer options that are saved with each version of a lot.
 pub type SavedPacks = distinct Packs
 pub SavedPacks is Json { is_saved = true }
 

@@ -227,8 +227,7 @@ fn ModelLot.expect_database_keeps_walls(self) {
   }
 }
 
-// `locate` returns the position of a step's point among those that it could mean, or none to skip
-// it.
+// `locate` finds a step's point among those that it could mean. If there's none, it's skipped.
 fn follow<Which>(steps: [Step<Which>], locate: fn(Which, [Text]) -> Int?) {
   var lot = ModelLot { code: "1", sheets: [printout(schedule("1"))] }
   var neighbor = ModelLot { code: "2", sheets: [printout(schedule("2"))] }

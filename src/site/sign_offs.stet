@@ -1,8 +1,7 @@
 // Records that rework has been done.
 part of site
 
-// A rework item that's being signed off. `was_version` is the sheet that its `was` was installed
-// by.
+// An item that's being signed off. `was_version` is the sheet that its `was` was installed from.
 pub data Job { item: Item, was_version: Int? }
 
 // The sheet has rework for the point, is as new as any work on it, and listed the job as it now is.
@@ -19,8 +18,7 @@ spec fn Site.allows_sign_off(self, sheet: Sheet, point: Label, quoted: QuotedJob
     }
 }
 
-// Records that these points have been made to match the sheet, and returns the jobs that this
-// closes.
+// Records that these points have been made to match the sheet, and returns their jobs.
 pub fn Site.sign_off(edit self, sheet: Sheet, points: Set<Label>, quoted: QuotedJobs) -> List<Job> {
   claim succeeds == every point in points { (old self).allows_sign_off(sheet, point, quoted) }
   claim if fails { identical(self, old self) }
